@@ -1,0 +1,54 @@
+fn code_for(count: Int, size: MessageSize) -> Code {
+  Code.smallest(count, size) else panic("no such code")
+}
+
+test "the prime is the smallest that holds the count" {
+  expect code_for(1, 5).prime == 11
+  expect code_for(1331, 5).prime == 11
+  expect code_for(1332, 5).prime == 13
+  expect code_for(1_000_000, 5).prime == 101
+  expect code_for(121, 3).prime == 127
+  expect code_for(65_521, 3).prime == 65_521
+  expect Code.smallest(65_522, 3) is none
+}
+
+test "a message, worked by hand" {
+  // 146 is 123 in base 11. Then 1 + 2 + 3 + 6 + 10 is 22, and 2 + 6 + 18 + 40 is 66.
+  code = code_for(1331, 5)
+  expect code.encode(146) == [1, 2, 3, 6, 10, 0, 0, 0]
+  expect code.number([1, 2, 3, 6, 10, 0, 0, 0]) == 146
+}
+
+test "a number that's too large for an Int is refused" {
+  code = code_for(Int.max_value(), 8)
+  top = u16(code.prime - 1)
+  expect code.number(code.encode(Int.max_value())) == Int.max_value()
+  expect code.number([top; max_size]) is none
+}
+
+test "any two digits are filled in" (number: u16, size: MessageSize, noise: Digit) {
+  code = code_for(max_prime, size)
+  sent = code.encode(number % max_prime)
+  expect code.number(sent) == Int(number % max_prime)
+  for high in 0..size {
+    for low in 0..high {
+      var heard = copy sent
+      heard[low] = noise
+      heard[high] = noise
+      expect code.fill(heard, low, high) == sent
+    }
+  }
+}
+
+test "any one wrong digit is found" {
+  code = code_for(1331, 5)
+  for number in 0..1331 {
+    for place in 0..5 {
+      for error in 1..11 {
+        var heard = code.encode(number)
+        heard[place] = u16((heard[place] + error) % 11)
+        expect code.find_wrong(heard) == place
+      }
+    }
+  }
+}
