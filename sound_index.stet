@@ -1,0 +1,102 @@
+// Finds a pronunciation that's near a given one, by the edit distance that sounds.stet defines.
+//
+// Pronunciations of the same length are stored in blocks of 32, one in each lane of a vector, so a
+// search fills in 32 tables of edit distances at once.
+
+import ./sounds { Sound, edit_cost, swap_costs }
+
+pub const max_sounds = 16
+
+// No two pronunciations in an index can be further apart than this.
+pub const max_distance = edit_cost * max_sounds
+
+pub type Distance = Int where 0 <= it <= max_distance
+
+const lanes = 32
+
+// The pronunciations of one length. Each block is that many rows, and a row holds one sound from
+// each of the block's pronunciations.
+type Shelf { rows: List<[Sound; lanes]> = [], ids: List<Int> = [] }
+
+// The shelves are indexed by length.
+pub type SoundIndex { shelves: List<Shelf> }
+
+pub fn SoundIndex.new() -> SoundIndex {
+  SoundIndex { shelves: List.filled(max_sounds + 1, Shelf {}) }
+}
+
+pub fn SoundIndex.add(edit self, pronunciation: [Sound], id: Int) {
+  require 1 <= pronunciation.size <= max_sounds
+
+  edit shelf = @shelves[pronunciation.size]
+  lane = shelf.ids.size % lanes
+  if lane == 0 { shelf.rows.grow_by(pronunciation.size, [Sound(0); lanes]) }
+  first_row = shelf.rows.size - pronunciation.size
+  for at, sound in pronunciation { shelf.rows[first_row + at][lane] = sound }
+  shelf.ids.push(id)
+}
+
+// Returns the id of some pronunciation that's at most `limit` from the query, if there is one.
+pub fn SoundIndex.find_within(self, query: [Sound], limit: Distance) -> Int? {
+  // A match is likeliest at the same length, and each sound of difference costs an edit.
+  for step in 0..=2 * (limit / edit_cost) {
+    length = if step % 2 == 0 { query.size + step / 2 } else { query.size - (step + 1) / 2 }
+    if not (1 <= length <= max_sounds) { continue }
+    if search(@shelves[length], length, query, limit) is some(id) { return id }
+  }
+
+  none
+}
+
+simd fn search(shelf: Shelf, length: Int, query: [Sound], limit: Distance) -> Int? {
+  require 1 <= length <= max_sounds, (length - query.size).abs() <= limit / edit_cost
+
+  // A path that strays further than this from the table's main diagonal costs too much.
+  band = limit / edit_cost
+
+  // After `done` sounds of the query, table[j] is their distance from each lane's first j sounds,
+  // or at least that where it's over the limit. It stays far below 256, so the sums never wrap.
+  var table = [[u8(0); lanes]; max_sounds + 1]
+  for first in 0..shelf.ids.size by lanes {
+    block = shelf.rows[first / lanes * length..][..length]
+    for j in 0..=length { table[j] = [u8(edit_cost * j); lanes] }
+
+    var near = u32.max_value() >> max(first + lanes - shelf.ids.size, 0)
+    for done in 1..=query.size {
+      costs = swap_costs[query[done - 1]]
+      start = max(done - band, 1)
+      var diagonal = table[start - 1], left = [u8(edit_cost * done); lanes]
+      table[start - 1] = left
+      for j in start..=min(done + band, length) {
+        above = table[j]
+        row = block[j - 1]
+        for k in 0..lanes {
+          left[k] = min(diagonal[k] +% costs[row[k]], min(above[k], left[k]) +% edit_cost)
+        }
+
+        diagonal = above
+        table[j] = left
+      }
+
+      // Distances never fall along the diagonal that ends in the answer, so most blocks stop early.
+      on_last_diagonal = done + length - query.size
+      if on_last_diagonal < 0 { continue }
+      near &= at_most(table[on_last_diagonal], u8(limit))
+      if near == 0 { break }
+    }
+
+    if near != 0 { return shelf.ids[first + near.trailing_zeros()] }
+  }
+
+  none
+}
+
+// Returns a bit for each lane that's within the limit.
+inline fn at_most(distances: [u8; lanes], limit: u8) -> u32 {
+  var bits: u32 = 0
+  for k in 0..lanes {
+    bits |= if distances[k] <= limit { u32(1) << k } else { 0 }
+  }
+
+  bits
+}
