@@ -27,8 +27,12 @@ expect spelling("X-ray.") == "x-ray"
 expect spelling("ÉCLAIR") == "éclair"
 expect spelling("???") == ""
 
-test "any text is read or refused" (text: Text) {
-  list = parse(text) catch _ { return }
+const scraps: List<Text> = [
+  "\nbe B ", "\n? ", "\n", "IY1 ", "T ", "(2)", "(", "# ", ";;;", "É", " ",
+]
+
+test "any jumble of entries is read or refused" (picks: List<u8>) {
+  list = parse(picks.map(pick => scraps[Int(pick) % scraps.size]).join("")) catch _ { return }
   for word, pronunciations in list {
     expect word != "" and pronunciations.size > 0 and pronunciations.all(each => each.size > 0)
   }
