@@ -1,0 +1,59 @@
+// Chooses words that sound unlike each other, and tells which of them a heard word stands for.
+
+import ./sound_index { SoundIndex, max_distance, max_sounds }
+import ./sounds { Sound }
+import ./word_list { WordList }
+
+// The least distance between two chosen words. At 0, two of them could sound the same.
+pub type Separation = Int where 1 <= it <= max_distance
+
+pub type Vocabulary {
+  // A chosen word's id is its position here.
+  pub readonly words: List<Text>,
+  ids: Map<Text, Int>,
+  index: SoundIndex,
+  list: WordList,
+  separation: Separation,
+}
+
+pub data Match { id: Int, is_by_sound: Bool }
+
+// Goes down the list, and keeps each word that's far enough from all that were kept before it,
+// until it has `count` of them or the list ends.
+pub fn Vocabulary.choose(take list: WordList, count: Int, separation: Separation) -> Vocabulary {
+  var words = List<Text>(), ids = Map<Text, Int>(), index = SoundIndex.new()
+  for word, pronunciations in list {
+    if words.size >= count { break }
+    if not can_be_read_out(word, pronunciations) { continue }
+    if pronunciations.any(each => index.find_within(each, separation - 1) is not none) { continue }
+
+    for each in pronunciations { index.add(each, words.size) }
+    ids[word] = words.size
+    words.push(word)
+  }
+
+  Vocabulary { words, ids, index, list, separation }
+}
+
+// People write down a word with a digit, a hyphen or an apostrophe in too many ways.
+fn can_be_read_out(word: Str, pronunciations: [List<Sound>]) -> Bool {
+  word.bytes.all(byte => byte.is_letter() or byte >= 128)
+    and pronunciations.all(each => each.size <= max_sounds)
+}
+
+// Returns the chosen word that has this spelling, or else the only one that sounds like it.
+pub fn Vocabulary.recognize(self, spelling: Str) -> Match? {
+  if @ids.get(spelling) is some(id) { return Match { id, is_by_sound: false } }
+
+  // No pronunciation is within less than half the separation of two chosen words. But a word that's
+  // said in two ways can be near two, and then it's safer as a gap.
+  radius = (@separation - 1) / 2
+  var found: Int? = none
+  for pronunciation in try @list.get(spelling) {
+    id = @index.find_within(pronunciation, radius) else continue
+    if found is some(other) and other != id { return none }
+    found = id
+  }
+
+  Match { id: try found, is_by_sound: true }
+}

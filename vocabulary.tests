@@ -1,0 +1,68 @@
+import ./plain_distance { distance }
+
+const starter: [u8] = embed "starter_words.txt"
+
+fn starter_list() -> WordList { word_list.parse(starter.utf8_lossy()) }
+
+const small_list = """
+  night N AY T
+  knight N AY T
+  might M AY T
+  x-ray EH K S R EY
+  bass B EY S
+  bass(2) B AE S
+  bats B AE T S
+  tiger T AY G ER
+  tighter T AY T ER
+  title T AY T AH L
+  either N AY D
+  either(2) T AY K ER
+  lemon L EH M AH N
+  long L AO NG L AO NG L AO NG L AO NG L AO NG L AO NG
+  """
+
+fn small(count: Int, separation: Separation) -> Vocabulary {
+  Vocabulary.choose(word_list.parse(small_list), count, separation)
+}
+
+expect small(2, 1).words == ["night", "might"]
+expect small(99, 4).words == ["night", "bass", "tiger", "title", "lemon"]
+
+test "a word is recognized by its spelling, or by its sound" {
+  vocabulary = small(3, 4)
+  expect vocabulary.recognize("tiger") == Match { id: 2, is_by_sound: false }
+  expect vocabulary.recognize("knight") == Match { id: 0, is_by_sound: true }
+  expect vocabulary.recognize("might") == Match { id: 0, is_by_sound: true }
+}
+
+test "a word that's unlisted, far from all or near two isn't recognized" {
+  expect small(3, 4).recognize(each("tyger", "", "lemon", "long", "either")) is none
+}
+
+fn apart(list: WordList, a: Str, b: Str) -> Int {
+  list[a].flat_map(x => list[b].map(y => distance(x, y))).min() else panic("no pronunciation")
+}
+
+test "no two chosen words sound alike, and no word is passed over without reason" {
+  set_time_limit(120s)
+  list = starter_list()
+  separation: Separation = each(5, 8)
+  var expected = List<Text>()
+  for word, _ in list {
+    if expected.all(kept => apart(list, word, kept) >= separation) { expected.push(word) }
+  }
+
+  expect Vocabulary.choose(list, list.size, separation).words == expected
+}
+
+test "a listed word is matched exactly when one chosen word is near it" {
+  set_time_limit(120s)
+  list = starter_list()
+  vocabulary = Vocabulary.choose(list, 505, 5)
+  expect vocabulary.words.size == 505
+  for word, _ in list {
+    near = vocabulary.words.filter(chosen => apart(list, word, chosen) <= 2)
+    matched = vocabulary.recognize(word).map(found => vocabulary.words[found.id])
+    if near.size == 1 { expect matched == near[0] } else { expect matched is none }
+  }
+}
