@@ -6,7 +6,8 @@
 
 pub module
 
-import ./checks { Code, Digits, check_digits, max_size }
+import ./checks { Code, check_digits, max_size }
+import ./hearing
 import ./vocabulary { Vocabulary }
 import ./word_list
 
@@ -82,10 +83,5 @@ pub fn Codebook.words(self) -> [Text] { @vocabulary.words }
 // Returns the words to read out for a square.
 pub fn Codebook.encode(self, square: Square) -> List<Text> fails OffTheMap {
   if not @grid.has(square) { fail OffTheMap { square } }
-  @spell(@code.encode(square.row * @grid.columns + square.column))
-}
-
-// The words are dealt out to the places in turn, so that each gets its share of the preferred ones.
-fn Codebook.spell(self, digits: Digits) -> List<Text> {
-  List.filled_by(@code.size, place => @vocabulary.words[Int(digits[place]) * @code.size + place])
+  hearing.spell(@code.encode(square.row * @grid.columns + square.column), @vocabulary, @code)
 }
