@@ -6,8 +6,11 @@
 
 pub module
 
-import ./checks { Code, check_digits, max_size }
+import ./changes
+import ./checks { Code, Digits, check_digits, max_size }
 import ./hearing
+import ./solver
+import ./tally { Tally }
 import ./vocabulary { Vocabulary }
 import ./word_list
 
@@ -84,4 +87,68 @@ pub fn Codebook.words(self) -> [Text] { @vocabulary.words }
 pub fn Codebook.encode(self, square: Square) -> List<Text> fails OffTheMap {
   if not @grid.has(square) { fail OffTheMap { square } }
   hearing.spell(@code.encode(square.row * @grid.columns + square.column), @vocabulary, @code)
+}
+
+// A square comes bare only when every word was heard just as it's read out.
+pub type Outcome = exact(Square) | repaired(Repair) | repeat(Request)
+
+pub type Change = changes.Change
+pub type Mishap = changes.Mishap
+
+pub data Repair {
+  square: Square,
+
+  // The square's own words, to read back.
+  words: List<Text>,
+  changes: List<Change>,
+
+  // Heard words that took no word's place, such as "over".
+  ignored: List<Text>,
+
+  // This is false if the repair used up both check words, so that one more mistake wouldn't show.
+  is_checked: Bool,
+}
+
+pub data Request { reason: Reason }
+
+pub table Reason | explanation: Str {
+  too_few_words  | "too few words were recognized"
+  words_disagree | "the words don't agree on one square"
+  out_of_order   | "the words were out of order, with none to spare"
+  off_the_map    | "the words give a square that's off the map"
+}
+
+// Finds the square for what a crew heard, which is words with spaces or commas between them. A lost
+// word may be marked with "?", or just left out.
+pub fn Codebook.decode(self, heard: Str) -> Outcome {
+  first = hearing.hear(heard, @vocabulary, @code)
+  tally = Tally.new(@code, first)
+  location_words = @code.size - check_digits
+  if tally.places_heard() < location_words { return :repeat(Request { reason: :too_few_words }) }
+  digits = solver.solve(@code, tally.slots) else return :repeat(Request { reason: :words_disagree })
+  square = @square_of(digits) else return :repeat(Request { reason: :off_the_map })
+
+  words = hearing.spell(digits, @vocabulary, @code)
+  differences = changes.compare(first, words, digits)
+  if differences.changes.is_empty() and differences.ignored.is_empty() { return :exact(square) }
+
+  // Any words at all fit some square when none is spare, so their order is the only check left.
+  is_checked = tally.agreement(digits) > location_words
+  if not is_checked and differences.changes.any(change => change.mishap is :out_of_order(_)) {
+    return :repeat(Request { reason: :out_of_order })
+  }
+
+  :repaired(Repair {
+    square,
+    words,
+    changes: differences.changes,
+    ignored: differences.ignored,
+    is_checked,
+  })
+}
+
+fn Codebook.square_of(self, digits: Digits) -> Square? {
+  number = try @code.number(digits)
+  square = Square { column: number % @grid.columns, row: number / @grid.columns }
+  if @grid.has(square) { square } else { none }
 }

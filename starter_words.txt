@@ -694,6 +694,7 @@ timer T AY M ER
 linen L IH N AH N
 lemons L EH M AH N Z
 pretzels P R EH T S AH L Z
+pencils P EH N S AH L Z
 stencil S T EH N S AH L
 rapid R AE P AH D
 rabid R AE B AH D

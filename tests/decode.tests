@@ -1,0 +1,150 @@
+// The rules in NOTES.md, tried through the package's public calls.
+
+import saywhere { Change, Codebook, LocationWords, Square }
+
+import ./helpers { book_for, garble, repair_of, square_at }
+
+// A grid that needs this many location words, and doesn't fill them.
+fn book_with(location_words: LocationWords) -> Codebook {
+  book_for(3, 20.pow(location_words) / 3, location_words)
+}
+
+// Every word of the starter list, chosen or not, and some that aren't in it.
+fn any_words() -> List<Text> {
+  var words: List<Text> = ["krrsh", "tiger-lemon", "né", "42"]
+  for line in saywhere.starter_words.lines() {
+    word = line.cut(' ').0
+    if word != "" and word.bytes.all(byte => byte.is_letter()) { words.push(word) }
+  }
+
+  words
+}
+
+test "every square of a grid comes back exactly" {
+  book = book_for(61, 43)
+  for column in 0..61 {
+    for row in 0..43 {
+      square = Square { column, row }
+      expect book.decode(book.encode(square).join(" ")) == :exact(square)
+    }
+  }
+}
+
+test "the corners of the largest starter grids come back exactly" {
+  book = each(book_for(1000, 1000), book_for(130_000, 130_000, 6))
+  square = Square { column: each(0, book.grid.columns - 1), row: each(0, book.grid.rows - 1) }
+  expect book.decode(book.encode(square).join(", ").upper_ascii()) == :exact(square)
+}
+
+test "any one wrong word is repaired and named" (seed: u64, location_words: LocationWords, at: u8) {
+  book = book_with(location_words)
+  square = square_at(book, seed)
+  words = book.encode(square)
+  place = Int(at) % words.size
+  for wrong in any_words() {
+    if wrong == words[place] { continue }
+    repair = repair_of(book.decode(garble(words, [(place, wrong)])))
+    expect repair.square == square and repair.words == words
+    expect repair.changes.map(change => (change.number, change.word)) == [(place + 1, words[place])]
+    expect repair.is_checked and repair.ignored.is_empty()
+  }
+}
+
+test "any two missed words are repaired and named" (seed: u64, location_words: LocationWords) {
+  book = book_with(location_words)
+  square = square_at(book, seed)
+  words = book.encode(square)
+  gaps: List<Text> = ["", "?", "krrsh"]
+  for high in 0..words.size {
+    for low in 0..high {
+      for n in 0..9 {
+        repair = repair_of(book.decode(garble(words, [(low, gaps[n % 3]), (high, gaps[n / 3])])))
+        expect repair.square == square and not repair.is_checked
+        expect repair.changes.map(change => (change.number, change.word))
+          == [(low + 1, words[low]), (high + 1, words[high])]
+      }
+    }
+  }
+}
+
+test "a word that's matched by sound uses up no check word" {
+  book = book_for(1000, 1000)
+  square = Square { column: 0, row: 0 }
+  expect book.encode(square) == ["tiger", "lemon", "pencil", "rabbit", "guitar"]
+  repair = repair_of(book.decode("tighter linen pencils rapid walnut"))
+  expect repair.square == square and repair.is_checked
+  expect repair.changes.size == 5
+  expect repair.changes[0] == Change { number: 1, word: "tiger", mishap: :sounded_alike("tighter") }
+}
+
+test "words out of order are put back only if one is spare" {
+  book = book_for(1000, 1000)
+  expect repair_of(book.decode("lemon tiger pencil rabbit")).square == Square { column: 0, row: 0 }
+  expect book.decode("lemon tiger pencil") is :repeat(request) and request.reason == :out_of_order
+}
+
+test "a wrong word and a missed one pick no square" (seed: u64, wrong: u16, at: u8, step: u8) {
+  book = book_with(3)
+  words = book.encode(square_at(book, seed))
+  intruder = book.words()[Int(wrong) % book.words().size]
+  if words.has(intruder) { return }
+  place = Int(at) % 5
+  heard = garble(words, [(place, intruder), ((place + 1 + Int(step) % 4) % 5, "?")])
+  expect book.decode(heard) is :repeat(_)
+}
+
+test "two locations in one breath pick neither" (a: u64, b: u64) {
+  book = book_with(3)
+  (first, second) = (square_at(book, a), square_at(book, b))
+  if first == second { return }
+  heard = (book.encode(first) + book.encode(second)).join(" ")
+  expect book.decode(heard) is :repeat(request) and request.reason == :words_disagree
+}
+
+test "three missed words, or none heard, pick no square" {
+  heard = each("", "? ? ? ? ?", "tiger ? ? ? guitar", "tiger tiger tiger tiger tiger")
+  expect book_with(3).decode(heard) is :repeat(request) and request.reason == :too_few_words
+}
+
+test "words for a square past the grid's end pick none" {
+  heard = book_for(10, 11).encode(Square { column: 0, row: 10 }).join(" ")
+  expect book_for(10, 10).decode(heard) is :repeat(request) and request.reason == :off_the_map
+}
+
+// This searches the whole map, and knows nothing of check words.
+test "a square that's picked fits better than any other" (seed: u64, slips: List<(u8, u8)>) {
+  book = book_for(12, 10, 2)
+  var heard = book.encode(square_at(book, seed))
+  for (at, pick) in slips {
+    place = Int(at) % (heard.size + 1)
+    if at < 192 and place < heard.size { _ = heard.remove(place) }
+    if pick % 4 != 0 {
+      heard.insert(place, book.words()[Int(pick) / 4 % book.words().size])
+    }
+  }
+
+  picked = match book.decode(heard.join(" ")) {
+    :exact(square) => {
+      expect book.encode(square) == heard
+      square
+    }
+    :repaired(repair) => {
+      expect repair.words == book.encode(repair.square) and repair.words != heard
+      expect repair.changes.size + repair.ignored.size > 0
+      for word in repair.words {
+        expect heard.has(word) or repair.changes.any(change => change.word == word)
+      }
+
+      repair.square
+    }
+    :repeat(_) => return
+  }
+
+  fit = book.encode(picked).count(word => heard.has(word))
+  for number in 0..120 {
+    other = square_at(book, u64(number))
+    if other != picked {
+      expect book.encode(other).count(word => heard.has(word)) < fit
+    }
+  }
+}

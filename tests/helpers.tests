@@ -1,0 +1,22 @@
+import saywhere { Codebook, Grid, LocationWords, Options, Outcome, Repair, Square }
+
+pub fn book_for(columns: Int, rows: Int, location_words: LocationWords = 3) -> Codebook {
+  Codebook.new(saywhere.starter_words, Grid { columns, rows }, Options { location_words })
+}
+
+pub fn square_at(book: Codebook, seed: u64) -> Square {
+  number = Int(seed % u64(book.grid.columns * book.grid.rows))
+  Square { column: number % book.grid.columns, row: number / book.grid.columns }
+}
+
+// Returns the words as a text, with some of them replaced. An empty replacement drops a word.
+pub fn garble(words: [Text], replacements: [(Int, Text)]) -> Text {
+  var heard = copy words
+  for (place, word) in replacements { heard[place] = word }
+  heard.join(" ")
+}
+
+pub fn repair_of(take outcome: Outcome) -> Repair {
+  :repaired(repair) = outcome else panic("expected a repair, and got {outcome}")
+  repair
+}
