@@ -10,7 +10,7 @@ import ./changes
 import ./checks { Code, Digits, check_digits, max_size }
 import ./hearing
 import ./solver
-import ./tally { Tally }
+import ./tally { Tally, Trust }
 import ./vocabulary { Vocabulary }
 import ./word_list
 
@@ -107,9 +107,15 @@ pub data Repair {
 
   // This is false if the repair used up both check words, so that one more mistake wouldn't show.
   is_checked: Bool,
+
+  // The number of the word that's most worth hearing again, if any is in doubt.
+  confirm: Int?,
 }
 
-pub data Request { reason: Reason }
+pub data Request { ask: Ask, reason: Reason }
+
+// Words are numbered from 1.
+pub type Ask = word(Int) | all
 
 pub table Reason | explanation: Str {
   too_few_words  | "too few words were recognized"
@@ -118,15 +124,32 @@ pub table Reason | explanation: Str {
   off_the_map    | "the words give a square that's off the map"
 }
 
+Request is Shown {
+  fn text(self) -> Text {
+    match @ask {
+      :word(number) => "say again word {number}: {@reason.explanation}"
+      :all => "say again all: {@reason.explanation}"
+    }
+  }
+}
+
 // Finds the square for what a crew heard, which is words with spaces or commas between them. A lost
 // word may be marked with "?", or just left out.
-pub fn Codebook.decode(self, heard: Str) -> Outcome {
+//
+// After asking for single words, call this again with the same `heard`, and with all the answers so
+// far in `repeated`, oldest first. After asking for all of them, start afresh.
+pub fn Codebook.decode(self, heard: Str, repeated: Str = "") -> Outcome {
   first = hearing.hear(heard, @vocabulary, @code)
-  tally = Tally.new(@code, first)
+  tally = Tally.new(@code, first, hearing.hear(repeated, @vocabulary, @code))
   location_words = @code.size - check_digits
-  if tally.places_heard() < location_words { return :repeat(Request { reason: :too_few_words }) }
-  digits = solver.solve(@code, tally.slots) else return :repeat(Request { reason: :words_disagree })
-  square = @square_of(digits) else return :repeat(Request { reason: :off_the_map })
+  short_by = location_words - tally.places_heard()
+  if short_by > 1 {
+    return :repeat(Request { ask: :all, reason: :too_few_words })
+  }
+
+  if short_by == 1 { return ask_again(tally, :too_few_words) }
+  digits = solver.solve(@code, tally.slots) else return ask_again(tally, :words_disagree)
+  square = @square_of(digits) else return ask_again(tally, :off_the_map)
 
   words = hearing.spell(digits, @vocabulary, @code)
   differences = changes.compare(first, words, digits)
@@ -135,7 +158,7 @@ pub fn Codebook.decode(self, heard: Str) -> Outcome {
   // Any words at all fit some square when none is spare, so their order is the only check left.
   is_checked = tally.agreement(digits) > location_words
   if not is_checked and differences.changes.any(change => change.mishap is :out_of_order(_)) {
-    return :repeat(Request { reason: :out_of_order })
+    return ask_again(tally, :out_of_order)
   }
 
   :repaired(Repair {
@@ -144,7 +167,20 @@ pub fn Codebook.decode(self, heard: Str) -> Outcome {
     changes: differences.changes,
     ignored: differences.ignored,
     is_checked,
+    confirm: tally.place_to_confirm(digits).map(place => place + 1),
   })
+}
+
+// No word is asked for once it's been repeated, so the asking comes to an end.
+fn ask_again(tally: Tally, reason: Reason) -> Outcome {
+  // Clear words for a square that's off the map suggest another codebook, and not one bad word.
+  bar = if reason is :off_the_map { Trust.by_spelling } else { Trust.repeated }
+  ask = match tally.weakest_below(bar) {
+    some(place) => Ask.word(place + 1)
+    none => Ask.all
+  }
+
+  :repeat(Request { ask, reason })
 }
 
 fn Codebook.square_of(self, digits: Digits) -> Square? {

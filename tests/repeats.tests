@@ -1,0 +1,82 @@
+// Which word is asked for, and what comes of hearing it again.
+
+import saywhere { Ask, Codebook, Square }
+
+import ./helpers { book_for, garble, repair_of, square_at }
+
+// In this book, "tiger lemon pencil rabbit guitar" is the origin.
+fn big_book() -> Codebook { book_for(1000, 1000) }
+
+const origin = Square { column: 0, row: 0 }
+
+test "the word that's most in doubt is asked for" {
+  (heard, ask) = each(
+    ("tiger ? ? rabbit ?", Ask.word(2)),
+    ("tiger lemon pencil ? trumpet", Ask.word(4)),
+    ("tiger lemon pencil magnet rabbit velvet", Ask.word(4)),
+    ("walnut dolphin pencil rapid guitar", Ask.word(4)),
+    ("walnut dolphin pencil rabbit guitar", Ask.word(1)),
+    ("tiger ? ? ? ?", Ask.all),
+  )
+  expect big_book().decode(heard) is :repeat(request) and request.ask == ask
+}
+
+test "a repair names the word to confirm" {
+  book = big_book()
+  expect repair_of(book.decode("tiger lemon pencil")).confirm == 4
+  expect repair_of(book.decode("tighter dolphin pencil rabbit guitar")).confirm == 2
+  expect repair_of(book.decode("tiger lemon pencil rapid guitar")).confirm == 4
+  expect repair_of(book.decode("tiger lemon pencil rabbit guitar over")).confirm is none
+}
+
+test "a square that needed a repeat is still marked as repaired" {
+  repair = repair_of(big_book().decode("tiger ? ? rabbit ?", "lemon pencil guitar"))
+  expect repair.square == origin and repair.is_checked and repair.confirm is none
+  expect repair.changes.map(change => change.number) == [2, 3, 5]
+}
+
+test "confirming an unchecked repair exposes a wrong word" {
+  book = big_book()
+  heard = "tiger dolphin pencil"
+  guess = repair_of(book.decode(heard))
+  expect guess.square != origin and not guess.is_checked and guess.confirm == 4
+  expect book.decode(heard, "rabbit") is :repeat(request) and request.ask == :word(5)
+  expect repair_of(book.decode(heard, "rabbit guitar")).square == origin
+}
+
+test "an answer that isn't recognized is asked for again" {
+  book = big_book()
+  expect book.decode("tiger rabbit", "krrsh") == book.decode("tiger rabbit")
+}
+
+test "once every word has been repeated in vain, all are asked for" {
+  heard = "walnut dolphin pencil rabbit guitar"
+  expect big_book().decode(heard, heard) is :repeat(request) and request.ask == :all
+}
+
+test "clear words for a square that's off the map are all asked for" {
+  heard = book_for(10, 11).encode(Square { column: 0, row: 10 }).join(" ")
+  expect book_for(10, 10).decode(heard) is :repeat(request) and request.ask == :all
+}
+
+test "answering each request settles a wrong and a missed word" (
+  seed: u64,
+  wrong: u16,
+  at: u8,
+  step: u8,
+) {
+  book = book_for(100, 80)
+  square = square_at(book, seed)
+  words = book.encode(square)
+  intruder = book.words()[Int(wrong) % book.words().size]
+  place = Int(at) % 5
+  heard = garble(words, [(place, intruder), ((place + 1 + Int(step) % 4) % 5, "")])
+
+  var repeated = ""
+  if book.decode(heard) is :repeat(request) {
+    :word(number) = request.ask else panic("one word should be enough")
+    repeated = words[number - 1]
+  }
+
+  expect repair_of(book.decode(heard, repeated)).square == square
+}
