@@ -40,8 +40,7 @@ pub fn compare(heard: [Heard], words: [Text], digits: Digits) -> Differences {
       next = max(next, at + 1)
     } else if next < heard.size and not sources.has(next) {
       // A word that's of no other use, and came just here, was heard in place of this one.
-      Heard { spelling, guess } = heard[next]
-      mishap = if guess is none { Mishap.unknown(spelling) } else { Mishap.wrong(spelling) }
+      mishap = mishap_of_stand_in(heard[next])
       sources[place] = next
       next += 1
     }
@@ -53,7 +52,7 @@ pub fn compare(heard: [Heard], words: [Text], digits: Digits) -> Differences {
 
   var ignored = List<Text>()
   for at, each in heard {
-    if not sources.has(at) { ignored.push(each.spelling) }
+    if not sources.has(at) and not each.spelling.is_empty() { ignored.push(each.spelling) }
   }
 
   Differences { changes, ignored }
@@ -62,6 +61,11 @@ pub fn compare(heard: [Heard], words: [Text], digits: Digits) -> Differences {
 fn mishap_of_source(spelling: Str, word: Str, is_early: Bool) -> Mishap? {
   if is_early { return :out_of_order(spelling) }
   if spelling == word { none } else { :sounded_alike(spelling) }
+}
+
+fn mishap_of_stand_in(heard: Heard) -> Mishap {
+  if heard.spelling.is_empty() { return :missed }
+  if heard.guess is none { :unknown(heard.spelling) } else { :wrong(heard.spelling) }
 }
 
 // Returns where each place's word was heard. If that's more than once, the one nearest to its own

@@ -39,6 +39,12 @@ test "each mishap is named" {
   expect differences(text).ignored.is_empty()
 }
 
+test "a question mark shows which of two words was missed" {
+  expect differences("? krrsh pencil ?").changes.map(change => change.mishap)
+    == [Mishap.missed, Mishap.unknown("krrsh")]
+  expect differences("? krrsh pencil ?").ignored.is_empty()
+}
+
 test "words that took no word's place are listed" {
   expect differences("uh tiger lemon walnut pencil over")
     == Differences { changes: [], ignored: ["uh", "walnut", "over"] }

@@ -6,17 +6,17 @@ import ./word_list
 
 pub data Guess { place: Place, digit: Digit, is_by_sound: Bool }
 
-// A word that isn't recognized has no guess.
+// A word that isn't recognized has no guess, and a "?" has no spelling either.
 pub data Heard { spelling: Text, guess: Guess? }
 
 const separators = ascii_set(" \t\r\n,")
 
-// Punctuation by itself, such as a "?" for a lost word, is skipped.
+// A "?" is kept, since it shows where a word was lost. Other punctuation by itself is skipped.
 pub fn hear(text: Str, vocabulary: Vocabulary, code: Code) -> List<Heard> {
   var heard = List<Heard>()
   for word in text.split_in(separators) {
     spelling = word_list.spelling(word)
-    if spelling.is_empty() { continue }
+    if spelling.is_empty() and not word.has('?') { continue }
     guess = vocabulary.recognize(spelling).map(found => Guess {
       place: found.id % code.size,
       digit: u16(found.id / code.size),
