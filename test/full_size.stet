@@ -1,0 +1,34 @@
+// Repairs calls with a dictionary-sized word list and a grid that covers the Earth.
+
+import random
+import saywhere { Codebook, Options, Square }
+
+import ../bench/made_up { grid, list_size }
+
+fn check_repair(book: Codebook, heard: [Text], square: Square) {
+  if not (book.decode(heard.join(" ")) is :repaired(repair) and repair.square == square) {
+    panic("a call wasn't repaired: {heard}")
+  }
+}
+
+fn main() {
+  var rng = random.new(1)
+  book = Codebook.new(made_up.list(edit rng), grid, Options { location_words: 4 })
+  for _ in 0..2000 {
+    square = Square { column: rng.below(grid.columns), row: rng.below(grid.rows) }
+    words = book.encode(square)
+    if book.decode(words.join(" ")) != :exact(square) { panic("a call wasn't exact: {words}") }
+
+    var with_gaps = copy words
+    for _ in 0..2 { _ = with_gaps.remove(rng.below(with_gaps.size)) }
+    check_repair(book, with_gaps, square)
+
+    var with_wrong = copy words
+    with_wrong[rng.below(words.size)] = made_up.word(rng.below(list_size))
+    if with_wrong != words { check_repair(book, with_wrong, square) }
+  }
+
+  // A microphone that's stuck open gives a great many words, and no location.
+  babble = List.filled_by(100_000, _ => made_up.word(rng.below(list_size)))
+  if book.decode(babble.join(" ")) is not :repeat(_) { panic("babble gave a square") }
+}
