@@ -10,6 +10,8 @@
 // digit that's off by e adds e to the plain sum and place * e to the weighted one, which shows both
 // where it is and how to mend it.
 
+part proofs/checks
+
 pub const check_digits = 2
 pub const max_size = 8
 
@@ -30,6 +32,23 @@ pub type Prime = Int where min_prime <= it <= max_prime
 // factors that it has to rule out.
 pub type Code { pub readonly prime: Prime, pub readonly size: MessageSize }
   where prime % 2 != 0, prime % 3 != 0, prime % 5 != 0, prime % 7 != 0
+
+pub spec fn Code.is_message(self, d: Digits) -> Bool {
+  (every place in 0..max_size {
+    if place < @size { d[place] < @prime } else { d[place] == 0 }
+  })
+    and plain_sum(d) % @prime == 0
+    and weighted_sum(d) % @prime == 0
+}
+
+pub spec fn same_except(a: Digits, b: Digits, i: Int, j: Int) -> Bool {
+  every place in 0..max_size { place == i or place == j or a[place] == b[place] }
+}
+
+// Whether the two sums are off by what a wrong digit at this place would add.
+pub spec fn Code.explains(self, d: Digits, place: Int) -> Bool {
+  (place * plain_sum(d) - weighted_sum(d)) % @prime == 0
+}
 
 // Returns the code with the smallest prime that has at least `count` messages of this size, or none
 // if max_prime is too small.
@@ -59,6 +78,8 @@ fn is_prime(n: Prime) -> Bool {
 pub fn Code.encode(self, number: Int) -> Digits {
   require number >= 0
 
+  claim @is_message(result)
+
   var digits: Digits = [0; max_size], rest = number
   for place in reverse 0..@size - check_digits {
     digits[place] = u16(rest % @prime)
@@ -83,20 +104,39 @@ pub fn Code.number(self, digits: Digits) -> Int? {
 pub fn Code.fill(self, digits: Digits, low: Place, high: Place) -> Digits {
   require low < high
 
+  claim same_except(result, digits, low, high)
+  claim result[low] < @prime and result[high] < @prime
+  claim plain_sum(result) % @prime == 0 and weighted_sum(result) % @prime == 0
+
   var filled = digits
   filled[low] = 0
   filled[high] = 0
   plain = plain_sum(filled)
+  spec blank = filled
 
   // Subtracting `low` times the first equation from the second leaves only the digit at `high`.
   at_high = @divide(low * plain - weighted_sum(filled), high - low)
   filled[high] = at_high
   filled[low] = u16((-plain - at_high).floor_mod(@prime))
+
+  spec first = (Int(at_high) * (high - low) - (low * plain - weighted_sum(blank))) / @prime
+  spec second = (plain + at_high + filled[low]) / @prime
+  proof sums_differ(filled, blank, low, high)
+  prove plain_sum(filled) == second * @prime
+  prove Int(at_high) * (high - low) - (low * plain - weighted_sum(blank)) == first * @prime
+  prove weighted_sum(filled) == (first + low * second) * @prime by { cases low }
+  proof multiple_divides(first + low * second, @prime)
   filled
 }
 
 // Returns the first place at which changing a digit could make the message valid.
 pub fn Code.find_wrong(self, digits: Digits) -> Place? {
+  claim if result is some(place) {
+    place < @size and @explains(digits, place)
+  } else {
+    every place in 0..@size { not @explains(digits, place) }
+  }
+
   plain = plain_sum(digits)
   weighted = weighted_sum(digits)
   for place in 0..@size {
@@ -110,8 +150,14 @@ pub fn Code.find_wrong(self, digits: Digits) -> Place? {
 fn Code.divide(self, dividend: Int, divisor: Int) -> Digit {
   require 1 <= divisor < max_size
 
+  claim never panics
+  claim result < @prime and (Int(result) * divisor - dividend) % @prime == 0
+
   rest = dividend.floor_mod(@prime)
+  proof some_sum_divides(self, rest, divisor)
   for times in 0..divisor {
+    invariant times <= times_to_add(rest % divisor, @prime % divisor, divisor)
+
     multiple = rest + times * @prime
     if multiple % divisor == 0 { return u16(multiple / divisor) }
   }
@@ -129,4 +175,53 @@ fn weighted_sum(d: Digits) -> Int {
     + 5 * Int(d[5])
     + 6 * Int(d[6])
     + 7 * Int(d[7])
+}
+
+// Two messages that agree everywhere else can't differ at just two places.
+pub proof fn two_places_are_fixed(code: Code, a: Digits, b: Digits, low: Place, high: Place) {
+  require code.is_message(a), code.is_message(b), low < high, same_except(a, b, low, high)
+
+  claim a == b
+
+  spec at_low = Int(a[low]) - b[low]
+  spec at_high = Int(a[high]) - b[high]
+  spec plain = plain_sum(a) / code.prime - plain_sum(b) / code.prime
+  spec weighted = weighted_sum(a) / code.prime - weighted_sum(b) / code.prime
+  sums_differ(a, b, low, high)
+  prove at_low + at_high == plain * code.prime
+  prove low * at_low + high * at_high == weighted * code.prime
+  prove (high - low) * at_high == (weighted - low * plain) * code.prime by { cases low }
+  product_is_not_a_multiple(code, high - low, at_high, weighted - low * plain)
+  product_is_not_a_multiple(code, 1, at_low, plain)
+}
+
+// The sums point to a digit that's wrong, and to no other.
+pub proof fn one_place_explains(
+  code: Code,
+  sent: Digits,
+  heard: Digits,
+  wrong: Place,
+  place: Place,
+) {
+  require code.is_message(sent), same_except(heard, sent, wrong, wrong), heard[wrong] < code.prime
+
+  claim code.explains(heard, place) == (place == wrong or heard[wrong] == sent[wrong])
+
+  spec error = Int(heard[wrong]) - sent[wrong]
+  spec base = place * (plain_sum(sent) / code.prime) - weighted_sum(sent) / code.prime
+  spec gap = place * plain_sum(heard) - weighted_sum(heard)
+  sums_differ(heard, sent, 0, max(wrong, 1))
+  prove plain_sum(heard) == plain_sum(sent) + error
+  prove weighted_sum(heard) == weighted_sum(sent) + wrong * error
+  prove gap == base * code.prime + (place - wrong) * error by { cases place }
+  multiple_divides(base, code.prime)
+  if code.explains(heard, place) and place != wrong {
+    spec times = gap / code.prime - base
+    prove (place - wrong) * error == times * code.prime
+    if place > wrong {
+      product_is_not_a_multiple(code, place - wrong, error, times)
+    } else {
+      product_is_not_a_multiple(code, wrong - place, error, -times)
+    }
+  }
 }

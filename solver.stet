@@ -1,5 +1,7 @@
 // Decides which message, if any, a crew's words stand for.
 
+part proofs/solver
+
 import ./checks { Code, Digit, Digits, Place, max_size }
 
 // The different digits that were heard for one place.
@@ -53,28 +55,46 @@ fn damage(s: Slots, d: Digits) -> Int {
     + s[7].damage(d[7])
 }
 
+pub spec fn are_in_range(code: Code, slots: Slots) -> Bool {
+  every place in 0..max_size {
+    if place >= code.size {
+      slots[place] == :one(0)
+    } else {
+      if slots[place] is :one(digit) { digit < code.prime }
+    }
+  }
+}
+
 // Returns the message that's within the check digits' power to repair. Such a message fits what was
 // heard better than any other does, so a tie always gives none.
 pub fn solve(code: Code, slots: Slots) -> Digits? {
-  candidate = try propose(code, slots)
+  claim if result is some(found) { damage(slots, found) <= checks.check_digits }
+  claim if are_in_range(code, slots) and result is some(found) { code.is_message(found) }
+
+  digits = known_digits(slots)
+  (low, high) = try doubtful_places(code, slots, digits)
+  candidate = code.fill(digits, low, high)
   if damage(slots, candidate) <= checks.check_digits { candidate } else { none }
 }
 
-// Picks two places that cover all of the damage, if any two do, and fills them from the rest.
-fn propose(code: Code, slots: Slots) -> Digits? {
-  var digits: Digits = [0; max_size], first_gap: Place? = none, last_gap: Place = 0
-  for place in 0..code.size {
-    if slots[place] is :one(digit) {
-      digits[place] = digit
-    } else {
-      if first_gap is none { first_gap = place }
-      last_gap = place
-    }
+fn known_digits(slots: Slots) -> Digits {
+  claim every place in 0..max_size {
+    result[place] == if slots[place] is :one(digit) { digit } else { 0 }
   }
 
-  suspect = first_gap else try code.find_wrong(digits)
-  if suspect < last_gap { return code.fill(digits, suspect, last_gap) }
+  var digits: Digits = [0; max_size]
+  for place, slot in slots {
+    if slot is :one(digit) { digits[place] = digit }
+  }
+
+  digits
+}
+
+// Returns two places, in order, that cover all of the damage, if any two do.
+fn doubtful_places(code: Code, slots: Slots, digits: Digits) -> (Place, Place)? {
+  first = slots.find_where(slot => slot is not :one(_)) else try code.find_wrong(digits)
+  last = slots.find_last_where(slot => slot is not :one(_)) else first
 
   // With only one place in doubt, any other will do as the second.
-  code.fill(digits, 0, max(suspect, 1))
+  if first < last { (first, last) } else { (0, max(first, 1)) }
 }
