@@ -26,14 +26,23 @@ Change is Shown {
 // `ignored` has the heard words that took no word's place.
 pub data Differences { changes: List<Change>, ignored: List<Text> }
 
+pub spec fn is_heard_or_named(heard: [Heard], changes: [Change], number: Int, word: Str) -> Bool {
+  (any each in heard { each.spelling == word })
+    or any change in changes { change.number == number and change.word == word }
+}
+
 pub fn compare(heard: [Heard], words: [Text], digits: Digits) -> Differences {
   require words.size <= max_size
+
+  claim every place, word in words { is_heard_or_named(heard, result.changes, place + 1, word) }
 
   var sources = find_sources(heard, digits), changes = List<Change>()
 
   // This is just past the furthest heard word that's been lined up so far.
   var next = 0
   for place, word in words {
+    invariant every done in 0..place { is_heard_or_named(heard, changes, done + 1, words[done]) }
+
     var mishap: Mishap? = :missed
     if sources[place] is some(at) {
       mishap = mishap_of_source(heard[at].spelling, word, is_early: at < next)

@@ -85,6 +85,8 @@ pub fn Codebook.words(self) -> [Text] { @vocabulary.words }
 
 // Returns the words to read out for a square.
 pub fn Codebook.encode(self, square: Square) -> List<Text> fails OffTheMap {
+  claim fails == not @grid.has(square)
+
   if not @grid.has(square) { fail OffTheMap { square } }
   hearing.spell(@code.encode(square.row * @grid.columns + square.column), @vocabulary, @code)
 }
@@ -139,6 +141,19 @@ Request is Shown {
 // After asking for single words, call this again with the same `heard`, and with all the answers so
 // far in `repeated`, oldest first. After asking for all of them, start afresh.
 pub fn Codebook.decode(self, heard: Str, repeated: Str = "") -> Outcome {
+  claim if result is :exact(square) { @grid.has(square) }
+  claim if result is :repaired(repair) { @grid.has(repair.square) }
+  claim if result is :repaired(repair) {
+    every place, word in repair.words {
+      changes.is_heard_or_named(
+        hearing.hear(heard, @vocabulary, @code),
+        repair.changes,
+        place + 1,
+        word,
+      )
+    }
+  }
+
   first = hearing.hear(heard, @vocabulary, @code)
   tally = Tally.new(@code, first, hearing.hear(repeated, @vocabulary, @code))
   location_words = @code.size - check_digits
