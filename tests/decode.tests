@@ -1,6 +1,9 @@
 // The rules in NOTES.md, tried through the package's public calls.
 
+import codec
+import random
 import saywhere { Change, Codebook, LocationWords, Square }
+import sha256
 
 import ./helpers { book_for, garble, repair_of, square_at }
 
@@ -147,4 +150,43 @@ test "a square that's picked fits better than any other" (seed: u64, slips: List
       expect book.encode(other).count(word => heard.has(word)) < fit
     }
   }
+}
+
+// This is past what two check words can promise, so the README gives the odds.
+test "two wrong words are never exact, and seldom give the wrong square" {
+  book = book_for(1000, 1000)
+  var rng = random.new(1), wrong_squares = 0
+  for _ in 0..20_000 {
+    square = Square { column: rng.below(1000), row: rng.below(1000) }
+    words = book.encode(square)
+    place = rng.below(5)
+    other = (place + 1 + rng.below(4)) % 5
+    slips = [place, other].map(at => (at, book.words()[rng.below(book.words().size)]))
+    heard = garble(words, slips)
+    match book.decode(heard) {
+      :exact(_) => expect heard == words.join(" ")
+      :repaired(repair) => wrong_squares += Int(repair.square != square)
+      :repeat(_) => {}
+    }
+  }
+
+  expect wrong_squares < 200
+}
+
+test "any text gives an outcome" (heard: Text, repeated: Text, location_words: LocationWords) {
+  book = book_with(location_words)
+  match book.decode(heard, repeated) {
+    :exact(square) => expect book.grid.has(square)
+    :repaired(repair) => expect book.grid.has(repair.square)
+    :repeat(request) => expect request.ask is not :word(number) or 1 <= number <= location_words + 2
+  }
+}
+
+// Radios that have different versions of the package must still agree on what words mean.
+test "the starter list's words keep their meaning" {
+  book = book_for(1000, 1000)
+  expect book.encode(Square { column: 417, row: 11 }).join(" ")
+    == "walnut breakfast octopus picnic granola"
+  expect codec.hex(sha256.sha256(book.words().join(" ")))
+    == "7b4110b9a6a5f5c320bda47cc4678e6c0c5e11d9da0abd94821cd32805ba4ac5"
 }
