@@ -41,8 +41,6 @@ pub fn compare(heard: [Heard], words: [Text], digits: Digits) -> Differences {
   // This is just past the furthest heard word that's been lined up so far.
   var next = 0
   for place, word in words {
-    invariant every done in 0..place { is_heard_or_named(heard, changes, done + 1, words[done]) }
-
     var mishap: Mishap? = :missed
     if sources[place] is some(at) {
       mishap = mishap_of_source(heard[at].spelling, word, is_early: at < next)

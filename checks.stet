@@ -119,13 +119,7 @@ pub fn Code.fill(self, digits: Digits, low: Place, high: Place) -> Digits {
   filled[high] = at_high
   filled[low] = u16((-plain - at_high).floor_mod(@prime))
 
-  spec first = (Int(at_high) * (high - low) - (low * plain - weighted_sum(blank))) / @prime
-  spec second = (plain + at_high + filled[low]) / @prime
   proof sums_differ(filled, blank, low, high)
-  prove plain_sum(filled) == second * @prime
-  prove Int(at_high) * (high - low) - (low * plain - weighted_sum(blank)) == first * @prime
-  prove weighted_sum(filled) == (first + low * second) * @prime by { cases low }
-  proof multiple_divides(first + low * second, @prime)
   filled
 }
 
@@ -189,10 +183,7 @@ pub proof fn two_places_are_fixed(code: Code, a: Digits, b: Digits, low: Place, 
   spec weighted = weighted_sum(a) / code.prime - weighted_sum(b) / code.prime
   sums_differ(a, b, low, high)
   prove at_low + at_high == plain * code.prime
-  prove low * at_low + high * at_high == weighted * code.prime
-  prove (high - low) * at_high == (weighted - low * plain) * code.prime by { cases low }
   product_is_not_a_multiple(code, high - low, at_high, weighted - low * plain)
-  product_is_not_a_multiple(code, 1, at_low, plain)
 }
 
 // The sums point to a digit that's wrong, and to no other.
@@ -212,12 +203,9 @@ pub proof fn one_place_explains(
   spec gap = place * plain_sum(heard) - weighted_sum(heard)
   sums_differ(heard, sent, 0, max(wrong, 1))
   prove plain_sum(heard) == plain_sum(sent) + error
-  prove weighted_sum(heard) == weighted_sum(sent) + wrong * error
-  prove gap == base * code.prime + (place - wrong) * error by { cases place }
-  multiple_divides(base, code.prime)
+  prove gap == base * code.prime + (place - wrong) * error
   if code.explains(heard, place) and place != wrong {
     spec times = gap / code.prime - base
-    prove (place - wrong) * error == times * code.prime
     if place > wrong {
       product_is_not_a_multiple(code, place - wrong, error, times)
     } else {

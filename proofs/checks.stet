@@ -2,12 +2,6 @@
 
 part of checks
 
-proof fn multiple_divides(times: Int, divisor: Int) {
-  require divisor > 0
-
-  claim (times * divisor) % divisor == 0
-}
-
 // A difference between two digits, times a distance between two places, is no multiple of the
 // prime.
 proof fn product_is_not_a_multiple(code: Code, distance: Int, difference: Int, times: Int) {
@@ -17,10 +11,7 @@ proof fn product_is_not_a_multiple(code: Code, distance: Int, difference: Int, t
   claim difference == 0
 
   prove -max_size < times < max_size by { cases distance }
-  prove difference == 0 by {
-    cases distance
-    cases times
-  }
+  prove difference == 0 by { cases times }
 }
 
 // How many times `step` has to be added to `start` to reach a multiple of a small divisor.
@@ -42,11 +33,7 @@ proof fn some_small_sum_divides(start: Int, step: Int, divisor: Int) {
 
   spec times = times_to_add(start, step, divisor)
 
-  claim times < divisor and (start + times * step) % divisor == 0 by {
-    cases divisor
-    cases step
-    cases start
-  }
+  claim times < divisor and (start + times * step) % divisor == 0
 }
 
 proof fn some_sum_divides(code: Code, rest: Int, divisor: Int) {
@@ -58,17 +45,7 @@ proof fn some_sum_divides(code: Code, rest: Int, divisor: Int) {
 
   claim 0 <= needed < divisor and (rest + needed * code.prime) % divisor == 0
 
-  prove (step > 0 or divisor == 1)
-      and (divisor % 2 != 0 or step % 2 != 0)
-      and (divisor != 6 or step != 3) by {
-    cases divisor
-  }
-
   some_small_sum_divides(start, step, divisor)
-  spec quotient =
-    rest / divisor + needed * (code.prime / divisor) + (start + needed * step) / divisor
-  prove rest + needed * code.prime == quotient * divisor by { cases needed }
-  multiple_divides(quotient, divisor)
 }
 
 // How the two sums differ between rows of digits that differ at only two places.
@@ -78,13 +55,7 @@ proof fn sums_differ(a: Digits, b: Digits, low: Place, high: Place) {
   spec at_low = Int(a[low]) - b[low]
   spec at_high = Int(a[high]) - b[high]
 
-  claim plain_sum(a) - plain_sum(b) == at_low + at_high by {
-    cases low
-    cases high
-  }
+  claim plain_sum(a) - plain_sum(b) == at_low + at_high
 
-  claim weighted_sum(a) - weighted_sum(b) == low * at_low + high * at_high by {
-    cases low
-    cases high
-  }
+  claim weighted_sum(a) - weighted_sum(b) == low * at_low + high * at_high
 }

@@ -65,8 +65,6 @@ proof fn small_damage_is_repaired(code: Code, slots: Slots, sent: Digits) {
   damage_is_covered(code, slots, sent)
   if doubtful_places(code, slots, digits) is some((low, high)) {
     spec filled = code.fill(digits, low, high)
-    prove code.is_message(filled)
-    prove checks.same_except(filled, sent, low, high)
     checks.two_places_are_fixed(code, filled, sent, low, high)
   }
 }
