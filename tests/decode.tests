@@ -163,19 +163,23 @@ test "two wrong words are never exact, and seldom give the wrong square" {
     other = (place + 1 + rng.below(4)) % 5
     slips = [place, other].map(at => (at, book.words()[rng.below(book.words().size)]))
     heard = garble(words, slips)
-    match book.decode(heard) {
-      :exact(_) => expect heard == words.join(" ")
-      :repaired(repair) => wrong_squares += Int(repair.square != square)
-      :repeat(_) => {}
-    }
+    outcome = book.decode(heard)
+    expect (outcome is :exact(_)) == (heard == words.join(" "))
+    if outcome is :repaired(repair) and repair.square != square { wrong_squares += 1 }
   }
 
   expect wrong_squares < 200
 }
 
-test "any text gives an outcome" (heard: Text, repeated: Text, location_words: LocationWords) {
+test "any text after some words gives an outcome" (
+  kept: u8,
+  noise: Text,
+  repeated: Text,
+  location_words: LocationWords,
+) {
   book = book_with(location_words)
-  match book.decode(heard, repeated) {
+  words = book.encode(square_at(book, 7)).first_items(kept).join(" ")
+  match book.decode("{words} {noise}", repeated) {
     :exact(square) => expect book.grid.has(square)
     :repaired(repair) => expect book.grid.has(repair.square)
     :repeat(request) => expect request.ask is not :word(number) or 1 <= number <= location_words + 2
