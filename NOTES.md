@@ -1,7 +1,7 @@
 # Notes
 
 ## Open questions
-- **Are two check words enough?** They are the fewest that repair one wrong word or two missed ones, so that is what's sent. But filling two gaps uses both up, and a third, wrong word can then give the wrong square. Such a repair says that it's unchecked, and names a word to confirm. Two wrong words can also, rarely, look like one. A third check word would catch both cases, and make every call one word longer.
+- **Are two check words enough?** They are the fewest that repair one wrong word or two missed ones, so that is what's sent. But filling two gaps uses both up, and a third, wrong word can then give the wrong square. Such a repair says that it's unchecked, and names a word to confirm. Two wrong words can also, rarely, be repaired to the wrong square. A third check word would catch both cases, and make every call one word longer.
 - **Which map?** SPEC.md names no projection or grid. A square is a column and a row of a grid whose size the caller gives, and the caller converts coordinates.
 - **In what form does a crew's hearing arrive?** It's taken to be text, typed or from a speech recognizer. A word's sounds come from the word list, so a spelling that isn't listed is a gap.
 
@@ -12,3 +12,15 @@
 4. If another location fits what was heard as well, none is picked, and the crew is told what to ask for again.
 5. No two words that are read out sound alike.
 6. Nobody is sent to a square that's off the map.
+
+## Other rules
+- Words are separated by whitespace or commas. Case, and punctuation around a word, make no difference.
+- A word that's matched by sound, even a homophone, makes the result a repair. So does an extra word such as "over", or a word that was only got by a repeat.
+- A heard word is matched to a chosen one if it's less than half the separation away. If its pronunciations match different words, it's a gap.
+- A word with a digit, a hyphen or an apostrophe, or with more than 16 sounds, is never chosen. Stress is ignored.
+- Words that come out of order are put back, unless no check word is spare, and then a repeat is asked for.
+- Two different words for one place count as a gap, and one of them has to be right. Three always get a repeat.
+- The word that's asked for is the first that's missing, or else contested, or else matched by sound, or else not yet repeated. A repeated word replaces what was heard for its place.
+- All of the words are asked for if one more couldn't be enough, if each has been repeated in vain, or if clearly heard words give a square that's off the map.
+- Adding to the end of a word list changes no square's words, unless it gives a chosen word another pronunciation. Any other change to the list, the grid or the options may.
+- A grid is refused if it has more squares than an Int holds, or needs more than 65,521 words for each place.
