@@ -44,7 +44,7 @@ confirm word 3
 
 The word list is in the format of the CMU Pronouncing Dictionary, with lines such as `tiger T AY1 G ER0`. Words are chosen from the top, so put the ones that you want to say first, and a whole dictionary after them. A listed word that sounds close to a chosen one counts as that word, and any other word is a gap. Each place in a call has its own words, so a crew needn't know which ones it lost.
 
-The starter list is enough for a million squares in five words, or 100 million in six. Its pronunciations were written by hand, and which sounds count as close is a judgment that hasn't been tried on a real radio.
+The starter list is enough for a million squares in five words, or 60 million in six. Its pronunciations were written by hand, and which sounds count as close is a judgment that hasn't been tried on a real radio.
 
 ## What two check words can't do
 - Two gaps use up both, so a wrong word among the rest can give the wrong square. Such a repair has `is_checked` false, and names a word to confirm.
