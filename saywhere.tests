@@ -1,3 +1,5 @@
+import ./ladder { rung }
+
 fn book_for(columns: Int, rows: Int, location_words: LocationWords = 3) -> Codebook {
   Codebook.new(starter_words, Grid { columns, rows }, Options { location_words })
 }
@@ -35,4 +37,29 @@ test "a setup that can't work is refused" {
   expect book_for(1000, 1000, 1) fails BadSetup.grid_too_large
   expect book_for(1000, 1000, 2) fails BadSetup.too_few_words(Shortage { needed: 4036, found: 550 })
   expect Codebook.new("a AH0\nbe", Grid { columns: 1, rows: 1 }) fails BadLine.no_sounds(2)
+}
+
+test "the separation option decides what's chosen, and what's matched by sound" {
+  separation: Separation = each(1, 2, 4, 5, 6, 9)
+  options = Options { location_words: 1, separation }
+  book = Codebook.new(ladder.list() + starter_words, Grid { columns: 11, rows: 1 }, options)
+  expect book.words()[..3] == [rung(0), rung(separation), rung(2 * separation)]
+
+  // One word is enough to give a square, and no check word is left to correct it.
+  for height in 0..=separation / 2 {
+    expect (book.decode(rung(height)) is :repaired(_)) == (2 * height < separation)
+  }
+}
+
+test "a list needs just enough words for the grid" {
+  grid = Grid { columns: 11, rows: 1 }
+  options = Options { location_words: 1, separation: 1 }
+  book = Codebook.new(ladder.list(), grid, options)
+  expect book.words().size == 33
+
+  one_short = ladder.list().lines()[..32].join("\n")
+  expect Codebook.new(one_short, grid, options) fails BadSetup.too_few_words(Shortage {
+    needed: 33,
+    found: 32,
+  })
 }

@@ -1,3 +1,4 @@
+import ./ladder { rung, top_rung }
 import ./plain_distance { distance }
 
 const starter: [u8] = embed "starter_words.txt"
@@ -64,5 +65,24 @@ test "a listed word is matched exactly when one chosen word is near it" {
     near = vocabulary.words.filter(chosen => apart(list, word, chosen) <= 2)
     matched = vocabulary.recognize(word).map(found => vocabulary.words[found.id])
     if near.size == 1 { expect matched == near[0] } else { expect matched is none }
+  }
+}
+
+test "the ladder's rungs are as far apart as it says" {
+  list = word_list.parse(ladder.list())
+  for high in 0..=top_rung {
+    for low in 0..=high { expect apart(list, rung(low), rung(high)) == high - low }
+  }
+}
+
+test "at every separation, a word is matched just when it's less than half of that away" {
+  for separation in 1..=max_distance {
+    vocabulary = Vocabulary.choose(word_list.parse(ladder.list()), 99, separation)
+    chosen = List.filled_by(top_rung / separation + 1, id => id * separation)
+    expect vocabulary.words == chosen.map(height => rung(height))
+    for height in 0..=top_rung {
+      nearest = chosen.find_where(each => 2 * (each - height).abs() < separation)
+      expect vocabulary.recognize(rung(height)).map(found => found.id) == nearest
+    }
   }
 }
