@@ -1,5 +1,7 @@
 // Splits what a crew heard into words, and works out which digit each one stands for.
 
+import unicode
+
 import ./checks { Code, Digit, Digits, Place }
 import ./vocabulary { Vocabulary }
 import ./word_list
@@ -9,12 +11,10 @@ pub data Guess { place: Place, digit: Digit, is_by_sound: Bool }
 // A word that isn't recognized has no guess, and a "?" has no spelling either.
 pub data Heard { spelling: Text, guess: Guess? }
 
-const separators = ascii_set(" \t\r\n,")
-
 // A "?" is kept, since it shows where a word was lost. Other punctuation by itself is skipped.
 pub fn hear(text: Str, vocabulary: Vocabulary, code: Code) -> List<Heard> {
   var heard = List<Heard>()
-  for word in text.split_in(separators) {
+  for word in unicode.split_where(text, c => c.is_space() or c == ',') {
     spelling = word_list.spelling(word)
     if spelling.is_empty() and not word.has('?') { continue }
     guess = vocabulary.recognize(spelling).map(found => Guess {

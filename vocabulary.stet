@@ -37,7 +37,7 @@ pub fn Vocabulary.choose(take list: WordList, count: Int, separation: Separation
 
 // People write down a word with a digit, a hyphen or an apostrophe in too many ways.
 fn can_be_read_out(word: Str, pronunciations: [List<Sound>]) -> Bool {
-  word.bytes.all(byte => byte.is_letter() or byte >= 128)
+  word.chars.all(c => word_list.is_letter(c))
     and pronunciations.all(each => each.size <= max_sounds)
 }
 

@@ -29,6 +29,23 @@ fn small(count: Int, separation: Separation) -> Vocabulary {
 expect small(2, 1).words == ["night", "might"]
 expect small(99, 4).words == ["night", "bass", "tiger", "title", "lemon"]
 
+fn is_chosen(word: Str, said: Str = "T AY G ER") -> Bool {
+  Vocabulary.choose(word_list.parse("{word} {said}"), 1, 5).words.size == 1
+}
+
+test "a word with a digit, a hyphen, an apostrophe or a separator is never chosen" {
+  word = each("b2b", "4th", "mp3", "x-ray", "don't", "a.m", "a,b", "a?b", "a_b")
+  expect not is_chosen(word)
+}
+
+test "nor is one that has those in a typesetter's form" {
+  expect not is_chosen(each("don’t", "donʼt", "x‑ray", "x–ray", "m²", "a٣", "a\u{a0}b"))
+}
+
+expect is_chosen(each("tiger", "éclair", "e\u{301}clair", "тигр"))
+expect is_chosen("long", "L ".repeat(16))
+expect not is_chosen("long", "L ".repeat(17))
+
 test "a word is recognized by its spelling, or by its sound" {
   vocabulary = small(3, 4)
   expect vocabulary.recognize("tiger") == Match { id: 2, is_by_sound: false }

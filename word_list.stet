@@ -51,10 +51,24 @@ fn without_variant(head: Str) -> Str {
   if rest?.strip_suffix(")") is some(number) and number.to_u64() is not none { word } else { head }
 }
 
-const punctuation = ascii_set_where(c => not c.is_letter() and not c.is_digit())
+const ascii_punctuation = ascii_set_where(c => not c.is_letter() and not c.is_digit())
 
 // Returns a word as it's looked up: in lower case, and without the punctuation around it.
 pub fn spelling(word: Str) -> Text {
-  trimmed = word.trim_chars(punctuation)
-  if trimmed.is_ascii() { trimmed.lower_ascii() } else { unicode.lower(trimmed) }
+  if word.is_ascii() { return word.trim_chars(ascii_punctuation).lower_ascii() }
+  unicode.lower(unicode.trim_where(word, c => not is_letter(c) and not is_digit(c)))
+}
+
+// An accent that's written after its letter counts. A modifier letter, such as the apostrophe in
+// "donʼt", doesn't.
+pub fn is_letter(c: Char) -> Bool {
+  match unicode.category(c) {
+    :uppercase_letter | :lowercase_letter | :titlecase_letter | :other_letter => true
+    :nonspacing_mark | :spacing_mark => true
+    else => false
+  }
+}
+
+fn is_digit(c: Char) -> Bool {
+  unicode.category(c) is :decimal_number | :letter_number | :other_number
 }

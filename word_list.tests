@@ -26,6 +26,10 @@ expect spelling("\"Tiger!\"") == "tiger"
 expect spelling("X-ray.") == "x-ray"
 expect spelling("ÉCLAIR") == "éclair"
 expect spelling("???") == ""
+expect spelling("(“Tiger…”)") == "tiger"
+expect spelling("«CAFE\u{301}»") == "cafe\u{301}"
+expect spelling("“4th”") == "4th"
+expect spelling("—") == ""
 
 const scraps: List<Text> = [
   "\nbe B ", "\n? ", "\n", "IY1 ", "T ", "(2)", "(", "# ", ";;;", "É", " ",

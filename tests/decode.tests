@@ -39,6 +39,20 @@ test "the corners of the largest starter grids come back exactly" {
   expect book.decode(book.encode(square).join(", ").upper_ascii()) == :exact(square)
 }
 
+test "any whitespace, or a comma, separates words" {
+  book = book_with(3)
+  square = square_at(book, 7)
+  for between in ["\t", "\r", "\n", "\r\n", ",", " , ", "\u{b}", "\u{c}", "\u{a0}", "\u{2028}"] {
+    expect book.decode(book.encode(square).join(between)) == :exact(square)
+  }
+}
+
+// A phone's keyboard and a speech recognizer both write these.
+test "curly quotes, dashes and dots make no difference" {
+  heard = "“Tiger — lemon… pencil ‘rabbit’ guitar”"
+  expect book_for(1000, 1000).decode(heard) == :exact(Square { column: 0, row: 0 })
+}
+
 test "any one wrong word is repaired and named" (seed: u64, location_words: LocationWords, at: u8) {
   book = book_with(location_words)
   square = square_at(book, seed)
