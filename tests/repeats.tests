@@ -1,6 +1,6 @@
 // Which word is asked for, and what comes of hearing it again.
 
-import saywhere { Ask, Codebook, Square }
+import saywhere { Ask, Codebook, Request, Square }
 
 import ./helpers { book_for, garble, repair_of, square_at }
 
@@ -21,6 +21,24 @@ test "the word that's most in doubt is asked for" {
   expect big_book().decode(heard) is :repeat(request) and request.ask == ask
 }
 
+test "a contested place is asked for before an earlier one that was matched by sound" {
+  heard = "tighter dolphin pencil magnet rabbit guitar"
+  expect big_book().decode(heard) is :repeat(request) and request.ask == :word(4)
+}
+
+test "a word that was heard both clearly and by sound counts as clear" {
+  both = each("rabbit rapid", "rapid rabbit")
+  expect repair_of(big_book().decode("tiger lemon pencil {both} guitar")).confirm is none
+  heard = "walnut dolphin pencil {both} guitar"
+  expect big_book().decode(heard) is :repeat(request) and request.ask == :word(1)
+}
+
+test "the newest repeat of a place wins" {
+  book = big_book()
+  expect repair_of(book.decode("tiger pencil", "dolphin lemon")).square == origin
+  expect repair_of(book.decode("tiger pencil", "lemon dolphin")).square != origin
+}
+
 test "a repair names the word to confirm" {
   book = big_book()
   expect repair_of(book.decode("tiger lemon pencil")).confirm == 4
@@ -33,6 +51,12 @@ test "a square that needed a repeat is still marked as repaired" {
   repair = repair_of(big_book().decode("tiger ? ? rabbit ?", "lemon pencil guitar"))
   expect repair.square == origin and repair.is_checked and repair.confirm is none
   expect repair.changes.map(change => change.number) == [2, 3, 5]
+}
+
+test "no repeat makes a damaged call exact" {
+  heard = each("", "tiger ? pencil rabbit guitar", "tighter lemon pencil rabbit guitar")
+  repeated = each("tiger lemon pencil rabbit guitar", "tiger lemon pencil", "krrsh")
+  expect big_book().decode(heard, repeated) is not :exact(_)
 }
 
 test "confirming an unchecked repair exposes a wrong word" {
@@ -57,6 +81,13 @@ test "once every word has been repeated in vain, all are asked for" {
 test "clear words for a square that's off the map are all asked for" {
   heard = book_for(10, 11).encode(Square { column: 0, row: 10 }).join(" ")
   expect book_for(10, 10).decode(heard) is :repeat(request) and request.ask == :all
+}
+
+test "a gap among the words for a square that's off the map is asked for alone" {
+  words = book_for(10, 11).encode(Square { column: 0, row: 10 })
+  place = each(0..5)
+  expect book_for(10, 10).decode(garble(words, [(place, "?")]))
+    == :repeat(Request { ask: :word(place + 1), reason: :off_the_map })
 }
 
 test "answering each request settles a wrong and a missed word" (

@@ -1,0 +1,122 @@
+// Compares `decode` with a plain reading of NOTES.md, which searches every square and knows nothing
+// of check words. The calls have four words, and their places are always heard in order.
+
+import random
+import saywhere { Ask, Codebook, Grid, Options, Outcome, Reason, Request, Square }
+
+import ./helpers { square_at }
+
+// A word that a crew heard, as the chosen word that it stands for.
+data Said { word: Text, is_by_sound: Bool }
+
+// What was heard for one place, at first and in repeats.
+data Hearing { first: List<Said>, repeats: List<Said> }
+
+// From most in doubt to least.
+type Doubt = missing | contested | by_sound | clear | repeated
+
+// Each word gets a homophone, which is spelled with "ish" on the end.
+fn book_of(rows: Int) -> Codebook {
+  var list = copy saywhere.starter_words
+  for line in saywhere.starter_words.lines()[..80] {
+    if line.cut(' ') is (word, some(sounds)) { list.add("{word}ish {sounds}\n") }
+  }
+
+  Codebook.new(list, Grid { columns: 11, rows }, Options { location_words: 2 })
+}
+
+fn text_of(said: [Said]) -> Text {
+  said.map(each => if each.is_by_sound { "{each.word}ish" } else { each.word }).join(" ")
+}
+
+fn Hearing.words(self) -> List<Text> {
+  if @repeats.last() is some(newest) { return [newest.word] }
+  Set.of(@first.map(said => said.word)).keys()
+}
+
+fn Hearing.doubt(self) -> Doubt {
+  if not @repeats.is_empty() { return :repeated }
+  if @first.is_empty() { return :missing }
+  if @words().size > 1 { return :contested }
+  if @first.all(said => said.is_by_sound) { :by_sound } else { :clear }
+}
+
+// Returns the number of the first word with the first of these doubts that any has.
+fn first_with(places: [Hearing], doubts: [Doubt]) -> Int? {
+  for doubt in doubts {
+    if places.find_where(place => place.doubt() == doubt) is some(at) { return at + 1 }
+  }
+
+  none
+}
+
+fn request(places: [Hearing], doubts: [Doubt], reason: Reason) -> Outcome {
+  :repeat(Request { ask: first_with(places, doubts).map(n => Ask.word(n)) else Ask.all, reason })
+}
+
+// `calls` has the words for every number that two words can give, and the map has the first 99.
+fn check(book: Codebook, calls: [List<Text>], places: [Hearing]) {
+  heard = text_of(places.flat_map(place => place.first))
+  outcome = book.decode(heard, text_of(places.flat_map(place => place.repeats)))
+
+  counted = places.flat_map(place => place.words())
+  missing = places.count(place => place.doubt() == :missing)
+  if missing > 2 {
+    expect outcome == request(places, if missing == 3 { [:missing] } else { [] }, :too_few_words)
+    return
+  }
+
+  fits = calls.map(call => call.count(word => counted.has(word)))
+  best = fits.find_max_by(fit => fit) else panic("no calls")
+  lost = 4 - fits[best]
+  stray = counted.size - fits[best]
+  if lost + stray > 2 or places.any(place => place.words().size > 2) {
+    expect outcome == request(places, [:missing, :contested, :by_sound, :clear], :words_disagree)
+    return
+  }
+
+  expect fits.count(fit => fit == fits[best]) == 1
+  square = Square { column: best % 11, row: best / 11 }
+  if best >= 99 {
+    expect outcome == request(places, [:missing, :contested, :by_sound], :off_the_map)
+  } else if heard == calls[best].join(" ") {
+    expect outcome == :exact(square)
+  } else {
+    unheard = calls[best].find_where(word => not counted.has(word)).map(at => at + 1)
+    expect outcome is :repaired(repair)
+      and repair.square == square
+      and repair.words == calls[best]
+      and repair.is_checked == (lost < 2)
+      and repair.confirm == (unheard else first_with(places, [:contested, :by_sound]))
+  }
+}
+
+// Most words are right, so that each outcome is common.
+fn some_words(edit rng: random.Rng, count: Int, right: Str, others: [Text]) -> List<Said> {
+  List.filled_by(count, _ => Said {
+    word: if rng.below(4) == 0 { others[rng.below(others.size)] } else { right },
+    is_by_sound: rng.below(6) == 0,
+  })
+}
+
+test "what's picked, or asked for, agrees with a search of the map" (seed: u64) {
+  book = book_of(9)
+  whole = book_of(11)
+  calls = List.filled_by(121, number => whole.encode(square_at(whole, u64(number))))
+  choices = List.filled_by(4, place => calls.map(call => call[place]))
+
+  var rng = random.new(seed)
+  for _ in 0..100 {
+    sent = calls[rng.below(calls.size)]
+    (gaps, repeats) = (rng.below(6), rng.below(6))
+    var places = List<Hearing>()
+    for place, word in sent {
+      times = if rng.below(10) < gaps { 0 } else { [1, 1, 1, 1, 1, 2, 2, 3][rng.below(8)] }
+      again = if 1 + rng.below(4) < repeats { 1 + rng.below(2) } else { 0 }
+      first = some_words(edit rng, times, word, choices[place])
+      places.push(Hearing { first, repeats: some_words(edit rng, again, word, choices[place]) })
+    }
+
+    check(book, calls, places)
+  }
+}
