@@ -41,6 +41,16 @@ pub spec fn Code.is_message(self, d: Digits) -> Bool {
     and weighted_sum(d) % @prime == 0
 }
 
+// The number that a message stands for: its digits before the check digits, in base `prime`.
+pub spec fn Code.value(self, d: Digits) -> Int { @followed_by(0, d[..@size - check_digits]) }
+
+// The number that's written as `start`, with these digits after it.
+pub spec fn Code.followed_by(self, start: Int, digits: [Digit]) -> Int {
+  claim if start >= 0 { result >= start }
+
+  if digits.size == 0 { start } else { @followed_by(start * @prime + digits[0], digits[1..]) }
+}
+
 pub spec fn same_except(a: Digits, b: Digits, i: Int, j: Int) -> Bool {
   every place in 0..max_size { place == i or place == j or a[place] == b[place] }
 }
@@ -79,9 +89,12 @@ pub fn Code.encode(self, number: Int) -> Digits {
   require number >= 0
 
   claim @is_message(result)
+  claim @value(result) == number
 
   var digits: Digits = [0; max_size], rest = number
   for place in reverse 0..@size - check_digits {
+    invariant rest >= 0 and @followed_by(rest, digits[place..@size - check_digits]) == number
+
     digits[place] = u16(rest % @prime)
     rest /= @prime
   }
@@ -92,8 +105,17 @@ pub fn Code.encode(self, number: Int) -> Digits {
 
 // Returns the number that a message stands for, or none if it's too large for an Int.
 pub fn Code.number(self, digits: Digits) -> Int? {
+  claim if result is some(number) {
+    number == @value(digits)
+  } else {
+    @value(digits) > Int.max_value()
+  }
+
   var number = 0
-  for digit in digits[..@size - check_digits] {
+  for at, digit in digits[..@size - check_digits] {
+    invariant number >= 0
+      and @followed_by(number, digits[at..@size - check_digits]) == @value(digits)
+
     number = try (try number.checked_mul(@prime)).checked_add(digit)
   }
 
@@ -184,6 +206,17 @@ pub proof fn two_places_are_fixed(code: Code, a: Digits, b: Digits, low: Place, 
   sums_differ(a, b, low, high)
   prove at_low + at_high == plain * code.prime
   product_is_not_a_multiple(code, high - low, at_high, weighted - low * plain)
+}
+
+// No two messages stand for the same number.
+pub proof fn value_fixes_message(code: Code, a: Digits, b: Digits) {
+  require code.is_message(a), code.is_message(b), code.value(a) == code.value(b)
+
+  claim a == b
+
+  spec count = code.size - check_digits
+  numerals_are_unique(code, 0, a[..count], 0, b[..count])
+  two_places_are_fixed(code, a, b, count, count + 1)
 }
 
 // The sums point to a digit that's wrong, and to no other.

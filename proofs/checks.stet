@@ -59,3 +59,20 @@ proof fn sums_differ(a: Digits, b: Digits, low: Place, high: Place) {
 
   claim weighted_sum(a) - weighted_sum(b) == low * at_low + high * at_high
 }
+
+proof fn numerals_are_unique(code: Code, a: Int, after_a: [Digit], b: Int, after_b: [Digit]) {
+  require after_a.size == after_b.size, code.followed_by(a, after_a) == code.followed_by(b, after_b)
+  require every digit in after_a { digit < code.prime }
+  require every digit in after_b { digit < code.prime }
+  require a >= 0, b >= 0
+
+  claim a == b and after_a == after_b
+
+  if after_a.size > 0 {
+    spec next_a = a * code.prime + after_a[0]
+    spec next_b = b * code.prime + after_b[0]
+    numerals_are_unique(code, next_a, after_a[1..], next_b, after_b[1..])
+    index_splits(a, after_a[0], code.prime)
+    index_splits(b, after_b[0], code.prime)
+  }
+}
