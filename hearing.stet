@@ -11,8 +11,35 @@ pub data Guess { place: Place, digit: Digit, is_by_sound: Bool }
 // A word that isn't recognized has no guess, and a "?" has no spelling either.
 pub data Heard { spelling: Text, guess: Guess? }
 
+// Whether there's a word for each digit of each place, and no more.
+pub spec fn fits(vocabulary: Vocabulary, code: Code) -> Bool {
+  vocabulary.words.size == code.prime * code.size
+}
+
+pub spec fn Heard.stands_for(self, place: Int, digit: Int) -> Bool {
+  @guess is some(guess) and guess.place == place and guess.digit == digit
+}
+
+pub spec fn are_in_range(heard: [Heard], code: Code) -> Bool {
+  every each in heard {
+    if each.guess is some(guess) { guess.place < code.size and guess.digit < code.prime }
+  }
+}
+
 // A "?" is kept, since it shows where a word was lost. Other punctuation by itself is skipped.
 pub fn hear(text: Str, vocabulary: Vocabulary, code: Code) -> List<Heard> {
+  claim if fits(vocabulary, code) { are_in_range(result, code) }
+  claim if text == "" { result.is_empty() }
+
+  // A chosen word is always taken for itself.
+  claim if fits(vocabulary, code) {
+    every each in result {
+      every id, word in vocabulary.words {
+        if each.spelling == word { each.stands_for(id % code.size, id / code.size) }
+      }
+    }
+  }
+
   var heard = List<Heard>()
   for word in unicode.split_where(text, c => c.is_space() or c == ',') {
     spelling = word_list.spelling(word)

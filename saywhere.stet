@@ -63,11 +63,18 @@ OffTheMap is Shown {
 
 // The words for one grid. Both ends of a call need the same word list, grid and options.
 pub type Codebook { pub readonly grid: Grid, code: Code, vocabulary: Vocabulary }
+  claim hearing.fits(@vocabulary, @code)
 
 // Takes a list in the format of the CMU Pronouncing Dictionary. Words are chosen from the top, so
 // put the ones that you prefer first. The rest help to match what a crew mishears.
 pub fn Codebook.new(words: Str, grid: Grid, options: Options = Options {}) -> Codebook
     fails BadSetup | word_list.BadLine {
+  claim if succeeds {
+    result.grid == grid and result.vocabulary.separation == options.separation
+  }
+
+  claim if succeeds { result.code.size == options.location_words + check_digits }
+
   if grid.columns < 1 or grid.rows < 1 { fail BadSetup.empty_grid }
   squares = grid.columns.checked_mul(grid.rows) else fail BadSetup.grid_too_large
   size = options.location_words + check_digits

@@ -21,12 +21,24 @@ type Shelf { rows: List<[Sound; lanes]> = [], ids: List<Int> = [] }
 // The shelves are indexed by length.
 pub type SoundIndex { shelves: List<Shelf> }
 
+pub spec fn SoundIndex.has_ids_below(self, count: Int) -> Bool {
+  every shelf in @shelves {
+    every id in shelf.ids { 0 <= id < count }
+  }
+}
+
 pub fn SoundIndex.new() -> SoundIndex {
+  claim result.has_ids_below(0)
+
   SoundIndex { shelves: List.filled(max_sounds + 1, Shelf {}) }
 }
 
 pub fn SoundIndex.add(edit self, pronunciation: [Sound], id: Int) {
   require 1 <= pronunciation.size <= max_sounds
+
+  claim every count: Int {
+    if (old self).has_ids_below(count) and 0 <= id < count { @has_ids_below(count) }
+  }
 
   edit shelf = @shelves[pronunciation.size]
   lane = shelf.ids.size % lanes
@@ -38,6 +50,10 @@ pub fn SoundIndex.add(edit self, pronunciation: [Sound], id: Int) {
 
 // Returns the id of some pronunciation that's at most `limit` from the query, if there is one.
 pub fn SoundIndex.find_within(self, query: [Sound], limit: Distance) -> Int? {
+  claim if result is some(id) {
+    any shelf in @shelves { shelf.ids.has(id) }
+  }
+
   // A match is likeliest at the same length, and each sound of difference costs an edit.
   for step in 0..=2 * (limit / edit_cost) {
     length = if step % 2 == 0 { query.size + step / 2 } else { query.size - (step + 1) / 2 }
@@ -50,6 +66,8 @@ pub fn SoundIndex.find_within(self, query: [Sound], limit: Distance) -> Int? {
 
 simd fn search(shelf: Shelf, length: Int, query: [Sound], limit: Distance) -> Int? {
   require 1 <= length <= max_sounds, (length - query.size).abs() <= limit / edit_cost
+
+  claim if result is some(id) { shelf.ids.has(id) }
 
   // A path that strays further than this from the table's main diagonal costs too much.
   band = limit / edit_cost

@@ -13,21 +13,38 @@ pub type Vocabulary {
   ids: Map<Text, Int>,
   index: SoundIndex,
   list: WordList,
-  separation: Separation,
+  pub readonly separation: Separation,
 }
+  // Each chosen word is found by its spelling, so none is chosen twice.
+  claim every id, word in @words { word != "" and @ids.get(word) == id }
+  claim every word, id in @ids { 0 <= id < @words.size and @words[id] == word }
+  claim @index.has_ids_below(@words.size)
 
 pub data Match { id: Int, is_by_sound: Bool }
 
 // Goes down the list, and keeps each word that's far enough from all that were kept before it,
 // until it has `count` of them or the list ends.
 pub fn Vocabulary.choose(take list: WordList, count: Int, separation: Separation) -> Vocabulary {
+  proved require not list.has("")
+
+  claim result.words.size <= max(count, 0) and result.separation == separation
+
   var words = List<Text>(), ids = Map<Text, Int>(), index = SoundIndex.new()
   for word, pronunciations in list {
+    invariant words.size <= max(count, 0) and index.has_ids_below(words.size)
+    invariant every id, kept in words { kept != "" and ids.get(kept) == id and not _rest.has(kept) }
+    invariant every kept, id in ids { 0 <= id < words.size and words[id] == kept }
+
     if words.size >= count { break }
     if not can_be_read_out(word, pronunciations) { continue }
     if pronunciations.any(each => index.find_within(each, separation - 1) is not none) { continue }
 
-    for each in pronunciations { index.add(each, words.size) }
+    for each in pronunciations {
+      invariant index.has_ids_below(words.size + 1)
+
+      index.add(each, words.size)
+    }
+
     ids[word] = words.size
     words.push(word)
   }
@@ -43,6 +60,14 @@ fn can_be_read_out(word: Str, pronunciations: [List<Sound>]) -> Bool {
 
 // Returns the chosen word that has this spelling, or else the only one that sounds like it.
 pub fn Vocabulary.recognize(self, spelling: Str) -> Match? {
+  claim every id, word in @words {
+    if word == spelling { result == Match { id, is_by_sound: false } }
+  }
+
+  claim if result is some(found) {
+    0 <= found.id < @words.size and found.is_by_sound == (@words[found.id] != spelling)
+  }
+
   if @ids.get(spelling) is some(id) { return Match { id, is_by_sound: false } }
 
   // No pronunciation is within less than half the separation of two chosen words. But a word that's
@@ -50,6 +75,8 @@ pub fn Vocabulary.recognize(self, spelling: Str) -> Match? {
   radius = (@separation - 1) / 2
   var found: Int? = none
   for pronunciation in try @list.get(spelling) {
+    invariant if found is some(near) { 0 <= near < @words.size }
+
     id = @index.find_within(pronunciation, radius) else continue
     if found is some(other) and other != id { return none }
     found = id

@@ -24,6 +24,8 @@ BadLine is Shown {
 pub type WordList = Map<Text, List<List<Sound>>>
 
 pub fn parse(text: Str) -> WordList fails BadLine {
+  claim if succeeds { not result.has("") }
+
   var list = Map<Text, List<List<Sound>>>()
   for index, line in text.trim_prefix("\u{feff}").lines() {
     var fields = line.words()
