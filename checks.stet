@@ -41,6 +41,9 @@ pub spec fn Code.is_message(self, d: Digits) -> Bool {
     and weighted_sum(d) % @prime == 0
 }
 
+// How many messages there are.
+pub spec fn Code.capacity(self) -> Int { @prime.power(@size - check_digits) }
+
 // The number that a message stands for: its digits before the check digits, in base `prime`.
 pub spec fn Code.value(self, d: Digits) -> Int { @followed_by(0, d[..@size - check_digits]) }
 
@@ -63,6 +66,8 @@ pub spec fn Code.explains(self, d: Digits, place: Int) -> Bool {
 // Returns the code with the smallest prime that has at least `count` messages of this size, or none
 // if max_prime is too small.
 pub fn Code.smallest(count: Int, size: MessageSize) -> Code? {
+  claim if result is some(code) { code.size == size and count <= code.capacity() }
+
   for prime in min_prime..=max_prime {
     // A power that overflows is more than any count.
     is_enough = match prime.checked_pow(size - check_digits) {
@@ -87,13 +92,16 @@ fn is_prime(n: Prime) -> Bool {
 // Writes a number in base `prime`, highest digit first, and adds the check digits.
 pub fn Code.encode(self, number: Int) -> Digits {
   require number >= 0
+  proved require number < @capacity()
 
+  claim never panics
   claim @is_message(result)
   claim @value(result) == number
 
   var digits: Digits = [0; max_size], rest = number
   for place in reverse 0..@size - check_digits {
-    invariant rest >= 0 and @followed_by(rest, digits[place..@size - check_digits]) == number
+    invariant 0 <= rest < @prime.power(place)
+    invariant @followed_by(rest, digits[place..@size - check_digits]) == number
 
     digits[place] = u16(rest % @prime)
     rest /= @prime

@@ -6,6 +6,8 @@
 
 pub module
 
+part proofs/saywhere
+
 import ./changes
 import ./checks { Code, Digits, check_digits, max_size }
 import ./hearing
@@ -64,6 +66,7 @@ OffTheMap is Shown {
 // The words for one grid. Both ends of a call need the same word list, grid and options.
 pub type Codebook { pub readonly grid: Grid, code: Code, vocabulary: Vocabulary }
   claim hearing.fits(@vocabulary, @code)
+  claim @grid.columns >= 1 and @grid.columns * @grid.rows <= min(@code.capacity(), Int.max_value())
 
 // Takes a list in the format of the CMU Pronouncing Dictionary. Words are chosen from the top, so
 // put the ones that you prefer first. The rest help to match what a crew mishears.
@@ -92,10 +95,11 @@ pub fn Codebook.words(self) -> [Text] { @vocabulary.words }
 
 // Returns the words to read out for a square.
 pub fn Codebook.encode(self, square: Square) -> List<Text> fails OffTheMap {
+  claim never panics
   claim fails == not @grid.has(square)
 
   if not @grid.has(square) { fail OffTheMap { square } }
-  hearing.spell(@code.encode(square.row * @grid.columns + square.column), @vocabulary, @code)
+  hearing.spell(@digits_of(square), @vocabulary, @code)
 }
 
 // A square comes bare only when every word was heard just as it's read out.
@@ -150,6 +154,7 @@ Request is Shown {
 pub fn Codebook.decode(self, heard: Str, repeated: Str = "") -> Outcome {
   claim if result is :exact(square) { @grid.has(square) }
   claim if result is :repaired(repair) { @grid.has(repair.square) }
+  claim if result is :repaired(repair) { repair.words == @encode(repair.square) }
   claim if result is :repaired(repair) {
     every place, word in repair.words {
       changes.is_heard_or_named(
@@ -172,6 +177,7 @@ pub fn Codebook.decode(self, heard: Str, repeated: Str = "") -> Outcome {
   if short_by == 1 { return ask_again(tally, :too_few_words) }
   digits = solver.solve(@code, tally.slots) else return ask_again(tally, :words_disagree)
   square = @square_of(digits) else return ask_again(tally, :off_the_map)
+  proof message_of_square(self, digits, square)
 
   words = hearing.spell(digits, @vocabulary, @code)
   differences = changes.compare(first, words, digits)
@@ -203,6 +209,14 @@ fn ask_again(tally: Tally, reason: Reason) -> Outcome {
   }
 
   :repeat(Request { ask, reason })
+}
+
+fn Codebook.digits_of(self, square: Square) -> Digits {
+  proved require @grid.has(square)
+
+  claim never panics
+
+  @code.encode(square.row * @grid.columns + square.column)
 }
 
 fn Codebook.square_of(self, digits: Digits) -> Square? {

@@ -11,6 +11,10 @@ pub type Slots = [Slot; max_size]
 
 // The places past the end of a message are known to hold zeros.
 pub fn empty_slots(code: Code) -> Slots {
+  claim every place in 0..max_size {
+    result[place] == if place < code.size { Slot.empty } else { Slot.one(0) }
+  }
+
   var slots = [Slot.one(0); max_size]
   for place in 0..code.size { slots[place] = :empty }
   slots

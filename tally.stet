@@ -1,18 +1,56 @@
 // Gathers the words heard for each place of a message, and finds the place that's most in doubt.
 
-import ./checks { Code, Digits, MessageSize, Place, max_size }
+part proofs/tally
+
+import ./checks { Code, Digit, Digits, MessageSize, Place, max_size }
 import ./hearing { Heard }
-import ./solver { Slots }
+import ./solver { Slot, Slots }
 
 // How far what was heard for a place can be relied on, from least to most.
 pub type Trust = missing | contested | by_sound | by_spelling | repeated
 
 pub type Tally { pub readonly slots: Slots, trust: [Trust; max_size], size: MessageSize }
 
-// A repeated word replaces whatever was heard for its place before.
+// Whether a digit counts as heard for a place. The newest repeat replaces all that came before it.
+pub spec fn counts(heard: [Heard], repeated: [Heard], place: Int, digit: Int) -> Bool {
+  newest = repeated.last() else return any each in heard { each.stands_for(place, digit) }
+  if newest.guess is some(guess) and guess.place == place { return guess.digit == digit }
+  counts(heard, repeated[..repeated.size - 1], place, digit)
+}
+
+// Whether a slot has just the digits that count, or is `many` because more than two do.
+pub spec fn holds(slot: Slot, heard: [Heard], repeated: [Heard], place: Int) -> Bool {
+  if slot is :many {
+    return any a: Digit {
+      any b: Digit {
+        any c: Digit {
+          a != b
+            and a != c
+            and b != c
+            and counts(heard, repeated, place, a)
+            and counts(heard, repeated, place, b)
+            and counts(heard, repeated, place, c)
+        }
+      }
+    }
+  }
+
+  (slot is not :two(a, b) or a != b)
+    and every digit: Digit { slot.has(digit) == counts(heard, repeated, place, digit) }
+}
+
 pub fn Tally.new(code: Code, heard: [Heard], repeated: [Heard]) -> Tally {
+  proved require hearing.are_in_range(heard, code), hearing.are_in_range(repeated, code)
+
+  claim result.size == code.size and solver.are_in_range(code, result.slots)
+  claim every place in 0..code.size { holds(result.slots[place], heard, repeated, place) }
+
   var slots = solver.empty_slots(code), trust = [Trust.missing; max_size]
-  for each in heard {
+  for at, each in heard {
+    invariant solver.are_in_range(code, slots)
+    invariant every place in 0..code.size { holds(slots[place], heard[..at], [], place) }
+
+    proof one_more_heard(heard, at, slots, code.size)
     guess = each.guess else continue
     place = guess.place
     slots[place] = slots[place].adding(guess.digit)
@@ -23,7 +61,11 @@ pub fn Tally.new(code: Code, heard: [Heard], repeated: [Heard]) -> Tally {
     }
   }
 
-  for each in repeated {
+  for at, each in repeated {
+    invariant solver.are_in_range(code, slots)
+    invariant every place in 0..code.size { holds(slots[place], heard, repeated[..at], place) }
+
+    proof one_more_repeated(heard, repeated, at)
     guess = each.guess else continue
     slots[guess.place] = :one(guess.digit)
     trust[guess.place] = :repeated
