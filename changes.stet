@@ -1,5 +1,7 @@
 // Lines up what was heard with the words of a location, and names each difference.
 
+part proofs/changes
+
 import ./checks { Digits, max_size }
 import ./hearing { Heard }
 
@@ -31,16 +33,84 @@ pub spec fn is_heard_or_named(heard: [Heard], changes: [Change], number: Int, wo
     or any change in changes { change.number == number and change.word == word }
 }
 
+pub spec fn names(changes: [Change], place: Int) -> Bool {
+  any change in changes { change.number == place + 1 }
+}
+
+// Whether the words that no change names were heard just as they're spelled, and in their order.
+pub spec fn others_are_in_order(changes: [Change], heard: [Heard], words: [Text]) -> Bool {
+  every high in 0..words.size {
+    every low in 0..high {
+      names(changes, low) or names(changes, high) or any later in 0..heard.size {
+        heard[later].spelling == words[high]
+          and any at in 0..later { heard[at].spelling == words[low] }
+      }
+    }
+  }
+}
+
+// Whether the word that a change names really had that mishap.
+pub spec fn is_true(change: Change, heard: [Heard], words: [Text], digits: Digits) -> Bool {
+  place = change.number - 1
+  if not (0 <= place < min(words.size, max_size)) or change.word != words[place] { return false }
+
+  match change.mishap {
+    :missed | :unknown(_) | :wrong(_) => every each in heard { not each.is_for(place, digits) }
+    :sounded_alike(spelling) => spelling != change.word
+      and any each in heard { each.spelling == spelling and each.is_for(place, digits) }
+    :out_of_order(_) => any later in 0..heard.size {
+      (any before in 0..place { heard[later].is_for(before, digits) })
+        and any at in 0..later { heard[at].is_for(place, digits) }
+    }
+  }
+}
+
 pub fn compare(heard: [Heard], words: [Text], digits: Digits) -> Differences {
   require words.size <= max_size
+  proved require not words.has("")
+  proved require every each in heard {
+    if each.guess is some(guess) { guess.place < words.size }
+  }
 
   claim every place, word in words { is_heard_or_named(heard, result.changes, place + 1, word) }
+  claim others_are_in_order(result.changes, heard, words)
+  claim every change in result.changes { is_true(change, heard, words, digits) }
+  claim if result.changes.is_empty() and result.ignored.is_empty() {
+    hearing.without_marks(heard) == words
+  }
+
+  // The rest say just which words are named, and that none is ignored without reason.
+  spec found_at = find_sources(heard, digits)
+
+  claim every place in 0..words.size {
+    names(result.changes, place) == not is_intact(heard, words[place], found_at, place)
+  }
+
+  claim if every at in 0..heard.size { found_at.has(at) } { result.ignored.is_empty() }
 
   var sources = find_sources(heard, digits), changes = List<Change>()
 
   // This is just past the furthest heard word that's been lined up so far.
   var next = 0
   for place, word in words {
+    invariant every p in 0..max_size {
+      if p >= place or found_at[p] is not none or changes.is_empty() { sources[p] == found_at[p] }
+    }
+
+    invariant every p in 0..max_size {
+      if found_at[p] is some(at) { (at < next) == (p < place or follows(found_at, at, place)) }
+    }
+
+    invariant every p in 0..place {
+      names(changes, p) == not is_intact(heard, words[p], found_at, p)
+    }
+
+    invariant every change in changes {
+      change.number <= place and is_true(change, heard, words, digits)
+    }
+
+    invariant every p in 0..place { is_heard_or_named(heard, changes, p + 1, words[p]) }
+
     var mishap: Mishap? = :missed
     if sources[place] is some(at) {
       mishap = mishap_of_source(heard[at].spelling, word, is_early: at < next)
@@ -59,7 +129,15 @@ pub fn compare(heard: [Heard], words: [Text], digits: Digits) -> Differences {
 
   var ignored = List<Text>()
   for at, each in heard {
+    invariant ignored.is_empty()
+      == every done in 0..at { sources.has(done) or heard[done].spelling == "" }
+
     if not sources.has(at) and not each.spelling.is_empty() { ignored.push(each.spelling) }
+  }
+
+  proof intact_words_are_in_order(heard, words, found_at, changes)
+  prove if changes.is_empty() and ignored.is_empty() { hearing.without_marks(heard) == words } by {
+    nothing_else_was_heard(heard, words, found_at)
   }
 
   Differences { changes, ignored }
@@ -75,11 +153,18 @@ fn mishap_of_stand_in(heard: Heard) -> Mishap {
   if heard.guess is none { :unknown(heard.spelling) } else { :wrong(heard.spelling) }
 }
 
+type Sources = [Size?; max_size]
+
 // Returns where each place's word was heard. If that's more than once, the one nearest to its own
 // place is taken, since the other may be a wrong word that stands in for a neighbor.
-fn find_sources(heard: [Heard], digits: Digits) -> [Size?; max_size] {
-  var sources: [Size?; max_size] = [none; max_size]
+fn find_sources(heard: [Heard], digits: Digits) -> Sources {
+  claim never panics
+  claim are_nearest(result, heard, digits)
+
+  var sources: Sources = [none; max_size]
   for at, each in heard {
+    invariant are_nearest(sources, heard[..at], digits)
+
     guess = each.guess else continue
     place = guess.place
     if guess.digit != digits[place] { continue }

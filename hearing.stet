@@ -20,6 +20,16 @@ pub spec fn Heard.stands_for(self, place: Int, digit: Int) -> Bool {
   @guess is some(guess) and guess.place == place and guess.digit == digit
 }
 
+// Whether this was taken for the word that a message has at this place.
+pub spec fn Heard.is_for(self, place: Int, digits: Digits) -> Bool {
+  @guess is some(guess) and guess.place == place and guess.digit == digits[guess.place]
+}
+
+// The spellings, less each "?".
+pub spec fn without_marks(heard: [Heard]) -> [Text] {
+  heard.filter(each => each.spelling != "").map(each => each.spelling)
+}
+
 pub spec fn are_in_range(heard: [Heard], code: Code) -> Bool {
   every each in heard {
     if each.guess is some(guess) { guess.place < code.size and guess.digit < code.prime }
@@ -58,5 +68,13 @@ pub fn hear(text: Str, vocabulary: Vocabulary, code: Code) -> List<Heard> {
 
 // The words are dealt out to the places in turn, so that each gets its share of the preferred ones.
 pub fn spell(digits: Digits, vocabulary: Vocabulary, code: Code) -> List<Text> {
+  proved require fits(vocabulary, code), code.is_message(digits)
+
+  claim never panics
+  claim result.size == code.size and not result.has("")
+  claim every place, word in result {
+    word == vocabulary.words[Int(digits[place]) * code.size + place]
+  }
+
   List.filled_by(code.size, place => vocabulary.words[Int(digits[place]) * code.size + place])
 }

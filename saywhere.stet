@@ -10,7 +10,7 @@ part proofs/saywhere
 
 import ./changes
 import ./checks { Code, Digits, check_digits, max_size }
-import ./hearing
+import ./hearing { Heard }
 import ./solver
 import ./tally { Tally, Trust }
 import ./vocabulary { Vocabulary }
@@ -155,19 +155,29 @@ pub fn Codebook.decode(self, heard: Str, repeated: Str = "") -> Outcome {
   claim if result is :exact(square) { @grid.has(square) }
   claim if result is :repaired(repair) { @grid.has(repair.square) }
   claim if result is :repaired(repair) { repair.words == @encode(repair.square) }
+
+  // Nothing that was repaired is passed off as exact.
+  claim if result is :exact(square) { hearing.without_marks(@hear(heard)) == @encode(square) }
+
+  // Every changed word is named, and nothing that's said of a word is false.
   claim if result is :repaired(repair) {
     every place, word in repair.words {
-      changes.is_heard_or_named(
-        hearing.hear(heard, @vocabulary, @code),
-        repair.changes,
-        place + 1,
-        word,
-      )
+      changes.is_heard_or_named(@hear(heard), repair.changes, place + 1, word)
     }
   }
 
-  first = hearing.hear(heard, @vocabulary, @code)
-  tally = Tally.new(@code, first, hearing.hear(repeated, @vocabulary, @code))
+  claim if result is :repaired(repair) {
+    changes.others_are_in_order(repair.changes, @hear(heard), repair.words)
+  }
+
+  claim if result is :repaired(repair) {
+    every change in repair.changes {
+      changes.is_true(change, @hear(heard), repair.words, @digits_of(repair.square))
+    }
+  }
+
+  first = @hear(heard)
+  tally = Tally.new(@code, first, @hear(repeated))
   location_words = @code.size - check_digits
   short_by = location_words - tally.places_heard()
   if short_by > 1 {
@@ -210,6 +220,8 @@ fn ask_again(tally: Tally, reason: Reason) -> Outcome {
 
   :repeat(Request { ask, reason })
 }
+
+fn Codebook.hear(self, text: Str) -> List<Heard> { hearing.hear(text, @vocabulary, @code) }
 
 fn Codebook.digits_of(self, square: Square) -> Digits {
   proved require @grid.has(square)
