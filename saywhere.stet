@@ -152,6 +152,7 @@ Request is Shown {
 // After asking for single words, call this again with the same `heard`, and with all the answers so
 // far in `repeated`, oldest first. After asking for all of them, start afresh.
 pub fn Codebook.decode(self, heard: Str, repeated: Str = "") -> Outcome {
+  claim never panics
   claim if result is :exact(square) { @grid.has(square) }
   claim if result is :repaired(repair) { @grid.has(repair.square) }
   claim if result is :repaired(repair) { repair.words == @encode(repair.square) }

@@ -18,8 +18,14 @@ const lanes = 32
 // each of the block's pronunciations.
 type Shelf { rows: List<[Sound; lanes]> = [], ids: List<Int> = [] }
 
+spec fn Shelf.has_whole_blocks(self, length: Int) -> Bool {
+  @rows.size == (@ids.size + lanes - 1) / lanes * length
+}
+
 // The shelves are indexed by length.
 pub type SoundIndex { shelves: List<Shelf> }
+  claim @shelves.size == max_sounds + 1
+  claim every length, shelf in @shelves { shelf.has_whole_blocks(length) }
 
 pub spec fn SoundIndex.has_ids_below(self, count: Int) -> Bool {
   every shelf in @shelves {
@@ -50,6 +56,7 @@ pub fn SoundIndex.add(edit self, pronunciation: [Sound], id: Int) {
 
 // Returns the id of some pronunciation that's at most `limit` from the query, if there is one.
 pub fn SoundIndex.find_within(self, query: [Sound], limit: Distance) -> Int? {
+  claim never panics
   claim if result is some(id) {
     any shelf in @shelves { shelf.ids.has(id) }
   }
@@ -66,7 +73,9 @@ pub fn SoundIndex.find_within(self, query: [Sound], limit: Distance) -> Int? {
 
 simd fn search(shelf: Shelf, length: Int, query: [Sound], limit: Distance) -> Int? {
   require 1 <= length <= max_sounds, (length - query.size).abs() <= limit / edit_cost
+  proved require shelf.has_whole_blocks(length)
 
+  claim never panics
   claim if result is some(id) { shelf.ids.has(id) }
 
   // A path that strays further than this from the table's main diagonal costs too much.
@@ -81,6 +90,8 @@ simd fn search(shelf: Shelf, length: Int, query: [Sound], limit: Distance) -> In
 
     var near = u32.max_value() >> max(first + lanes - shelf.ids.size, 0)
     for done in 1..=query.size {
+      invariant near <= u32.max_value() >> max(first + lanes - shelf.ids.size, 0)
+
       costs = swap_costs[query[done - 1]]
       start = max(done - band, 1)
       var diagonal = table[start - 1], left = [u8(edit_cost * done); lanes]
