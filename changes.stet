@@ -86,6 +86,10 @@ pub fn compare(heard: [Heard], words: [Text], digits: Digits) -> Differences {
     names(result.changes, place) == not is_intact(heard, words[place], found_at, place)
   }
 
+  claim every change in result.changes {
+    if change.mishap is :out_of_order(_) { came_early(found_at, change.number - 1) }
+  }
+
   claim if every at in 0..heard.size { found_at.has(at) } { result.ignored.is_empty() }
 
   var sources = find_sources(heard, digits), changes = List<Change>()
@@ -107,6 +111,10 @@ pub fn compare(heard: [Heard], words: [Text], digits: Digits) -> Differences {
 
     invariant every change in changes {
       change.number <= place and is_true(change, heard, words, digits)
+    }
+
+    invariant every change in changes {
+      if change.mishap is :out_of_order(_) { came_early(found_at, change.number - 1) }
     }
 
     invariant every p in 0..place { is_heard_or_named(heard, changes, p + 1, words[p]) }

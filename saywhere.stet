@@ -6,7 +6,7 @@
 
 pub module
 
-part proofs/saywhere
+part proofs/promises, proofs/saywhere
 
 import ./changes
 import ./checks { Code, Digits, check_digits, max_size }

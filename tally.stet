@@ -9,7 +9,11 @@ import ./solver { Slot, Slots }
 // How far what was heard for a place can be relied on, from least to most.
 pub type Trust = missing | contested | by_sound | by_spelling | repeated
 
-pub type Tally { pub readonly slots: Slots, trust: [Trust; max_size], size: MessageSize }
+pub type Tally {
+  pub readonly slots: Slots,
+  trust: [Trust; max_size],
+  pub readonly size: MessageSize,
+}
 
 // Whether a digit counts as heard for a place. The newest repeat replaces all that came before it.
 pub spec fn counts(heard: [Heard], repeated: [Heard], place: Int, digit: Int) -> Bool {
@@ -75,10 +79,22 @@ pub fn Tally.new(code: Code, heard: [Heard], repeated: [Heard]) -> Tally {
 }
 
 // Counts the places for which some word was heard.
-pub fn Tally.places_heard(self) -> Int { @slots[..@size].count(slot => slot is not :empty) }
+pub fn Tally.places_heard(self) -> Int {
+  claim every a: Place {
+    every b: Place {
+      if every place in 0..@size { place == a or place == b or @slots[place] is not :empty } {
+        result >= @size - 2
+      }
+    }
+  }
+
+  @slots[..@size].count(slot => slot is not :empty)
+}
 
 // Counts the digits of a message that were heard.
 pub fn Tally.agreement(self, digits: Digits) -> Int {
+  claim result == range_list(0, @size).count(place => @slots[place].has(digits[place]))
+
   var count = 0
   for place in 0..@size { count += Int(@slots[place].has(digits[place])) }
   count

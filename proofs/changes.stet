@@ -19,6 +19,10 @@ spec fn follows(sources: Sources, at: Int, place: Int) -> Bool {
   any before in 0..min(place, max_size) { sources[before] is some(later) and at < later }
 }
 
+spec fn came_early(sources: Sources, place: Int) -> Bool {
+  0 <= place < max_size and sources[place] is some(at) and follows(sources, at, place)
+}
+
 spec fn is_intact(heard: [Heard], word: Str, sources: Sources, place: Int) -> Bool {
   0 <= place < max_size
     and sources[place] is some(at)
@@ -64,5 +68,42 @@ proof fn nothing_else_was_heard(heard: [Heard], words: [Text], sources: Sources)
       prove words.size > 0 and sources[words.size - 1] == heard.size - 1
       nothing_else_was_heard(rest, words[..words.size - 1], sources)
     }
+  }
+}
+
+// Each word but the one at `damaged`, if that's a place, was heard just where it's read out.
+pub proof fn words_in_place_are_not_named(
+  heard: [Heard],
+  words: [Text],
+  digits: Digits,
+  damaged: Int,
+) {
+  require heard.size == words.size, words.size <= max_size, not words.has("")
+  require every each in heard {
+    if each.guess is some(guess) { guess.place < words.size }
+  }
+
+  require every place, each in heard {
+    if place == damaged {
+      each.spelling != words[place]
+    } else {
+      each.spelling == words[place] and each.is_for(place, digits)
+    }
+  }
+
+  spec differences = compare(heard, words, digits)
+
+  claim every place in 0..words.size { names(differences.changes, place) == (place == damaged) }
+  claim every change in differences.changes {
+    change.number == damaged + 1 and change.mishap is not :out_of_order(_)
+  }
+
+  claim if damaged < 0 {
+    differences.changes.is_empty() and differences.ignored.is_empty()
+  }
+
+  spec sources = find_sources(heard, digits)
+  prove every place in 0..words.size {
+    sources[place] == place or (place == damaged and sources[place] is none)
   }
 }

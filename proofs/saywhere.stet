@@ -9,3 +9,49 @@ proof fn message_of_square(book: Codebook, digits: Digits, square: Square) {
 
   checks.value_fixes_message(book.code, book.digits_of(square), digits)
 }
+
+proof fn words_stand_for_digits(book: Codebook, square: Square, text: Str) {
+  require book.grid.has(square)
+
+  claim every each in book.hear(text) {
+    every place, word in book.encode(square) {
+      if each.spelling == word { each.is_for(place, book.digits_of(square)) }
+    }
+  }
+
+  prove every place in 0..book.code.size {
+    id = Int(book.digits_of(square)[place]) * book.code.size + place
+    id % book.code.size == place and id / book.code.size == book.digits_of(square)[place]
+  }
+}
+
+// What's left of `decode` once the digits are solved, and no word is out of order.
+proof fn solved_call_is_decoded(book: Codebook, square: Square, text: Str) {
+  require book.grid.has(square)
+
+  spec digits = book.digits_of(square)
+  spec counted = Tally.new(book.code, book.hear(text), [])
+  spec differences = changes.compare(book.hear(text), book.encode(square), digits)
+
+  spec outcome = book.decode(text)
+
+  require solver.solve(book.code, counted.slots) == digits
+  require counted.places_heard() >= book.code.size - check_digits
+  require every change in differences.changes { change.mishap is not :out_of_order(_) }
+
+  claim if differences.changes.is_empty() and differences.ignored.is_empty() {
+    outcome == :exact(square)
+  } else {
+    outcome is :repaired(repair)
+      and repair.square == square
+      and repair.changes == differences.changes
+      and repair.is_checked == (counted.agreement(digits) > book.code.size - check_digits)
+  }
+
+  index_splits(square.row, square.column, book.grid.columns)
+  prove book.square_of(digits) == square
+  prove book.hear("") == []
+  prove Tally.new(book.code, book.hear(text), book.hear("")) == counted
+  prove hearing.spell(digits, book.vocabulary, book.code) == book.encode(square)
+  prove not differences.changes.any(change => change.mishap is :out_of_order(_))
+}

@@ -14,7 +14,8 @@ pub proof fn two_missed_are_repaired(code: Code, sent: Digits, slots: Slots, a: 
   small_damage_is_repaired(code, slots, sent)
 }
 
-// The word for the place `lost` is heard as any digit of any place.
+// The word for the place `lost` is heard as any digit of any place, either before or after that
+// place's own word.
 pub proof fn one_wrong_is_repaired(
   code: Code,
   sent: Digits,
@@ -26,7 +27,8 @@ pub proof fn one_wrong_is_repaired(
   require code.is_message(sent), lost < code.size, to < code.size, digit < code.prime
   require every place in 0..max_size {
     rest = if place == lost { Slot.empty } else { Slot.one(sent[place]) }
-    slots[place] == if place == to { rest.adding(digit) } else { rest }
+    slots[place] == (if place == to { rest.adding(digit) } else { rest })
+      or (place == to and to != lost and slots[place] == Slot.one(digit).adding(sent[place]))
   }
 
   claim solve(code, slots) == sent

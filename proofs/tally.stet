@@ -42,3 +42,61 @@ proof fn one_more_repeated(heard: [Heard], repeated: [Heard], at: Int) {
     }
   }
 }
+
+// No digit but `a` and `b` counts for this place.
+proof fn slot_follows_from_counts(slot: Slot, heard: [Heard], place: Int, a: Digit, b: Digit) {
+  require holds(slot, heard, [], place)
+  require every digit: Digit {
+    if counts(heard, [], place, digit) { digit == a or digit == b }
+  }
+
+  spec has_a = counts(heard, [], place, a)
+  spec has_b = counts(heard, [], place, b)
+
+  claim if has_a and has_b and a != b {
+    slot == :two(a, b) or slot == :two(b, a)
+  } else {
+    slot == if has_a { Slot.one(a) } else if has_b { Slot.one(b) } else { Slot.empty }
+  }
+
+  prove if slot is :one(x) { slot.has(x) and counts(heard, [], place, x) }
+  prove if slot is :two(x, y) {
+    slot.has(x) and slot.has(y) and counts(heard, [], place, x) and counts(heard, [], place, y)
+  }
+
+  prove slot is not :many
+  prove slot.has(a) == has_a and slot.has(b) == has_b
+}
+
+// Every word that's recognized is right, and only the places `a` and `b` have none.
+pub proof fn lost_places_are_filled(code: Code, heard: [Heard], sent: Digits, a: Int, b: Int) {
+  require code.is_message(sent), hearing.are_in_range(heard, code), a < code.size, b < code.size
+  require every each in heard {
+    if each.guess is some(guess) {
+      each.is_for(guess.place, sent) and guess.place != a and guess.place != b
+    }
+  }
+
+  require every place in 0..code.size {
+    place == a or place == b or any each in heard { each.is_for(place, sent) }
+  }
+
+  spec tally = Tally.new(code, heard, [])
+
+  claim solver.solve(code, tally.slots) == sent
+  claim tally.places_heard() >= code.size - 2
+
+  prove every place in 0..code.size {
+    every digit: Digit {
+      counts(heard, [], place, digit) == (place != a and place != b and digit == sent[place])
+    }
+  }
+
+  prove every place in 0..code.size {
+    tally.slots[place] == if place == a or place == b { Slot.empty } else { Slot.one(sent[place]) }
+  } by {
+    slot_follows_from_counts(tally.slots[place], heard, place, sent[place], sent[place])
+  }
+
+  solver.two_missed_are_repaired(code, sent, tally.slots, a, b)
+}

@@ -1,0 +1,20 @@
+// What `decode` gives for a square's words, for every codebook. These start from the words that
+// `hear` finds in a text.
+
+part of saywhere
+
+pub proof fn a_clean_call_is_exact(book: Codebook, square: Square, text: Str) {
+  require book.grid.has(square)
+  require book.hear(text).map(each => each.spelling) == book.encode(square)
+
+  claim book.decode(text) == :exact(square)
+
+  spec heard = book.hear(text)
+  spec digits = book.digits_of(square)
+  words_stand_for_digits(book, square, text)
+  prove every place in 0..heard.size { heard[place].spelling == book.encode(square)[place] }
+  prove every place in 0..heard.size { heard[place].is_for(place, digits) }
+  tally.lost_places_are_filled(book.code, heard, digits, -1, -1)
+  changes.words_in_place_are_not_named(heard, book.encode(square), digits, -1)
+  solved_call_is_decoded(book, square, text)
+}
