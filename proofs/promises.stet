@@ -18,3 +18,26 @@ pub proof fn a_clean_call_is_exact(book: Codebook, square: Square, text: Str) {
   changes.words_in_place_are_not_named(heard, book.encode(square), digits, -1)
   solved_call_is_decoded(book, square, text)
 }
+
+// The wrong word may be anything: another of the book's, a sound-alike, an unknown one or a "?".
+pub proof fn one_wrong_word_is_repaired(book: Codebook, square: Square, text: Str, wrong: Int) {
+  require book.grid.has(square)
+
+  spec words = book.encode(square)
+  spec heard = book.hear(text)
+
+  require heard.size == words.size, 0 <= wrong < words.size
+  require every place, word in words { (heard[place].spelling == word) == (place != wrong) }
+
+  claim book.decode(text) is :repaired(repair)
+    and repair.square == square
+    and repair.is_checked
+    and every place in 0..words.size { changes.names(repair.changes, place) == (place == wrong) }
+
+  spec digits = book.digits_of(square)
+  words_stand_for_digits(book, square, text)
+  prove every place in 0..heard.size { place == wrong or heard[place].is_for(place, digits) }
+  tally.one_wrong_word_is_outvoted(book.code, heard, digits, wrong)
+  changes.words_in_place_are_not_named(heard, words, digits, wrong)
+  solved_call_is_decoded(book, square, text)
+}

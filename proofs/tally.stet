@@ -100,3 +100,49 @@ pub proof fn lost_places_are_filled(code: Code, heard: [Heard], sent: Digits, a:
 
   solver.two_missed_are_repaired(code, sent, tally.slots, a, b)
 }
+
+// Each word but the one at `wrong` is right, and was heard in its own place.
+pub proof fn one_wrong_word_is_outvoted(code: Code, heard: [Heard], sent: Digits, wrong: Place) {
+  require code.is_message(sent), hearing.are_in_range(heard, code)
+  require heard.size == code.size, wrong < code.size
+  require every place, each in heard { place == wrong or each.is_for(place, sent) }
+
+  spec tally = Tally.new(code, heard, [])
+
+  claim solver.solve(code, tally.slots) == sent
+  claim tally.places_heard() >= code.size - 2
+  claim tally.agreement(sent) >= code.size - 1
+
+  prove every place in 0..code.size {
+    every digit: Digit {
+      counts(heard, [], place, digit)
+        == ((place != wrong and digit == sent[place]) or heard[wrong].stands_for(place, digit))
+    }
+  }
+
+  if heard[wrong].guess is some(guess) {
+    prove every place in 0..code.size {
+      rest = if place == wrong { Slot.empty } else { Slot.one(sent[place]) }
+      tally.slots[place] == (if place == guess.place { rest.adding(guess.digit) } else { rest })
+        or (place == guess.place
+          and place != wrong
+          and tally.slots[place] == Slot.one(guess.digit).adding(sent[place]))
+    } by {
+      slot_follows_from_counts(tally.slots[place], heard, place, sent[place], guess.digit)
+    }
+
+    solver.one_wrong_is_repaired(code, sent, tally.slots, wrong, guess.place, guess.digit)
+  } else {
+    lost_places_are_filled(code, heard, sent, wrong, wrong)
+  }
+
+  prove every place in 0..code.size { place == wrong or tally.slots[place].has(sent[place]) } by {
+    slot_follows_from_counts(
+      tally.slots[place],
+      heard,
+      place,
+      sent[place],
+      heard[wrong].guess?.digit else 0,
+    )
+  }
+}
