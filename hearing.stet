@@ -1,5 +1,7 @@
 // Splits what a crew heard into words, and works out which digit each one stands for.
 
+part proofs/hearing
+
 import unicode
 
 import ./checks { Code, Digit, Digits, Place }
@@ -30,6 +32,11 @@ pub spec fn without_marks(heard: [Heard]) -> [Text] {
   heard.filter(each => each.spelling != "").map(each => each.spelling)
 }
 
+// The spellings, less each "?" and each word that isn't recognized.
+pub spec fn recognized(heard: [Heard]) -> [Text] {
+  heard.filter(each => each.guess is not none).map(each => each.spelling)
+}
+
 pub spec fn are_in_range(heard: [Heard], code: Code) -> Bool {
   every each in heard {
     if each.guess is some(guess) { guess.place < code.size and guess.digit < code.prime }
@@ -39,6 +46,7 @@ pub spec fn are_in_range(heard: [Heard], code: Code) -> Bool {
 // A "?" is kept, since it shows where a word was lost. Other punctuation by itself is skipped.
 pub fn hear(text: Str, vocabulary: Vocabulary, code: Code) -> List<Heard> {
   claim if fits(vocabulary, code) { are_in_range(result, code) }
+  claim every each in result { each.spelling != "" or each.guess is none }
   claim if text == "" { result.is_empty() }
 
   // A chosen word is always taken for itself.

@@ -18,7 +18,7 @@ pub type Vocabulary {
   // Each chosen word is found by its spelling, so none is chosen twice.
   claim every id, word in @words { word != "" and @ids.get(word) == id }
   claim every word, id in @ids { 0 <= id < @words.size and @words[id] == word }
-  claim @index.has_ids_below(@words.size)
+  claim @index.has_ids_below(@words.size) and not @list.has("")
 
 pub data Match { id: Int, is_by_sound: Bool }
 
@@ -60,6 +60,7 @@ fn can_be_read_out(word: Str, pronunciations: [List<Sound>]) -> Bool {
 
 // Returns the chosen word that has this spelling, or else the only one that sounds like it.
 pub fn Vocabulary.recognize(self, spelling: Str) -> Match? {
+  claim if spelling == "" { result is none }
   claim every id, word in @words {
     if word == spelling { result == Match { id, is_by_sound: false } }
   }

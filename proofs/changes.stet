@@ -107,3 +107,27 @@ pub proof fn words_in_place_are_not_named(
     sources[place] == place or (place == damaged and sources[place] is none)
   }
 }
+
+pub proof fn words_in_order_are_not_named(
+  heard: [Heard],
+  words: [Text],
+  digits: Digits,
+  low: Int,
+  high: Int,
+) {
+  require words.size <= max_size,
+    not words.has(""),
+    hearing.lack_only(heard, words, digits, low, high)
+
+  spec differences = compare(heard, words, digits)
+
+  claim every place in 0..words.size {
+    names(differences.changes, place) == (place == low or place == high)
+  }
+
+  claim every change in differences.changes { change.mishap is not :out_of_order(_) }
+
+  spec sources = find_sources(heard, digits)
+  prove every place in 0..words.size { (sources[place] is none) == (place == low or place == high) }
+  prove every place in 0..words.size { not came_early(sources, place) }
+}

@@ -85,6 +85,9 @@ pub proof fn lost_places_are_filled(code: Code, heard: [Heard], sent: Digits, a:
 
   claim solver.solve(code, tally.slots) == sent
   claim tally.places_heard() >= code.size - 2
+  claim if 0 <= a <= b {
+    tally.agreement(sent) == code.size - if a == b { 1 } else { 2 }
+  }
 
   prove every place in 0..code.size {
     every digit: Digit {
