@@ -22,6 +22,11 @@ pub spec fn counts(heard: [Heard], repeated: [Heard], place: Int, digit: Int) ->
   counts(heard, repeated[..repeated.size - 1], place, digit)
 }
 
+// How many of a message's digits count as heard.
+pub spec fn support(heard: [Heard], repeated: [Heard], digits: Digits, size: MessageSize) -> Int {
+  range_list(0, size).count(place => counts(heard, repeated, place, digits[place]))
+}
+
 // Whether a slot has just the digits that count, or is `many` because more than two do.
 pub spec fn holds(slot: Slot, heard: [Heard], repeated: [Heard], place: Int) -> Bool {
   if slot is :many {

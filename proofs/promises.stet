@@ -74,3 +74,44 @@ pub proof fn two_missed_words_are_repaired(
   changes.words_in_order_are_not_named(heard, words, digits, low, high)
   solved_call_is_decoded(book, square, text)
 }
+
+// How many of a square's words were heard, by spelling or by sound, and not replaced by a repeat.
+spec fn Codebook.fit(self, square: Square, text: Str, repeated: Str) -> Int {
+  require @grid.has(square)
+
+  tally.support(@hear(text), @hear(repeated), @digits_of(square), @code.size)
+}
+
+// A square that's picked has more of the heard words than any other, so a tie picks none.
+pub proof fn no_other_square_fits_as_well(
+  book: Codebook,
+  text: Str,
+  repeated: Str,
+  picked: Square,
+  other: Square,
+) {
+  require match book.decode(text, repeated) {
+    :exact(square) => square == picked
+    :repaired(repair) => repair.square == picked
+    :repeat(_) => false
+  }
+
+  require book.grid.has(other), other != picked
+
+  claim book.fit(other, text, repeated) < book.fit(picked, text, repeated)
+
+  spec counted = Tally.new(book.code, book.hear(text), book.hear(repeated))
+  prove solver.solve(book.code, counted.slots) is some(digits) and book.square_of(digits) == picked
+  if solver.solve(book.code, counted.slots) is some(digits) {
+    message_of_square(book, digits, picked)
+  }
+
+  square_of_message(book, other)
+  tally.solved_has_most_support(
+    book.code,
+    book.hear(text),
+    book.hear(repeated),
+    book.digits_of(picked),
+    book.digits_of(other),
+  )
+}

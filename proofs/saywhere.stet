@@ -10,6 +10,14 @@ proof fn message_of_square(book: Codebook, digits: Digits, square: Square) {
   checks.value_fixes_message(book.code, book.digits_of(square), digits)
 }
 
+proof fn square_of_message(book: Codebook, square: Square) {
+  require book.grid.has(square)
+
+  claim book.square_of(book.digits_of(square)) == square
+
+  index_splits(square.row, square.column, book.grid.columns)
+}
+
 proof fn words_stand_for_digits(book: Codebook, square: Square, text: Str) {
   require book.grid.has(square)
 
@@ -48,8 +56,7 @@ proof fn solved_call_is_decoded(book: Codebook, square: Square, text: Str) {
       and repair.is_checked == (counted.agreement(digits) > book.code.size - check_digits)
   }
 
-  index_splits(square.row, square.column, book.grid.columns)
-  prove book.square_of(digits) == square
+  square_of_message(book, square)
   prove book.hear("") == []
   prove Tally.new(book.code, book.hear(text), book.hear("")) == counted
   prove hearing.spell(digits, book.vocabulary, book.code) == book.encode(square)

@@ -36,7 +36,7 @@ pub proof fn one_wrong_is_repaired(
   small_damage_is_repaired(code, slots, sent)
 }
 
-spec fn fit(s: Slots, d: Digits) -> Int {
+pub spec fn fit(s: Slots, d: Digits) -> Int {
   Int(s[0].has(d[0]))
     + Int(s[1].has(d[1]))
     + Int(s[2].has(d[2]))

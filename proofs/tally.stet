@@ -149,3 +149,46 @@ pub proof fn one_wrong_word_is_outvoted(code: Code, heard: [Heard], sent: Digits
     )
   }
 }
+
+pub proof fn solved_has_most_support(
+  code: Code,
+  heard: [Heard],
+  repeated: [Heard],
+  picked: Digits,
+  other: Digits,
+) {
+  require hearing.are_in_range(heard, code), hearing.are_in_range(repeated, code)
+
+  spec slots = Tally.new(code, heard, repeated).slots
+
+  require solver.solve(code, slots) == picked, code.is_message(other), other != picked
+
+  claim support(heard, repeated, other, code.size) < support(heard, repeated, picked, code.size)
+
+  solver.no_other_fits_as_well(code, slots, picked, other)
+  support_is_fit(code, heard, repeated, slots, picked)
+  support_is_fit(code, heard, repeated, slots, other)
+}
+
+// The solver also counts the zeros past the end of a message.
+proof fn support_is_fit(
+  code: Code,
+  heard: [Heard],
+  repeated: [Heard],
+  slots: Slots,
+  digits: Digits,
+) {
+  require code.is_message(digits), solver.are_in_range(code, slots)
+  require every place in 0..code.size {
+    slots[place] is not :many and holds(slots[place], heard, repeated, place)
+  }
+
+  claim solver.fit(slots, digits)
+      == support(heard, repeated, digits, code.size) + max_size - code.size by {
+    cases code.size
+  }
+
+  prove every place in 0..code.size {
+    slots[place].has(digits[place]) == counts(heard, repeated, place, digits[place])
+  }
+}
