@@ -45,6 +45,11 @@ test "a question mark shows which of two words was missed" {
   expect differences("? krrsh pencil ?").ignored.is_empty()
 }
 
+test "a mark may have more punctuation in it" {
+  expect differences("{each("??", "(?)", "…?")} krrsh pencil").changes.map(change => change.mishap)
+    == [Mishap.missed, Mishap.unknown("krrsh")]
+}
+
 test "words that took no word's place are listed" {
   expect differences("uh tiger lemon walnut pencil over")
     == Differences { changes: [], ignored: ["uh", "walnut", "over"] }

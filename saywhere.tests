@@ -32,6 +32,7 @@ test "adding to the end of the list changes no square's words" {
 
 test "a setup that can't work is refused" {
   expect book_for(0, 5) fails BadSetup.empty_grid
+  expect book_for(5, 0) fails BadSetup.empty_grid
   expect book_for(-5, -5) fails BadSetup.empty_grid
   expect book_for(Int.max_value(), 2, 6) fails BadSetup.grid_too_large
   expect book_for(1000, 1000, 1) fails BadSetup.grid_too_large

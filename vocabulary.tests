@@ -45,6 +45,7 @@ test "nor is one that has those in a typesetter's form" {
 expect is_chosen(each("tiger", "éclair", "e\u{301}clair", "тигр"))
 expect is_chosen("long", "L ".repeat(16))
 expect not is_chosen("long", "L ".repeat(17))
+expect not is_chosen("long", "L\nlong(2) {"L ".repeat(17)}")
 
 test "a word is recognized by its spelling, or by its sound" {
   vocabulary = small(3, 4)
@@ -55,6 +56,12 @@ test "a word is recognized by its spelling, or by its sound" {
 
 test "a word that's unlisted, far from all or near two isn't recognized" {
   expect small(3, 4).recognize(each("tyger", "", "lemon", "long", "either")) is none
+}
+
+test "a word that's said in two ways is matched if it's near just one chosen word" {
+  first = each("T AY K ER", "L EH M AH N")
+  list = word_list.parse("tiger T AY G ER\ntyre {first}\ntyre(2) T AY D ER")
+  expect Vocabulary.choose(list, 1, 5).recognize("tyre") == Match { id: 0, is_by_sound: true }
 }
 
 fn apart(list: WordList, a: Str, b: Str) -> Int {

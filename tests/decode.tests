@@ -2,7 +2,7 @@
 
 import codec
 import random
-import saywhere { Change, Codebook, LocationWords, Square }
+import saywhere { Change, Codebook, LocationWords, Request, Square }
 import sha256
 
 import ./helpers { book_for, garble, repair_of, square_at }
@@ -98,6 +98,23 @@ test "words out of order are put back only if one is spare" {
   book = book_for(1000, 1000)
   expect repair_of(book.decode("lemon tiger pencil rabbit")).square == Square { column: 0, row: 0 }
   expect book.decode("lemon tiger pencil") is :repeat(request) and request.reason == :out_of_order
+}
+
+test "a call that's out of order is asked for its first missing word" {
+  expect book_for(1000, 1000).decode("lemon tiger guitar")
+    == :repeat(Request { ask: :word(3), reason: :out_of_order })
+}
+
+test "extra words make a repair, and each is listed" {
+  repair = repair_of(book_for(1000, 1000).decode("uh tiger lemon pencil rabbit guitar guitar over"))
+  expect repair.changes.is_empty() and repair.ignored == ["uh", "guitar", "over"]
+}
+
+test "a whole call is exact despite a spare question mark, or a repeat of one word" {
+  book = book_for(1000, 1000)
+  origin = Square { column: 0, row: 0 }
+  expect book.decode("tiger ? lemon pencil rabbit guitar") == :exact(origin)
+  expect book.decode("tiger lemon pencil rabbit guitar", each("lemon", "dolphin")) == :exact(origin)
 }
 
 test "a wrong word and a missed one pick no square" (seed: u64, wrong: u16, at: u8, step: u8) {

@@ -21,6 +21,13 @@ test "the word that's most in doubt is asked for" {
   expect big_book().decode(heard) is :repeat(request) and request.ask == ask
 }
 
+test "a request reads as it's said on the radio" {
+  expect "{Request { ask: :word(2), reason: :too_few_words }}"
+    == "say again word 2: too few words were recognized"
+  expect "{Request { ask: :all, reason: :words_disagree }}"
+    == "say again all: the words don't agree on one square"
+}
+
 test "a contested place is asked for before an earlier one that was matched by sound" {
   heard = "tighter dolphin pencil magnet rabbit guitar"
   expect big_book().decode(heard) is :repeat(request) and request.ask == :word(4)
