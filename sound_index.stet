@@ -3,7 +3,9 @@
 // Pronunciations of the same length are stored in blocks of 32, one in each lane of a vector, so a
 // search fills in 32 tables of edit distances at once.
 
-import ./sounds { Sound, edit_cost, swap_costs }
+part proofs/sound_index
+
+import ./sounds { Sound, edit_cost, prefix_distance, swap_costs }
 
 pub const max_sounds = 16
 
@@ -76,7 +78,13 @@ simd fn search(shelf: Shelf, length: Int, query: [Sound], limit: Distance) -> In
   proved require shelf.has_whole_blocks(length)
 
   claim never panics
-  claim if result is some(id) { shelf.ids.has(id) }
+  claim if result is some(id) {
+    any n in 0..shelf.ids.size {
+      shelf.ids[n] == id and sounds.distance(query, shelf.entry(length, n)) <= limit
+    }
+  } else {
+    every n in 0..shelf.ids.size { sounds.distance(query, shelf.entry(length, n)) > limit }
+  }
 
   // A path that strays further than this from the table's main diagonal costs too much.
   band = limit / edit_cost
@@ -85,24 +93,55 @@ simd fn search(shelf: Shelf, length: Int, query: [Sound], limit: Distance) -> In
   // or at least that where it's over the limit. It stays far below 256, so the sums never wrap.
   var table = [[u8(0); lanes]; max_sounds + 1]
   for first in 0..shelf.ids.size by lanes {
+    invariant first % lanes == 0
+    invariant every n in 0..min(first, shelf.ids.size) {
+      sounds.distance(query, shelf.entry(length, n)) > limit
+    }
+
     block = shelf.rows[first / lanes * length..][..length]
+    proof lanes_are_entries(shelf, length, first, block)
     for j in 0..=length { table[j] = [u8(edit_cost * j); lanes] }
 
     var near = u32.max_value() >> max(first + lanes - shelf.ids.size, 0)
-    for done in 1..=query.size {
-      invariant near <= u32.max_value() >> max(first + lanes - shelf.ids.size, 0)
+    spec used = min(shelf.ids.size - first, lanes)
+    proof first_lanes_are_set(max(first + lanes - shelf.ids.size, 0))
+    proof first_row_is_right(query, block, limit)
+    for done in 1..query.size + 1 {
+      invariant every j in max(done - 1 - band, 0)..=length {
+        is_cell(table[j], query, block, done - 1, j, limit)
+      }
 
+      invariant every j in done + band..=length { table[j] == [u8(edit_cost * j); lanes] }
+      invariant marks_near(near, used, query, block, done - 1, limit)
+
+      spec before = table
       costs = swap_costs[query[done - 1]]
       start = max(done - band, 1)
       var diagonal = table[start - 1], left = [u8(edit_cost * done); lanes]
       table[start - 1] = left
-      for j in start..=min(done + band, length) {
+      proof edge_cells_are_right(query, block, done, limit)
+      for j in start..min(done + band, length) + 1 {
+        invariant diagonal == before[j - 1] and left == table[j - 1]
+        invariant every m in j..=length { table[m] == before[m] }
+        invariant every m in start - 1..j { is_cell(table[m], query, block, done, m, limit) }
+
         above = table[j]
         row = block[j - 1]
+        spec to_the_left = left
         for k in 0..lanes {
+          invariant every m in 0..lanes {
+            left[m]
+              == if m < k {
+                least_cost(diagonal[m], above[m], to_the_left[m], costs[row[m]])
+              } else {
+                to_the_left[m]
+              }
+          }
+
           left[k] = min(diagonal[k] +% costs[row[k]], min(above[k], left[k]) +% edit_cost)
         }
 
+        proof next_cell_is_right(query, block, done, j, limit, diagonal, above, to_the_left, left)
         diagonal = above
         table[j] = left
       }
@@ -110,10 +149,16 @@ simd fn search(shelf: Shelf, length: Int, query: [Sound], limit: Distance) -> In
       // Distances never fall along the diagonal that ends in the answer, so most blocks stop early.
       on_last_diagonal = done + length - query.size
       if on_last_diagonal < 0 { continue }
+      proof far_lanes_are_dropped(near, used, query, block, done, limit, table[on_last_diagonal])
       near &= at_most(table[on_last_diagonal], u8(limit))
       if near == 0 { break }
     }
 
+    prove every k in 0..lanes {
+      has_bit32(near, k) == (k < used and sounds.distance(query, lane_of(block, k)) <= limit)
+    }
+
+    proof lowest_bit_is_set(near)
     if near != 0 { return shelf.ids[first + near.trailing_zeros()] }
   }
 
@@ -122,8 +167,14 @@ simd fn search(shelf: Shelf, length: Int, query: [Sound], limit: Distance) -> In
 
 // Returns a bit for each lane that's within the limit.
 inline fn at_most(distances: [u8; lanes], limit: u8) -> u32 {
+  claim every k in 0..lanes { has_bit32(result, k) == (distances[k] <= limit) }
+
   var bits: u32 = 0
+  proof zero_has_no_bits()
   for k in 0..lanes {
+    invariant every m in 0..lanes { has_bit32(bits, m) == (m < k and distances[m] <= limit) }
+
+    proof set_bit_if32(bits, k, distances[k] <= limit)
     bits |= if distances[k] <= limit { u32(1) << k } else { 0 }
   }
 

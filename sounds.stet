@@ -28,12 +28,29 @@ pub const close_cost = 1
 pub const edit_cost = 2
 
 // The cost of swapping one sound for each of the others, padded to a size that a vector shuffles.
-pub type Costs = [u8; 48]
+pub type Costs = [Cost; 48]
+pub type Cost = u8 where it <= edit_cost
 
 pub const swap_costs: List<Costs> = make_swap_costs()
 
+pub spec fn distance(a: [Sound], b: [Sound]) -> Int { prefix_distance(a, b, a.size, b.size) }
+
+// The distance between the first i sounds of a and the first j of b.
+pub spec fn prefix_distance(a: [Sound], b: [Sound], i: Int, j: Int) -> Int {
+  require 0 <= i <= a.size, 0 <= j <= b.size
+  decreases i + j
+
+  claim edit_cost * max(i - j, j - i) <= result <= edit_cost * max(i, j)
+
+  if i == 0 or j == 0 { return edit_cost * (i + j) }
+  swapped = prefix_distance(a, b, i - 1, j - 1) + swap_costs[a[i - 1]][b[j - 1]]
+  dropped = prefix_distance(a, b, i - 1, j) + edit_cost
+  added = prefix_distance(a, b, i, j - 1) + edit_cost
+  min(swapped, min(dropped, added))
+}
+
 fn make_swap_costs() -> List<Costs> {
-  var costs = List.filled(sound_count, [u8(edit_cost); 48])
+  var costs = List.filled(sound_count, [Cost(edit_cost); 48])
   for group in close_groups {
     members = parse(group) else panic("a group has an unknown sound")
     for a in members {
