@@ -76,6 +76,7 @@ pub fn Codebook.new(words: Str, grid: Grid, options: Options = Options {}) -> Co
     result.grid == grid and result.vocabulary.separation == options.separation
   }
 
+  claim if succeeds { identical(result.vocabulary.list, word_list.parse(words)) }
   claim if succeeds { result.code.size == options.location_words + check_digits }
 
   if grid.columns < 1 or grid.rows < 1 { fail BadSetup.empty_grid }

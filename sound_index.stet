@@ -35,7 +35,17 @@ pub spec fn SoundIndex.has_ids_below(self, count: Int) -> Bool {
   }
 }
 
+pub spec fn SoundIndex.has(self, said: [Sound], id: Int) -> Bool {
+  if not (1 <= said.size <= max_sounds) { return false }
+  shelf = @shelves[said.size]
+  any n in 0..shelf.ids.size { shelf.ids[n] == id and shelf.entry(said.size, n) == said }
+}
+
 pub fn SoundIndex.new() -> SoundIndex {
+  claim every said: List<Sound> {
+    every id: Int { not result.has(said, id) }
+  }
+
   claim result.has_ids_below(0)
 
   SoundIndex { shelves: List.filled(max_sounds + 1, Shelf {}) }
@@ -48,12 +58,20 @@ pub fn SoundIndex.add(edit self, pronunciation: [Sound], id: Int) {
     if (old self).has_ids_below(count) and 0 <= id < count { @has_ids_below(count) }
   }
 
+  claim every said: List<Sound> {
+    every other: Int {
+      @has(said, other) == ((old self).has(said, other) or (said == pronunciation and other == id))
+    }
+  }
+
+  spec before = @shelves[pronunciation.size]
   edit shelf = @shelves[pronunciation.size]
   lane = shelf.ids.size % lanes
   if lane == 0 { shelf.rows.grow_by(pronunciation.size, [Sound(0); lanes]) }
   first_row = shelf.rows.size - pronunciation.size
   for at, sound in pronunciation { shelf.rows[first_row + at][lane] = sound }
   shelf.ids.push(id)
+  proof entry_is_added(before, shelf, pronunciation)
 }
 
 // Returns the id of some pronunciation that's at most `limit` from the query, if there is one.
@@ -63,8 +81,26 @@ pub fn SoundIndex.find_within(self, query: [Sound], limit: Distance) -> Int? {
     any shelf in @shelves { shelf.ids.has(id) }
   }
 
+  claim if result is some(id) {
+    any said: List<Sound> { @has(said, id) and sounds.distance(query, said) <= limit }
+  } else {
+    every said: List<Sound> {
+      every id: Int {
+        if @has(said, id) { sounds.distance(query, said) > limit }
+      }
+    }
+  }
+
   // A match is likeliest at the same length, and each sound of difference costs an edit.
-  for step in 0..=2 * (limit / edit_cost) {
+  for step in 0..2 * (limit / edit_cost) + 1 {
+    invariant every size in 1..=max_sounds {
+      if 2 * (size - query.size) < step and 2 * (query.size - size) <= step {
+        every n in 0..@shelves[size].ids.size {
+          sounds.distance(query, @shelves[size].entry(size, n)) > limit
+        }
+      }
+    }
+
     length = if step % 2 == 0 { query.size + step / 2 } else { query.size - (step + 1) / 2 }
     if not (1 <= length <= max_sounds) { continue }
     if search(@shelves[length], length, query, limit) is some(id) { return id }

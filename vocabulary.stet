@@ -12,13 +12,43 @@ pub type Vocabulary {
   pub readonly words: List<Text>,
   ids: Map<Text, Int>,
   index: SoundIndex,
-  list: WordList,
+  pub readonly list: WordList,
   pub readonly separation: Separation,
 }
   // Each chosen word is found by its spelling, so none is chosen twice.
   claim every id, word in @words { word != "" and @ids.get(word) == id }
   claim every word, id in @ids { 0 <= id < @words.size and @words[id] == word }
   claim @index.has_ids_below(@words.size) and not @list.has("")
+  claim is_indexed(@index, @list, @words)
+
+  // No two chosen words sound alike, however each is said.
+  claim are_apart(@list, @words, @separation)
+
+spec fn is_said_as(list: WordList, word: Str, said: [Sound]) -> Bool {
+  list.get(word) is some(ways) and any way in ways { way == said }
+}
+
+spec fn is_indexed(index: SoundIndex, list: WordList, words: [Text]) -> Bool {
+  every said: List<Sound> {
+    every id: Int {
+      index.has(said, id) == (0 <= id < words.size and is_said_as(list, words[id], said))
+    }
+  }
+}
+
+// Whether some way of saying `a` is less than `limit` from some way of saying `b`.
+spec fn are_closer_than(list: WordList, a: Str, b: Str, limit: Int) -> Bool {
+  list.get(a) is some(ways) and list.get(b) is some(others) and any way in ways {
+    any other in others { sounds.distance(way, other) < limit }
+  }
+}
+
+spec fn are_apart(list: WordList, words: [Text], separation: Int) -> Bool {
+  every id, word in words {
+    list.has(word)
+      and every earlier in 0..id { not are_closer_than(list, word, words[earlier], separation) }
+  }
+}
 
 pub data Match { id: Int, is_by_sound: Bool }
 
@@ -28,19 +58,29 @@ pub fn Vocabulary.choose(take list: WordList, count: Int, separation: Separation
   proved require not list.has("")
 
   claim result.words.size <= max(count, 0) and result.separation == separation
+  claim identical(result.list, list)
 
   var words = List<Text>(), ids = Map<Text, Int>(), index = SoundIndex.new()
   for word, pronunciations in list {
     invariant words.size <= max(count, 0) and index.has_ids_below(words.size)
     invariant every id, kept in words { kept != "" and ids.get(kept) == id and not _rest.has(kept) }
     invariant every kept, id in ids { 0 <= id < words.size and words[id] == kept }
+    invariant is_indexed(index, list, words) and are_apart(list, words, separation)
 
     if words.size >= count { break }
     if not can_be_read_out(word, pronunciations) { continue }
     if pronunciations.any(each => index.find_within(each, separation - 1) is not none) { continue }
 
-    for each in pronunciations {
+    prove every kept in words { not are_closer_than(list, word, kept, separation) }
+    spec before = index
+    for at, each in pronunciations {
       invariant index.has_ids_below(words.size + 1)
+      invariant every said: List<Sound> {
+        every id: Int {
+          index.has(said, id)
+            == (before.has(said, id) or (id == words.size and pronunciations[..at].has(said)))
+        }
+      }
 
       index.add(each, words.size)
     }
@@ -69,6 +109,11 @@ pub fn Vocabulary.recognize(self, spelling: Str) -> Match? {
     0 <= found.id < @words.size and found.is_by_sound == (@words[found.id] != spelling)
   }
 
+  // A match by sound is less than half the separation away.
+  claim if result is some(found) and found.is_by_sound {
+    are_closer_than(@list, spelling, @words[found.id], @separation.ceil_div(2))
+  }
+
   if @ids.get(spelling) is some(id) { return Match { id, is_by_sound: false } }
 
   // No pronunciation is within less than half the separation of two chosen words. But a word that's
@@ -76,7 +121,9 @@ pub fn Vocabulary.recognize(self, spelling: Str) -> Match? {
   radius = (@separation - 1) / 2
   var found: Int? = none
   for pronunciation in try @list.get(spelling) {
-    invariant if found is some(near) { 0 <= near < @words.size }
+    invariant if found is some(near) {
+      0 <= near < @words.size and are_closer_than(@list, spelling, @words[near], radius + 1)
+    }
 
     id = @index.find_within(pronunciation, radius) else continue
     if found is some(other) and other != id { return none }

@@ -23,6 +23,24 @@ spec fn lane_of(block: [Row], k: Int) -> [Sound] {
   block.map(row => row[k])
 }
 
+proof fn entry_is_added(before: Shelf, after: Shelf, said: [Sound]) {
+  spec length = said.size
+  spec count = before.ids.size
+  spec first_row = count / lanes * length
+
+  require 1 <= length <= max_sounds, after.ids.size == count + 1
+  require before.has_whole_blocks(length), after.has_whole_blocks(length)
+  require every j in 0..length { after.rows[first_row + j][count % lanes] == said[j] }
+  require every row in 0..before.rows.size {
+    every k in 0..lanes {
+      (row >= first_row and k == count % lanes) or after.rows[row][k] == before.rows[row][k]
+    }
+  }
+
+  claim after.entry(length, count) == said
+  claim every n in 0..count { after.entry(length, n) == before.entry(length, n) }
+}
+
 proof fn lanes_are_entries(shelf: Shelf, length: Int, first: Int, block: [Row]) {
   require 0 <= length <= max_sounds, shelf.has_whole_blocks(length)
   require 0 <= first < shelf.ids.size, first % lanes == 0
