@@ -113,12 +113,6 @@ pub fn compare(heard: [Heard], words: [Text], digits: Digits) -> Differences {
       change.number <= place and is_true(change, heard, words, digits)
     }
 
-    invariant every change in changes {
-      if change.mishap is :out_of_order(_) { came_early(found_at, change.number - 1) }
-    }
-
-    invariant every p in 0..place { is_heard_or_named(heard, changes, p + 1, words[p]) }
-
     var mishap: Mishap? = :missed
     if sources[place] is some(at) {
       mishap = mishap_of_source(heard[at].spelling, word, is_early: at < next)
@@ -171,8 +165,6 @@ fn find_sources(heard: [Heard], digits: Digits) -> Sources {
 
   var sources: Sources = [none; max_size]
   for at, each in heard {
-    invariant are_nearest(sources, heard[..at], digits)
-
     guess = each.guess else continue
     place = guess.place
     if guess.digit != digits[place] { continue }

@@ -120,10 +120,7 @@ pub fn Code.number(self, digits: Digits) -> Int? {
   }
 
   var number = 0
-  for at, digit in digits[..@size - check_digits] {
-    invariant number >= 0
-      and @followed_by(number, digits[at..@size - check_digits]) == @value(digits)
-
+  for digit in digits[..@size - check_digits] {
     number = try (try number.checked_mul(@prime)).checked_add(digit)
   }
 

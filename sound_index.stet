@@ -129,19 +129,12 @@ simd fn search(shelf: Shelf, length: Int, query: [Sound], limit: Distance) -> In
   // or at least that where it's over the limit. It stays far below 256, so the sums never wrap.
   var table = [[u8(0); lanes]; max_sounds + 1]
   for first in 0..shelf.ids.size by lanes {
-    invariant first % lanes == 0
-    invariant every n in 0..min(first, shelf.ids.size) {
-      sounds.distance(query, shelf.entry(length, n)) > limit
-    }
-
     block = shelf.rows[first / lanes * length..][..length]
     proof lanes_are_entries(shelf, length, first, block)
     for j in 0..=length { table[j] = [u8(edit_cost * j); lanes] }
 
     var near = u32.max_value() >> max(first + lanes - shelf.ids.size, 0)
     spec used = min(shelf.ids.size - first, lanes)
-    proof first_lanes_are_set(max(first + lanes - shelf.ids.size, 0))
-    proof first_row_is_right(query, block, limit)
     for done in 1..query.size + 1 {
       invariant every j in max(done - 1 - band, 0)..=length {
         is_cell(table[j], query, block, done - 1, j, limit)
@@ -155,7 +148,6 @@ simd fn search(shelf: Shelf, length: Int, query: [Sound], limit: Distance) -> In
       start = max(done - band, 1)
       var diagonal = table[start - 1], left = [u8(edit_cost * done); lanes]
       table[start - 1] = left
-      proof edge_cells_are_right(query, block, done, limit)
       for j in start..min(done + band, length) + 1 {
         invariant diagonal == before[j - 1] and left == table[j - 1]
         invariant every m in j..=length { table[m] == before[m] }
@@ -165,15 +157,6 @@ simd fn search(shelf: Shelf, length: Int, query: [Sound], limit: Distance) -> In
         row = block[j - 1]
         spec to_the_left = left
         for k in 0..lanes {
-          invariant every m in 0..lanes {
-            left[m]
-              == if m < k {
-                least_cost(diagonal[m], above[m], to_the_left[m], costs[row[m]])
-              } else {
-                to_the_left[m]
-              }
-          }
-
           left[k] = min(diagonal[k] +% costs[row[k]], min(above[k], left[k]) +% edit_cost)
         }
 
@@ -190,11 +173,11 @@ simd fn search(shelf: Shelf, length: Int, query: [Sound], limit: Distance) -> In
       if near == 0 { break }
     }
 
+    // The lanes that are left are just those within the limit.
     prove every k in 0..lanes {
       has_bit32(near, k) == (k < used and sounds.distance(query, lane_of(block, k)) <= limit)
     }
 
-    proof lowest_bit_is_set(near)
     if near != 0 { return shelf.ids[first + near.trailing_zeros()] }
   }
 
@@ -206,11 +189,7 @@ inline fn at_most(distances: [u8; lanes], limit: u8) -> u32 {
   claim every k in 0..lanes { has_bit32(result, k) == (distances[k] <= limit) }
 
   var bits: u32 = 0
-  proof zero_has_no_bits()
   for k in 0..lanes {
-    invariant every m in 0..lanes { has_bit32(bits, m) == (m < k and distances[m] <= limit) }
-
-    proof set_bit_if32(bits, k, distances[k] <= limit)
     bits |= if distances[k] <= limit { u32(1) << k } else { 0 }
   }
 

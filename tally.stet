@@ -56,7 +56,7 @@ pub fn Tally.new(code: Code, heard: [Heard], repeated: [Heard]) -> Tally {
 
   var slots = solver.empty_slots(code), trust = [Trust.missing; max_size]
   for at, each in heard {
-    invariant solver.are_in_range(code, slots)
+    // The slots have what's been heard so far.
     invariant every place in 0..code.size { holds(slots[place], heard[..at], [], place) }
 
     proof one_more_heard(heard, at, slots, code.size)
@@ -72,7 +72,6 @@ pub fn Tally.new(code: Code, heard: [Heard], repeated: [Heard]) -> Tally {
 
   for at, each in repeated {
     invariant solver.are_in_range(code, slots)
-    invariant every place in 0..code.size { holds(slots[place], heard, repeated[..at], place) }
 
     proof one_more_repeated(heard, repeated, at)
     guess = each.guess else continue

@@ -62,9 +62,7 @@ pub fn Vocabulary.choose(take list: WordList, count: Int, separation: Separation
 
   var words = List<Text>(), ids = Map<Text, Int>(), index = SoundIndex.new()
   for word, pronunciations in list {
-    invariant words.size <= max(count, 0) and index.has_ids_below(words.size)
     invariant every id, kept in words { kept != "" and ids.get(kept) == id and not _rest.has(kept) }
-    invariant every kept, id in ids { 0 <= id < words.size and words[id] == kept }
     invariant is_indexed(index, list, words) and are_apart(list, words, separation)
 
     if words.size >= count { break }

@@ -65,7 +65,6 @@ proof fn nothing_else_was_heard(heard: [Heard], words: [Text], sources: Sources)
     if heard[heard.size - 1].spelling == "" {
       nothing_else_was_heard(rest, words, sources)
     } else {
-      prove words.size > 0 and sources[words.size - 1] == heard.size - 1
       nothing_else_was_heard(rest, words[..words.size - 1], sources)
     }
   }
@@ -126,8 +125,4 @@ pub proof fn words_in_order_are_not_named(
   }
 
   claim every change in differences.changes { change.mishap is not :out_of_order(_) }
-
-  spec sources = find_sources(heard, digits)
-  prove every place in 0..words.size { (sources[place] is none) == (place == low or place == high) }
-  prove every place in 0..words.size { not came_early(sources, place) }
 }

@@ -72,7 +72,5 @@ proof fn numerals_are_unique(code: Code, a: Int, after_a: [Digit], b: Int, after
     spec next_a = a * code.prime + after_a[0]
     spec next_b = b * code.prime + after_b[0]
     numerals_are_unique(code, next_a, after_a[1..], next_b, after_b[1..])
-    index_splits(a, after_a[0], code.prime)
-    index_splits(b, after_b[0], code.prime)
   }
 }

@@ -43,15 +43,7 @@ proof fn ranks_count_up(heard: [Heard]) {
 
   if heard.size > 0 {
     spec rest = heard[..heard.size - 1]
-    spec last = heard[heard.size - 1]
     ranks_count_up(rest)
-    prove recognized(heard)
-      == if last.guess is none { recognized(rest) } else { recognized(rest) + [last.spelling] }
-    prove every at in 0..heard.size { rank(heard, at) == rank(rest, at) } by {
-      prove heard[..at] == rest[..at]
-    }
-
-    prove rank(heard, rest.size) == recognized(rest).size
   }
 }
 

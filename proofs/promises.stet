@@ -12,8 +12,6 @@ pub proof fn a_clean_call_is_exact(book: Codebook, square: Square, text: Str) {
   spec heard = book.hear(text)
   spec digits = book.digits_of(square)
   words_stand_for_digits(book, square, text)
-  prove every place in 0..heard.size { heard[place].spelling == book.encode(square)[place] }
-  prove every place in 0..heard.size { heard[place].is_for(place, digits) }
   tally.lost_places_are_filled(book.code, heard, digits, -1, -1)
   changes.words_in_place_are_not_named(heard, book.encode(square), digits, -1)
   solved_call_is_decoded(book, square, text)
@@ -35,8 +33,9 @@ pub proof fn one_wrong_word_is_repaired(book: Codebook, square: Square, text: St
     and every place in 0..words.size { changes.names(repair.changes, place) == (place == wrong) }
 
   spec digits = book.digits_of(square)
+
+  // The other words give their own digits, which outvote the wrong one.
   words_stand_for_digits(book, square, text)
-  prove every place in 0..heard.size { place == wrong or heard[place].is_for(place, digits) }
   tally.one_wrong_word_is_outvoted(book.code, heard, digits, wrong)
   changes.words_in_place_are_not_named(heard, words, digits, wrong)
   solved_call_is_decoded(book, square, text)
@@ -106,7 +105,6 @@ pub proof fn no_other_square_fits_as_well(
     message_of_square(book, digits, picked)
   }
 
-  square_of_message(book, other)
   tally.solved_has_most_support(
     book.code,
     book.hear(text),

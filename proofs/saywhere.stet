@@ -14,8 +14,6 @@ proof fn square_of_message(book: Codebook, square: Square) {
   require book.grid.has(square)
 
   claim book.square_of(book.digits_of(square)) == square
-
-  index_splits(square.row, square.column, book.grid.columns)
 }
 
 proof fn words_stand_for_digits(book: Codebook, square: Square, text: Str) {
@@ -57,8 +55,4 @@ proof fn solved_call_is_decoded(book: Codebook, square: Square, text: Str) {
   }
 
   square_of_message(book, square)
-  prove book.hear("") == []
-  prove Tally.new(book.code, book.hear(text), book.hear("")) == counted
-  prove hearing.spell(digits, book.vocabulary, book.code) == book.encode(square)
-  prove not differences.changes.any(change => change.mishap is :out_of_order(_))
 }

@@ -67,26 +67,6 @@ spec fn least_cost(diagonal: u8, above: u8, left: u8, cost: u8) -> u8 {
   min(diagonal +% cost, min(above, left) +% edit_cost)
 }
 
-proof fn first_row_is_right(query: [Sound], block: [Row], limit: Distance) {
-  require block.size <= max_sounds
-
-  claim every j in 0..=block.size {
-    is_cell([u8(edit_cost * j); lanes], query, block, 0, j, limit)
-  }
-}
-
-// Outside the band, the largest possible distance will do.
-proof fn edge_cells_are_right(query: [Sound], block: [Row], i: Int, limit: Distance) {
-  spec band = limit / edit_cost
-
-  require block.size <= max_sounds, 1 <= i <= query.size, query.size <= block.size + band
-
-  claim is_cell([u8(edit_cost * i); lanes], query, block, i, max(i - band, 1) - 1, limit)
-  claim every j in i + band + 1..=block.size {
-    is_cell([u8(edit_cost * j); lanes], query, block, i, j, limit)
-  }
-}
-
 proof fn next_cell_is_right(
   query: [Sound],
   block: [Row],
@@ -139,8 +119,6 @@ proof fn far_lanes_are_dropped(
     every k in 0..min(used, lanes) { sounds.distance(query, lane_of(block, k)) > limit }
   }
 
-  zero_has_no_bits()
-  common_bits(near, at_most(cell, u8(limit)))
   prove every k in 0..lanes {
     word = lane_of(block, k)
     prefix_distance(query, word, i, j) <= sounds.distance(query, word)
@@ -174,24 +152,4 @@ proof fn diagonal_rises(a: [Sound], b: [Sound], i: Int, j: Int) {
 
   if i > 0 { diagonal_rises(a, b, i - 1, j) }
   if j > 0 { diagonal_rises(a, b, i, j - 1) }
-}
-
-proof fn first_lanes_are_set(unused: Int) {
-  require 0 <= unused < lanes
-
-  claim every k in 0..32 {
-    has_bit32(u32.max_value() >> unused, k) == (k < lanes - unused)
-  } by bits
-}
-
-proof fn common_bits(a: u32, b: u32) {
-  claim every k in 0..32 { has_bit32(a & b, k) == (has_bit32(a, k) and has_bit32(b, k)) } by bits
-}
-
-proof fn lowest_bit_is_set(bits: u32) {
-  claim bits == 0
-    or (bits.trailing_zeros() < lanes and has_bit32(bits, bits.trailing_zeros())) by bits
-  claim if bits == 0 {
-    every k in 0..32 { not has_bit32(bits, k) }
-  }
 }

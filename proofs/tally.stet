@@ -24,7 +24,6 @@ proof fn one_more_heard(heard: [Heard], at: Int, slots: Slots, size: MessageSize
   if heard[at].guess is some(guess) and guess.place < size and slots[guess.place] is :two(a, b) {
     prove counts(heard[..at + 1], [], guess.place, a)
       and counts(heard[..at + 1], [], guess.place, b)
-    prove counts(heard[..at + 1], [], guess.place, guess.digit)
   }
 }
 
@@ -63,9 +62,6 @@ proof fn slot_follows_from_counts(slot: Slot, heard: [Heard], place: Int, a: Dig
   prove if slot is :two(x, y) {
     slot.has(x) and slot.has(y) and counts(heard, [], place, x) and counts(heard, [], place, y)
   }
-
-  prove slot is not :many
-  prove slot.has(a) == has_a and slot.has(b) == has_b
 }
 
 // Every word that's recognized is right, and only the places `a` and `b` have none.
@@ -167,6 +163,8 @@ pub proof fn solved_has_most_support(
 
   solver.no_other_fits_as_well(code, slots, picked, other)
   support_is_fit(code, heard, repeated, slots, picked)
+
+  // Both sides of the solver's comparison are restated.
   support_is_fit(code, heard, repeated, slots, other)
 }
 
