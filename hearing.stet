@@ -49,6 +49,14 @@ pub fn hear(text: Str, vocabulary: Vocabulary, code: Code) -> List<Heard> {
   claim every each in result { each.spelling != "" or each.guess is none }
   claim if text == "" { result.is_empty() }
 
+  // Each guess is the word that the vocabulary recognized.
+  claim every each in result {
+    match vocabulary.recognize(each.spelling) {
+      some(found) => each.stands_for(found.id % code.size, found.id / code.size)
+      none => each.guess is none
+    }
+  }
+
   // A chosen word is always taken for itself.
   claim if fits(vocabulary, code) {
     every each in result {

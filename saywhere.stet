@@ -161,7 +161,7 @@ pub fn Codebook.decode(self, heard: Str, repeated: Str = "") -> Outcome {
   // Nothing that was repaired is passed off as exact.
   claim if result is :exact(square) { hearing.without_marks(@hear(heard)) == @encode(square) }
 
-  // Every changed word is named, and nothing that's said of a word is false.
+  // Every changed word is named, and a word that's named had the mishap that's given.
   claim if result is :repaired(repair) {
     every place, word in repair.words {
       changes.is_heard_or_named(@hear(heard), repair.changes, place + 1, word)
