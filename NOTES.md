@@ -4,6 +4,7 @@
 - **Are two check words enough?** They are the fewest that repair one wrong word or two missed ones, so that is what's sent. But filling two gaps uses both up, and a third, wrong word can then give the wrong square. Such a repair says that it's unchecked, and names a word to confirm. Two wrong words can also, rarely, be repaired to the wrong square. A third check word would catch both cases, and make every call one word longer.
 - **Which map?** SPEC.md names no projection or grid. A square is a column and a row of a grid whose size the caller gives, and the caller converts coordinates.
 - **In what form does a crew's hearing arrive?** It's taken to be text, typed or from a speech recognizer. A word's sounds come from the word list, so a spelling that isn't listed is a gap.
+- **Should a repeat that disagrees with a whole, valid call spoil it?** Changes are named against what was first heard. So one wrong repeat is outvoted like any wrong word, but isn't named, and a call that was first heard exactly stays exact.
 
 ## Rules that must always hold
 1. Words that are heard as they were read out give the square that the dispatcher meant.
@@ -14,13 +15,14 @@
 6. Nobody is sent to a square that's off the map.
 
 ## Other rules
-- Words are separated by whitespace or commas. Case, and punctuation around a word, make no difference.
+- Words are separated by whitespace, such as a tab or a no-break space, or by commas. Case, and punctuation around a word, such as curly quotes, make no difference.
+- Punctuation by itself marks a lost word if it has a "?" in it. A mark that takes no word's place is dropped, so it doesn't make a call a repair.
 - A word that's matched by sound, even a homophone, makes the result a repair. So does an extra word such as "over", or a word that was only got by a repeat.
 - A heard word is matched to a chosen one if it's less than half the separation away. If its pronunciations match different words, it's a gap.
-- A word with a digit, a hyphen or an apostrophe, or with more than 16 sounds, is never chosen. Stress is ignored.
+- A word with anything but letters and their accents in it, such as a digit, a hyphen or an apostrophe, or with more than 16 sounds, is never chosen. Stress is ignored.
 - Words that come out of order are put back, unless no check word is spare, and then a repeat is asked for.
 - Two different words for one place count as a gap, and one of them has to be right. Three always get a repeat.
-- The word that's asked for is the first that's missing, or else contested, or else matched by sound, or else not yet repeated. A repeated word replaces what was heard for its place.
+- The word that's asked for is the first that's missing, or else contested, or else matched by sound, or else not yet repeated. A word that was heard both clearly and by sound counts as clear. A repeated word replaces what was heard for its place, including an earlier repeat.
 - All of the words are asked for if one more couldn't be enough, if each has been repeated in vain, or if clearly heard words give a square that's off the map.
 - Adding to the end of a word list changes no square's words, unless it gives a chosen word another pronunciation. Any other change to the list, the grid or the options may.
 - A grid is refused if it has more squares than an Int holds, or needs more than 65,521 words for each place.

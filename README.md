@@ -51,20 +51,33 @@ The starter list is enough for a million squares in five words, or 60 million in
 - Two wrong words usually get a repeat or the right square. With the book above, and wrong words drawn from it at random, under 1% are repaired to a wrong square. So read every repair back.
 
 ## What's proved
-A word stands for a digit, and these hold for the digits of every grid and length:
-- One wrong digit, or any two missed ones, gives exactly the message that was sent.
-- A message that's picked has more of the heard digits than any other, so a tie picks none.
+These hold for every codebook. The proofs start once a text has been split into words, and their case and punctuation removed. They're the claims in saywhere.stet and vocabulary.stet, and the lemmas in proofs/promises.stet.
 
-And of `decode` itself:
-- A square that it returns is on the map.
-- Each word of a repair was either heard just as it's spelled, or is named in its changes.
+For a square's words, before any repeat:
+- If they're heard as they were read out, `decode` gives that square, as `:exact`.
+- If any one is replaced by another word, it gives that square as a checked repair, which names just that word.
+- If any one or two are missed, it gives that square as a repair, which names just those words. Unknown words and question marks may come anywhere. With two missed, the repair is marked unchecked.
+
+For anything that's heard, with any repeats:
+- `:exact` is only given if the words first heard, apart from question marks, are just the square's words, in order.
+- A repair's `words` are those of its `square`. The ones that it doesn't name were heard as they're spelled, and in order. One that it names really wasn't recognized, or was matched by sound, or came out of order, as the change says.
+- A square that's picked has more of the heard words than any other on the map, so a tie picks none. The newest repeat of a place replaces what was heard there.
+- A square that's returned is on the map.
+- `decode` never panics. Nor does `encode`, which refuses just the squares that are off the map.
+
+Of the words, with distance as sounds.stet defines it:
+- A codebook has a different word for each digit of each place.
+- Each chosen word is at least `separation` from all that were chosen before it, however the list says them.
+- A chosen word is always taken for itself. Another is only matched to a chosen one that's less than half the separation away.
 
 ## What's only tested
-- Turning squares into digits and words, and gathering heard words into digits. Exact calls, one wrong word and two missed words are tested from end to end.
-- That `:exact` is only given for an undamaged call, and which word is asked for.
-- Reading the list, keeping words apart and matching sounds. The vector search is compared with a plain edit distance.
-
-Some indexes are checked at run time, and not proved.
+- Splitting a text into words, removing case and punctuation, and reading the word list.
+- That `Codebook.new` accepts a list that's long enough, takes the earliest words that it can, and passes over those that can't be read out. Some of its indexes are checked at run time.
+- That a word near just one chosen word is matched to it, and that one near two is a gap. Also that a distance is the same in both directions.
+- Which word is asked for or is to be confirmed, the reason that's given, and that answering leads to the square. tests/model.tests compares the first three with a plain model of NOTES.md, for calls whose words are in order.
+- `is_checked` for other kinds of damage, a repair's `ignored` words, and whether a lost word is called missed, unknown or wrong.
+- That words out of order get a repeat when no check word is spare.
+- That the starter list's words, and the costs of swapping sounds, stay the same from one version to the next.
 
 ## Speed
 bench/main.stet uses a made-up list of 135,000 words, and 10 m squares for the whole Earth in six words. On one x86-64 core, making the codebook takes 0.2 s. A decode takes about 1 µs, and 10 µs more for each word that has to be matched by sound. Finding out that such a list is too short for a grid takes up to 8 s.
