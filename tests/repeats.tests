@@ -75,6 +75,16 @@ test "confirming an unchecked repair exposes a wrong word" {
   expect repair_of(book.decode(heard, "rabbit guitar")).square == origin
 }
 
+test "a confirmation that contradicts a repair leads on to the other words" {
+  // The first two words are wrong, and happen to fit another square that has no "rabbit".
+  book = big_book()
+  heard = "walnut orchestra pencil rabbit guitar"
+  guess = repair_of(book.decode(heard))
+  expect guess.square != origin and guess.confirm == 4
+  expect repair_of(book.decode(heard, "rabbit")).confirm == 1
+  expect repair_of(book.decode(heard, "rabbit tiger lemon")).square == origin
+}
+
 test "an answer that isn't recognized is asked for again" {
   book = big_book()
   expect book.decode("tiger rabbit", "krrsh") == book.decode("tiger rabbit")
