@@ -27,6 +27,11 @@ pub spec fn Heard.is_for(self, place: Int, digits: Digits) -> Bool {
   @guess is some(guess) and guess.place == place and guess.digit == digits[guess.place]
 }
 
+// Whether any of these was taken for a word of this place.
+pub spec fn has_place(heard: [Heard], place: Int) -> Bool {
+  any each in heard { each.guess is some(guess) and guess.place == place }
+}
+
 // The spellings, less each "?".
 pub spec fn without_marks(heard: [Heard]) -> [Text] {
   heard.filter(each => each.spelling != "").map(each => each.spelling)

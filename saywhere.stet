@@ -106,6 +106,15 @@ pub fn Codebook.encode(self, square: Square) -> List<Text> fails OffTheMap {
 // A square comes bare only when every word was heard just as it's read out.
 pub type Outcome = exact(Square) | repaired(Repair) | repeat(Request)
 
+// The number of the word that's asked for, or is to be confirmed.
+spec fn Outcome.word_wanted(self) -> Int? {
+  match self {
+    :repaired(repair) => repair.confirm
+    :repeat(Request { ask: :word(number), .. }) => number
+    else => none
+  }
+}
+
 pub type Change = changes.Change
 pub type Mishap = changes.Mishap
 
@@ -178,6 +187,11 @@ pub fn Codebook.decode(self, heard: Str, repeated: Str = "") -> Outcome {
     }
   }
 
+  // No word is asked for once it's been repeated, so the asking comes to an end.
+  claim if result.word_wanted() is some(number) {
+    1 <= number <= @code.size and not hearing.has_place(@hear(repeated), number - 1)
+  }
+
   first = @hear(heard)
   tally = Tally.new(@code, first, @hear(repeated))
   location_words = @code.size - check_digits
@@ -211,7 +225,6 @@ pub fn Codebook.decode(self, heard: Str, repeated: Str = "") -> Outcome {
   })
 }
 
-// No word is asked for once it's been repeated, so the asking comes to an end.
 fn ask_again(tally: Tally, reason: Reason) -> Outcome {
   // Clear words for a square that's off the map suggest another codebook, and not one bad word.
   bar = if reason is :off_the_map { Trust.by_spelling } else { Trust.repeated }

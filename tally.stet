@@ -48,11 +48,16 @@ pub spec fn holds(slot: Slot, heard: [Heard], repeated: [Heard], place: Int) -> 
     and every digit: Digit { slot.has(digit) == counts(heard, repeated, place, digit) }
 }
 
+pub spec fn Tally.is_repeated(self, place: Place) -> Bool { @trust[place] == :repeated }
+
 pub fn Tally.new(code: Code, heard: [Heard], repeated: [Heard]) -> Tally {
   proved require hearing.are_in_range(heard, code), hearing.are_in_range(repeated, code)
 
   claim result.size == code.size and solver.are_in_range(code, result.slots)
   claim every place in 0..code.size { holds(result.slots[place], heard, repeated, place) }
+  claim every place in 0..code.size {
+    result.is_repeated(place) == hearing.has_place(repeated, place)
+  }
 
   var slots = solver.empty_slots(code), trust = [Trust.missing; max_size]
   for at, each in heard {
@@ -106,6 +111,8 @@ pub fn Tally.agreement(self, digits: Digits) -> Int {
 
 // Returns the first of the least trusted places, if it's trusted less than `bar`.
 pub fn Tally.weakest_below(self, bar: Trust) -> Place? {
+  claim if result is some(place) { place < @size and not @is_repeated(place) }
+
   var weakest: Place? = none, least = bar
   for place in 0..@size {
     if Int(@trust[place]) < Int(least) {
@@ -119,6 +126,8 @@ pub fn Tally.weakest_below(self, bar: Trust) -> Place? {
 
 // Returns the first place whose digit wasn't heard, or else one that was heard doubtfully.
 pub fn Tally.place_to_confirm(self, digits: Digits) -> Place? {
+  claim if result is some(place) { place < @size and not @is_repeated(place) }
+
   for place in 0..@size {
     if not @slots[place].has(digits[place]) { return place }
   }

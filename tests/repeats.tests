@@ -1,5 +1,6 @@
 // Which word is asked for, and what comes of hearing it again.
 
+import random
 import saywhere { Ask, Codebook, Request, Square }
 
 import ./helpers { book_for, garble, repair_of, square_at }
@@ -127,4 +128,45 @@ test "answering each request settles a wrong and a missed word" (
   }
 
   expect repair_of(book.decode(heard, repeated)).square == square
+}
+
+// Plays a crew that asks for whatever it's told to, and hears each answer well. Returns the square
+// that it ends with, or none if it has to ask for all of the words.
+fn talk_through(book: Codebook, words: [Text], heard: Str) -> Square? {
+  var answers = List<Text>()
+  loop {
+    number = match book.decode(heard, answers.join(" ")) {
+      :exact(square) => return square
+      :repaired(repair) => repair.confirm else return repair.square
+      :repeat(Request { ask: :word(asked), .. }) => asked
+      :repeat(_) => return none
+    }
+
+    if answers.has(words[number - 1]) { panic("word {number} of {heard} was asked for twice") }
+    answers.push(words[number - 1])
+  }
+}
+
+// The book is small, so that two wrong words often fit the wrong square.
+test "after two wrong words and a missed one, asking ends at the right square" (seed: u64) {
+  book = book_for(121, 11)
+  var rng = random.new(seed)
+  for _ in 0..100 {
+    square = square_at(book, u64(rng.below(1331)))
+    words = book.encode(square)
+    var slips = List<(Int, Text)>()
+    for _ in 0..2 {
+      place = rng.below(5)
+      belongs_at = if rng.below(2) == 0 { place } else { rng.below(5) }
+      slips.push((place, book.words()[5 * rng.below(11) + belongs_at]))
+    }
+
+    if rng.below(2) == 0 { slips.push((rng.below(5), "")) }
+    heard = garble(words, slips)
+    ending = talk_through(book, words, heard)
+    expect ending == square
+      or (ending is none
+        and book.decode(heard) is :repeat(first)
+        and first == Request { ask: :all, reason: :too_few_words })
+  }
 }
