@@ -23,6 +23,7 @@
 - Words that come out of order are put back, unless no check word is spare, and then a repeat is asked for.
 - Two different words for one place count as a gap, and one of them has to be right. Three always get a repeat.
 - The word that's asked for is the first that's missing, or else contested, or else matched by sound, or else not yet repeated. A word that was heard both clearly and by sound counts as clear. A repeated word replaces what was heard for its place, including an earlier repeat.
+- The word to confirm is the first of the square's that wasn't heard, or else the first that's contested, or else matched by sound. If a repeat was outvoted, the square still stands, and each word that hasn't been repeated is to be confirmed in turn.
 - All of the words are asked for if one more couldn't be enough, if each has been repeated in vain, or if clearly heard words give a square that's off the map.
 - Adding to the end of a word list changes no square's words, unless it gives a chosen word another pronunciation. Any other change to the list, the grid or the options may.
 - A grid is refused if it has more squares than an Int holds, or needs more than 65,521 words for each place.

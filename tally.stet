@@ -124,13 +124,17 @@ pub fn Tally.weakest_below(self, bar: Trust) -> Place? {
   weakest
 }
 
-// Returns the first place whose digit wasn't heard, or else one that was heard doubtfully.
+// Returns the first place whose digit wasn't heard, or else one that was heard doubtfully. If a
+// repeat goes against the message, the doubt falls on the places that outvoted it.
 pub fn Tally.place_to_confirm(self, digits: Digits) -> Place? {
   claim if result is some(place) { place < @size and not @is_repeated(place) }
 
+  var bar = Trust.by_spelling
   for place in 0..@size {
-    if not @slots[place].has(digits[place]) { return place }
+    if @slots[place].has(digits[place]) { continue }
+    if @trust[place] != :repeated { return place }
+    bar = :repeated
   }
 
-  @weakest_below(:by_spelling)
+  @weakest_below(bar)
 }

@@ -54,6 +54,13 @@ fn request(places: [Hearing], doubts: [Doubt], reason: Reason) -> Outcome {
   :repeat(Request { ask: first_with(places, doubts).map(n => Ask.word(n)) else Ask.all, reason })
 }
 
+fn to_confirm(places: [Hearing], call: [Text]) -> Int? {
+  counted = places.flat_map(place => place.words())
+  unheard = call.find_where(word => not counted.has(word))
+  at = unheard else return first_with(places, [:contested, :by_sound])
+  if places[at].doubt() == :repeated { first_with(places, [:by_sound, :clear]) } else { at + 1 }
+}
+
 // `calls` has the words for every number that two words can give, and the map has the first 99.
 fn check(book: Codebook, calls: [List<Text>], places: [Hearing]) {
   heard = text_of(places.flat_map(place => place.first))
@@ -82,12 +89,11 @@ fn check(book: Codebook, calls: [List<Text>], places: [Hearing]) {
   } else if heard == calls[best].join(" ") {
     expect outcome == :exact(square)
   } else {
-    unheard = calls[best].find_where(word => not counted.has(word)).map(at => at + 1)
     expect outcome is :repaired(repair)
       and repair.square == square
       and repair.words == calls[best]
       and repair.is_checked == (lost < 2)
-      and repair.confirm == (unheard else first_with(places, [:contested, :by_sound]))
+      and repair.confirm == to_confirm(places, calls[best])
   }
 }
 
