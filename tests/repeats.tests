@@ -47,6 +47,14 @@ test "the newest repeat of a place wins" {
   expect repair_of(book.decode("tiger pencil", "lemon dolphin")).square != origin
 }
 
+test "an answer that's misheard as another place's word picks neither square" {
+  // Each call is repaired to the origin. With the answer, another square has as many of the words.
+  (heard, answer) =
+    each(("tiger lemon pencil", "dolphin"), ("tiger dolphin pencil rabbit guitar", "hamster"))
+  expect repair_of(big_book().decode(heard)).square == origin
+  expect big_book().decode(heard, answer) is :repeat(request) and request.reason == :words_disagree
+}
+
 test "a repair names the word to confirm" {
   book = big_book()
   expect repair_of(book.decode("tiger lemon pencil")).confirm == 4
