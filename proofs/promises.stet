@@ -74,6 +74,14 @@ pub proof fn two_missed_words_are_repaired(
   solved_call_is_decoded(book, square, text)
 }
 
+spec fn Outcome.picks(self, picked: Square) -> Bool {
+  match self {
+    :exact(square) => square == picked
+    :repaired(repair) => repair.square == picked
+    :repeat(_) => false
+  }
+}
+
 // How many of a square's words were heard, by spelling or by sound, and not replaced by a repeat.
 spec fn Codebook.fit(self, square: Square, text: Str, repeated: Str) -> Int {
   require @grid.has(square)
@@ -89,13 +97,7 @@ pub proof fn no_other_square_fits_as_well(
   picked: Square,
   other: Square,
 ) {
-  require match book.decode(text, repeated) {
-    :exact(square) => square == picked
-    :repaired(repair) => repair.square == picked
-    :repeat(_) => false
-  }
-
-  require book.grid.has(other), other != picked
+  require book.decode(text, repeated).picks(picked), book.grid.has(other), other != picked
 
   claim book.fit(other, text, repeated) < book.fit(picked, text, repeated)
 
@@ -112,4 +114,26 @@ pub proof fn no_other_square_fits_as_well(
     book.digits_of(picked),
     book.digits_of(other),
   )
+}
+
+// How many of a square's words were heard at any time, whatever came after them.
+spec fn Codebook.ever_heard(self, square: Square, text: Str, repeated: Str) -> Int {
+  require @grid.has(square)
+
+  tally.support(@hear(text) + @hear(repeated), [], @digits_of(square), @code.size)
+}
+
+// An answer can be misheard like any other word. So repeats only break a tie in favor of a square
+// whose words have all been heard.
+pub proof fn a_repeat_hides_no_tie(
+  book: Codebook,
+  text: Str,
+  repeated: Str,
+  picked: Square,
+  other: Square,
+) {
+  require book.decode(text, repeated).picks(picked), book.grid.has(other), other != picked
+
+  claim book.ever_heard(other, text, repeated) < book.ever_heard(picked, text, repeated)
+    or book.fit(picked, text, repeated) == book.code.size
 }

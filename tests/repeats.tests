@@ -178,3 +178,25 @@ test "after two wrong words and a missed one, asking ends at the right square" (
         and first == Request { ask: :all, reason: :too_few_words })
   }
 }
+
+// This searches the whole map, and knows nothing of check words or of what a repeat replaces.
+test "whatever the answers are heard as, a tie picks no square that lacks a word" (seed: u64) {
+  book = book_for(11, 11, 2)
+  calls = List.filled_by(121, number => book.encode(square_at(book, u64(number))))
+  var rng = random.new(seed)
+  for _ in 0..100 {
+    sent = calls[rng.below(calls.size)]
+    var heard = List<Text>(), answers = List<Text>()
+    for word in sent {
+      if rng.below(3) != 0 { heard.push(word) }
+      if rng.below(6) == 0 { heard.push(book.words()[rng.below(44)]) }
+      if rng.below(4) == 0 { answers.push(word) }
+      if rng.below(4) == 0 { answers.push(book.words()[rng.below(44)]) }
+    }
+
+    :repaired(repair) = book.decode(heard.join(" "), answers.join(" ")) else continue
+    said = heard + answers
+    fit = repair.words.count(word => said.has(word))
+    expect fit == 4 or calls.count(call => call.count(word => said.has(word)) >= fit) == 1
+  }
+}
