@@ -22,7 +22,8 @@
 - A word with anything but letters and their accents in it, such as a digit, a hyphen or an apostrophe, or with more than 16 sounds, is never chosen. Stress is ignored.
 - Words that come out of order are put back, unless no check word is spare, and then a repeat is asked for.
 - Two different words for one place count as a gap, and one of them has to be right. Three always get a repeat.
-- The word that's asked for is the first that's missing, or else contested, or else matched by sound, or else not yet repeated. A word that was heard both clearly and by sound counts as clear. A repeated word replaces what was heard for its place, including an earlier repeat.
+- The word that's asked for is the first that's missing, or else contested, or else matched by sound, or else not yet repeated. A word that was heard both clearly and by sound counts as clear.
+- A repeated word replaces what was heard for its place, including an earlier repeat. But a square that lacks any of its words is only picked if the check words could also repair it with the replaced words counted. Otherwise the word that would have been confirmed is asked for.
 - The word to confirm is the first of the square's that wasn't heard, or else the first that's contested, or else matched by sound. If a repeat was outvoted, the square still stands, and each word that hasn't been repeated is to be confirmed in turn.
 - All of the words are asked for if one more couldn't be enough, if each has been repeated in vain, or if clearly heard words give a square that's off the map.
 - Adding to the end of a word list changes no square's words, unless it gives a chosen word another pronunciation. Any other change to the list, the grid or the options may.

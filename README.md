@@ -61,7 +61,7 @@ For a square's words, before any repeat:
 For anything that's heard, with any repeats:
 - `:exact` is only given if the words first heard, apart from question marks, are just the square's words, in order.
 - A repair's `words` are those of its `square`. The ones that it doesn't name were heard as they're spelled, and in order. One that it names really wasn't recognized, or was matched by sound, or came out of order, as the change says.
-- A square that's picked has more of the heard words than any other on the map, so a tie picks none. The newest repeat of a place replaces what was heard there.
+- A square that's picked has more of the heard words than any other on the map, so a tie picks none. That's so when the newest repeat of a place replaces what was heard there. Unless the square then has all of its words, it's also so when the replaced words are counted.
 - A square that's returned is on the map.
 - `decode` never panics. Nor does `encode`, which refuses just the squares that are off the map.
 

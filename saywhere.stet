@@ -9,7 +9,7 @@ pub module
 part proofs/promises, proofs/saywhere
 
 import ./changes
-import ./checks { Code, Digits, check_digits, max_size }
+import ./checks { Code, Digits, Place, check_digits, max_size }
 import ./hearing { Heard }
 import ./solver
 import ./tally { Tally, Trust }
@@ -193,7 +193,8 @@ pub fn Codebook.decode(self, heard: Str, repeated: Str = "") -> Outcome {
   }
 
   first = @hear(heard)
-  tally = Tally.new(@code, first, @hear(repeated))
+  again = @hear(repeated)
+  tally = Tally.new(@code, first, again)
   location_words = @code.size - check_digits
   short_by = location_words - tally.places_heard()
   if short_by > 1 {
@@ -205,12 +206,19 @@ pub fn Codebook.decode(self, heard: Str, repeated: Str = "") -> Outcome {
   square = @square_of(digits) else return ask_again(tally, :off_the_map)
   proof message_of_square(self, digits, square)
 
+  // An answer can be misheard too, and then replaces a good word. So until all of a square's words
+  // have been heard, it has to fit best with the replaced ones counted as well.
+  agreement = tally.agreement(digits)
+  if agreement < @code.size and needs_replacing(@code, first, again, digits) {
+    return ask_for(tally.place_to_confirm(digits), :words_disagree)
+  }
+
   words = hearing.spell(digits, @vocabulary, @code)
   differences = changes.compare(first, words, digits)
   if differences.changes.is_empty() and differences.ignored.is_empty() { return :exact(square) }
 
   // Any words at all fit some square when none is spare, so their order is the only check left.
-  is_checked = tally.agreement(digits) > location_words
+  is_checked = agreement > location_words
   if not is_checked and differences.changes.any(change => change.mishap is :out_of_order(_)) {
     return ask_again(tally, :out_of_order)
   }
@@ -225,10 +233,21 @@ pub fn Codebook.decode(self, heard: Str, repeated: Str = "") -> Outcome {
   })
 }
 
+// Whether these digits are only found because repeats replaced other words.
+fn needs_replacing(code: Code, first: [Heard], again: [Heard], digits: Digits) -> Bool {
+  proved require hearing.are_in_range(first, code), hearing.are_in_range(again, code)
+
+  not again.is_empty() and solver.solve(code, Tally.new(code, first + again, []).slots) != digits
+}
+
 fn ask_again(tally: Tally, reason: Reason) -> Outcome {
   // Clear words for a square that's off the map suggest another codebook, and not one bad word.
   bar = if reason is :off_the_map { Trust.by_spelling } else { Trust.repeated }
-  ask = match tally.weakest_below(bar) {
+  ask_for(tally.weakest_below(bar), reason)
+}
+
+fn ask_for(wanted: Place?, reason: Reason) -> Outcome {
+  ask = match wanted {
     some(place) => Ask.word(place + 1)
     none => Ask.all
   }

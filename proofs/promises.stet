@@ -136,4 +136,24 @@ pub proof fn a_repeat_hides_no_tie(
 
   claim book.ever_heard(other, text, repeated) < book.ever_heard(picked, text, repeated)
     or book.fit(picked, text, repeated) == book.code.size
+
+  spec first = book.hear(text)
+  spec again = book.hear(repeated)
+  spec digits = book.digits_of(picked)
+  spec counted = Tally.new(book.code, first, again)
+  prove solver.solve(book.code, counted.slots) is some(found) and book.square_of(found) == picked
+  if solver.solve(book.code, counted.slots) is some(found) {
+    message_of_square(book, found, picked)
+  }
+
+  if again.is_empty() {
+    prove first + again == first
+    no_other_square_fits_as_well(book, text, repeated, picked, other)
+  } else if counted.agreement(digits) < book.code.size {
+    prove not needs_replacing(book.code, first, again, digits)
+    prove solver.solve(book.code, Tally.new(book.code, first + again, []).slots) == digits
+    tally.solved_has_most_support(book.code, first + again, [], digits, book.digits_of(other))
+  } else {
+    tally.agreement_is_support(book.code, first, again, digits)
+  }
 }

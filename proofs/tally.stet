@@ -168,6 +168,21 @@ pub proof fn solved_has_most_support(
   support_is_fit(code, heard, repeated, slots, other)
 }
 
+pub proof fn agreement_is_support(code: Code, heard: [Heard], repeated: [Heard], picked: Digits) {
+  require hearing.are_in_range(heard, code), hearing.are_in_range(repeated, code)
+
+  spec tally = Tally.new(code, heard, repeated)
+
+  require solver.solve(code, tally.slots) == picked
+
+  claim tally.agreement(picked) == support(heard, repeated, picked, code.size)
+
+  prove every place in 0..code.size { tally.slots[place] is not :many }
+  prove every place in 0..code.size {
+    tally.slots[place].has(picked[place]) == counts(heard, repeated, place, picked[place])
+  }
+}
+
 // The solver also counts the zeros past the end of a message.
 proof fn support_is_fit(
   code: Code,

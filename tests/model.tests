@@ -61,6 +61,14 @@ fn to_confirm(places: [Hearing], call: [Text]) -> Int? {
   if places[at].doubt() == :repeated { first_with(places, [:by_sound, :clear]) } else { at + 1 }
 }
 
+// Whether the check words could repair the call if no repeat replaced anything.
+fn fits_all_that_was_said(places: [Hearing], call: [Text]) -> Bool {
+  said = places.map(place => Set.of((place.first + place.repeats).map(each => each.word)).keys())
+  words = said.flat_map(each => each)
+  fit = call.count(word => words.has(word))
+  (4 - fit) + (words.size - fit) <= 2 and said.all(each => each.size <= 2)
+}
+
 // `calls` has the words for every number that two words can give, and the map has the first 99.
 fn check(book: Codebook, calls: [List<Text>], places: [Hearing]) {
   heard = text_of(places.flat_map(place => place.first))
@@ -86,6 +94,9 @@ fn check(book: Codebook, calls: [List<Text>], places: [Hearing]) {
   square = Square { column: best % 11, row: best / 11 }
   if best >= 99 {
     expect outcome == request(places, [:missing, :contested, :by_sound], :off_the_map)
+  } else if lost > 0 and not fits_all_that_was_said(places, calls[best]) {
+    ask = to_confirm(places, calls[best]).map(n => Ask.word(n)) else Ask.all
+    expect outcome == :repeat(Request { ask, reason: :words_disagree })
   } else if heard == calls[best].join(" ") {
     expect outcome == :exact(square)
   } else {

@@ -43,8 +43,15 @@ test "a word that was heard both clearly and by sound counts as clear" {
 
 test "the newest repeat of a place wins" {
   book = big_book()
-  expect repair_of(book.decode("tiger pencil", "dolphin lemon")).square == origin
-  expect repair_of(book.decode("tiger pencil", "lemon dolphin")).square != origin
+  (ours, theirs) = ("lemon rabbit guitar", "dolphin nutcracker monkey")
+  expect repair_of(book.decode("tiger pencil", "{theirs} {ours}")).square == origin
+  expect repair_of(book.decode("tiger pencil", "{ours} {theirs}")).square
+    == Square { column: 101, row: 0 }
+}
+
+test "two repeats that differ are a tie while other words are missing" {
+  expect big_book().decode("tiger pencil", each("dolphin lemon", "lemon dolphin"))
+    == :repeat(Request { ask: :word(4), reason: :words_disagree })
 }
 
 test "an answer that's misheard as another place's word picks neither square" {
