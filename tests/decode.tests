@@ -110,11 +110,17 @@ test "extra words make a repair, and each is listed" {
   expect repair.changes.is_empty() and repair.ignored == ["uh", "guitar", "over"]
 }
 
-test "a whole call is exact despite a spare question mark, or a repeat of one word" {
+test "a whole call is exact despite a spare question mark, or a repeat that agrees" {
   book = book_for(1000, 1000)
   origin = Square { column: 0, row: 0 }
   expect book.decode("tiger ? lemon pencil rabbit guitar") == :exact(origin)
-  expect book.decode("tiger lemon pencil rabbit guitar", each("lemon", "dolphin")) == :exact(origin)
+  expect book.decode("tiger lemon pencil rabbit guitar", each("lemon", "linen", "krrsh"))
+    == :exact(origin)
+}
+
+test "a repeat that's outvoted makes a whole call a repair, and is listed" {
+  repair = repair_of(book_for(1000, 1000).decode("tiger lemon pencil rabbit guitar", "dolphin"))
+  expect repair.square == Square { column: 0, row: 0 } and repair.ignored == ["dolphin"]
 }
 
 test "a wrong word and a missed one pick no square" (seed: u64, wrong: u16, at: u8, step: u8) {
