@@ -27,6 +27,11 @@ pub spec fn Heard.is_for(self, place: Int, digits: Digits) -> Bool {
   @guess is some(guess) and guess.place == place and guess.digit == digits[guess.place]
 }
 
+// Whether this was taken for a word that a message doesn't have.
+pub spec fn Heard.goes_against(self, digits: Digits) -> Bool {
+  @guess is some(guess) and not @is_for(guess.place, digits)
+}
+
 // Whether any of these was taken for a word of this place.
 pub spec fn has_place(heard: [Heard], place: Int) -> Bool {
   any each in heard { each.guess is some(guess) and guess.place == place }

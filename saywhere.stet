@@ -169,6 +169,16 @@ pub fn Codebook.decode(self, heard: Str, repeated: Str = "") -> Outcome {
 
   // Nothing that was repaired is passed off as exact.
   claim if result is :exact(square) { hearing.without_marks(@hear(heard)) == @encode(square) }
+  claim if result is :exact(square) {
+    every each in @hear(repeated) { not each.goes_against(@digits_of(square)) }
+  }
+
+  // A repeat that's overruled is listed.
+  claim if result is :repaired(repair) {
+    every each in @hear(repeated) {
+      if each.goes_against(@digits_of(repair.square)) { repair.ignored.has(each.spelling) }
+    }
+  }
 
   // Every changed word is named, and a word that's named had the mishap that's given.
   claim if result is :repaired(repair) {
