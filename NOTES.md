@@ -4,7 +4,6 @@
 - **Are two check words enough?** They are the fewest that repair one wrong word or two missed ones, so that is what's sent. But filling two gaps uses both up, and a third, wrong word can then give the wrong square. Such a repair says that it's unchecked, and names a word to confirm. Two wrong words can also, rarely, be repaired to the wrong square. A third check word would catch both cases, and make every call one word longer.
 - **Which map?** SPEC.md names no projection or grid. A square is a column and a row of a grid whose size the caller gives, and the caller converts coordinates.
 - **In what form does a crew's hearing arrive?** It's taken to be text, typed or from a speech recognizer. A word's sounds come from the word list, so a spelling that isn't listed is a gap.
-- **Should a repeat that disagrees with a whole, valid call spoil it?** Changes are named against what was first heard. So one wrong repeat is outvoted like any wrong word, but isn't named, and a call that was first heard exactly stays exact.
 
 ## Rules that must always hold
 1. Words that are heard as they were read out give the square that the dispatcher meant.
@@ -17,7 +16,7 @@
 ## Other rules
 - Words are separated by whitespace, such as a tab or a no-break space, or by commas. Case, and punctuation around a word, such as curly quotes, make no difference.
 - Punctuation by itself marks a lost word if it has a "?" in it. A mark that takes no word's place is dropped, so it doesn't make a call a repair.
-- A word that's matched by sound, even a homophone, makes the result a repair. So does an extra word such as "over", or a word that was only got by a repeat.
+- A word that's matched by sound, even a homophone, makes the result a repair. So does an extra word such as "over", a word that was only got by a repeat, or a repeat that's overruled, which is listed as ignored. Changes are named against what was first heard.
 - A heard word is matched to a chosen one if it's less than half the separation away. If its pronunciations match different words, it's a gap.
 - A word with anything but letters and their accents in it, such as a digit, a hyphen or an apostrophe, or with more than 16 sounds, is never chosen. Stress is ignored.
 - Words that come out of order are put back, unless no check word is spare, and then a repeat is asked for.

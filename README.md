@@ -59,7 +59,7 @@ For a square's words, before any repeat:
 - If any one or two are missed, it gives that square as a repair, which names just those words. Unknown words and question marks may come anywhere. With two missed, the repair is marked unchecked.
 
 For anything that's heard, with any repeats:
-- `:exact` is only given if the words first heard, apart from question marks, are just the square's words, in order.
+- `:exact` is only given if the words first heard, apart from question marks, are just the square's words, in order, and no repeat goes against them. A repair lists each repeat that goes against it in `ignored`.
 - A repair's `words` are those of its `square`. The ones that it doesn't name were heard as they're spelled, and in order. One that it names really wasn't recognized, or was matched by sound, or came out of order, as the change says.
 - A square that's picked has more of the heard words than any other on the map, so a tie picks none. That's so when the newest repeat of a place replaces what was heard there. Unless the square then has all of its words, it's also so when the replaced words are counted.
 - A square that's returned is on the map.
@@ -75,7 +75,7 @@ Of the words, with distance as sounds.stet defines it:
 - That `Codebook.new` accepts a list that's long enough, takes the earliest words that it can, and passes over those that can't be read out. Some of its indexes are checked at run time.
 - That a word near just one chosen word is matched to it, and that one near two is a gap. Also that a distance is the same in both directions.
 - Which word is asked for or is to be confirmed, the reason that's given, and that answering leads to the square. tests/model.tests compares the first three with a plain model of NOTES.md, for calls whose words are in order.
-- `is_checked` for other kinds of damage, a repair's `ignored` words, and whether a lost word is called missed, unknown or wrong.
+- `is_checked` for other kinds of damage, the rest of a repair's `ignored` words, and whether a lost word is called missed, unknown or wrong.
 - That words out of order get a repeat when no check word is spare.
 - That the starter list's words, and the costs of swapping sounds, stay the same from one version to the next.
 

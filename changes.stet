@@ -145,6 +145,23 @@ pub fn compare(heard: [Heard], words: [Text], digits: Digits) -> Differences {
   Differences { changes, ignored }
 }
 
+// Returns the repeats that were taken for words that the message doesn't have.
+pub fn overruled(repeated: [Heard], digits: Digits) -> List<Text> {
+  claim every each in repeated {
+    if each.goes_against(digits) { result.has(each.spelling) }
+  }
+
+  claim if repeated.is_empty() { result.is_empty() }
+
+  var spellings = List<Text>()
+  for each in repeated {
+    guess = each.guess else continue
+    if guess.digit != digits[guess.place] { spellings.push(each.spelling) }
+  }
+
+  spellings
+}
+
 fn mishap_of_source(spelling: Str, word: Str, is_early: Bool) -> Mishap? {
   if is_early { return :out_of_order(spelling) }
   if spelling == word { none } else { :sounded_alike(spelling) }

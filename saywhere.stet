@@ -125,7 +125,8 @@ pub data Repair {
   words: List<Text>,
   changes: List<Change>,
 
-  // Heard words that took no word's place, such as "over".
+  // Heard words that took no word's place, such as "over", and then any repeats that were
+  // overruled.
   ignored: List<Text>,
 
   // This is false if the repair used up both check words, so that one more mistake wouldn't show.
@@ -205,8 +206,7 @@ pub fn Codebook.decode(self, heard: Str, repeated: Str = "") -> Outcome {
   first = @hear(heard)
   again = @hear(repeated)
   tally = Tally.new(@code, first, again)
-  location_words = @code.size - check_digits
-  short_by = location_words - tally.places_heard()
+  short_by = @code.size - check_digits - tally.places_heard()
   if short_by > 1 {
     return :repeat(Request { ask: :all, reason: :too_few_words })
   }
@@ -218,17 +218,31 @@ pub fn Codebook.decode(self, heard: Str, repeated: Str = "") -> Outcome {
 
   // An answer can be misheard too, and then replaces a good word. So until all of a square's words
   // have been heard, it has to fit best with the replaced ones counted as well.
-  agreement = tally.agreement(digits)
-  if agreement < @code.size and needs_replacing(@code, first, again, digits) {
+  if tally.agreement(digits) < @code.size and needs_replacing(@code, first, again, digits) {
     return ask_for(tally.place_to_confirm(digits), :words_disagree)
   }
 
+  @report(square, digits, tally, first, again)
+}
+
+// Gives the square that was found, with whatever had to be repaired.
+fn Codebook.report(
+  self,
+  square: Square,
+  digits: Digits,
+  tally: Tally,
+  first: [Heard],
+  again: [Heard],
+) -> Outcome {
+  proved require @code.is_message(digits), hearing.are_in_range(first, @code)
+
   words = hearing.spell(digits, @vocabulary, @code)
   differences = changes.compare(first, words, digits)
-  if differences.changes.is_empty() and differences.ignored.is_empty() { return :exact(square) }
+  ignored = differences.ignored + changes.overruled(again, digits)
+  if differences.changes.is_empty() and ignored.is_empty() { return :exact(square) }
 
   // Any words at all fit some square when none is spare, so their order is the only check left.
-  is_checked = agreement > location_words
+  is_checked = tally.agreement(digits) > @code.size - check_digits
   if not is_checked and differences.changes.any(change => change.mishap is :out_of_order(_)) {
     return ask_again(tally, :out_of_order)
   }
@@ -237,7 +251,7 @@ pub fn Codebook.decode(self, heard: Str, repeated: Str = "") -> Outcome {
     square,
     words,
     changes: differences.changes,
-    ignored: differences.ignored,
+    ignored,
     is_checked,
     confirm: tally.place_to_confirm(digits).map(place => place + 1),
   })

@@ -92,17 +92,19 @@ fn check(book: Codebook, calls: [List<Text>], places: [Hearing]) {
 
   expect fits.count(fit => fit == fits[best]) == 1
   square = Square { column: best % 11, row: best / 11 }
+  overruled = places.flat_map(place => place.repeats).filter(said => not calls[best].has(said.word))
   if best >= 99 {
     expect outcome == request(places, [:missing, :contested, :by_sound], :off_the_map)
   } else if lost > 0 and not fits_all_that_was_said(places, calls[best]) {
     ask = to_confirm(places, calls[best]).map(n => Ask.word(n)) else Ask.all
     expect outcome == :repeat(Request { ask, reason: :words_disagree })
-  } else if heard == calls[best].join(" ") {
+  } else if heard == calls[best].join(" ") and overruled.is_empty() {
     expect outcome == :exact(square)
   } else {
     expect outcome is :repaired(repair)
       and repair.square == square
       and repair.words == calls[best]
+      and repair.ignored.last_items(overruled.size).join(" ") == text_of(overruled)
       and repair.is_checked == (lost < 2)
       and repair.confirm == to_confirm(places, calls[best])
   }
