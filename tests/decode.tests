@@ -2,7 +2,7 @@
 
 import codec
 import random
-import saywhere { Change, Codebook, LocationWords, Request, Square }
+import saywhere { Change, Codebook, Grid, LocationWords, Request, Square }
 import sha256
 
 import ./helpers { book_for, garble, repair_of, square_at }
@@ -51,6 +51,19 @@ test "any whitespace, or a comma, separates words" {
 test "curly quotes, dashes and dots make no difference" {
   heard = "“Tiger — lemon… pencil ‘rabbit’ guitar”"
   expect book_for(1000, 1000).decode(heard) == :exact(Square { column: 0, row: 0 })
+}
+
+test "a word is the same however its accents and capitals are typed" {
+  (listed, typed) =
+    each(("caf\u{e9}", "cafe\u{301}"), ("cafe\u{301}", "CAF\u{c9}"), ("stra\u{df}e", "STRASSE"))
+  book = Codebook.new("{listed} K AE F EY\n{saywhere.starter_words}", Grid { columns: 9, rows: 9 })
+  expect book.decode("{typed} tiger lemon pencil rabbit") == :exact(Square { column: 0, row: 0 })
+}
+
+test "two words that only differ in how an accent is typed aren't both chosen" {
+  twins = "expos\u{e9} EH K S P OW Z EY\nexpose\u{301} IH G Z IH B IH T\n"
+  book = Codebook.new(twins + saywhere.starter_words, Grid { columns: 9, rows: 9 })
+  expect book.words()[..2] == ["expos\u{e9}", "tiger"]
 }
 
 test "any one wrong word is repaired and named" (seed: u64, location_words: LocationWords, at: u8) {
