@@ -14,7 +14,7 @@
 6. Nobody is sent to a square that's off the map.
 
 ## Other rules
-- Words are separated by whitespace, such as a tab or a no-break space, or by commas. Case, and punctuation around a word, such as curly quotes, make no difference.
+- Words are separated by whitespace, such as a tab or a no-break space, or by commas. Case, whether an accent is typed as one character or two, and punctuation around a word, such as curly quotes, make no difference. Words are read out with their case folded, so "Straße" becomes "strasse".
 - Punctuation by itself marks a lost word if it has a "?" in it. A mark that takes no word's place is dropped, so it doesn't make a call a repair.
 - A word that's matched by sound, even a homophone, makes the result a repair. So does an extra word such as "over", a word that was only got by a repeat, or a repeat that's overruled, which is listed as ignored. Changes are named against what was first heard.
 - A heard word is matched to a chosen one if it's less than half the separation away. If its pronunciations match different words, it's a gap.

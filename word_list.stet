@@ -55,10 +55,12 @@ fn without_variant(head: Str) -> Str {
 
 const ascii_punctuation = ascii_set_where(c => not c.is_letter() and not c.is_digit())
 
-// Returns a word as it's looked up: in lower case, and without the punctuation around it.
+// Returns a word as it's looked up: in lower case, with its accents in one form, and without the
+// punctuation around it.
 pub fn spelling(word: Str) -> Text {
   if word.is_ascii() { return word.trim_chars(ascii_punctuation).lower_ascii() }
-  unicode.lower(unicode.trim_where(word, c => not is_letter(c) and not is_digit(c)))
+  key = unicode.name_key(word)
+  unicode.trim_where(key, c => not is_letter(c) and not is_digit(c))
 }
 
 // An accent that's written after its letter counts. A modifier letter, such as the apostrophe in

@@ -27,9 +27,14 @@ expect spelling("X-ray.") == "x-ray"
 expect spelling("ÉCLAIR") == "éclair"
 expect spelling("???") == ""
 expect spelling("(“Tiger…”)") == "tiger"
-expect spelling("«CAFE\u{301}»") == "cafe\u{301}"
+expect spelling("«CAFE\u{301}»") == "caf\u{e9}"
 expect spelling("“4th”") == "4th"
 expect spelling("—") == ""
+
+// Otherwise a chosen word might not be found when it's typed as it was read out.
+test "a spelling is its own spelling" (word: Text) {
+  expect spelling(spelling(word)) == spelling(word)
+}
 
 const scraps: List<Text> = [
   "\nbe B ", "\n? ", "\n", "IY1 ", "T ", "(2)", "(", "# ", ";;;", "É", " ",
