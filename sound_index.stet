@@ -141,6 +141,8 @@ simd fn search(shelf: Shelf, length: Int, query: [Sound], limit: Distance) -> In
       }
 
       invariant every j in done + band..=length { table[j] == [u8(edit_cost * j); lanes] }
+
+      // `near` has a bit for each lane that may still end within the limit.
       invariant marks_near(near, used, query, block, done - 1, limit)
 
       spec before = table

@@ -76,8 +76,6 @@ pub fn Tally.new(code: Code, heard: [Heard], repeated: [Heard]) -> Tally {
   }
 
   for at, each in repeated {
-    invariant solver.are_in_range(code, slots)
-
     proof one_more_repeated(heard, repeated, at)
     guess = each.guess else continue
     slots[guess.place] = :one(guess.digit)

@@ -147,11 +147,9 @@ pub proof fn a_repeat_hides_no_tie(
   }
 
   if again.is_empty() {
-    prove first + again == first
     no_other_square_fits_as_well(book, text, repeated, picked, other)
   } else if counted.agreement(digits) < book.code.size {
     prove not needs_replacing(book.code, first, again, digits)
-    prove solver.solve(book.code, Tally.new(book.code, first + again, []).slots) == digits
     tally.solved_has_most_support(book.code, first + again, [], digits, book.digits_of(other))
   } else {
     tally.agreement_is_support(book.code, first, again, digits)

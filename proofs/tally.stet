@@ -177,7 +177,6 @@ pub proof fn agreement_is_support(code: Code, heard: [Heard], repeated: [Heard],
 
   claim tally.agreement(picked) == support(heard, repeated, picked, code.size)
 
-  prove every place in 0..code.size { tally.slots[place] is not :many }
   prove every place in 0..code.size {
     tally.slots[place].has(picked[place]) == counts(heard, repeated, place, picked[place])
   }
