@@ -4,26 +4,30 @@
 - **Are two check words enough?** They are the fewest that repair one wrong word or two missed ones, so that is what's sent. But filling two gaps uses both up, and a third, wrong word can then give the wrong square. Such a repair says that it's unchecked, and names a word to confirm. Two wrong words can also, rarely, be repaired to the wrong square. A third check word would catch both cases, and make every call one word longer.
 - **Which map?** SPEC.md names no projection or grid. A square is a column and a row of a grid whose size the caller gives, and the caller converts coordinates.
 - **In what form does a crew's hearing arrive?** It's taken to be text, typed or from a speech recognizer. A word's sounds come from the word list, so a spelling that isn't listed is a gap.
+- **Should the check words also cover the grid?** Both ends are trusted to have the same one. If they differ only a little, a clean call can be exact for the wrong square: 417 11 on a grid of 1000 by 1000 is taken for 406 11 on one of 1001 by 999. Mixing the grid into the check words would catch most of that, and change the words of every square.
+- **Should the position of a "?" count?** A word's place comes from the word alone. So in "tiger ? dolphin ? guitar", a word of place 2 is accepted though it came third, and the result is an unchecked repair. Trusting the marks would turn some wrong squares into requests, and some right ones too if a crew miscounts.
+- **Should a repair name as few words as it can?** It names every changed word, and sometimes others. If the first word comes last, the other four are named as out of order. If a word is heard twice, the copy nearest to its place is lined up, even if the other is in order or spelled right. With two words missed, that can cost a repeat.
 
 ## Rules that must always hold
 1. Words that are heard as they were read out give the square that the dispatcher meant.
 2. Any one wrong word, or any two missed words, still gives exactly that square, even if the crew can't tell which words they missed.
 3. A repaired location is never passed off as exact, and every changed word is named.
-4. If another location fits what was heard as well, none is picked, and the crew is told what to ask for again.
+4. If another location fits what was heard as well, none is picked, and the crew is told what to ask for again. Repeats only break a tie for a square whose words have all been heard.
 5. No two words that are read out sound alike.
 6. Nobody is sent to a square that's off the map.
+7. No word is asked for, or is to be confirmed, once a repeat of it has been recognized.
 
 ## Other rules
 - Words are separated by whitespace, such as a tab or a no-break space, or by commas. Case, whether an accent is typed as one character or two, and punctuation around a word, such as curly quotes, make no difference. Words are read out with their case folded, so "Straße" becomes "strasse".
 - Punctuation by itself marks a lost word if it has a "?" in it. A mark that takes no word's place is dropped, so it doesn't make a call a repair.
 - A word that's matched by sound, even a homophone, makes the result a repair. So does an extra word such as "over", a word that was only got by a repeat, or a repeat that's overruled, which is listed as ignored. Changes are named against what was first heard.
 - A heard word is matched to a chosen one if it's less than half the separation away. If its pronunciations match different words, it's a gap.
-- A word with anything but letters and their accents in it, such as a digit, a hyphen or an apostrophe, or with more than 16 sounds, is never chosen. Stress is ignored.
+- A word with anything but letters and their accents in it, such as a digit, a hyphen or an apostrophe, or with more than 16 sounds, is never chosen. But punctuation around a listed word is dropped first, so "'cause" is another way to say "cause". Stress is ignored.
 - Words that come out of order are put back, unless no check word is spare, and then a repeat is asked for.
 - Two different words for one place count as a gap, and one of them has to be right. Three always get a repeat.
 - The word that's asked for is the first that's missing, or else contested, or else matched by sound, or else not yet repeated. A word that was heard both clearly and by sound counts as clear.
 - A repeated word replaces what was heard for its place, including an earlier repeat. But a square that lacks any of its words is only picked if the check words could also repair it with the replaced words counted. Otherwise the word that would have been confirmed is asked for.
 - The word to confirm is the first of the square's that wasn't heard, or else the first that's contested, or else matched by sound. If a repeat was outvoted, the square still stands, and each word that hasn't been repeated is to be confirmed in turn.
-- All of the words are asked for if one more couldn't be enough, if each has been repeated in vain, or if clearly heard words give a square that's off the map.
+- All of the words are asked for if four or more are missing, if each has been repeated in vain, or if clearly heard words give a square that's off the map.
 - Adding to the end of a word list changes no square's words, unless it gives a chosen word another pronunciation. Any other change to the list, the grid or the options may.
 - A grid is refused if it has more squares than an Int holds, or needs more than 65,521 words for each place.

@@ -39,7 +39,7 @@ confirm word 3
 | `Codebook.new(words, grid, options)` | Chooses the words. `Options` has `location_words` (1 to 6, normally 3) and `separation`, which is how unlike they must sound. |
 | `book.encode(square)` | Returns the words to read out. |
 | `book.decode(heard)` | Returns `:exact(square)`, `:repaired(repair)` or `:repeat(request)`. A lost word may be marked with `?` or just left out. |
-| `book.decode(heard, repeated)` | The same, with the words that have been said again since. |
+| `book.decode(heard, repeated)` | The same, with the words that have been asked for or confirmed since, oldest first. |
 | `book.words()` | Returns all of the chosen words. |
 
 The word list is in the format of the CMU Pronouncing Dictionary, with lines such as `tiger T AY1 G ER0`. Words are chosen from the top, so put the ones that you want to say first, and a whole dictionary after them. A listed word that sounds close to a chosen one counts as that word, and any other word is a gap. Each place in a call has its own words, so a crew needn't know which ones it lost.
@@ -48,7 +48,7 @@ The starter list is enough for a million squares in five words, or 60 million in
 
 ## What two check words can't do
 - Two gaps use up both, so a wrong word among the rest can give the wrong square. Such a repair has `is_checked` false, and names a word to confirm.
-- Two wrong words usually get a repeat or the right square. With the book above, and wrong words drawn from it at random, under 1% are repaired to a wrong square. So read every repair back.
+- Two wrong words usually get a repeat or the right square. With the book above, and wrong words drawn from it at random, under 1% are repaired to a wrong square. So read every repair back, or confirm words until `confirm` is none.
 
 ## What's proved
 These hold for every codebook. The proofs start once a text has been split into words, and their case and punctuation removed. They're the claims in saywhere.stet and vocabulary.stet, and the lemmas in proofs/promises.stet.
@@ -62,6 +62,7 @@ For anything that's heard, with any repeats:
 - `:exact` is only given if the words first heard, apart from question marks, are just the square's words, in order, and no repeat goes against them. A repair lists each repeat that goes against it in `ignored`.
 - A repair's `words` are those of its `square`. The ones that it doesn't name were heard as they're spelled, and in order. One that it names really wasn't recognized, or was matched by sound, or came out of order, as the change says.
 - A square that's picked has more of the heard words than any other on the map, so a tie picks none. That's so when the newest repeat of a place replaces what was heard there. Unless the square then has all of its words, it's also so when the replaced words are counted.
+- A word that's asked for, or is to be confirmed, is one of the call's, and no repeat of it has been recognized yet.
 - A square that's returned is on the map.
 - `decode` never panics. Nor does `encode`, which refuses just the squares that are off the map.
 
@@ -71,10 +72,10 @@ Of the words, with distance as sounds.stet defines it:
 - A chosen word is always taken for itself. Another is only matched to a chosen one that's less than half the separation away.
 
 ## What's only tested
-- Splitting a text into words, removing case and punctuation, and reading the word list.
+- Splitting a text into words, removing case and punctuation, putting accents in one form, and reading the word list.
 - That `Codebook.new` accepts a list that's long enough, takes the earliest words that it can, and passes over those that can't be read out. Some of its indexes are checked at run time.
 - That a word near just one chosen word is matched to it, and that one near two is a gap. Also that a distance is the same in both directions.
-- Which word is asked for or is to be confirmed, the reason that's given, and that answering leads to the square. tests/model.tests compares the first three with a plain model of NOTES.md, for calls whose words are in order.
+- Which word is asked for or is to be confirmed, the reason that's given, and that answering leads to the square, even after two wrong words and a missed one. tests/model.tests compares the first three with a plain model of NOTES.md, for calls whose words are in order.
 - `is_checked` for other kinds of damage, the rest of a repair's `ignored` words, and whether a lost word is called missed, unknown or wrong.
 - That words out of order get a repeat when no check word is spare.
 - That the starter list's words, and the costs of swapping sounds, stay the same from one version to the next.

@@ -160,8 +160,8 @@ Request is Shown {
 // Finds the square for what a crew heard, which is words with spaces or commas between them. A lost
 // word may be marked with "?", or just left out.
 //
-// After asking for single words, call this again with the same `heard`, and with all the answers so
-// far in `repeated`, oldest first. After asking for all of them, start afresh.
+// After asking for or confirming single words, call this again with the same `heard`, and with all
+// the answers so far in `repeated`, oldest first. After asking for all of them, start afresh.
 pub fn Codebook.decode(self, heard: Str, repeated: Str = "") -> Outcome {
   claim never panics
   claim if result is :exact(square) { @grid.has(square) }

@@ -18,6 +18,7 @@ test "a word keeps its first place, and all of its pronunciations" {
 expect parse("").is_empty()
 expect parse("\u{feff}a AH0\r\nbe\tB IY1\r\n").keys() == ["a", "be"]
 expect parse("(PAREN P ER0 EH1 N\n? K Y UW1\n#HASH HH AE1 SH").keys() == ["paren", "hash"]
+expect parse("cause K AO Z\n'cause K AH Z")["cause"] == [said("K AO Z"), said("K AH Z")]
 expect parse("a AH0\n\nbe") fails :no_sounds(3)
 expect parse("be # B IY1") fails :no_sounds(1)
 expect parse("a AH0\nbe B EE") fails :unknown_sound(2, "EE")
