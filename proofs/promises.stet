@@ -155,3 +155,35 @@ pub proof fn a_repeat_hides_no_tie(
     tally.agreement_is_support(book.code, first, again, digits)
   }
 }
+
+// The check words cover the grid. These are about a clean call, from a book with the same words.
+pub proof fn a_nearby_grid_is_never_exact(
+  theirs: Codebook,
+  ours: Codebook,
+  square: Square,
+  text: Str,
+) {
+  require theirs.grid.has(square), theirs.words() == ours.words()
+  require ours.hear(text).map(each => each.spelling) == theirs.encode(square)
+  require ours.grid.is_near(theirs.grid)
+
+  claim ours.decode(text) is not :exact(_)
+}
+
+pub proof fn a_grid_with_one_side_off_gets_a_request(
+  theirs: Codebook,
+  ours: Codebook,
+  square: Square,
+  text: Str,
+) {
+  require theirs.grid.has(square), theirs.words() == ours.words()
+  require ours.hear(text).map(each => each.spelling) == theirs.encode(square)
+  require ours.grid.is_near(theirs.grid)
+  require ours.grid.columns == theirs.grid.columns or ours.grid.rows == theirs.grid.rows
+
+  claim ours.decode(text) is :repeat(_)
+}
+
+spec fn Grid.is_near(self, other: Grid) -> Bool {
+  self != other and -10 <= @columns - other.columns <= 10 and -10 <= @rows - other.rows <= 10
+}

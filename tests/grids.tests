@@ -1,8 +1,14 @@
 // What comes of a clean call when the two ends have different grids.
 
-import saywhere { Square }
+import random
+import saywhere { Codebook, Outcome, Square }
 
-import ./helpers { book_for }
+import ./helpers { book_for, square_at }
+
+fn outcome_between(theirs: Codebook, ours: Codebook, edit rng: random.Rng) -> Outcome {
+  square = square_at(theirs, u64(rng.below(theirs.grid.columns * theirs.grid.rows)))
+  ours.decode(theirs.encode(square).join(" "))
+}
 
 test "words for one grid send nobody to a square of a slightly different one" {
   book = book_for(1000, 1000)
@@ -15,4 +21,37 @@ test "words for one grid send nobody to a square of a slightly different one" {
   }
 
   expect book_for(1001, 999).decode(call) is not :exact(_)
+}
+
+// Each of these has the same words as all of its neighbors. Those with the prime 11 have the least
+// room to tell grids apart.
+test "no grid within 10 is exact, and one with just one side off gets a request" {
+  theirs = each(book_for(1000, 1000), book_for(20, 20), book_for(1200, 1200, 6))
+  var rng = random.new(1)
+  for across in -10..=10 {
+    for down in -10..=10 {
+      location_words = theirs.encode(Square { column: 0, row: 0 }).size - 2
+      ours = book_for(theirs.grid.columns + across, theirs.grid.rows + down, location_words)
+      expect ours.words() == theirs.words()
+      outcome = outcome_between(theirs, ours, edit rng)
+      expect (outcome is :exact(_)) == (across == 0 and down == 0)
+      if (across == 0) != (down == 0) { expect outcome is :repeat(_) }
+    }
+  }
+}
+
+test "between grids of 950 to 1,010 on a side, few calls give a square" {
+  var rng = random.new(1), calls = 0, exact = 0, repaired = 0
+  books = List.filled_by(200, _ => book_for(950 + rng.below(61), 950 + rng.below(61)))
+  for theirs in books {
+    for ours in books {
+      if ours.grid == theirs.grid { continue }
+      outcome = outcome_between(theirs, ours, edit rng)
+      calls += 1
+      exact += Int(outcome is :exact(_))
+      repaired += Int(outcome is :repaired(_))
+    }
+  }
+
+  expect exact * 1000 < calls and repaired * 100 < 7 * calls
 }
