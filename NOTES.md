@@ -4,7 +4,6 @@
 - **Are two check words enough?** They are the fewest that repair one wrong word or two missed ones, so that is what's sent. But filling two gaps uses both up, and a third, wrong word can then give the wrong square. Such a repair says that it's unchecked, and names a word to confirm. Two wrong words can also, rarely, be repaired to the wrong square. A third check word would catch both cases, and make every call one word longer.
 - **Which map?** SPEC.md names no projection or grid. A square is a column and a row of a grid whose size the caller gives, and the caller converts coordinates.
 - **In what form does a crew's hearing arrive?** It's taken to be text, typed or from a speech recognizer. A word's sounds come from the word list, so a spelling that isn't listed is a gap.
-- **Should the check words also cover the grid?** Both ends are trusted to have the same one. If they differ only a little, a clean call can be exact for the wrong square: 417 11 on a grid of 1000 by 1000 is taken for 406 11 on one of 1001 by 999. Mixing the grid into the check words would catch most of that, and change the words of every square.
 - **Should the position of a "?" count?** A word's place comes from the word alone. So in "tiger ? dolphin ? guitar", a word of place 2 is accepted though it came third, and the result is an unchecked repair. Trusting the marks would turn some wrong squares into requests, and some right ones too if a crew miscounts.
 - **Should a repair name as few words as it can?** It names every changed word, and sometimes others. If the first word comes last, the other four are named as out of order. If a word is heard twice, the copy nearest to its place is lined up, even if the other is in order or spelled right. With two words missed, that can cost a repeat.
 
@@ -16,8 +15,14 @@
 5. No two words that are read out sound alike.
 6. Nobody is sent to a square that's off the map.
 7. No word is asked for, or is to be confirmed, once a repeat of it has been recognized.
+8. A clean call from a book with the same words, whose grid is off by 1 to 10 columns or rows, is never exact.
 
 ## Other rules
+- The check words cover the grid, by this arithmetic. A call has n words, two more than `location_words`, and p is the smallest prime from 11 up for which p^(n-2) is at least `columns * rows`. The digits d[0] to d[n-3] are `row * columns + column` in base p, highest first. The check digits d[n-2] and d[n-1] are the two below p that make both of these sums multiples of p. Place i, counted from 0, is then read out as `words()[d[i] * n + i]`.
+  ```text
+  d[0] + d[1] +     d[2] + … +         d[n-1] +     columns +     rows
+         d[1] + 2 * d[2] + … + (n-1) * d[n-1] + 8 * columns + 9 * rows
+  ```
 - Words are separated by whitespace, such as a tab or a no-break space, or by commas. Case, whether an accent is typed as one character or two, and punctuation around a word, such as curly quotes, make no difference. Words are read out with their case folded, so "Straße" becomes "strasse".
 - Punctuation by itself marks a lost word if it has a "?" in it. A mark that takes no word's place is dropped, so it doesn't make a call a repair.
 - A word that's matched by sound, even a homophone, makes the result a repair. So does an extra word such as "over", a word that was only got by a repeat, or a repeat that's overruled, which is listed as ignored. Changes are named against what was first heard.

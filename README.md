@@ -11,7 +11,7 @@ fn main() {
   book = Codebook.new(saywhere.starter_words, Grid { columns: 1000, rows: 1000 })
   Console.print(book.encode(Square { column: 417, row: 11 }).join(" "))
 
-  match book.decode("wallet breakfast trumpet picnic granola") {
+  match book.decode("wallet breakfast trumpet sparrow library") {
     :exact(square) => Console.print("go to {square.column} {square.row}")
     :repeat(request) => Console.print("{request}")
     :repaired(repair) => {
@@ -24,14 +24,14 @@ fn main() {
 }
 ```
 ```text
-walnut breakfast octopus picnic granola
+walnut breakfast octopus sparrow library
 REPAIRED to 417 11
 word 1, "walnut", was heard as the similar "wallet"
 word 3, "octopus", was wrongly heard as "trumpet"
 confirm word 3
 ```
 
-`stet run demo/main.stet` plays a radio drill, and `stet run demo/main.stet -- walnut octopus picnic` decodes words of your own.
+`stet run demo/main.stet` plays a radio drill, and `stet run demo/main.stet -- walnut octopus sparrow` decodes words of your own.
 
 ## Calls
 | Call | What it does |
@@ -50,6 +50,14 @@ The starter list is enough for a million squares in five words, or 60 million in
 - Two gaps use up both, so a wrong word among the rest can give the wrong square. Such a repair has `is_checked` false, and names a word to confirm.
 - Two wrong words usually get a repeat or the right square. With the book above, and wrong words drawn from it at random, under 1% are repaired to a wrong square. So read every repair back, or confirm words until `confirm` is none.
 
+## If the two ends have different grids
+The check words cover the grid, so a clean call from another grid usually gets a request. Answering doesn't settle it, and ends with a request for all of the words. If that keeps happening, compare the grids. A mismatch can still send a crew to the wrong square:
+- If both columns and rows differ, it can look like one wrong word, and give a checked repair. Between two such books that's so for call after call, as between 1000 by 1000 and 1005 by 996. Confirming doesn't undo it, but reading `words` back shows a word that the dispatcher didn't say.
+- If columns and rows each differ by a multiple of the books' prime (see NOTES.md), the check words are the same, and a call is exact for the wrong square. So it is between 1000 by 1000 and 1101 by 899. Books with different primes can also agree by chance.
+- A call that's damaged as well can be repaired to the wrong square, however little the grids differ. With two words missed, nothing is left to check the grid.
+
+Over all pairs of different grids from 950 to 1,010 on a side, 4.7% of clean calls were repaired, and under 1 in a million were exact. The check words don't cover the word list or the options.
+
 ## What's proved
 These hold for every codebook. The proofs start once a text has been split into words, and their case and punctuation removed. They're the claims in saywhere.stet and vocabulary.stet, and the lemmas in proofs/promises.stet.
 
@@ -66,6 +74,9 @@ For anything that's heard, with any repeats:
 - A square that's returned is on the map.
 - `decode` never panics. Nor does `encode`, which refuses just the squares that are off the map.
 
+For a clean call from a book with the same chosen words, but another grid, before any repeat:
+- If columns and rows each differ by 10 or less, it's never `:exact`. If just one of them differs, it gets a request.
+
 Of the words, with distance as sounds.stet defines it:
 - A codebook has a different word for each digit of each place.
 - Each chosen word is at least `separation` from all that were chosen before it, however the list says them.
@@ -78,6 +89,7 @@ Of the words, with distance as sounds.stet defines it:
 - Which word is asked for or is to be confirmed, the reason that's given, and that answering leads to the square, even after two wrong words and a missed one. tests/model.tests compares the first three with a plain model of NOTES.md, for calls whose words are in order.
 - `is_checked` for other kinds of damage, the rest of a repair's `ignored` words, and whether a lost word is called missed, unknown or wrong.
 - That words out of order get a repeat when no check word is spare.
+- How seldom other grids give a square, and that the check words follow the arithmetic in NOTES.md.
 - That the starter list's words, and the costs of swapping sounds, stay the same from one version to the next.
 
 ## Speed

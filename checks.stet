@@ -3,12 +3,15 @@
 // A message is a row of digits, each below the prime. It's valid when both of these sums are
 // multiples of the prime:
 //
-//   plain      d[0] + d[1] + d[2] + …
-//   weighted          d[1] + 2 * d[2] + …
+//   plain      d[0] + d[1] +     d[2] + … +     silent[0] +     silent[1]
+//   weighted          d[1] + 2 * d[2] + … + 8 * silent[0] + 9 * silent[1]
 //
 // Two equations fix any two unknown digits, so valid messages differ in at least three places. One
 // digit that's off by e adds e to the plain sum and place * e to the weighted one, which shows both
 // where it is and how to mend it.
+//
+// The two silent digits are never read out, since both ends should know them. They have the places
+// 8 and 9, past the end of any message, so one that differs isn't taken for a wrong word.
 
 part proofs/checks
 
@@ -30,15 +33,22 @@ pub type Prime = Int where min_prime <= it <= max_prime
 
 // The only divisors that the code ever needs are distances between places, so these are the only
 // factors that it has to rule out.
-pub type Code { pub readonly prime: Prime, pub readonly size: MessageSize }
-  where prime % 2 != 0, prime % 3 != 0, prime % 5 != 0, prime % 7 != 0
+pub type Code {
+  pub readonly prime: Prime,
+  pub readonly size: MessageSize,
+  pub readonly silent: [Digit; 2],
+} where prime % 2 != 0, prime % 3 != 0, prime % 5 != 0, prime % 7 != 0
 
 pub spec fn Code.is_message(self, d: Digits) -> Bool {
   (every place in 0..max_size {
     if place < @size { d[place] < @prime } else { d[place] == 0 }
   })
-    and plain_sum(d) % @prime == 0
-    and weighted_sum(d) % @prime == 0
+    and @plain_sum(d) % @prime == 0
+    and @weighted_sum(d) % @prime == 0
+}
+
+pub spec fn Code.covers(self, a: Int, b: Int) -> Bool {
+  @silent[0] == a.floor_mod(@prime) and @silent[1] == b.floor_mod(@prime)
 }
 
 // How many messages there are.
@@ -60,13 +70,14 @@ pub spec fn same_except(a: Digits, b: Digits, i: Int, j: Int) -> Bool {
 
 // Whether the two sums are off by what a wrong digit at this place would add.
 pub spec fn Code.explains(self, d: Digits, place: Int) -> Bool {
-  (place * plain_sum(d) - weighted_sum(d)) % @prime == 0
+  (place * @plain_sum(d) - @weighted_sum(d)) % @prime == 0
 }
 
 // Returns the code with the smallest prime that has at least `count` messages of this size, or none
-// if max_prime is too small.
-pub fn Code.smallest(count: Int, size: MessageSize) -> Code? {
+// if max_prime is too small. Its silent digits stand for the two `covered` numbers.
+pub fn Code.smallest(count: Int, size: MessageSize, covered: (Int, Int) = (0, 0)) -> Code? {
   claim if result is some(code) { code.size == size and count <= code.capacity() }
+  claim if result is some(code) { code.covers(covered.0, covered.1) }
 
   for prime in min_prime..=max_prime {
     // A power that overflows is more than any count.
@@ -75,7 +86,10 @@ pub fn Code.smallest(count: Int, size: MessageSize) -> Code? {
       none => true
     }
 
-    if is_enough and is_prime(prime) { return Code { prime, size } }
+    if is_enough and is_prime(prime) {
+      silent = [u16(covered.0.floor_mod(prime)), u16(covered.1.floor_mod(prime))]
+      return Code { prime, size, silent }
+    }
   }
 
   none
@@ -133,20 +147,20 @@ pub fn Code.fill(self, digits: Digits, low: Place, high: Place) -> Digits {
 
   claim same_except(result, digits, low, high)
   claim result[low] < @prime and result[high] < @prime
-  claim plain_sum(result) % @prime == 0 and weighted_sum(result) % @prime == 0
+  claim @plain_sum(result) % @prime == 0 and @weighted_sum(result) % @prime == 0
 
   var filled = digits
   filled[low] = 0
   filled[high] = 0
-  plain = plain_sum(filled)
+  plain = @plain_sum(filled)
   spec blank = filled
 
   // Subtracting `low` times the first equation from the second leaves only the digit at `high`.
-  at_high = @divide(low * plain - weighted_sum(filled), high - low)
+  at_high = @divide(low * plain - @weighted_sum(filled), high - low)
   filled[high] = at_high
   filled[low] = u16((-plain - at_high).floor_mod(@prime))
 
-  proof sums_differ(filled, blank, low, high)
+  proof sums_differ(self, filled, blank, low, high)
   filled
 }
 
@@ -158,8 +172,8 @@ pub fn Code.find_wrong(self, digits: Digits) -> Place? {
     every place in 0..@size { not @explains(digits, place) }
   }
 
-  plain = plain_sum(digits)
-  weighted = weighted_sum(digits)
+  plain = @plain_sum(digits)
+  weighted = @weighted_sum(digits)
   for place in 0..@size {
     if (place * plain - weighted) % @prime == 0 { return place }
   }
@@ -186,9 +200,11 @@ fn Code.divide(self, dividend: Int, divisor: Int) -> Digit {
   panic("the prime has no factor below max_size")
 }
 
-fn plain_sum(d: Digits) -> Int { Int(d[0]) + d[1] + d[2] + d[3] + d[4] + d[5] + d[6] + d[7] }
+fn Code.plain_sum(self, d: Digits) -> Int {
+  Int(d[0]) + d[1] + d[2] + d[3] + d[4] + d[5] + d[6] + d[7] + @silent[0] + @silent[1]
+}
 
-fn weighted_sum(d: Digits) -> Int {
+fn Code.weighted_sum(self, d: Digits) -> Int {
   Int(d[1])
     + 2 * Int(d[2])
     + 3 * Int(d[3])
@@ -196,6 +212,8 @@ fn weighted_sum(d: Digits) -> Int {
     + 5 * Int(d[5])
     + 6 * Int(d[6])
     + 7 * Int(d[7])
+    + 8 * Int(@silent[0])
+    + 9 * Int(@silent[1])
 }
 
 // Two messages that agree everywhere else can't differ at just two places.
@@ -206,9 +224,9 @@ pub proof fn two_places_are_fixed(code: Code, a: Digits, b: Digits, low: Place, 
 
   spec at_low = Int(a[low]) - b[low]
   spec at_high = Int(a[high]) - b[high]
-  spec plain = plain_sum(a) / code.prime - plain_sum(b) / code.prime
-  spec weighted = weighted_sum(a) / code.prime - weighted_sum(b) / code.prime
-  sums_differ(a, b, low, high)
+  spec plain = code.plain_sum(a) / code.prime - code.plain_sum(b) / code.prime
+  spec weighted = code.weighted_sum(a) / code.prime - code.weighted_sum(b) / code.prime
+  sums_differ(code, a, b, low, high)
   prove at_low + at_high == plain * code.prime
   product_is_not_a_multiple(code, high - low, at_high, weighted - low * plain)
 }
@@ -237,10 +255,10 @@ pub proof fn one_place_explains(
   claim code.explains(heard, place) == (place == wrong or heard[wrong] == sent[wrong])
 
   spec error = Int(heard[wrong]) - sent[wrong]
-  spec base = place * (plain_sum(sent) / code.prime) - weighted_sum(sent) / code.prime
-  spec gap = place * plain_sum(heard) - weighted_sum(heard)
-  sums_differ(heard, sent, 0, max(wrong, 1))
-  prove plain_sum(heard) == plain_sum(sent) + error
+  spec base = place * (code.plain_sum(sent) / code.prime) - code.weighted_sum(sent) / code.prime
+  spec gap = place * code.plain_sum(heard) - code.weighted_sum(heard)
+  sums_differ(code, heard, sent, 0, max(wrong, 1))
+  prove code.plain_sum(heard) == code.plain_sum(sent) + error
   prove gap == base * code.prime + (place - wrong) * error
   if code.explains(heard, place) and place != wrong {
     spec times = gap / code.prime - base
@@ -250,4 +268,46 @@ pub proof fn one_place_explains(
       product_is_not_a_multiple(code, wrong - place, error, -times)
     }
   }
+}
+
+// No message is valid with other silent digits. If just one differs, no wrong digit explains that.
+pub proof fn silent_digits_are_checked(theirs: Code, ours: Code, sent: Digits, place: Place) {
+  require theirs.is_message(sent), ours.prime == theirs.prime
+
+  spec first = Int(ours.silent[0]) - theirs.silent[0]
+  spec second = Int(ours.silent[1]) - theirs.silent[1]
+
+  require -ours.prime < first < ours.prime, -ours.prime < second < ours.prime
+  require first != 0 or second != 0
+
+  claim not ours.is_message(sent)
+  claim if first == 0 or second == 0 { not ours.explains(sent, place) }
+
+  spec plain = theirs.plain_sum(sent) / ours.prime
+  spec weighted = theirs.weighted_sum(sent) / ours.prime
+  prove ours.plain_sum(sent) == plain * ours.prime + first + second
+  prove ours.weighted_sum(sent) == weighted * ours.prime + 8 * first + 9 * second
+  if ours.is_message(sent) {
+    spec more_plain = ours.plain_sum(sent) / ours.prime - plain
+    spec more_weighted = ours.weighted_sum(sent) / ours.prime - weighted
+    product_is_not_a_multiple(ours, 1, second, more_weighted - 8 * more_plain)
+    product_is_not_a_multiple(ours, 1, first, more_plain)
+  }
+
+  if ours.explains(sent, place) {
+    spec gap = place * ours.plain_sum(sent) - ours.weighted_sum(sent)
+    spec times = place * plain - weighted - gap / ours.prime
+    prove (8 - place) * first + (9 - place) * second == times * ours.prime by { cases place }
+    if second == 0 { product_is_not_a_multiple(ours, 8 - place, first, times) }
+    if first == 0 { product_is_not_a_multiple(ours, 9 - place, second, times) }
+  }
+}
+
+// A code's prime has no factor in common with any size.
+pub proof fn word_count_fixes_shape(a: Code, b: Code) {
+  require a.prime * a.size == b.prime * b.size
+
+  claim a.size == b.size and a.prime == b.prime
+
+  prove a.size == b.size by { cases a.size }
 }

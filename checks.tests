@@ -19,6 +19,11 @@ test "a message, worked by hand" {
   expect code.number([1, 2, 3, 6, 10, 0, 0, 0]) == 146
 }
 
+test "a message with silent digits, worked by hand" {
+  // They're 1 and 2. Then 1 + 2 + 3 + 9 + 4 + 1 + 2 is 22, and 2 + 6 + 27 + 16 + 8 + 18 is 77.
+  expect Code.smallest(1331, 5, (100, 13)).map(code => code.encode(146)) == [1, 2, 3, 9, 4, 0, 0, 0]
+}
+
 test "a number that's too large for an Int is refused" {
   code = code_for(Int.max_value(), 8)
   top = u16(code.prime - 1)

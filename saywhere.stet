@@ -1,8 +1,8 @@
 // Turns a map square into a few words that survive being misheard over a radio, and back.
 //
-// A square's number is written as digits, and two check digits are added (checks.stet). Each place
-// in the message has its own words for those digits, so a word shows where it belongs even if the
-// words before it were lost.
+// A square's number is written as digits, and two check digits are added, which also cover the size
+// of the grid (checks.stet). Each place in the message has its own words for those digits, so a
+// word shows where it belongs even if the words before it were lost.
 
 pub module
 
@@ -67,6 +67,7 @@ OffTheMap is Shown {
 pub type Codebook { pub readonly grid: Grid, code: Code, vocabulary: Vocabulary }
   claim hearing.fits(@vocabulary, @code)
   claim @grid.columns >= 1 and @grid.columns * @grid.rows <= min(@code.capacity(), Int.max_value())
+  claim @code.covers(@grid.columns, @grid.rows)
 
 // Takes a list in the format of the CMU Pronouncing Dictionary. Words are chosen from the top, so
 // put the ones that you prefer first. The rest help to match what a crew mishears.
@@ -82,7 +83,7 @@ pub fn Codebook.new(words: Str, grid: Grid, options: Options = Options {}) -> Co
   if grid.columns < 1 or grid.rows < 1 { fail BadSetup.empty_grid }
   squares = grid.columns.checked_mul(grid.rows) else fail BadSetup.grid_too_large
   size = options.location_words + check_digits
-  code = Code.smallest(squares, size) else fail BadSetup.grid_too_large
+  code = Code.smallest(squares, size, (grid.columns, grid.rows)) else fail BadSetup.grid_too_large
 
   needed = code.prime * size
   chosen = Vocabulary.choose(word_list.parse(words), needed, options.separation)

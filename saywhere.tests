@@ -5,9 +5,9 @@ fn book_for(columns: Int, rows: Int, location_words: LocationWords = 3) -> Codeb
 }
 
 test "a square's words, worked by hand" {
-  // This is square 146, whose digits are 1 2 3 6 10 in checks.tests.
+  // This is square 146, whose digits are 1 2 3 9 4 in checks.tests.
   book = book_for(100, 13)
-  expected = [5, 11, 17, 33, 54].map(id => book.words()[id])
+  expected = [5, 11, 17, 48, 24].map(id => book.words()[id])
   expect book.encode(Square { column: 46, row: 1 }) == expected
 }
 

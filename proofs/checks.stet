@@ -5,12 +5,12 @@ part of checks
 // A difference between two digits, times a distance between two places, is no multiple of the
 // prime.
 proof fn product_is_not_a_multiple(code: Code, distance: Int, difference: Int, times: Int) {
-  require 1 <= distance < max_size, -code.prime < difference < code.prime
+  require 1 <= distance <= max_size + 1, -code.prime < difference < code.prime
   require distance * difference == times * code.prime
 
   claim difference == 0
 
-  prove -max_size < times < max_size by { cases distance }
+  prove -max_size <= times <= max_size by { cases distance }
   prove difference == 0 by { cases times }
 }
 
@@ -49,15 +49,15 @@ proof fn some_sum_divides(code: Code, rest: Int, divisor: Int) {
 }
 
 // How the two sums differ between rows of digits that differ at only two places.
-proof fn sums_differ(a: Digits, b: Digits, low: Place, high: Place) {
+proof fn sums_differ(code: Code, a: Digits, b: Digits, low: Place, high: Place) {
   require low < high, same_except(a, b, low, high)
 
   spec at_low = Int(a[low]) - b[low]
   spec at_high = Int(a[high]) - b[high]
 
-  claim plain_sum(a) - plain_sum(b) == at_low + at_high
+  claim code.plain_sum(a) - code.plain_sum(b) == at_low + at_high
 
-  claim weighted_sum(a) - weighted_sum(b) == low * at_low + high * at_high
+  claim code.weighted_sum(a) - code.weighted_sum(b) == low * at_low + high * at_high
 }
 
 proof fn numerals_are_unique(code: Code, a: Int, after_a: [Digit], b: Int, after_b: [Digit]) {

@@ -88,3 +88,9 @@ pub proof fn kept_words_are_in_order(
       or (0 <= n < recognized(heard).size and recognized(heard)[n] == words[place])
   }
 }
+
+pub proof fn no_marks_are_dropped(heard: [Heard]) {
+  require every each in heard { each.spelling != "" }
+
+  claim without_marks(heard) == heard.map(each => each.spelling)
+}

@@ -168,6 +168,22 @@ pub proof fn a_nearby_grid_is_never_exact(
   require ours.grid.is_near(theirs.grid)
 
   claim ours.decode(text) is not :exact(_)
+
+  spec digits = theirs.digits_of(square)
+  their_digits_are_heard(theirs, ours, square, text)
+  near_sides_have_other_digits(ours.grid.columns, theirs.grid.columns, ours.code.prime)
+  near_sides_have_other_digits(ours.grid.rows, theirs.grid.rows, ours.code.prime)
+  checks.silent_digits_are_checked(theirs.code, ours.code, digits, 0)
+  if ours.decode(text) is :exact(found) {
+    hearing.no_marks_are_dropped(ours.hear(text))
+    words_stand_for_digits(ours, found, text)
+    prove every place in 0..ours.code.size {
+      ours.hear(text)[place].spelling == ours.encode(found)[place]
+        and ours.digits_of(found)[place] == digits[place]
+    }
+
+    prove ours.digits_of(found) == digits
+  }
 }
 
 pub proof fn a_grid_with_one_side_off_gets_a_request(
@@ -182,6 +198,16 @@ pub proof fn a_grid_with_one_side_off_gets_a_request(
   require ours.grid.columns == theirs.grid.columns or ours.grid.rows == theirs.grid.rows
 
   claim ours.decode(text) is :repeat(_)
+
+  spec digits = theirs.digits_of(square)
+  their_digits_are_heard(theirs, ours, square, text)
+  near_sides_have_other_digits(ours.grid.columns, theirs.grid.columns, ours.code.prime)
+  near_sides_have_other_digits(ours.grid.rows, theirs.grid.rows, ours.code.prime)
+  prove every place in 0..ours.code.size { not ours.code.explains(digits, place) } by {
+    checks.silent_digits_are_checked(theirs.code, ours.code, digits, place)
+  }
+
+  tally.unexplained_words_are_not_solved(ours.code, ours.hear(text), digits)
 }
 
 spec fn Grid.is_near(self, other: Grid) -> Bool {

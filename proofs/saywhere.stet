@@ -56,3 +56,29 @@ proof fn solved_call_is_decoded(book: Codebook, square: Square, text: Str) {
 
   square_of_message(book, square)
 }
+
+// A clean call from a book with the same words is heard as that book's digits.
+proof fn their_digits_are_heard(theirs: Codebook, ours: Codebook, square: Square, text: Str) {
+  require theirs.grid.has(square), theirs.words() == ours.words()
+  require ours.hear(text).map(each => each.spelling) == theirs.encode(square)
+
+  spec digits = theirs.digits_of(square)
+
+  claim ours.code.size == theirs.code.size and ours.code.prime == theirs.code.prime
+  claim ours.hear(text).size == ours.code.size
+  claim every place, each in ours.hear(text) { each.spelling != "" and each.is_for(place, digits) }
+
+  checks.word_count_fixes_shape(ours.code, theirs.code)
+  prove every place in 0..ours.code.size {
+    id = Int(digits[place]) * ours.code.size + place
+    id % ours.code.size == place
+      and id / ours.code.size == digits[place]
+      and ours.hear(text)[place].spelling == ours.vocabulary.words[id]
+  }
+}
+
+proof fn near_sides_have_other_digits(a: Int, b: Int, prime: checks.Prime) {
+  require -10 <= a - b <= 10
+
+  claim (a.floor_mod(prime) == b.floor_mod(prime)) == (a == b)
+}

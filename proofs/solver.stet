@@ -36,6 +36,15 @@ pub proof fn one_wrong_is_repaired(
   small_damage_is_repaired(code, slots, sent)
 }
 
+pub proof fn unexplained_is_not_solved(code: Code, slots: Slots, digits: Digits) {
+  require every place in 0..max_size { slots[place] == Slot.one(digits[place]) }
+  require every place in 0..code.size { not code.explains(digits, place) }
+
+  claim solve(code, slots) is none
+
+  prove known_digits(slots) == digits
+}
+
 pub spec fn fit(s: Slots, d: Digits) -> Int {
   Int(s[0].has(d[0]))
     + Int(s[1].has(d[1]))

@@ -204,3 +204,25 @@ proof fn support_is_fit(
     slots[place].has(digits[place]) == counts(heard, repeated, place, digits[place])
   }
 }
+
+// Every word was heard in its own place, but no one wrong digit would make them a message.
+pub proof fn unexplained_words_are_not_solved(code: Code, heard: [Heard], digits: Digits) {
+  require hearing.are_in_range(heard, code), heard.size == code.size
+  require every place, each in heard { each.is_for(place, digits) }
+  require every place in code.size..max_size { digits[place] == 0 }
+  require every place in 0..code.size { not code.explains(digits, place) }
+
+  spec slots = Tally.new(code, heard, []).slots
+
+  claim solver.solve(code, slots) is none
+
+  prove every place in 0..code.size {
+    every digit: Digit { counts(heard, [], place, digit) == (digit == digits[place]) }
+  }
+
+  prove every place in 0..code.size { slots[place] == Slot.one(digits[place]) } by {
+    slot_follows_from_counts(slots[place], heard, place, digits[place], digits[place])
+  }
+
+  solver.unexplained_is_not_solved(code, slots, digits)
+}

@@ -5,7 +5,7 @@ import random
 import saywhere { Change, Codebook, Grid, LocationWords, Request, Square }
 import sha256
 
-import ./helpers { book_for, garble, repair_of, square_at }
+import ./helpers { big_book, book_for, garble, repair_of, square_at }
 
 // A grid that needs this many location words, and doesn't fill them.
 fn book_with(location_words: LocationWords) -> Codebook {
@@ -50,13 +50,14 @@ test "any whitespace, or a comma, separates words" {
 // A phone's keyboard and a speech recognizer both write these.
 test "curly quotes, dashes and dots make no difference" {
   heard = "“Tiger — lemon… pencil ‘rabbit’ guitar”"
-  expect book_for(1000, 1000).decode(heard) == :exact(Square { column: 0, row: 0 })
+  expect big_book().decode(heard) == :exact(Square { column: 0, row: 0 })
 }
 
 test "a word is the same however its accents and capitals are typed" {
   (listed, typed) =
     each(("caf\u{e9}", "cafe\u{301}"), ("cafe\u{301}", "CAF\u{c9}"), ("stra\u{df}e", "STRASSE"))
-  book = Codebook.new("{listed} K AE F EY\n{saywhere.starter_words}", Grid { columns: 9, rows: 9 })
+  grid = Grid { columns: 11, rows: 11 }
+  book = Codebook.new("{listed} K AE F EY\n{saywhere.starter_words}", grid)
   expect book.decode("{typed} tiger lemon pencil rabbit") == :exact(Square { column: 0, row: 0 })
 }
 
@@ -98,7 +99,7 @@ test "any two missed words are repaired and named" (seed: u64, location_words: L
 }
 
 test "a word that's matched by sound uses up no check word" {
-  book = book_for(1000, 1000)
+  book = big_book()
   square = Square { column: 0, row: 0 }
   expect book.encode(square) == ["tiger", "lemon", "pencil", "rabbit", "guitar"]
   repair = repair_of(book.decode("tighter linen pencils rapid walnut"))
@@ -108,23 +109,23 @@ test "a word that's matched by sound uses up no check word" {
 }
 
 test "words out of order are put back only if one is spare" {
-  book = book_for(1000, 1000)
+  book = big_book()
   expect repair_of(book.decode("lemon tiger pencil rabbit")).square == Square { column: 0, row: 0 }
   expect book.decode("lemon tiger pencil") is :repeat(request) and request.reason == :out_of_order
 }
 
 test "a call that's out of order is asked for its first missing word" {
-  expect book_for(1000, 1000).decode("lemon tiger guitar")
+  expect big_book().decode("lemon tiger guitar")
     == :repeat(Request { ask: :word(3), reason: :out_of_order })
 }
 
 test "extra words make a repair, and each is listed" {
-  repair = repair_of(book_for(1000, 1000).decode("uh tiger lemon pencil rabbit guitar guitar over"))
+  repair = repair_of(big_book().decode("uh tiger lemon pencil rabbit guitar guitar over"))
   expect repair.changes.is_empty() and repair.ignored == ["uh", "guitar", "over"]
 }
 
 test "a whole call is exact despite a spare question mark, or a repeat that agrees" {
-  book = book_for(1000, 1000)
+  book = big_book()
   origin = Square { column: 0, row: 0 }
   expect book.decode("tiger ? lemon pencil rabbit guitar") == :exact(origin)
   expect book.decode("tiger lemon pencil rabbit guitar", each("lemon", "linen", "krrsh"))
@@ -132,7 +133,7 @@ test "a whole call is exact despite a spare question mark, or a repeat that agre
 }
 
 test "a repeat that's outvoted makes a whole call a repair, and is listed" {
-  repair = repair_of(book_for(1000, 1000).decode("tiger lemon pencil rabbit guitar", "dolphin"))
+  repair = repair_of(big_book().decode("tiger lemon pencil rabbit guitar", "dolphin"))
   expect repair.square == Square { column: 0, row: 0 } and repair.ignored == ["dolphin"]
 }
 
@@ -159,8 +160,9 @@ test "three missed words, or none heard, pick no square" {
   expect book_with(3).decode(heard) is :repeat(request) and request.reason == :too_few_words
 }
 
+// The grids differ by their prime, so they have the same check words.
 test "words for a square past the grid's end pick none" {
-  heard = book_for(10, 11).encode(Square { column: 0, row: 10 }).join(" ")
+  heard = book_for(10, 21).encode(Square { column: 0, row: 10 }).join(" ")
   expect book_for(10, 10).decode(heard) is :repeat(request) and request.reason == :off_the_map
 }
 
@@ -240,7 +242,7 @@ test "any text after some words gives an outcome" (
 test "the starter list's words keep their meaning" {
   book = book_for(1000, 1000)
   expect book.encode(Square { column: 417, row: 11 }).join(" ")
-    == "walnut breakfast octopus picnic granola"
+    == "walnut breakfast octopus sparrow library"
   expect codec.hex(sha256.sha256(book.words().join(" ")))
     == "7b4110b9a6a5f5c320bda47cc4678e6c0c5e11d9da0abd94821cd32805ba4ac5"
 }

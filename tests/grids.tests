@@ -3,7 +3,7 @@
 import random
 import saywhere { Codebook, Outcome, Square }
 
-import ./helpers { book_for, square_at }
+import ./helpers { book_for, repair_of, square_at }
 
 fn outcome_between(theirs: Codebook, ours: Codebook, edit rng: random.Rng) -> Outcome {
   square = square_at(theirs, u64(rng.below(theirs.grid.columns * theirs.grid.rows)))
@@ -54,4 +54,20 @@ test "between grids of 950 to 1,010 on a side, few calls give a square" {
   }
 
   expect exact * 1000 < calls and repaired * 100 < 7 * calls
+}
+
+test "answering the requests for a call from another grid ends with asking for all" {
+  call = book_for(1000, 1000).encode(Square { column: 417, row: 11 }).join(" ")
+  expect book_for(1010, 1000).decode(call, call) is :repeat(request) and request.ask == :all
+}
+
+// README.md warns of each of these.
+test "what a mismatch can still do" {
+  words = book_for(1000, 1000).encode(Square { column: 417, row: 11 })
+  repair = repair_of(book_for(1005, 996).decode(words.join(" ")))
+  expect repair.square == Square { column: 362, row: 11 } and repair.is_checked
+  expect repair.words != words
+
+  expect book_for(1101, 899).decode(words.join(" ")) == :exact(Square { column: 407, row: 10 })
+  expect not repair_of(book_for(1010, 1000).decode(words[..3].join(" "))).is_checked
 }

@@ -4,6 +4,9 @@ pub fn book_for(columns: Int, rows: Int, location_words: LocationWords = 3) -> C
   Codebook.new(saywhere.starter_words, Grid { columns, rows }, Options { location_words })
 }
 
+// Both sides are multiples of the prime, 101, so "tiger lemon pencil rabbit guitar" is the origin.
+pub fn big_book() -> Codebook { book_for(1010, 1010) }
+
 pub fn square_at(book: Codebook, seed: u64) -> Square {
   number = Int(seed % u64(book.grid.columns * book.grid.rows))
   Square { column: number % book.grid.columns, row: number / book.grid.columns }

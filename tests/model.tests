@@ -1,10 +1,8 @@
-// Compares `decode` with a plain reading of NOTES.md, which searches every square and knows nothing
-// of check words. The calls have four words, and their places are always heard in order.
+// Compares `decode` with a plain reading of NOTES.md, which searches every square and doesn't
+// solve for any. The calls have four words, and their places are always heard in order.
 
 import random
 import saywhere { Ask, Codebook, Grid, Options, Outcome, Reason, Request, Square }
-
-import ./helpers { square_at }
 
 // A word that a crew heard, as the chosen word that it stands for.
 data Said { word: Text, is_by_sound: Bool }
@@ -16,13 +14,26 @@ data Hearing { first: List<Said>, repeats: List<Said> }
 type Doubt = missing | contested | by_sound | clear | repeated
 
 // Each word gets a homophone, which is spelled with "ish" on the end.
-fn book_of(rows: Int) -> Codebook {
+fn small_book() -> Codebook {
   var list = copy saywhere.starter_words
   for line in saywhere.starter_words.lines()[..80] {
     if line.cut(' ') is (word, some(sounds)) { list.add("{word}ish {sounds}\n") }
   }
 
-  Codebook.new(list, Grid { columns: 11, rows }, Options { location_words: 2 })
+  Codebook.new(list, Grid { columns: 11, rows: 9 }, Options { location_words: 2 })
+}
+
+// Searches for the check digits that NOTES.md's arithmetic asks for. The prime is 11.
+fn call_for(book: Codebook, number: Int) -> List<Text> {
+  Grid { columns, rows } = book.grid
+  for checks in 0..121 {
+    d = [number / 11, number % 11, checks / 11, checks % 11]
+    if (d.sum() + columns + rows) % 11 != 0 { continue }
+    if (d[1] + 2 * d[2] + 3 * d[3] + 8 * columns + 9 * rows) % 11 != 0 { continue }
+    return List.filled_by(4, place => book.words()[4 * d[place] + place])
+  }
+
+  panic("no check digits fit")
 }
 
 fn text_of(said: [Said]) -> Text {
@@ -119,9 +130,8 @@ fn some_words(edit rng: random.Rng, count: Int, right: Str, others: [Text]) -> L
 }
 
 test "what's picked, or asked for, agrees with a search of the map" (seed: u64) {
-  book = book_of(9)
-  whole = book_of(11)
-  calls = List.filled_by(121, number => whole.encode(square_at(whole, u64(number))))
+  book = small_book()
+  calls = List.filled_by(121, number => call_for(book, number))
   choices = List.filled_by(4, place => calls.map(call => call[place]))
 
   var rng = random.new(seed)

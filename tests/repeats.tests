@@ -3,10 +3,7 @@
 import random
 import saywhere { Ask, Codebook, Request, Square }
 
-import ./helpers { book_for, garble, repair_of, square_at }
-
-// In this book, "tiger lemon pencil rabbit guitar" is the origin.
-fn big_book() -> Codebook { book_for(1000, 1000) }
+import ./helpers { big_book, book_for, garble, repair_of, square_at }
 
 const origin = Square { column: 0, row: 0 }
 
@@ -111,13 +108,14 @@ test "once every word has been repeated in vain, all are asked for" {
   expect big_book().decode(heard, heard) is :repeat(request) and request.ask == :all
 }
 
+// The grids differ by their prime, so they have the same check words.
 test "clear words for a square that's off the map are all asked for" {
-  heard = book_for(10, 11).encode(Square { column: 0, row: 10 }).join(" ")
+  heard = book_for(10, 21).encode(Square { column: 0, row: 10 }).join(" ")
   expect book_for(10, 10).decode(heard) is :repeat(request) and request.ask == :all
 }
 
 test "a gap among the words for a square that's off the map is asked for alone" {
-  words = book_for(10, 11).encode(Square { column: 0, row: 10 })
+  words = book_for(10, 21).encode(Square { column: 0, row: 10 })
   place = each(0..5)
   expect book_for(10, 10).decode(garble(words, [(place, "?")]))
     == :repeat(Request { ask: :word(place + 1), reason: :off_the_map })
