@@ -37,6 +37,11 @@ pub spec fn names(changes: [Change], place: Int) -> Bool {
   any change in changes { change.number == place + 1 }
 }
 
+// How many words are named as out of order, and how many in all.
+pub spec fn blame(changes: [Change]) -> (Int, Int) {
+  (changes.count(change => change.mishap is :out_of_order(_)), changes.size)
+}
+
 // Whether the words that no change names were heard just as they're spelled, and in their order.
 pub spec fn others_are_in_order(changes: [Change], heard: [Heard], words: [Text]) -> Bool {
   every high in 0..words.size {

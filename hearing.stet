@@ -37,6 +37,11 @@ pub spec fn has_place(heard: [Heard], place: Int) -> Bool {
   any each in heard { each.guess is some(guess) and guess.place == place }
 }
 
+// Whether any of these was taken for the word that a message has at this place.
+pub spec fn has_word(heard: [Heard], place: Int, digits: Digits) -> Bool {
+  any each in heard { each.is_for(place, digits) }
+}
+
 // The spellings, less each "?".
 pub spec fn without_marks(heard: [Heard]) -> [Text] {
   heard.filter(each => each.spelling != "").map(each => each.spelling)

@@ -11,6 +11,7 @@ part proofs/promises, proofs/saywhere
 import ./changes
 import ./checks { Code, Digits, Place, check_digits, max_size }
 import ./hearing { Heard }
+import ./line_up { LineUp }
 import ./solver
 import ./tally { Tally, Trust }
 import ./vocabulary { Vocabulary }

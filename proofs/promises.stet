@@ -213,3 +213,40 @@ pub proof fn a_grid_with_one_side_off_gets_a_request(
 spec fn Grid.is_near(self, other: Grid) -> Bool {
   self != other and -10 <= @columns - other.columns <= 10 and -10 <= @rows - other.rows <= 10
 }
+
+// No way to line up the first hearing has fewer words out of order, or as few and fewer named.
+pub proof fn no_line_up_blames_less(book: Codebook, text: Str, repeated: Str, other: LineUp) {
+  spec heard = book.hear(text)
+
+  claim if book.decode(text, repeated) is :repaired(repair) {
+    digits = book.digits_of(repair.square)
+    if line_up.is_in_order(other, heard, digits) {
+      changes.blame(repair.changes) <= line_up.blame(other, heard, repair.words, digits)
+    }
+  }
+}
+
+// A square's words were all heard, spelled right and in order, at these positions.
+pub proof fn a_whole_call_names_no_word(
+  book: Codebook,
+  square: Square,
+  text: Str,
+  repeated: Str,
+  positions: [Size],
+) {
+  require book.grid.has(square)
+
+  spec words = book.encode(square)
+  spec heard = book.hear(text)
+
+  require positions.size == words.size
+  require every place, at in positions {
+    at < heard.size
+      and heard[at].spelling == words[place]
+      and every before in 0..place { positions[before] < at }
+  }
+
+  claim if book.decode(text, repeated) is :repaired(repair) and repair.square == square {
+    repair.changes.is_empty()
+  }
+}

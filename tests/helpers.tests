@@ -7,6 +7,16 @@ pub fn book_for(columns: Int, rows: Int, location_words: LocationWords = 3) -> C
 // Both sides are multiples of the prime, 101, so "tiger lemon pencil rabbit guitar" is the origin.
 pub fn big_book() -> Codebook { book_for(1010, 1010) }
 
+// Each word gets a homophone, which is spelled with "ish" on the end.
+pub fn book_with_homophones(columns: Int, rows: Int, location_words: LocationWords) -> Codebook {
+  var list = copy saywhere.starter_words
+  for line in saywhere.starter_words.lines()[..160] {
+    if line.cut(' ') is (word, some(sounds)) { list.add("{word}ish {sounds}\n") }
+  }
+
+  Codebook.new(list, Grid { columns, rows }, Options { location_words })
+}
+
 pub fn square_at(book: Codebook, seed: u64) -> Square {
   number = Int(seed % u64(book.grid.columns * book.grid.rows))
   Square { column: number % book.grid.columns, row: number / book.grid.columns }

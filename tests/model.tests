@@ -2,7 +2,9 @@
 // solve for any. The calls have four words, and their places are always heard in order.
 
 import random
-import saywhere { Ask, Codebook, Grid, Options, Outcome, Reason, Request, Square }
+import saywhere { Ask, Codebook, Grid, Outcome, Reason, Request, Square }
+
+import ./helpers { book_with_homophones }
 
 // A word that a crew heard, as the chosen word that it stands for.
 data Said { word: Text, is_by_sound: Bool }
@@ -12,16 +14,6 @@ data Hearing { first: List<Said>, repeats: List<Said> }
 
 // From most in doubt to least.
 type Doubt = missing | contested | by_sound | clear | repeated
-
-// Each word gets a homophone, which is spelled with "ish" on the end.
-fn small_book() -> Codebook {
-  var list = copy saywhere.starter_words
-  for line in saywhere.starter_words.lines()[..80] {
-    if line.cut(' ') is (word, some(sounds)) { list.add("{word}ish {sounds}\n") }
-  }
-
-  Codebook.new(list, Grid { columns: 11, rows: 9 }, Options { location_words: 2 })
-}
 
 // Searches for the check digits that NOTES.md's arithmetic asks for. The prime is 11.
 fn call_for(book: Codebook, number: Int) -> List<Text> {
@@ -130,7 +122,7 @@ fn some_words(edit rng: random.Rng, count: Int, right: Str, others: [Text]) -> L
 }
 
 test "what's picked, or asked for, agrees with a search of the map" (seed: u64) {
-  book = small_book()
+  book = book_with_homophones(11, 9, 2)
   calls = List.filled_by(121, number => call_for(book, number))
   choices = List.filled_by(4, place => calls.map(call => call[place]))
 

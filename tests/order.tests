@@ -1,8 +1,9 @@
 // Which words a repair blames when some are heard twice, or out of order.
 
-import saywhere { Change, Codebook, Square }
+import random
+import saywhere { Change, Codebook, LocationWords, Outcome, Square }
 
-import ./helpers { book_for, repair_of }
+import ./helpers { book_for, book_with_homophones, repair_of, square_at }
 
 // In this book, "tiger lemon pencil bookcase badger" is the origin.
 fn book() -> Codebook { book_for(1000, 1000) }
@@ -53,4 +54,95 @@ test "a copy that's spelled right is lined up before one that only sounds alike"
   repair = repair_of(book().decode("tiger linen lemon pencil bookcase badger"))
   expect repair.square == origin and repair.is_checked
   expect repair.changes.is_empty() and repair.ignored == ["linen"]
+}
+
+// Tries every way to line up these words with what was heard from `start` on. Returns the fewest
+// that are out of order, and with that, the fewest that are named.
+fn least_blame(words: [Text], heard: [Text], start: Int = 0) -> (Int, Int) {
+  word = words.first() else return (0, 0)
+  forms: List<Text> = [word, "{word}ish"]
+
+  (moved, named) = least_blame(words[1..], heard, start)
+  var least = (moved + Int(forms.any(form => heard.has(form))), named + 1)
+  for at in start..heard.size {
+    if not forms.has(heard[at]) { continue }
+    rest = least_blame(words[1..], heard, at + 1)
+    blame = (rest.0, rest.1 + Int(heard[at] != word))
+    if blame < least { least = blame }
+  }
+
+  least
+}
+
+// Reads a call once or twice, without up to two of its words. Others are lost from one reading,
+// moved or heard by sound, and there's some chatter.
+fn jumble(edit rng: random.Rng, words: [Text]) -> List<Text> {
+  lost = List.filled_by(rng.below(3), _ => words[rng.below(words.size)])
+  var heard = List<Text>()
+  for reading in 0..1 + rng.below(2) {
+    for word in words {
+      if lost.has(word) or (reading == 1 and rng.below(3) == 0) { continue }
+      form = if rng.below(4) == 0 { "{word}ish" } else { word }
+      heard.insert(if rng.below(4) == 0 { rng.below(heard.size + 1) } else { heard.size }, form)
+      if rng.below(8) == 0 { heard.push("uh") }
+    }
+  }
+
+  heard
+}
+
+fn check_blame(outcome: Outcome, words: [Text], heard: [Text], words_got: Int) {
+  (moved, named) = least_blame(words, heard)
+  if moved > 0 and words_got == words.size - 2 {
+    expect outcome is :repeat(request) and request.reason == :out_of_order
+    return
+  }
+
+  if heard == words {
+    expect outcome is :exact(_)
+    return
+  }
+
+  repair = repair_of(outcome)
+  expect repair.words == words and repair.changes.size == named
+  expect repair.changes.count(change => change.mishap is :out_of_order(_)) == moved
+
+  // Each heard word is lined up, or given in a change, or ignored, and only one of those.
+  var used = copy repair.ignored
+  for word in words {
+    match repair.changes.first_where(change => change.word == word)?.mishap {
+      none => used.push(word)
+      some(:missed) => {}
+      some(:unknown(said) | :wrong(said) | :sounded_alike(said) | :out_of_order(said)) => {
+        used.push(said)
+      }
+    }
+  }
+
+  expect used.sorted() == heard.sorted()
+}
+
+test "a repair blames no more than the best of all line-ups" (seed: u64) {
+  location_words: LocationWords = each(1..=6)
+  small = book_with_homophones(3, 3, location_words)
+  var rng = random.new(seed)
+  for _ in 0..50 {
+    words = small.encode(square_at(small, u64(rng.below(9))))
+    heard = jumble(edit rng, words)
+    words_got = words.count(word => heard.has(word) or heard.has("{word}ish"))
+    check_blame(small.decode(heard.join(" ")), words, heard, words_got)
+  }
+}
+
+test "of two neighbors that are swapped, the one with the higher number is named" {
+  location_words: LocationWords = each(1..=6)
+  small = book_for(3, 3, location_words)
+  for number in 2..=location_words + 2 {
+    var words = small.encode(origin)
+    words.swap(number - 2, number - 1)
+    for before in ["", "uh", "uh uh uh"] {
+      repair = repair_of(small.decode("{before} {words.join(" ")}"))
+      expect repair.changes.map(change => change.number) == [number]
+    }
+  }
 }
