@@ -5,7 +5,6 @@
 - **Which map?** SPEC.md names no projection or grid. A square is a column and a row of a grid whose size the caller gives, and the caller converts coordinates.
 - **In what form does a crew's hearing arrive?** It's taken to be text, typed or from a speech recognizer. A word's sounds come from the word list, so a spelling that isn't listed is a gap.
 - **Should the position of a "?" count?** A word's place comes from the word alone. So in "tiger ? dolphin ? guitar", a word of place 2 is accepted though it came third, and the result is an unchecked repair. Trusting the marks would turn some wrong squares into requests, and some right ones too if a crew miscounts.
-- **Should a repair name as few words as it can?** It names every changed word, and sometimes others. If the first word comes last, the other four are named as out of order. If a word is heard twice, the copy nearest to its place is lined up, even if the other is in order or spelled right. With two words missed, that can cost a repeat.
 
 ## Rules that must always hold
 1. Words that are heard as they were read out give the square that the dispatcher meant.
@@ -16,6 +15,7 @@
 6. Nobody is sent to a square that's off the map.
 7. No word is asked for, or is to be confirmed, once a repeat of it has been recognized.
 8. A clean call from a book with the same words, whose grid is off by 1 to 10 columns or rows, is never exact.
+9. If the first hearing has all of a square's words, spelled right and in order, with or without others between them, a repair to that square names no word.
 
 ## Other rules
 - The check words cover the grid, by this arithmetic. A call has n words, two more than `location_words`, and p is the smallest prime from 11 up for which p^(n-2) is at least `columns * rows`. The digits d[0] to d[n-3] are `row * columns + column` in base p, highest first. The check digits d[n-2] and d[n-1] are the two below p that make both of these sums multiples of p. Place i, counted from 0, is then read out as `words()[d[i] * n + i]`.
@@ -28,7 +28,9 @@
 - A word that's matched by sound, even a homophone, makes the result a repair. So does an extra word such as "over", a word that was only got by a repeat, or a repeat that's overruled, which is listed as ignored. Changes are named against what was first heard.
 - A heard word is matched to a chosen one if it's less than half the separation away. If its pronunciations match different words, it's a gap.
 - A word with anything but letters and their accents in it, such as a digit, a hyphen or an apostrophe, or with more than 16 sounds, is never chosen. But punctuation around a listed word is dropped first, so "'cause" is another way to say "cause". Stress is ignored.
-- Words that come out of order are put back, unless no check word is spare, and then a repeat is asked for.
+- The first hearing is lined up with the square's words so that the fewest are out of order, and then so that the fewest are named. If that leaves a choice, lower numbers stay in order, so of two swapped neighbors the higher is named. But if just one of the two was matched by sound, only that one is named.
+- Of copies that would do equally well, the one nearest to its own place is lined up. Spare copies are listed as ignored, except that one which came just where a lost word belongs is given as what that word was wrongly heard as.
+- Words that are out of order in that line-up are put back, unless no check word is spare, and then a repeat is asked for.
 - Two different words for one place count as a gap, and one of them has to be right. Three always get a repeat.
 - The word that's asked for is the first that's missing, or else contested, or else matched by sound, or else not yet repeated. A word that was heard both clearly and by sound counts as clear.
 - A repeated word replaces what was heard for its place, including an earlier repeat. But a square that lacks any of its words is only picked if the check words could also repair it with the replaced words counted. Otherwise the word that would have been confirmed is asked for.

@@ -2,8 +2,9 @@
 
 part proofs/changes
 
-import ./checks { Digits, max_size }
+import ./checks { Digits, Place, max_size }
 import ./hearing { Heard }
+import ./line_up { LineUp }
 
 // What became of a word on its way. The cases that hold a text give what was heard in its place.
 pub type Mishap = missed | unknown(Text) | wrong(Text) | sounded_alike(Text) | out_of_order(Text)
@@ -63,9 +64,8 @@ pub spec fn is_true(change: Change, heard: [Heard], words: [Text], digits: Digit
     :missed | :unknown(_) | :wrong(_) => every each in heard { not each.is_for(place, digits) }
     :sounded_alike(spelling) => spelling != change.word
       and any each in heard { each.spelling == spelling and each.is_for(place, digits) }
-    :out_of_order(_) => any later in 0..heard.size {
-      (any before in 0..place { heard[later].is_for(before, digits) })
-        and any at in 0..later { heard[at].is_for(place, digits) }
+    :out_of_order(_) => any other in 0..max_size {
+      hearing.were_swapped(heard, digits, place, other)
     }
   }
 }
@@ -73,9 +73,7 @@ pub spec fn is_true(change: Change, heard: [Heard], words: [Text], digits: Digit
 pub fn compare(heard: [Heard], words: [Text], digits: Digits) -> Differences {
   require words.size <= max_size
   proved require not words.has("")
-  proved require every each in heard {
-    if each.guess is some(guess) { guess.place < words.size }
-  }
+  proved require hearing.have_places_below(heard, words.size)
 
   claim every place, word in words { is_heard_or_named(heard, result.changes, place + 1, word) }
   claim others_are_in_order(result.changes, heard, words)
@@ -85,48 +83,57 @@ pub fn compare(heard: [Heard], words: [Text], digits: Digits) -> Differences {
   }
 
   // The rest say just which words are named, and that none is ignored without reason.
-  spec found_at = find_sources(heard, digits)
+  spec best = line_up.best(heard, words, digits)
 
   claim every place in 0..words.size {
-    names(result.changes, place) == not is_intact(heard, words[place], found_at, place)
+    names(result.changes, place) == not line_up.is_spelled_right(best, heard, words, place)
   }
 
   claim every change in result.changes {
-    if change.mishap is :out_of_order(_) { came_early(found_at, change.number - 1) }
+    if change.mishap is :out_of_order(_) { best[change.number - 1] is none }
   }
 
-  claim if every at in 0..heard.size { found_at.has(at) } { result.ignored.is_empty() }
+  claim blame(result.changes) == line_up.blame(best, heard, words, digits)
+  claim if every at in 0..heard.size { best.has(at) } { result.ignored.is_empty() }
 
-  var sources = find_sources(heard, digits), changes = List<Change>()
+  in_order = line_up.best(heard, words, digits)
+  var sources = find_sources(heard, digits, in_order), changes = List<Change>()
+  spec found_at = sources
 
-  // This is just past the furthest heard word that's been lined up so far.
-  var next = 0
+  // This is just past the last word that's been lined up in order.
+  var next: Size = 0
   for place, word in words {
     invariant every p in 0..max_size {
       if p >= place or found_at[p] is not none or changes.is_empty() { sources[p] == found_at[p] }
     }
 
-    invariant every p in 0..max_size {
-      if found_at[p] is some(at) { (at < next) == (p < place or follows(found_at, at, place)) }
-    }
-
     invariant every p in 0..place {
-      names(changes, p) == not is_intact(heard, words[p], found_at, p)
+      names(changes, p) == not line_up.is_spelled_right(best, heard, words, p)
     }
 
     invariant every change in changes {
       change.number <= place and is_true(change, heard, words, digits)
     }
 
+    invariant every change in changes {
+      if change.mishap is :out_of_order(_) { best[change.number - 1] is none }
+    }
+
+    invariant blame(changes) == line_up.blame_before(place, best, heard, words, digits)
+
+    prove if found_at[place] is not none and best[place] is none {
+      any other in 0..max_size { hearing.were_swapped(heard, digits, place, other) }
+    } by {
+      line_up.a_word_left_out_was_swapped(heard, words, digits, place)
+    }
+
     var mishap: Mishap? = :missed
     if sources[place] is some(at) {
-      mishap = mishap_of_source(heard[at].spelling, word, is_early: at < next)
-      next = max(next, at + 1)
-    } else if next < heard.size and not sources.has(next) {
-      // A word that's of no other use, and came just here, was heard in place of this one.
-      mishap = mishap_of_stand_in(heard[next])
-      sources[place] = next
-      next += 1
+      mishap = mishap_of_source(heard[at].spelling, word, has_moved: in_order[place] is none)
+      if in_order[place] is not none { next = at + 1 }
+    } else if find_stand_in(sources, place, next, heard.size) is some(at) {
+      mishap = mishap_of_stand_in(heard[at])
+      sources[place] = at
     }
 
     if mishap is some(found) {
@@ -142,9 +149,9 @@ pub fn compare(heard: [Heard], words: [Text], digits: Digits) -> Differences {
     if not sources.has(at) and not each.spelling.is_empty() { ignored.push(each.spelling) }
   }
 
-  proof intact_words_are_in_order(heard, words, found_at, changes)
+  proof intact_words_are_in_order(heard, words, best, changes)
   prove if changes.is_empty() and ignored.is_empty() { hearing.without_marks(heard) == words } by {
-    nothing_else_was_heard(heard, words, found_at)
+    nothing_else_was_heard(heard, words, best)
   }
 
   Differences { changes, ignored }
@@ -167,9 +174,20 @@ pub fn overruled(repeated: [Heard], digits: Digits) -> List<Text> {
   spellings
 }
 
-fn mishap_of_source(spelling: Str, word: Str, is_early: Bool) -> Mishap? {
-  if is_early { return :out_of_order(spelling) }
+fn mishap_of_source(spelling: Str, word: Str, has_moved: Bool) -> Mishap? {
+  if has_moved { return :out_of_order(spelling) }
   if spelling == word { none } else { :sounded_alike(spelling) }
+}
+
+// A word that's of no other use, and came just where a lost one belongs, was heard in its place.
+// Words that are already taken for earlier places are passed over.
+fn find_stand_in(sources: LineUp, place: Place, start: Size, end: Size) -> Size? {
+  for at in start..end {
+    if not sources.has(at) { return at }
+    if not sources[..place].has(at) { break }
+  }
+
+  none
 }
 
 fn mishap_of_stand_in(heard: Heard) -> Mishap {
@@ -177,19 +195,19 @@ fn mishap_of_stand_in(heard: Heard) -> Mishap {
   if heard.guess is none { :unknown(heard.spelling) } else { :wrong(heard.spelling) }
 }
 
-type Sources = [Size?; max_size]
-
-// Returns where each place's word was heard. If that's more than once, the one nearest to its own
-// place is taken, since the other may be a wrong word that stands in for a neighbor.
-fn find_sources(heard: [Heard], digits: Digits) -> Sources {
+// Returns where each place's word was heard. If one that's out of order was heard more than once,
+// the copy nearest to its own place is taken.
+fn find_sources(heard: [Heard], digits: Digits, in_order: LineUp) -> LineUp {
   claim never panics
-  claim are_nearest(result, heard, digits)
+  claim are_sources(result, in_order, heard, digits)
 
-  var sources: Sources = [none; max_size]
+  var sources = in_order
   for at, each in heard {
+    invariant are_sources(sources, in_order, heard[..at], digits)
+
     guess = each.guess else continue
     place = guess.place
-    if guess.digit != digits[place] { continue }
+    if guess.digit != digits[place] or in_order[place] is not none { continue }
     if sources[place] is some(earlier) and (earlier - place).abs() <= (at - place).abs() {
       continue
     }

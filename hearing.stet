@@ -42,6 +42,14 @@ pub spec fn has_word(heard: [Heard], place: Int, digits: Digits) -> Bool {
   any each in heard { each.is_for(place, digits) }
 }
 
+// Whether the word for the higher of two places was heard before the word for the lower.
+pub spec fn were_swapped(heard: [Heard], digits: Digits, a: Int, b: Int) -> Bool {
+  a != b and any later in 0..heard.size {
+    heard[later].is_for(min(a, b), digits)
+      and any at in 0..later { heard[at].is_for(max(a, b), digits) }
+  }
+}
+
 // The spellings, less each "?".
 pub spec fn without_marks(heard: [Heard]) -> [Text] {
   heard.filter(each => each.spelling != "").map(each => each.spelling)
@@ -50,6 +58,12 @@ pub spec fn without_marks(heard: [Heard]) -> [Text] {
 // The spellings, less each "?" and each word that isn't recognized.
 pub spec fn recognized(heard: [Heard]) -> [Text] {
   heard.filter(each => each.guess is not none).map(each => each.spelling)
+}
+
+pub spec fn have_places_below(heard: [Heard], size: Int) -> Bool {
+  every each in heard {
+    if each.guess is some(guess) { guess.place < size }
+  }
 }
 
 pub spec fn are_in_range(heard: [Heard], code: Code) -> Bool {

@@ -200,6 +200,11 @@ pub fn Codebook.decode(self, heard: Str, repeated: Str = "") -> Outcome {
     }
   }
 
+  // The lemmas on which words are named start from this.
+  claim if result is :repaired(repair) {
+    repair.changes == changes.compare(@hear(heard), repair.words, @digits_of(repair.square)).changes
+  }
+
   // No word is asked for once it's been repeated, so the asking comes to an end.
   claim if result.word_wanted() is some(number) {
     1 <= number <= @code.size and not hearing.has_place(@hear(repeated), number - 1)

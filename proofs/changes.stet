@@ -2,58 +2,35 @@
 
 part of changes
 
-spec fn are_nearest(sources: Sources, heard: [Heard], digits: Digits) -> Bool {
+spec fn are_sources(sources: LineUp, in_order: LineUp, heard: [Heard], digits: Digits) -> Bool {
   every place in 0..max_size {
-    (if sources[place] is some(at) { at < heard.size and heard[at].is_for(place, digits) })
-      and every other in 0..heard.size {
-        if heard[other].is_for(place, digits) {
-          sources[place] is some(at)
-            and max(at - place, place - at) <= max(other - place, place - other)
-        }
-      }
-  }
-}
-
-// Whether the word for some place before this one was heard after position `at`.
-spec fn follows(sources: Sources, at: Int, place: Int) -> Bool {
-  any before in 0..min(place, max_size) { sources[before] is some(later) and at < later }
-}
-
-spec fn came_early(sources: Sources, place: Int) -> Bool {
-  0 <= place < max_size and sources[place] is some(at) and follows(sources, at, place)
-}
-
-spec fn is_intact(heard: [Heard], word: Str, sources: Sources, place: Int) -> Bool {
-  0 <= place < max_size
-    and sources[place] is some(at)
-    and at < heard.size
-    and heard[at].spelling == word
-    and not follows(sources, at, place)
-}
-
-spec fn are_distinct(sources: Sources) -> Bool {
-  every high in 0..max_size {
-    every low in 0..high { sources[low] is none or sources[low] != sources[high] }
+    if in_order[place] is not none {
+      sources[place] == in_order[place]
+    } else if sources[place] is some(at) {
+      at < heard.size and heard[at].is_for(place, digits)
+    } else {
+      not hearing.has_word(heard, place, digits)
+    }
   }
 }
 
 proof fn intact_words_are_in_order(
   heard: [Heard],
   words: [Text],
-  sources: Sources,
+  sources: LineUp,
   changes: [Change],
 ) {
-  require words.size <= max_size, are_distinct(sources)
+  require words.size <= max_size, line_up.is_rising(sources)
   require every place in 0..words.size {
-    names(changes, place) or is_intact(heard, words[place], sources, place)
+    names(changes, place) or line_up.is_spelled_right(sources, heard, words, place)
   }
 
   claim others_are_in_order(changes, heard, words)
 }
 
-proof fn nothing_else_was_heard(heard: [Heard], words: [Text], sources: Sources) {
-  require words.size <= max_size, are_distinct(sources), not words.has("")
-  require every place in 0..words.size { is_intact(heard, words[place], sources, place) }
+proof fn nothing_else_was_heard(heard: [Heard], words: [Text], sources: LineUp) {
+  require words.size <= max_size, line_up.is_rising(sources), not words.has("")
+  require every place in 0..words.size { line_up.is_spelled_right(sources, heard, words, place) }
   require every at in 0..heard.size {
     heard[at].spelling == "" or any place in 0..words.size { sources[place] == at }
   }
@@ -70,6 +47,23 @@ proof fn nothing_else_was_heard(heard: [Heard], words: [Text], sources: Sources)
   }
 }
 
+// If all that was heard can be lined up in order, just the words that are lost or misheard are
+// named.
+pub proof fn only_damage_is_named(heard: [Heard], words: [Text], digits: Digits, ideal: LineUp) {
+  require words.size <= max_size, not words.has(""), hearing.have_places_below(heard, words.size)
+  require line_up.is_ideal(ideal, heard, words, digits)
+
+  spec differences = compare(heard, words, digits)
+
+  claim every place in 0..words.size {
+    names(differences.changes, place) == not line_up.is_spelled_right(ideal, heard, words, place)
+  }
+
+  claim every change in differences.changes { change.mishap is not :out_of_order(_) }
+
+  line_up.best_matches_ideal(heard, words, digits, ideal)
+}
+
 // Each word but the one at `damaged`, if that's a place, was heard just where it's read out.
 pub proof fn words_in_place_are_not_named(
   heard: [Heard],
@@ -78,10 +72,7 @@ pub proof fn words_in_place_are_not_named(
   damaged: Int,
 ) {
   require heard.size == words.size, words.size <= max_size, not words.has("")
-  require every each in heard {
-    if each.guess is some(guess) { guess.place < words.size }
-  }
-
+  require hearing.have_places_below(heard, words.size)
   require every place, each in heard {
     if place == damaged {
       each.spelling != words[place]
@@ -101,9 +92,14 @@ pub proof fn words_in_place_are_not_named(
     differences.changes.is_empty() and differences.ignored.is_empty()
   }
 
-  spec sources = find_sources(heard, digits)
-  prove every place in 0..words.size {
-    sources[place] == place or (place == damaged and sources[place] is none)
+  spec ideal = line_up.of(
+    range_list(0, heard.size)
+      .map(place => if heard[place].is_for(place, digits) { some(place) } else { none })
+  )
+  prove line_up.is_ideal(ideal, heard, words, digits)
+  only_damage_is_named(heard, words, digits, ideal)
+  prove if damaged < 0 {
+    every place in 0..words.size { line_up.best(heard, words, digits)[place] == place }
   }
 }
 
@@ -125,4 +121,10 @@ pub proof fn words_in_order_are_not_named(
   }
 
   claim every change in differences.changes { change.mishap is not :out_of_order(_) }
+
+  spec ideal = line_up.of(
+    range_list(0, words.size).map(place => heard.find_where(each => each.is_for(place, digits)))
+  )
+  prove line_up.is_ideal(ideal, heard, words, digits)
+  only_damage_is_named(heard, words, digits, ideal)
 }

@@ -224,6 +224,13 @@ pub proof fn no_line_up_blames_less(book: Codebook, text: Str, repeated: Str, ot
       changes.blame(repair.changes) <= line_up.blame(other, heard, repair.words, digits)
     }
   }
+
+  if book.decode(text, repeated) is :repaired(found) {
+    spec sent = book.digits_of(found.square)
+    if line_up.is_in_order(other, heard, sent) {
+      line_up.best_blames_least(heard, found.words, sent, other)
+    }
+  }
 }
 
 // A square's words were all heard, spelled right and in order, at these positions.
@@ -249,4 +256,12 @@ pub proof fn a_whole_call_names_no_word(
   claim if book.decode(text, repeated) is :repaired(repair) and repair.square == square {
     repair.changes.is_empty()
   }
+
+  spec digits = book.digits_of(square)
+  spec ideal = line_up.of(positions.map(at => some(at)))
+  words_stand_for_digits(book, square, text)
+  prove every place in 0..words.size { line_up.is_spelled_right(ideal, heard, words, place) }
+  prove line_up.is_ideal(ideal, heard, words, digits)
+  changes.only_damage_is_named(heard, words, digits, ideal)
+  prove changes.compare(heard, words, digits).changes.is_empty()
 }

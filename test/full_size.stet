@@ -31,4 +31,11 @@ fn main() {
   // A microphone that's stuck open gives a great many words, and no location.
   babble = List.filled_by(100_000, _ => made_up.word(rng.below(list_size)))
   if book.decode(babble.join(" ")) is not :repeat(_) { panic("babble gave a square") }
+
+  // A call that's read over and over, backward, still has all of its words in order.
+  corner = Square { column: grid.columns - 1, row: grid.rows - 1 }
+  again_and_again = "{book.encode(corner).reversed().join(" ")} ".repeat(100_000)
+  if not (book.decode(again_and_again) is :repaired(repair) and repair.changes.is_empty()) {
+    panic("a word was named in a call that has them all")
+  }
 }

@@ -1,7 +1,7 @@
 // Which words a repair blames when some are heard twice, or out of order.
 
 import random
-import saywhere { Change, Codebook, LocationWords, Outcome, Square }
+import saywhere { Change, Codebook, LocationWords, Mishap, Outcome, Square }
 
 import ./helpers { book_for, book_with_homophones, repair_of, square_at }
 
@@ -54,6 +54,21 @@ test "a copy that's spelled right is lined up before one that only sounds alike"
   repair = repair_of(book().decode("tiger linen lemon pencil bookcase badger"))
   expect repair.square == origin and repair.is_checked
   expect repair.changes.is_empty() and repair.ignored == ["linen"]
+}
+
+test "of two swapped words, one that only sounds alike is the only one named" {
+  expect repair_of(book().decode("lemon tighter pencil bookcase badger")).changes
+    == [Change { number: 1, word: "tiger", mishap: :out_of_order("tighter") }]
+}
+
+test "a first word that comes late doesn't change what stands in for a lost one" {
+  (heard, mishap) = each(
+    ("lemon pencil tiger krrsh badger", Mishap.unknown("krrsh")),
+    ("lemon pencil krrsh badger tiger", Mishap.unknown("krrsh")),
+    ("lemon pencil badger tiger krrsh", Mishap.missed),
+  )
+  expect repair_of(book().decode(heard)).changes.map(change => (change.number, change.mishap))
+    == [(1, Mishap.out_of_order("tiger")), (4, mishap)]
 }
 
 // Tries every way to line up these words with what was heard from `start` on. Returns the fewest
