@@ -70,6 +70,7 @@ For anything that's heard, with any repeats:
 - `:exact` is only given if the words first heard, apart from question marks, are just the square's words, in order, and no repeat goes against them. A repair lists each repeat that goes against it in `ignored`.
 - A repair's `words` are those of its `square`. The ones that it doesn't name were heard as they're spelled, and in order. One that it names really wasn't recognized, or was matched by sound, or came out of order, as the change says.
 - No way to line up the first hearing with a repair's words has fewer of them out of order, or as few and fewer named. If it has all of them, spelled right and in order, the repair names none, whatever else came between.
+- A repair is marked checked just when at most one of its words wasn't heard, or was replaced by a repeat. An unchecked one is only given if its words in the first hearing can all be lined up in order, so otherwise there's a request.
 - A square that's picked has more of the heard words than any other on the map, so a tie picks none. That's so when the newest repeat of a place replaces what was heard there. Unless the square then has all of its words, it's also so when the replaced words are counted.
 - A word that's asked for, or is to be confirmed, is one of the call's, and no repeat of it has been recognized yet.
 - A square that's returned is on the map.
@@ -88,9 +89,9 @@ Of the words, with distance as sounds.stet defines it:
 - That `Codebook.new` accepts a list that's long enough, takes the earliest words that it can, and passes over those that can't be read out. Some of its indexes are checked at run time.
 - That a word near just one chosen word is matched to it, and that one near two is a gap. Also that a distance is the same in both directions.
 - Which word is asked for or is to be confirmed, the reason that's given, and that answering leads to the square, even after two wrong words and a missed one. tests/model.tests compares the first three with a plain model of NOTES.md, for calls whose words are in order.
-- `is_checked` for other kinds of damage, the rest of a repair's `ignored` words, and whether a lost word is called missed, unknown or wrong.
+- The rest of a repair's `ignored` words, and whether a lost word is called missed, unknown or wrong.
 - Which line-up is taken when several are as good, such as which of two swapped words is named. tests/order.tests also compares repairs with a search of every line-up.
-- That words out of order get a repeat when no check word is spare.
+- That a call is only refused as out of order when no line-up has its words in order.
 - How seldom other grids give a square, and that the check words follow the arithmetic in NOTES.md.
 - That the starter list's words, and the costs of swapping sounds, stay the same from one version to the next.
 

@@ -200,6 +200,11 @@ pub fn Codebook.decode(self, heard: Str, repeated: Str = "") -> Outcome {
     }
   }
 
+  // With no check word spare, words that are out of order give no square.
+  claim if result is :repaired(repair) and not repair.is_checked {
+    every change in repair.changes { change.mishap is not :out_of_order(_) }
+  }
+
   // The lemmas on which words are named start from this.
   claim if result is :repaired(repair) {
     repair.changes == changes.compare(@hear(heard), repair.words, @digits_of(repair.square)).changes

@@ -265,3 +265,36 @@ pub proof fn a_whole_call_names_no_word(
   changes.only_damage_is_named(heard, words, digits, ideal)
   prove changes.compare(heard, words, digits).changes.is_empty()
 }
+
+// A repair is checked just when it has a word to spare. One that isn't had its words in order.
+pub proof fn words_out_of_order_need_a_spare(book: Codebook, text: Str, repeated: Str) {
+  spec heard = book.hear(text)
+
+  claim if book.decode(text, repeated) is :repaired(repair) {
+    repair.is_checked == (book.fit(repair.square, text, repeated) > book.code.size - check_digits)
+  }
+
+  claim if book.decode(text, repeated) is :repaired(repair) and not repair.is_checked {
+    digits = book.digits_of(repair.square)
+    any whole: LineUp {
+      line_up.is_in_order(whole, heard, digits)
+        and line_up.blame(whole, heard, repair.words, digits).0 == 0
+    }
+  }
+
+  if book.decode(text, repeated) is :repaired(found) {
+    spec sent = book.digits_of(found.square)
+    spec counted = Tally.new(book.code, heard, book.hear(repeated))
+    prove solver.solve(book.code, counted.slots) is some(solved)
+      and book.square_of(solved) == found.square
+      and found.is_checked == (counted.agreement(solved) > book.code.size - check_digits)
+    if solver.solve(book.code, counted.slots) is some(solved) {
+      message_of_square(book, solved, found.square)
+    }
+
+    tally.agreement_is_support(book.code, heard, book.hear(repeated), sent)
+    spec best = line_up.best(heard, found.words, sent)
+    prove line_up.is_in_order(best, heard, sent)
+    prove found.is_checked or line_up.blame(best, heard, found.words, sent).0 == 0
+  }
+}

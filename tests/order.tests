@@ -71,6 +71,16 @@ test "a first word that comes late doesn't change what stands in for a lost one"
     == [(1, Mishap.out_of_order("tiger")), (4, mishap)]
 }
 
+test "words out of order with none to spare get a request, also after a repeat" {
+  expect "{book().decode("pencil tiger", "lemon")}"
+    == "repeat(say again word 4: the words were out of order, with none to spare)"
+}
+
+test "words out of order with none to spare get a request, also in a longer call" {
+  expect "{book_for(7000, 8000, 4).decode("lemon tiger pencil rabbit")}"
+    == "repeat(say again word 5: the words were out of order, with none to spare)"
+}
+
 // Tries every way to line up these words with what was heard from `start` on. Returns the fewest
 // that are out of order, and with that, the fewest that are named.
 fn least_blame(words: [Text], heard: [Text], start: Int = 0) -> (Int, Int) {
@@ -146,6 +156,20 @@ test "a repair blames no more than the best of all line-ups" (seed: u64) {
     heard = jumble(edit rng, words)
     words_got = words.count(word => heard.has(word) or heard.has("{word}ish"))
     check_blame(small.decode(heard.join(" ")), words, heard, words_got)
+  }
+}
+
+test "a word that's only got by a repeat counts toward a spare, and has no order" (seed: u64) {
+  location_words: LocationWords = each(1..=6)
+  small = book_with_homophones(3, 3, location_words)
+  var rng = random.new(seed)
+  for _ in 0..50 {
+    words = small.encode(square_at(small, u64(rng.below(9))))
+    answers = List.filled_by(1 + rng.below(3), _ => words[rng.below(words.size)])
+    heard = jumble(edit rng, words.filter(word => word != answers[0]))
+    said = heard + answers
+    words_got = words.count(word => said.has(word) or said.has("{word}ish"))
+    check_blame(small.decode(heard.join(" "), answers.join(" ")), words, heard, words_got)
   }
 }
 
