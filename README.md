@@ -72,6 +72,7 @@ For anything that's heard, with any repeats:
 - No way to line up the first hearing with a repair's words has fewer of them out of order, or as few and fewer named. If it has all of them, spelled right and in order, the repair names none, whatever else came between.
 - A repair is marked checked just when at most one of its words wasn't heard, or was replaced by a repeat. An unchecked one is only given if its words in the first hearing can all be lined up in order, so otherwise there's a request.
 - A square that's picked has more of the heard words than any other on the map, so a tie picks none. That's so when the newest repeat of a place replaces what was heard there. Unless the square then has all of its words, it's also so when the replaced words are counted.
+- If the newest repeat of every place is a square's word, that square is given, whatever came before.
 - A word that's asked for, or is to be confirmed, is one of the call's, and no repeat of it has been recognized yet.
 - A square that's returned is on the map.
 - `decode` never panics. Nor does `encode`, which refuses just the squares that are off the map.

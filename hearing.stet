@@ -42,6 +42,13 @@ pub spec fn has_word(heard: [Heard], place: Int, digits: Digits) -> Bool {
   any each in heard { each.is_for(place, digits) }
 }
 
+// Whether the last of these that was taken for a word of this place is the one that a message has.
+pub spec fn ends_with_word(heard: [Heard], place: Int, digits: Digits) -> Bool {
+  any at in 0..heard.size {
+    heard[at].is_for(place, digits) and not has_place(heard[at + 1..], place)
+  }
+}
+
 // Whether the word for the higher of two places was heard before the word for the lower.
 pub spec fn were_swapped(heard: [Heard], digits: Digits, a: Int, b: Int) -> Bool {
   a != b and any later in 0..heard.size {

@@ -298,3 +298,24 @@ pub proof fn words_out_of_order_need_a_spare(book: Codebook, text: Str, repeated
     prove found.is_checked or line_up.blame(best, heard, found.words, sent).0 == 0
   }
 }
+
+// If the newest repeat of every place is a square's word, that square is given, whatever came
+// before.
+pub proof fn repeats_of_every_word_give_the_square(
+  book: Codebook,
+  square: Square,
+  text: Str,
+  repeated: Str,
+) {
+  require book.grid.has(square)
+
+  spec digits = book.digits_of(square)
+  spec again = book.hear(repeated)
+
+  require every place in 0..book.code.size { hearing.ends_with_word(again, place, digits) }
+
+  claim book.decode(text, repeated).picks(square)
+
+  tally.newest_repeats_are_solved(book.code, book.hear(text), again, digits)
+  square_of_message(book, square)
+}

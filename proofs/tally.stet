@@ -226,3 +226,43 @@ pub proof fn unexplained_words_are_not_solved(code: Code, heard: [Heard], digits
 
   solver.unexplained_is_not_solved(code, slots, digits)
 }
+
+proof fn newest_repeat_counts(heard: [Heard], repeated: [Heard], place: Place, sent: Digits) {
+  require hearing.ends_with_word(repeated, place, sent)
+
+  claim every digit: Digit {
+    counts(heard, repeated, place, digit) == (digit == sent[place])
+  }
+
+  spec last = repeated.size - 1
+  if not (repeated[last].guess is some(guess) and guess.place == place) {
+    newest_repeat_counts(heard, repeated[..last], place, sent)
+  }
+}
+
+pub proof fn newest_repeats_are_solved(
+  code: Code,
+  heard: [Heard],
+  repeated: [Heard],
+  sent: Digits,
+) {
+  require code.is_message(sent)
+  require hearing.are_in_range(heard, code), hearing.are_in_range(repeated, code)
+  require every place in 0..code.size { hearing.ends_with_word(repeated, place, sent) }
+
+  spec tally = Tally.new(code, heard, repeated)
+
+  claim solver.solve(code, tally.slots) == sent
+  claim tally.places_heard() >= code.size - 2 and tally.agreement(sent) == code.size
+
+  prove every place in 0..code.size { tally.slots[place] == Slot.one(sent[place]) } by {
+    newest_repeat_counts(heard, repeated, place, sent)
+    prove if tally.slots[place] is :two(x, y) {
+      tally.slots[place].has(x) and tally.slots[place].has(y)
+    }
+
+    prove if tally.slots[place] is not :many { tally.slots[place].has(sent[place]) }
+  }
+
+  solver.two_missed_are_repaired(code, sent, tally.slots, -1, -1)
+}

@@ -1,11 +1,15 @@
 // Which word is asked for, and what comes of hearing it again.
 
 import random
-import saywhere { Ask, Codebook, Request, Square }
+import saywhere { Ask, Codebook, LocationWords, Request, Square }
 
 import ./helpers { big_book, book_for, garble, repair_of, square_at }
 
 const origin = Square { column: 0, row: 0 }
+
+fn babble(edit rng: random.Rng, book: Codebook) -> Text {
+  List.filled_by(rng.below(100), _ => book.words()[rng.below(book.words().size)]).join(" ")
+}
 
 test "the word that's most in doubt is asked for" {
   (heard, ask) = each(
@@ -71,6 +75,30 @@ test "a square that needed a repeat is still marked as repaired" {
   repair = repair_of(big_book().decode("tiger ? ? rabbit ?", "lemon pencil guitar"))
   expect repair.square == origin and repair.is_checked and repair.confirm is none
   expect repair.changes.map(change => change.number) == [2, 3, 5]
+}
+
+test "a call that's repeated three times over gives its square" {
+  repeated = "tiger lemon pencil bookcase badger ".repeat(3)
+  repair = repair_of(book_for(1000, 1000).decode("tiger", repeated))
+  expect repair.square == origin and repair.is_checked and repair.confirm is none
+  expect repair.changes.map(change => change.number) == [2, 3, 4, 5]
+  expect repair.changes.all(change => change.mishap == :missed)
+}
+
+test "repeats of all of a square's words give it, whatever came before" (
+  seed: u64,
+  location_words: LocationWords,
+) {
+  book = book_for(3, 3, location_words)
+  var rng = random.new(seed)
+  for _ in 0..20 {
+    square = square_at(book, u64(rng.below(9)))
+    var words = book.encode(square)
+    rng.shuffle(edit words)
+    heard = "uh {babble(edit rng, book)}"
+    repair = repair_of(book.decode(heard, "{babble(edit rng, book)} {words.join(" ")} over"))
+    expect repair.square == square and repair.is_checked and repair.confirm is none
+  }
 }
 
 test "no repeat makes a damaged call exact" {
