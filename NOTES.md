@@ -1,10 +1,7 @@
 # Notes
 
 ## Open questions
-- **Are two check words enough?** They are the fewest that repair one wrong word or two missed ones, so that is what's sent. But filling two gaps uses both up, and a third, wrong word can then give the wrong square. Such a repair says that it's unchecked, and names a word to confirm. Two wrong words can also, rarely, be repaired to the wrong square. A third check word would catch both cases, and make every call one word longer.
-- **Which map?** SPEC.md names no projection or grid. A square is a column and a row of a grid whose size the caller gives, and the caller converts coordinates.
-- **In what form does a crew's hearing arrive?** It's taken to be text, typed or from a speech recognizer. A word's sounds come from the word list, so a spelling that isn't listed is a gap.
-- **Should the position of a "?" count?** A word's place comes from the word alone. So in "tiger ? dolphin ? guitar", a word of place 2 is accepted though it came third, and the result is an unchecked repair. Trusting the marks would turn some wrong squares into requests, and some right ones too if a crew miscounts.
+None.
 
 ## Rules that must always hold
 1. Words that are heard as they were read out give the square that the dispatcher meant.
@@ -18,6 +15,10 @@
 9. If the first hearing has all of a square's words, spelled right and in order, with or without others between them, a repair to that square names no word.
 
 ## Other rules
+- A call has two check words. Filling two gaps uses both up, so such a repair says that it's unchecked, and names a word to confirm.
+- The caller gives the grid, and converts coordinates. A square is just a column and a row.
+- A hearing is text, typed or from a speech recognizer. A word's sounds come from the word list, so a spelling that isn't listed is a gap.
+- The position of a "?" doesn't count, since crews miscount. A word's place comes from the word alone, so in "tiger ? dolphin ? badger", a word of place 2 is accepted though it came third.
 - The check words cover the grid, by this arithmetic. A call has n words, two more than `location_words`, and p is the smallest prime from 11 up for which p^(n-2) is at least `columns * rows`. The digits d[0] to d[n-3] are `row * columns + column` in base p, highest first. The check digits d[n-2] and d[n-1] are the two below p that make both of these sums multiples of p. Place i, counted from 0, is then read out as `words()[d[i] * n + i]`.
   ```text
   d[0] + d[1] +     d[2] + … +         d[n-1] +     columns +     rows
