@@ -115,10 +115,6 @@ pub fn compare(heard: [Heard], words: [Text], digits: Digits) -> Differences {
       change.number <= place and is_true(change, heard, words, digits)
     }
 
-    invariant every change in changes {
-      if change.mishap is :out_of_order(_) { best[change.number - 1] is none }
-    }
-
     invariant blame(changes) == line_up.blame_before(place, best, heard, words, digits)
 
     prove if found_at[place] is not none and best[place] is none {
@@ -203,8 +199,6 @@ fn find_sources(heard: [Heard], digits: Digits, in_order: LineUp) -> LineUp {
 
   var sources = in_order
   for at, each in heard {
-    invariant are_sources(sources, in_order, heard[..at], digits)
-
     guess = each.guess else continue
     place = guess.place
     if guess.digit != digits[place] or in_order[place] is not none { continue }

@@ -226,7 +226,6 @@ pub proof fn two_places_are_fixed(code: Code, a: Digits, b: Digits, low: Place, 
   spec at_high = Int(a[high]) - b[high]
   spec plain = code.plain_sum(a) / code.prime - code.plain_sum(b) / code.prime
   spec weighted = code.weighted_sum(a) / code.prime - code.weighted_sum(b) / code.prime
-  sums_differ(code, a, b, low, high)
   prove at_low + at_high == plain * code.prime
   product_is_not_a_multiple(code, high - low, at_high, weighted - low * plain)
 }
@@ -257,7 +256,6 @@ pub proof fn one_place_explains(
   spec error = Int(heard[wrong]) - sent[wrong]
   spec base = place * (code.plain_sum(sent) / code.prime) - code.weighted_sum(sent) / code.prime
   spec gap = place * code.plain_sum(heard) - code.weighted_sum(heard)
-  sums_differ(code, heard, sent, 0, max(wrong, 1))
   prove code.plain_sum(heard) == code.plain_sum(sent) + error
   prove gap == base * code.prime + (place - wrong) * error
   if code.explains(heard, place) and place != wrong {
@@ -285,18 +283,21 @@ pub proof fn silent_digits_are_checked(theirs: Code, ours: Code, sent: Digits, p
 
   spec plain = theirs.plain_sum(sent) / ours.prime
   spec weighted = theirs.weighted_sum(sent) / ours.prime
-  prove ours.plain_sum(sent) == plain * ours.prime + first + second
   prove ours.weighted_sum(sent) == weighted * ours.prime + 8 * first + 9 * second
   if ours.is_message(sent) {
     spec more_plain = ours.plain_sum(sent) / ours.prime - plain
     spec more_weighted = ours.weighted_sum(sent) / ours.prime - weighted
     product_is_not_a_multiple(ours, 1, second, more_weighted - 8 * more_plain)
+
+    // The second digits are the same, so the plain sum shows that the first are too.
     product_is_not_a_multiple(ours, 1, first, more_plain)
   }
 
   if ours.explains(sent, place) {
     spec gap = place * ours.plain_sum(sent) - ours.weighted_sum(sent)
     spec times = place * plain - weighted - gap / ours.prime
+
+    // Neither silent place is this one, so one difference alone can't make this a multiple.
     prove (8 - place) * first + (9 - place) * second == times * ours.prime by { cases place }
     if second == 0 { product_is_not_a_multiple(ours, 8 - place, first, times) }
     if first == 0 { product_is_not_a_multiple(ours, 9 - place, second, times) }

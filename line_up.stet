@@ -104,11 +104,6 @@ pub fn best(heard: [Heard], words: [Text], digits: Digits) -> LineUp {
     longer = leaders[place].followed_by(place, at, is_exact: each.spelling == words[place])
     spec before = leaders
     for n in place + 1..words.size + 1 {
-      invariant every m in 0..=max_size {
-        leaders[m]
-          == if place < m < n and longer.score > before[m].score { longer } else { before[m] }
-      }
-
       if longer.score > leaders[n].score { leaders[n] = longer }
     }
 

@@ -142,9 +142,7 @@ proof fn worth_of_one_word(
   spec before = worth(shorter, heard, words)
 
   claim worth(longer, heard, words)
-      == (before.0 + 1, before.1 + Int(is_spelled_right(longer, heard, words, place))) by {
-    cases place
-  }
+    == (before.0 + 1, before.1 + Int(is_spelled_right(longer, heard, words, place)))
 }
 
 proof fn blame_follows_worth(line_up: LineUp, heard: [Heard], words: [Text], digits: Digits) {
@@ -194,6 +192,8 @@ pub proof fn best_blames_least(heard: [Heard], words: [Text], digits: Digits, ot
   claim blame(found, heard, words, digits) <= blame(other, heard, words, digits)
 
   blame_follows_worth(found, heard, words, digits)
+
+  // Both sides of the comparison are restated.
   blame_follows_worth(other, heard, words, digits)
 }
 
@@ -215,6 +215,8 @@ pub proof fn a_word_left_out_was_swapped(
   if heard.find_where(each => each.is_for(place, digits)) is some(at) {
     spec longer = with_word(found, place, at)
     worth_of_one_word(longer, found, place, heard, words)
+
+    // It's worth more than the best, so it can't be in order.
     prove not is_in_order(longer, heard, digits)
     prove every other in 0..max_size {
       if found[other] is some(other_at) and (other < place) == (other_at > at) {

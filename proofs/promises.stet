@@ -294,7 +294,6 @@ pub proof fn words_out_of_order_need_a_spare(book: Codebook, text: Str, repeated
 
     tally.agreement_is_support(book.code, heard, book.hear(repeated), sent)
     spec best = line_up.best(heard, found.words, sent)
-    prove line_up.is_in_order(best, heard, sent)
     prove found.is_checked or line_up.blame(best, heard, found.words, sent).0 == 0
   }
 }

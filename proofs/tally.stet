@@ -196,9 +196,7 @@ proof fn support_is_fit(
   }
 
   claim solver.fit(slots, digits)
-      == support(heard, repeated, digits, code.size) + max_size - code.size by {
-    cases code.size
-  }
+    == support(heard, repeated, digits, code.size) + max_size - code.size
 
   prove every place in 0..code.size {
     slots[place].has(digits[place]) == counts(heard, repeated, place, digits[place])
@@ -215,10 +213,6 @@ pub proof fn unexplained_words_are_not_solved(code: Code, heard: [Heard], digits
   spec slots = Tally.new(code, heard, []).slots
 
   claim solver.solve(code, slots) is none
-
-  prove every place in 0..code.size {
-    every digit: Digit { counts(heard, [], place, digit) == (digit == digits[place]) }
-  }
 
   prove every place in 0..code.size { slots[place] == Slot.one(digits[place]) } by {
     slot_follows_from_counts(slots[place], heard, place, digits[place], digits[place])
