@@ -51,7 +51,7 @@ The starter list is enough for a million squares in five words, or 60 million in
 - Two wrong words usually get a repeat or the right square. With the book above, and wrong words drawn from it at random, under 1% are repaired to a wrong square. So read every repair back, or confirm words until `confirm` is none.
 
 ## If the two ends have different grids
-The check words cover the grid, so a clean call from another grid usually gets a request. Answering doesn't settle it, and ends with a request for all of the words. If that keeps happening, compare the grids. A mismatch can still send a crew to the wrong square:
+The check words cover the grid, so a clean call from another grid usually gets a request. Answering doesn't settle it, so if requests keep coming, compare the grids. A mismatch can still send a crew to the wrong square:
 - If both columns and rows differ, it can look like one wrong word, and give a checked repair. Between two such books that's so for call after call, as between 1000 by 1000 and 1005 by 996. Confirming doesn't undo it, but reading `words` back shows a word that the dispatcher didn't say.
 - If columns and rows each differ by a multiple of the books' prime (see NOTES.md), the check words are the same, and a call is exact for the wrong square. So it is between 1000 by 1000 and 1101 by 899. Books with different primes can also agree by chance.
 - A call that's damaged as well can be repaired to the wrong square, however little the grids differ. With two words missed, nothing is left to check the grid.
@@ -77,8 +77,8 @@ For anything that's heard, with any repeats:
 - A square that's returned is on the map.
 - `decode` never panics. Nor does `encode`, which refuses just the squares that are off the map.
 
-For a clean call from a book with the same chosen words, but another grid, before any repeat:
-- If columns and rows each differ by 10 or less, it's never `:exact`. If just one of them differs, it gets a request.
+For a clean call from a book with the same chosen words, but another grid:
+- If columns and rows each differ by 10 or less, it's never `:exact`, with any repeats. If just one of them differs, it gets a request before any repeat.
 
 Of the words, with distance as sounds.stet defines it:
 - A codebook has a different word for each digit of each place.

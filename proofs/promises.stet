@@ -162,19 +162,20 @@ pub proof fn a_nearby_grid_is_never_exact(
   ours: Codebook,
   square: Square,
   text: Str,
+  repeated: Str,
 ) {
   require theirs.grid.has(square), theirs.words() == ours.words()
   require ours.hear(text).map(each => each.spelling) == theirs.encode(square)
   require ours.grid.is_near(theirs.grid)
 
-  claim ours.decode(text) is not :exact(_)
+  claim ours.decode(text, repeated) is not :exact(_)
 
   spec digits = theirs.digits_of(square)
   their_digits_are_heard(theirs, ours, square, text)
   near_sides_have_other_digits(ours.grid.columns, theirs.grid.columns, ours.code.prime)
   near_sides_have_other_digits(ours.grid.rows, theirs.grid.rows, ours.code.prime)
   checks.silent_digits_are_checked(theirs.code, ours.code, digits, 0)
-  if ours.decode(text) is :exact(found) {
+  if ours.decode(text, repeated) is :exact(found) {
     hearing.no_marks_are_dropped(ours.hear(text))
     words_stand_for_digits(ours, found, text)
     prove every place in 0..ours.code.size {
