@@ -1,7 +1,7 @@
 # Notes
 
 ## Open questions
-None.
+- Do "the same words" in rules 8 and 12 mean the same words for each place? That's how they're read here. On a small grid, a book with three location words and three check words can have the same `words()` as one with four and two, but deals them to other places. That's a mismatch of options, which the check words don't cover.
 
 ## Rules that must always hold
 1. Words that are heard as they were read out give the square that the dispatcher meant.
@@ -13,16 +13,27 @@ None.
 7. No word is asked for, or is to be confirmed, once a repeat of it has been recognized.
 8. A clean call from a book with the same words, whose grid is off by 1 to 10 columns or rows, is never exact.
 9. If the first hearing has all of a square's words, spelled right and in order, with or without others between them, a repair to that square names no word.
+10. Count a missed word as one and a wrong word as two. A call whose total is at most the number of check words gives exactly its square. At one more than that, it never gives another square.
+11. Adding check words changes none of a call's earlier words, and none of a book's earlier chosen words.
+12. With three or four check words, a clean call from a book with the same words, whose grid is off by 1 to 10 columns, rows or both, always gets a request.
 
 ## Other rules
-- A call has two check words. Filling two gaps uses both up, so such a repair says that it's unchecked, and names a word to confirm.
+- A call has two, three or four check words, and two unless the caller says otherwise. A book whose calls would have over eight words is refused.
+- For a square, count one for each of its words that wasn't heard, and one for each other word of the book that was. Copies count once. The square is given if that count is at most the number of check words, and otherwise there's a request. A place with more different words than there are check words always gets a request.
+- A repair is checked if the square has more heard words than location words. One that isn't has used up every check word, and names a word to confirm.
+- A clean call from a book that differs only in its number of check words is a checked repair to the right square, with none to confirm. Words that weren't sent are named as missed, and surplus ones are ignored.
 - The caller gives the grid, and converts coordinates. A square is just a column and a row.
 - A hearing is text, typed or from a speech recognizer. A word's sounds come from the word list, so a spelling that isn't listed is a gap.
 - The position of a "?" doesn't count, since crews miscount. A word's place comes from the word alone, so in "tiger ? dolphin ? badger", a word of place 2 is accepted though it came third.
-- The check words cover the grid, by this arithmetic. A call has n words, two more than `location_words`, and p is the smallest prime from 11 up for which p^(n-2) is at least `columns * rows`. The digits d[0] to d[n-3] are `row * columns + column` in base p, highest first. The check digits d[n-2] and d[n-1] are the two below p that make both of these sums multiples of p. Place i, counted from 0, is then read out as `words()[d[i] * n + i]`.
+- The check words cover the grid, by this arithmetic. A call with two check words has n words, two more than `location_words`, and p is the smallest prime from 11 up for which p^(n-2) is at least `columns * rows`. The digits d[0] to d[n-3] are `row * columns + column` in base p, highest first. The check digits d[n-2] and d[n-1] are the two below p that make both of these sums multiples of p. Place i, counted from 0, is then read out as `words()[d[i] * n + i]`.
   ```text
   d[0] + d[1] +     d[2] + … +         d[n-1] +     columns +     rows
          d[1] + 2 * d[2] + … + (n-1) * d[n-1] + 8 * columns + 9 * rows
+  ```
+- Extra check words come after those n. The digit d[n] is the first of these sums modulo p, and d[n+1] is the second. In them, d[i] is multiplied by i², and by 2520 / (i + 1). An extra place i is read out as `words()[i * p + d[i]]`.
+  ```text
+                       d[1] +   4 * d[2] + … +   (n-1)² * d[n-1] +  64 * columns +  81 * rows
+  2520 * d[0] + 1260 * d[1] + 840 * d[2] + … + 2520 / n * d[n-1] + 280 * columns + 252 * rows
   ```
 - Words are separated by whitespace, such as a tab or a no-break space, or by commas. Case, whether an accent is typed as one character or two, and punctuation around a word, such as curly quotes, make no difference. Words are read out with their case folded, so "Straße" becomes "strasse".
 - Punctuation by itself marks a lost word if it has a "?" in it. A mark that takes no word's place is dropped, so it doesn't make a call a repair.
@@ -32,10 +43,10 @@ None.
 - The first hearing is lined up with the square's words so that the fewest are out of order, and then so that the fewest are named. If that leaves a choice, lower numbers stay in order, so of two swapped neighbors the higher is named. But if just one of the two was matched by sound, only that one is named.
 - Of copies that would do equally well, the one nearest to its own place is lined up. Spare copies are listed as ignored, except that one which came just where a lost word belongs is given as what that word was wrongly heard as.
 - Words that are out of order in that line-up are put back, unless no check word is spare, and then a repeat is asked for.
-- Two different words for one place count as a gap, and one of them has to be right. Three always get a repeat.
-- The word that's asked for is the first that's missing, or else contested, or else matched by sound, or else not yet repeated. A word that was heard both clearly and by sound counts as clear.
-- A repeated word replaces what was heard for its place, including an earlier repeat. But a square that lacks any of its words is only picked if the check words could also repair it with the replaced words counted. Otherwise the word that would have been confirmed is asked for.
-- The word to confirm is the first of the square's that wasn't heard, or else the first that's contested, or else matched by sound. If a repeat was outvoted, the square still stands, and each word that hasn't been repeated is to be confirmed in turn.
-- All of the words are asked for if four or more are missing, if each has been repeated in vain, or if clearly heard words give a square that's off the map.
-- Adding to the end of a word list changes no square's words, unless it gives a chosen word another pronunciation. Any other change to the list, the grid or the options may.
+- The word that's asked for is the first that's missing, or else contested, or else matched by sound, or else not yet repeated, however many are clear. A word that was heard both as spelled and by sound counts as spelled.
+- A repeated word replaces what was heard for its place, including an earlier repeat. But a square that lacks any of its words is only picked if the check words could also repair it with the replaced words counted. Otherwise the word that would have been confirmed is asked for, however many are clear.
+- A word of the square is clear if it's the newest repeat of its place. In a place with no repeat, it's clear if it was heard as spelled and is uncontested. Once the clear words outnumber the location words by two, none is to be confirmed.
+- Until then, the word to confirm is the first of the square's that wasn't heard, or else the first that's contested, or else matched by sound. If a repeat was outvoted, the square still stands, and each word that hasn't been repeated is to be confirmed in turn.
+- If the places heard are one fewer than the location words, one word is asked for. All are asked for if they're fewer still, if each word has been repeated in vain, or if clearly heard words give a square that's off the map.
+- Adding to the end of a word list changes no square's words, unless it gives a chosen word another pronunciation. Any other change to the list, the grid, `location_words` or `separation` may.
 - A grid is refused if it has more squares than an Int holds, or needs more than 65,521 words for each place.
