@@ -1,0 +1,46 @@
+// Radios are upgraded one at a time, so a book with two check words has to answer as it always did.
+
+import codec
+import random
+import saywhere { Codebook, Grid, LocationWords, Options }
+import sha256
+
+import ./helpers { square_at }
+
+// The starter list, as it was before words were added for extra check words.
+fn old_lines() -> List<Text> {
+  saywhere.starter_words.lines()[..738].map(line => Text(line))
+}
+
+// Loses some of the words, and adds others. Half of those are the book's own.
+fn damaged(edit rng: random.Rng, words: [Text], chosen: [Text], listed: [Text]) -> Text {
+  var heard = List<Text>()
+  for word in words {
+    if rng.below(5) != 0 { heard.push(word) }
+    while rng.below(6) == 0 {
+      pool = if rng.below(2) == 0 { chosen } else { listed }
+      heard.insert(rng.below(heard.size + 1), pool[rng.below(pool.size)])
+    }
+  }
+
+  heard.join(" ")
+}
+
+test "with two check words, damaged calls get the answers that they always did" {
+  lines = old_lines()
+  listed = lines.map(line => Text(line.cut(' ').0))
+  var rng = random.new(1), answers = ""
+  for location_words in 1..=6 {
+    grid = Grid { columns: 3, rows: 10.pow(location_words) / 3 }
+    book = Codebook.new(lines.join("\n"), grid, Options { location_words })
+    for _ in 0..2000 {
+      words = book.encode(square_at(book, u64(rng.below(1_000_000))))
+      heard = damaged(edit rng, words, book.words(), listed)
+      repeats = damaged(edit rng, words.filter(_ => rng.below(4) == 0), book.words(), listed)
+      answers.add("{book.decode(heard, repeats)}\n")
+    }
+  }
+
+  expect codec.hex(sha256.sha256(answers))
+    == "44fd3e4e3900cfb43d675950d04854c7a38e36a840b4fe2de6f9b664815d1fc1"
+}
