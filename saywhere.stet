@@ -19,7 +19,7 @@ import ./word_list
 
 const starter_bytes: [u8] = embed "starter_words.txt"
 
-// A word list that's enough for a million squares, with the default options.
+// A word list that's enough for a million squares, in three words and up to four check words.
 pub const starter_words: Text = Text(starter_bytes.utf8() else panic("the list isn't UTF-8"))
 
 // Columns and rows are counted from 0.

@@ -36,7 +36,7 @@ test "a setup that can't work is refused" {
   expect book_for(-5, -5) fails BadSetup.empty_grid
   expect book_for(Int.max_value(), 2, 6) fails BadSetup.grid_too_large
   expect book_for(1000, 1000, 1) fails BadSetup.grid_too_large
-  expect book_for(1000, 1000, 2) fails BadSetup.too_few_words(Shortage { needed: 4036, found: 550 })
+  expect book_for(1000, 1000, 2) fails BadSetup.too_few_words(Shortage { needed: 4036, found: 707 })
   expect Codebook.new("a AH0\nbe", Grid { columns: 1, rows: 1 }) fails BadLine.no_sounds(2)
 }
 

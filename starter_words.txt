@@ -736,3 +736,163 @@ kitchen K IH CH AH N
 service S ER V AH S
 beagle B IY G AH L
 harbor HH AA R B ER
+
+;;; More words, so that a million squares can have four check words.
+
+acrylic AH K R IH L IH K
+adventure AE D V EH N CH ER
+aftershave AE F T ER SH EY V
+algebra AE L JH AH B R AH
+ambassador AE M B AE S AH D ER
+anniversary AE N AH V ER S ER IY
+apostrophe AH P AA S T R AH F IY
+appetizer AE P AH T AY Z ER
+applesauce AE P AH L S AO S
+architect AA R K AH T EH K T
+arithmetic ER IH TH M AH T IH K
+babysitter B EY B IY S IH T ER
+backgammon B AE K G AE M AH N
+ballroom B AO L R UW M
+baritone B EH R AH T OW N
+bartender B AA R T EH N D ER
+beanstalk B IY N S T AO K
+bedspread B EH D S P R EH D
+binoculars B AH N AA K Y AH L ER Z
+biology B AY AA L AH JH IY
+breadcrumb B R EH D K R AH M
+brontosaurus B R AA N T AH S AO R AH S
+brochure B R OW SH UH R
+buttermilk B AH T ER M IH L K
+butterscotch B AH T ER S K AA CH
+candlestick K AE N D AH L S T IH K
+cardboard K AA R D B AO R D
+celebrity S AH L EH B R AH T IY
+ceremony S EH R AH M OW N IY
+certificate S ER T IH F AH K AH T
+chalkboard CH AO K B AO R D
+cheerleader CH IH R L IY D ER
+clementine K L EH M AH N T AY N
+clipboard K L IH P B AO R D
+conductor K AH N D AH K T ER
+constellation K AA N S T AH L EY SH AH N
+coriander K AO R IY AE N D ER
+cornflakes K AO R N F L EY K S
+cosmetics K AA Z M EH T IH K S
+couscous K UW S K UW S
+cufflink K AH F L IH NG K
+daydream D EY D R IY M
+decoration D EH K ER EY SH AH N
+deodorant D IY OW D ER AH N T
+detergent D IH T ER JH AH N T
+diagram D AY AH G R AE M
+documentary D AA K Y AH M EH N T ER IY
+dustpan D AH S T P AE N
+earmuffs IH R M AH F S
+embroidery EH M B R OY D ER IY
+eucalyptus Y UW K AH L IH P T AH S
+experiment IH K S P EH R AH M AH N T
+explorer IH K S P L AO R ER
+fairytale F EH R IY T EY L
+figurine F IH G Y ER IY N
+fisherman F IH SH ER M AH N
+flapjack F L AE P JH AE K
+florist F L AO R IH S T
+flowerpot F L AW ER P AA T
+fruitcake F R UW T K EY K
+geography JH IY AA G R AH F IY
+goalkeeper G OW L K IY P ER
+godmother G AA D M AH DH ER
+gooseberry G UW S B EH R IY
+graduation G R AE JH UW EY SH AH N
+groceries G R OW S ER IY Z
+groundhog G R AW N D HH AA G
+hairbrush HH EH R B R AH SH
+hairdresser HH EH R D R EH S ER
+halloween HH AE L AH W IY N
+handkerchief HH AE NG K ER CH AH F
+handwriting HH AE N D R AY T IH NG
+headphones HH EH D F OW N Z
+historian HH IH S T AO R IY AH N
+honeysuckle HH AH N IY S AH K AH L
+horoscope HH AO R AH S K OW P
+huckleberry HH AH K AH L B EH R IY
+hypnotist HH IH P N AH T IH S T
+illusion IH L UW ZH AH N
+ingredient IH N G R IY D IY AH N T
+instrument IH N S T R AH M AH N T
+invitation IH N V AH T EY SH AH N
+jellybean JH EH L IY B IY N
+jumpsuit JH AH M P S UW T
+knapsack N AE P S AE K
+lawnmower L AO N M OW ER
+literature L IH T ER AH CH ER
+lumberjack L AH M B ER JH AE K
+manicure M AE N AH K Y UH R
+mannequin M AE N AH K AH N
+manuscript M AE N Y AH S K R IH P T
+margarine M AA R JH ER AH N
+mascara M AE S K EH R AH
+masquerade M AE S K ER EY D
+masterpiece M AE S T ER P IY S
+mathematics M AE TH AH M AE T IH K S
+meatloaf M IY T L OW F
+millionaire M IH L Y AH N EH R
+mockingbird M AA K IH NG B ER D
+moonlight M UW N L AY T
+mouthwash M AW TH W AA SH
+mythology M AH TH AA L AH JH IY
+nightgown N AY T G AW N
+olympics OW L IH M P IH K S
+optician AA P T IH SH AH N
+orchid AO R K AH D
+paperback P EY P ER B AE K
+paperclip P EY P ER K L IH P
+paragraph P EH R AH G R AE F
+pastrami P AH S T R AA M IY
+percussion P ER K AH SH AH N
+philosopher F AH L AA S AH F ER
+pillowcase P IH L OW K EY S
+pincushion P IH N K UH SH AH N
+president P R EH Z AH D AH N T
+protractor P R OW T R AE K T ER
+questionnaire K W EH S CH AH N EH R
+refrigerator R IH F R IH JH ER EY T ER
+rollercoaster R OW L ER K OW S T ER
+sandcastle S AE N D K AE S AH L
+sandpaper S AE N D P EY P ER
+saucepan S AO S P AE N
+sauerkraut S AW ER K R AW T
+scholarship S K AA L ER SH IH P
+scientist S AY AH N T IH S T
+screwdriver S K R UW D R AY V ER
+secretary S EH K R AH T EH R IY
+semicolon S EH M IY K OW L AH N
+serenade S EH R AH N EY D
+shoemaker SH UW M EY K ER
+signature S IH G N AH CH ER
+silhouette S IH L UW EH T
+silverware S IH L V ER W EH R
+snowman S N OW M AE N
+sourdough S AW ER D OW
+spearmint S P IH R M IH N T
+stegosaurus S T EH G AH S AO R AH S
+storybook S T AO R IY B UH K
+sunglasses S AH N G L AE S IH Z
+sunscreen S AH N S K R IY N
+superhero S UW P ER HH IH R OW
+surfboard S ER F B AO R D
+suspenders S AH S P EH N D ER Z
+tablespoon T EY B AH L S P UW N
+television T EH L AH V IH ZH AH N
+textbook T EH K S T B UH K
+thanksgiving TH AE NG K S G IH V IH NG
+thumbtack TH AH M T AE K
+tiramisu T IH R AH M IY S UW
+tortellini T AO R T AH L IY N IY
+treadmill T R EH D M IH L
+upholstery AH P OW L S T ER IY
+vacation V EY K EY SH AH N
+vocabulary V OW K AE B Y AH L EH R IY
+washcloth W AA SH K L AO TH
+wristwatch R IH S T W AA CH
+yearbook Y IH R B UH K
