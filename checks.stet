@@ -1,7 +1,7 @@
 // The arithmetic of the check words: a Reed-Solomon code over the integers modulo a prime.
 //
-// A message is a row of digits, each below the prime. It's valid when both of these sums are
-// multiples of the prime:
+// A message is a row of digits, each below the prime. A short message has two check digits, and is
+// valid when both of these sums are multiples of the prime:
 //
 //   plain      d[0] + d[1] +     d[2] + … +     silent[0] +     silent[1]
 //   weighted          d[1] + 2 * d[2] + … + 8 * silent[0] + 9 * silent[1]
@@ -12,10 +12,20 @@
 //
 // The two silent digits are never read out, since both ends should know them. They have the places
 // 8 and 9, past the end of any message, so one that differs isn't taken for a wrong word.
+//
+// A third and a fourth check digit go on the end of a short message. They're these sums of it,
+// modulo the prime, in which a digit is multiplied by place² and by 2520 / (place + 1):
+//
+//   squared                         d[1] +   4 * d[2] + … +  64 * silent[0] +  81 * silent[1]
+//   shared     2520 * d[0] + 1260 * d[1] + 840 * d[2] + … + 280 * silent[0] + 252 * silent[1]
+//
+// From shared to plain to weighted to squared, each sum has one more power of the place. So with
+// either extra digit or both, the sums fix as many unknown digits as there are check digits.
 
 part proofs/checks
 
-pub const check_digits = 2
+pub const min_checks = 2
+pub const max_checks = 4
 pub const max_size = 8
 
 // The smallest prime that divides no distance between two places, and the largest that fits a u16.
@@ -28,7 +38,8 @@ pub type Digit = u16
 // A shorter message is padded with zeros, which add nothing to either sum.
 pub type Digits = [Digit; max_size]
 
-pub type MessageSize = Int where check_digits < it <= max_size
+pub type CheckDigits = Int where min_checks <= it <= max_checks
+pub type MessageSize = Int where min_checks < it <= max_size
 pub type Prime = Int where min_prime <= it <= max_prime
 
 // The only divisors that the code ever needs are distances between places, so these are the only
@@ -36,15 +47,30 @@ pub type Prime = Int where min_prime <= it <= max_prime
 pub type Code {
   pub readonly prime: Prime,
   pub readonly size: MessageSize,
+  pub readonly check_digits: CheckDigits,
   pub readonly silent: [Digit; 2],
-} where prime % 2 != 0, prime % 3 != 0, prime % 5 != 0, prime % 7 != 0
+} where check_digits < size, prime % 2 != 0, prime % 3 != 0, prime % 5 != 0, prime % 7 != 0
+
+// How many digits come before the check digits.
+pub fn Code.location_digits(self) -> Int { @size - @check_digits }
+
+// How many digits come before the extra check digits.
+pub fn Code.short_size(self) -> Int { @location_digits() + min_checks }
 
 pub spec fn Code.is_message(self, d: Digits) -> Bool {
-  (every place in 0..max_size {
-    if place < @size { d[place] < @prime } else { d[place] == 0 }
-  })
-    and @plain_sum(d) % @prime == 0
-    and @weighted_sum(d) % @prime == 0
+  short = @shortened(d)
+  @has_digits(d, @size)
+    and @plain_sum(short) % @prime == 0
+    and @weighted_sum(short) % @prime == 0
+    and (@check_digits < 3 or d[@short_size()] == @squared_sum(short) % @prime)
+    and (@check_digits < 4 or d[@short_size() + 1] == @shared_sum(short) % @prime)
+}
+
+// Whether there are this many digits below the prime, and then only padding.
+pub spec fn Code.has_digits(self, d: Digits, count: Int) -> Bool {
+  every place in 0..max_size {
+    if place < count { d[place] < @prime } else { d[place] == 0 }
+  }
 }
 
 pub spec fn Code.covers(self, a: Int, b: Int) -> Bool {
@@ -52,10 +78,10 @@ pub spec fn Code.covers(self, a: Int, b: Int) -> Bool {
 }
 
 // How many messages there are.
-pub spec fn Code.capacity(self) -> Int { @prime.power(@size - check_digits) }
+pub spec fn Code.capacity(self) -> Int { @prime.power(@location_digits()) }
 
 // The number that a message stands for: its digits before the check digits, in base `prime`.
-pub spec fn Code.value(self, d: Digits) -> Int { @followed_by(0, d[..@size - check_digits]) }
+pub spec fn Code.value(self, d: Digits) -> Int { @followed_by(0, d[..@location_digits()]) }
 
 // The number that's written as `start`, with these digits after it.
 pub spec fn Code.followed_by(self, start: Int, digits: [Digit]) -> Int {
@@ -75,7 +101,15 @@ pub spec fn Code.explains(self, d: Digits, place: Int) -> Bool {
 
 // Returns the code with the smallest prime that has at least `count` messages of this size, or none
 // if max_prime is too small. Its silent digits stand for the two `covered` numbers.
-pub fn Code.smallest(count: Int, size: MessageSize, covered: (Int, Int) = (0, 0)) -> Code? {
+pub fn Code.smallest(
+  count: Int,
+  size: MessageSize,
+  covered: (Int, Int) = (0, 0),
+  check_digits: CheckDigits = min_checks,
+) -> Code? {
+  require check_digits < size
+
+  claim if result is some(code) { code.check_digits == check_digits }
   claim if result is some(code) { code.size == size and count <= code.capacity() }
   claim if result is some(code) { code.covers(covered.0, covered.1) }
 
@@ -88,7 +122,7 @@ pub fn Code.smallest(count: Int, size: MessageSize, covered: (Int, Int) = (0, 0)
 
     if is_enough and is_prime(prime) {
       silent = [u16(covered.0.floor_mod(prime)), u16(covered.1.floor_mod(prime))]
-      return Code { prime, size, silent }
+      return Code { prime, size, check_digits, silent }
     }
   }
 
@@ -113,16 +147,31 @@ pub fn Code.encode(self, number: Int) -> Digits {
   claim @value(result) == number
 
   var digits: Digits = [0; max_size], rest = number
-  for place in reverse 0..@size - check_digits {
+  for place in reverse 0..@location_digits() {
     invariant 0 <= rest < @prime.power(place)
-    invariant @followed_by(rest, digits[place..@size - check_digits]) == number
+    invariant @followed_by(rest, digits[place..@location_digits()]) == number
 
     digits[place] = u16(rest % @prime)
     rest /= @prime
   }
 
   if rest > 0 { panic("the number has more digits than the code holds") }
-  @fill(digits, @size - 2, @size - 1)
+  @lengthened(@fill(digits, @short_size() - 2, @short_size() - 1))
+}
+
+// Adds the extra check digits, if there are any, to a short message.
+fn Code.lengthened(self, short: Digits) -> Digits {
+  var digits = short
+  if @check_digits > 2 { digits[@short_size()] = u16(@squared_sum(short) % @prime) }
+  if @check_digits > 3 { digits[@short_size() + 1] = u16(@shared_sum(short) % @prime) }
+  digits
+}
+
+fn Code.shortened(self, digits: Digits) -> Digits {
+  var short = digits
+  if @check_digits > 2 { short[@short_size()] = 0 }
+  if @check_digits > 3 { short[@short_size() + 1] = 0 }
+  short
 }
 
 // Returns the number that a message stands for, or none if it's too large for an Int.
@@ -134,14 +183,14 @@ pub fn Code.number(self, digits: Digits) -> Int? {
   }
 
   var number = 0
-  for digit in digits[..@size - check_digits] {
+  for digit in digits[..@location_digits()] {
     number = try (try number.checked_mul(@prime)).checked_add(digit)
   }
 
   number
 }
 
-// Returns the valid message that has these digits everywhere but at two places.
+// Returns the valid short message that has these digits everywhere but at two places.
 pub fn Code.fill(self, digits: Digits, low: Place, high: Place) -> Digits {
   require low < high
 
@@ -164,7 +213,7 @@ pub fn Code.fill(self, digits: Digits, low: Place, high: Place) -> Digits {
   filled
 }
 
-// Returns the first place at which changing a digit could make the message valid.
+// Returns the first place at which changing a digit could make a short message valid.
 pub fn Code.find_wrong(self, digits: Digits) -> Place? {
   claim if result is some(place) {
     place < @size and @explains(digits, place)
@@ -216,6 +265,32 @@ fn Code.weighted_sum(self, d: Digits) -> Int {
     + 9 * Int(@silent[1])
 }
 
+fn Code.squared_sum(self, d: Digits) -> Int {
+  Int(d[1])
+    + 4 * Int(d[2])
+    + 9 * Int(d[3])
+    + 16 * Int(d[4])
+    + 25 * Int(d[5])
+    + 36 * Int(d[6])
+    + 49 * Int(d[7])
+    + 64 * Int(@silent[0])
+    + 81 * Int(@silent[1])
+}
+
+// 2520 is the least number that 1 to 10 all divide, so it has no factor in common with the prime.
+fn Code.shared_sum(self, d: Digits) -> Int {
+  2520 * Int(d[0])
+    + 1260 * Int(d[1])
+    + 840 * Int(d[2])
+    + 630 * Int(d[3])
+    + 504 * Int(d[4])
+    + 420 * Int(d[5])
+    + 360 * Int(d[6])
+    + 315 * Int(d[7])
+    + 280 * Int(@silent[0])
+    + 252 * Int(@silent[1])
+}
+
 // Two messages that agree everywhere else can't differ at just two places.
 pub proof fn two_places_are_fixed(code: Code, a: Digits, b: Digits, low: Place, high: Place) {
   require code.is_message(a), code.is_message(b), low < high, same_except(a, b, low, high)
@@ -236,7 +311,7 @@ pub proof fn value_fixes_message(code: Code, a: Digits, b: Digits) {
 
   claim a == b
 
-  spec count = code.size - check_digits
+  spec count = code.location_digits()
   numerals_are_unique(code, 0, a[..count], 0, b[..count])
   two_places_are_fixed(code, a, b, count, count + 1)
 }

@@ -1,5 +1,5 @@
-fn code_for(count: Int, size: MessageSize) -> Code {
-  Code.smallest(count, size) else panic("no such code")
+fn code_for(count: Int, size: MessageSize, check_digits: CheckDigits = 2) -> Code {
+  Code.smallest(count, size, check_digits: check_digits) else panic("no such code")
 }
 
 test "the prime is the smallest that holds the count" {
@@ -22,6 +22,26 @@ test "a message, worked by hand" {
 test "a message with silent digits, worked by hand" {
   // They're 1 and 2. Then 1 + 2 + 3 + 9 + 4 + 1 + 2 is 22, and 2 + 6 + 27 + 16 + 8 + 18 is 77.
   expect Code.smallest(1331, 5, (100, 13)).map(code => code.encode(146)) == [1, 2, 3, 9, 4, 0, 0, 0]
+}
+
+test "extra check digits, worked by hand" {
+  // For 1 2 3 9 4 above, 2 + 12 + 81 + 64 + 64 + 162 is 385, which is 35 * 11. And
+  // 2520 + 2520 + 2520 + 5670 + 2016 + 280 + 504 is 16,030, which is 3 more than 1457 * 11.
+  expect Code.smallest(1331, 7, (100, 13), 4).map(code => code.encode(146))
+    == [1, 2, 3, 9, 4, 0, 3, 0]
+
+  // For 1 2 3 6 10, with silent zeros, 2 + 12 + 54 + 160 is 228, which is 8 more than 20 * 11.
+  expect code_for(1331, 6, 3).encode(146) == [1, 2, 3, 6, 10, 8, 0, 0]
+}
+
+test "any two messages differ in more places than there are check digits" {
+  check_digits: CheckDigits = each(2..=4)
+  code = code_for(1, each(check_digits + 1..=max_size), check_digits)
+
+  // The difference between two messages is a message too.
+  for number in 1..11.pow(code.location_digits()) {
+    expect code.encode(number).count(digit => digit != 0) > check_digits
+  }
 }
 
 test "a number that's too large for an Int is refused" {

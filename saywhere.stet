@@ -9,7 +9,7 @@ pub module
 part proofs/promises, proofs/saywhere
 
 import ./changes
-import ./checks { Code, Digits, Place, check_digits, max_size }
+import ./checks { Code, Digits, Place, max_size, min_checks }
 import ./hearing { Heard }
 import ./line_up { LineUp }
 import ./solver
@@ -30,7 +30,7 @@ pub fn Grid.has(self, square: Square) -> Bool {
   0 <= square.column < @columns and 0 <= square.row < @rows
 }
 
-pub type LocationWords = Int where 1 <= it <= max_size - check_digits
+pub type LocationWords = Int where 1 <= it <= max_size - min_checks
 pub type Separation = vocabulary.Separation
 
 pub data Options {
@@ -79,11 +79,11 @@ pub fn Codebook.new(words: Str, grid: Grid, options: Options = Options {}) -> Co
   }
 
   claim if succeeds { identical(result.vocabulary.list, word_list.parse(words)) }
-  claim if succeeds { result.code.size == options.location_words + check_digits }
+  claim if succeeds { result.code.size == options.location_words + min_checks }
 
   if grid.columns < 1 or grid.rows < 1 { fail BadSetup.empty_grid }
   squares = grid.columns.checked_mul(grid.rows) else fail BadSetup.grid_too_large
-  size = options.location_words + check_digits
+  size = options.location_words + min_checks
   code = Code.smallest(squares, size, (grid.columns, grid.rows)) else fail BadSetup.grid_too_large
 
   needed = code.prime * size
@@ -218,7 +218,7 @@ pub fn Codebook.decode(self, heard: Str, repeated: Str = "") -> Outcome {
   first = @hear(heard)
   again = @hear(repeated)
   tally = Tally.new(@code, first, again)
-  short_by = @code.size - check_digits - tally.places_heard()
+  short_by = @code.location_digits() - tally.places_heard()
   if short_by > 1 {
     return :repeat(Request { ask: :all, reason: :too_few_words })
   }
@@ -254,7 +254,7 @@ fn Codebook.report(
   if differences.changes.is_empty() and ignored.is_empty() { return :exact(square) }
 
   // Any words at all fit some square when none is spare, so their order is the only check left.
-  is_checked = tally.agreement(digits) > @code.size - check_digits
+  is_checked = tally.agreement(digits) > @code.location_digits()
   if not is_checked and differences.changes.any(change => change.mishap is :out_of_order(_)) {
     return ask_again(tally, :out_of_order)
   }

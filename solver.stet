@@ -72,13 +72,13 @@ pub spec fn are_in_range(code: Code, slots: Slots) -> Bool {
 // Returns the message that's within the check digits' power to repair. Such a message fits what was
 // heard better than any other does, so a tie always gives none.
 pub fn solve(code: Code, slots: Slots) -> Digits? {
-  claim if result is some(found) { damage(slots, found) <= checks.check_digits }
+  claim if result is some(found) { damage(slots, found) <= code.check_digits }
   claim if are_in_range(code, slots) and result is some(found) { code.is_message(found) }
 
   digits = known_digits(slots)
   (low, high) = try doubtful_places(code, slots, digits)
   candidate = code.fill(digits, low, high)
-  if damage(slots, candidate) <= checks.check_digits { candidate } else { none }
+  if damage(slots, candidate) <= code.check_digits { candidate } else { none }
 }
 
 fn known_digits(slots: Slots) -> Digits {

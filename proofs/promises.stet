@@ -272,7 +272,7 @@ pub proof fn words_out_of_order_need_a_spare(book: Codebook, text: Str, repeated
   spec heard = book.hear(text)
 
   claim if book.decode(text, repeated) is :repaired(repair) {
-    repair.is_checked == (book.fit(repair.square, text, repeated) > book.code.size - check_digits)
+    repair.is_checked == (book.fit(repair.square, text, repeated) > book.code.location_digits())
   }
 
   claim if book.decode(text, repeated) is :repaired(repair) and not repair.is_checked {
@@ -288,7 +288,7 @@ pub proof fn words_out_of_order_need_a_spare(book: Codebook, text: Str, repeated
     spec counted = Tally.new(book.code, heard, book.hear(repeated))
     prove solver.solve(book.code, counted.slots) is some(solved)
       and book.square_of(solved) == found.square
-      and found.is_checked == (counted.agreement(solved) > book.code.size - check_digits)
+      and found.is_checked == (counted.agreement(solved) > book.code.location_digits())
     if solver.solve(book.code, counted.slots) is some(solved) {
       message_of_square(book, solved, found.square)
     }

@@ -42,7 +42,7 @@ proof fn solved_call_is_decoded(book: Codebook, square: Square, text: Str) {
   spec outcome = book.decode(text)
 
   require solver.solve(book.code, counted.slots) == digits
-  require counted.places_heard() >= book.code.size - check_digits
+  require counted.places_heard() >= book.code.location_digits()
   require every change in differences.changes { change.mishap is not :out_of_order(_) }
 
   claim if differences.changes.is_empty() and differences.ignored.is_empty() {
@@ -51,7 +51,7 @@ proof fn solved_call_is_decoded(book: Codebook, square: Square, text: Str) {
     outcome is :repaired(repair)
       and repair.square == square
       and repair.changes == differences.changes
-      and repair.is_checked == (counted.agreement(digits) > book.code.size - check_digits)
+      and repair.is_checked == (counted.agreement(digits) > book.code.location_digits())
   }
 
   square_of_message(book, square)
