@@ -22,7 +22,7 @@
 // From shared to plain to weighted to squared, each sum has one more power of the place. So with
 // either extra digit or both, the sums fix as many unknown digits as there are check digits.
 
-part proofs/checks
+part restore, proofs/checks
 
 pub const min_checks = 2
 pub const max_checks = 4

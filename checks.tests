@@ -65,6 +65,26 @@ test "any two digits are filled in" (number: u16, size: MessageSize, noise: Digi
   }
 }
 
+test "as many lost digits as there are check digits are restored" (
+  number: u16,
+  noise: u16,
+  covered: (Int, Int),
+) {
+  check_digits: CheckDigits = each(2..=4)
+  size = each(check_digits + 1..=max_size)
+  code = Code.smallest(max_prime, size, covered, check_digits) else panic("no such code")
+  sent = code.encode(number % max_prime)
+  for bits in 0..1 << size {
+    var heard = copy sent, lost: Places = [false; max_size]
+    for place in 0..size {
+      lost[place] = (bits >> place) & 1 == 1
+      if lost[place] { heard[place] = u16(Int(noise) * (place + 1) % code.prime) }
+    }
+
+    if lost.count(is_lost => is_lost) <= check_digits { expect code.restore(heard, lost) == sent }
+  }
+}
+
 test "any one wrong digit is found" {
   code = code_for(1331, 5)
   for number in 0..1331 {
