@@ -2,10 +2,17 @@
 
 part proofs/solver
 
-import ./checks { Code, Digit, Digits, Place, max_size }
+import arrays
+import ./checks { Code, Digit, Digits, Place, Places, max_checks, max_size, min_checks }
 
 // The different digits that were heard for one place.
-pub type Slot = empty | one(Digit) | two(Digit, Digit) | many
+pub type Slot =
+  | empty
+  | one(Digit)
+  | two(Digit, Digit)
+  | three(Digit, Digit, Digit)
+  | four(Digit, Digit, Digit, Digit)
+  | many
 
 pub type Slots = [Slot; max_size]
 
@@ -24,7 +31,21 @@ pub fn Slot.has(self, digit: Digit) -> Bool {
   match self {
     :one(a) => a == digit
     :two(a, b) => a == digit or b == digit
+    :three(a, b, c) => a == digit or b == digit or c == digit
+    :four(a, b, c, d) => a == digit or b == digit or c == digit or d == digit
     :empty | :many => false
+  }
+}
+
+// Digits aren't counted past the number that no code believes.
+pub fn Slot.size(self) -> Int {
+  match self {
+    :empty => 0
+    :one(_) => 1
+    :two(_, _) => 2
+    :three(_, _, _) => 3
+    :four(_, _, _, _) => 4
+    :many => max_checks + 1
   }
 }
 
@@ -32,20 +53,17 @@ pub fn Slot.adding(self, digit: Digit) -> Slot {
   if @has(digit) { return self }
   match self {
     :empty => :one(digit)
-    :one(first) => :two(first, digit)
-    :two(_, _) | :many => :many
+    :one(a) => :two(a, digit)
+    :two(a, b) => :three(a, b, digit)
+    :three(a, b, c) => :four(a, b, c, digit)
+    :four(_, _, _, _) | :many => :many
   }
 }
 
 // How many check digits it takes to believe that this digit was sent: one if it wasn't heard, and
-// one for each other digit that was. A message has only two, so `many` is never believed.
+// one for each other digit that was.
 fn Slot.damage(self, digit: Digit) -> Int {
-  match self {
-    :empty => 1
-    :one(a) => if a == digit { 0 } else { 2 }
-    :two(a, b) => if a == digit or b == digit { 1 } else { 3 }
-    :many => 3
-  }
+  if @has(digit) { @size() - 1 } else { @size() + 1 }
 }
 
 fn damage(s: Slots, d: Digits) -> Int {
@@ -75,10 +93,32 @@ pub fn solve(code: Code, slots: Slots) -> Digits? {
   claim if result is some(found) { damage(slots, found) <= code.check_digits }
   claim if are_in_range(code, slots) and result is some(found) { code.is_message(found) }
 
+  if slots.any(slot => slot.size() > code.check_digits) { return none }
   digits = known_digits(slots)
+  if code.check_digits > min_checks { return search(code, slots, digits) }
+
+  // Two check digits can only mend one wrong digit, and their sums point straight to it.
   (low, high) = try doubtful_places(code, slots, digits)
   candidate = code.fill(digits, low, high)
-  if damage(slots, candidate) <= code.check_digits { candidate } else { none }
+  if damage(slots, candidate) <= min_checks { candidate } else { none }
+}
+
+// A wrong digit uses up two check digits, so at most two can be mended. This tries each place and
+// each pair of places as the wrong ones.
+fn search(code: Code, slots: Slots, digits: Digits) -> Digits? {
+  gaps: Places = arrays.map(slots, slot => slot is not :one(_))
+  for low in 0..code.size {
+    for high in low..code.size {
+      var lost = copy gaps
+      lost[low] = true
+      lost[high] = true
+      if lost.count(is_lost => is_lost) > code.check_digits { continue }
+      candidate = code.restore(digits, lost)
+      if damage(slots, candidate) <= code.check_digits { return candidate }
+    }
+  }
+
+  none
 }
 
 fn known_digits(slots: Slots) -> Digits {
