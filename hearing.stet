@@ -88,7 +88,7 @@ pub fn hear(text: Str, vocabulary: Vocabulary, code: Code) -> List<Heard> {
   // Each guess is the word that the vocabulary recognized.
   claim every each in result {
     match vocabulary.recognize(each.spelling) {
-      some(found) => each.stands_for(found.id % code.size, found.id / code.size)
+      some(found) => each.stands_for(place_for(found.id, code), digit_for(found.id, code))
       none => each.guess is none
     }
   }
@@ -97,7 +97,7 @@ pub fn hear(text: Str, vocabulary: Vocabulary, code: Code) -> List<Heard> {
   claim if fits(vocabulary, code) {
     every each in result {
       every id, word in vocabulary.words {
-        if each.spelling == word { each.stands_for(id % code.size, id / code.size) }
+        if each.spelling == word { each.stands_for(place_for(id, code), digit_for(id, code)) }
       }
     }
   }
@@ -107,8 +107,8 @@ pub fn hear(text: Str, vocabulary: Vocabulary, code: Code) -> List<Heard> {
     spelling = word_list.spelling(word)
     if spelling.is_empty() and not word.has('?') { continue }
     guess = vocabulary.recognize(spelling).map(found => Guess {
-      place: found.id % code.size,
-      digit: u16(found.id / code.size),
+      place: place_for(found.id, code),
+      digit: u16(digit_for(found.id, code)),
       is_by_sound: found.is_by_sound,
     })
 
@@ -118,15 +118,29 @@ pub fn hear(text: Str, vocabulary: Vocabulary, code: Code) -> List<Heard> {
   heard
 }
 
-// The words are dealt out to the places in turn, so that each gets its share of the preferred ones.
 pub fn spell(digits: Digits, vocabulary: Vocabulary, code: Code) -> List<Text> {
   proved require fits(vocabulary, code), code.is_message(digits)
 
   claim never panics
   claim result.size == code.size and not result.has("")
-  claim every place, word in result {
-    word == vocabulary.words[Int(digits[place]) * code.size + place]
-  }
+  claim every place, word in result { word == vocabulary.words[id_for(place, digits[place], code)] }
 
-  List.filled_by(code.size, place => vocabulary.words[Int(digits[place]) * code.size + place])
+  List.filled_by(code.size, place => vocabulary.words[id_for(place, digits[place], code)])
+}
+
+// The words are dealt out to a short message's places in turn, so that each gets its share of the
+// preferred ones. Each extra place then takes the next run of words, which changes no earlier one.
+pub fn id_for(place: Place, digit: Digit, code: Code) -> Int {
+  dealt_to = code.short_size()
+  if place < dealt_to { digit * dealt_to + place } else { place * code.prime + digit }
+}
+
+fn place_for(id: Int, code: Code) -> Int {
+  dealt_to = code.short_size()
+  if id < code.prime * dealt_to { id % dealt_to } else { id / code.prime }
+}
+
+fn digit_for(id: Int, code: Code) -> Int {
+  dealt_to = code.short_size()
+  if id < code.prime * dealt_to { id / dealt_to } else { id % code.prime }
 }

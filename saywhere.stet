@@ -1,8 +1,8 @@
 // Turns a map square into a few words that survive being misheard over a radio, and back.
 //
-// A square's number is written as digits, and two check digits are added, which also cover the size
-// of the grid (checks.stet). Each place in the message has its own words for those digits, so a
-// word shows where it belongs even if the words before it were lost.
+// A square's number is written as digits, and two to four check digits are added, which also cover
+// the size of the grid (checks.stet). Each place in the message has its own words for those digits,
+// so a word shows where it belongs even if the words before it were lost.
 
 pub module
 
@@ -31,19 +31,24 @@ pub fn Grid.has(self, square: Square) -> Bool {
 }
 
 pub type LocationWords = Int where 1 <= it <= max_size - min_checks
+pub type CheckWords = checks.CheckDigits
 pub type Separation = vocabulary.Separation
 
 pub data Options {
-  // How many words come before the two check words. Fewer of them need a longer word list.
+  // How many words come before the check words. Fewer of them need a longer word list.
   location_words: LocationWords = 3,
 
   // How unlike each other the chosen words must sound. A sound that's added, dropped or swapped
   // counts 2, but a swap for one that's easily confused with it, such as M for N, counts 1.
   separation: Separation = 5,
+
+  // Each one makes up for a missed word, and each two for a wrong one. Extra ones go on the end, so
+  // the two ends of a call may differ in this.
+  check_words: CheckWords = 2,
 }
 
 pub type BadLine = word_list.BadLine
-pub type BadSetup = empty_grid | grid_too_large | too_few_words(Shortage)
+pub type BadSetup = empty_grid | grid_too_large | too_few_words(Shortage) | call_too_long(Int)
 pub data Shortage { needed: Int, found: Int }
 pub data OffTheMap { square: Square }
 
@@ -56,6 +61,10 @@ BadSetup is Shown {
         advice = "add words, raise location_words or lower separation"
         "the grid needs {needed} words that sound unlike each other, and the list has {found}: {advice}"
       }
+      :call_too_long(size) => {
+        advice = "lower location_words or check_words"
+        "a call would have {size} words, and can't have over {max_size}: {advice}"
+      }
     }
   }
 }
@@ -64,7 +73,8 @@ OffTheMap is Shown {
   fn text(self) -> Text { "column {@square.column}, row {@square.row} is off the map" }
 }
 
-// The words for one grid. Both ends of a call need the same word list, grid and options.
+// The words for one grid. Both ends of a call need the same word list, grid and options, apart
+// from `check_words`.
 pub type Codebook { pub readonly grid: Grid, code: Code, vocabulary: Vocabulary }
   claim hearing.fits(@vocabulary, @code)
   claim @grid.columns >= 1 and @grid.columns * @grid.rows <= min(@code.capacity(), Int.max_value())
@@ -79,12 +89,18 @@ pub fn Codebook.new(words: Str, grid: Grid, options: Options = Options {}) -> Co
   }
 
   claim if succeeds { identical(result.vocabulary.list, word_list.parse(words)) }
-  claim if succeeds { result.code.size == options.location_words + min_checks }
+  claim if succeeds {
+    result.code.size == options.location_words + options.check_words
+  }
+
+  claim if succeeds { result.code.check_digits == options.check_words }
 
   if grid.columns < 1 or grid.rows < 1 { fail BadSetup.empty_grid }
   squares = grid.columns.checked_mul(grid.rows) else fail BadSetup.grid_too_large
-  size = options.location_words + min_checks
-  code = Code.smallest(squares, size, (grid.columns, grid.rows)) else fail BadSetup.grid_too_large
+  size = options.location_words + options.check_words
+  if size > max_size { fail BadSetup.call_too_long(size) }
+  code = Code.smallest(squares, size, (grid.columns, grid.rows), options.check_words)
+    else fail BadSetup.grid_too_large
 
   needed = code.prime * size
   chosen = Vocabulary.choose(word_list.parse(words), needed, options.separation)
@@ -131,7 +147,7 @@ pub data Repair {
   // overruled.
   ignored: List<Text>,
 
-  // This is false if the repair used up both check words, so that one more mistake wouldn't show.
+  // This is false if the repair used up every check word, so that one more mistake wouldn't show.
   is_checked: Bool,
 
   // The number of the word that's most worth hearing again, if any is in doubt.

@@ -30,6 +30,21 @@ test "adding to the end of the list changes no square's words" {
   expect longer.words() == book_for(1000, 1000).words()
 }
 
+test "a call of over eight words is refused" {
+  options = Options { location_words: each(1..=6), check_words: each(2..=4) }
+  size = options.location_words + options.check_words
+  grid = Grid { columns: 3, rows: 3 }
+  if size > 8 {
+    expect Codebook.new(starter_words, grid, options) fails BadSetup.call_too_long(size)
+  } else {
+    expect Codebook.new(starter_words, grid, options).encode(Square { column: 0, row: 0 }).size
+      == size
+  }
+}
+
+expect "{BadSetup.call_too_long(9)}"
+  == "a call would have 9 words, and can't have over 8: lower location_words or check_words"
+
 test "a setup that can't work is refused" {
   expect book_for(0, 5) fails BadSetup.empty_grid
   expect book_for(5, 0) fails BadSetup.empty_grid
@@ -63,4 +78,16 @@ test "a list needs just enough words for the grid" {
     needed: 33,
     found: 32,
   })
+}
+
+test "each extra place needs its own words" {
+  grid = Grid { columns: 11, rows: 1 }
+  options = Options { location_words: 1, check_words: each(3, 4) }
+  needed = 11 * (1 + options.check_words)
+  chosen = book_for(1000, 1000).words()[..needed]
+  lines = starter_words.lines().filter(line => chosen.has(line.cut(' ').0))
+  expect Codebook.new(lines.join("\n"), grid, options).words() == chosen
+
+  shortage = Shortage { needed, found: needed - 1 }
+  expect Codebook.new(lines[1..].join("\n"), grid, options) fails BadSetup.too_few_words(shortage)
 }

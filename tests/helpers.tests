@@ -1,7 +1,16 @@
-import saywhere { Codebook, Grid, LocationWords, Options, Outcome, Repair, Square }
+import saywhere { CheckWords, Codebook, Grid, LocationWords, Options, Outcome, Repair, Square }
 
-pub fn book_for(columns: Int, rows: Int, location_words: LocationWords = 3) -> Codebook {
-  Codebook.new(saywhere.starter_words, Grid { columns, rows }, Options { location_words })
+pub fn book_for(
+  columns: Int,
+  rows: Int,
+  location_words: LocationWords = 3,
+  check_words: CheckWords = 2,
+) -> Codebook {
+  Codebook.new(
+    saywhere.starter_words,
+    Grid { columns, rows },
+    Options { location_words, check_words },
+  )
 }
 
 // Both sides are multiples of the prime, 101, so "tiger lemon pencil rabbit guitar" is the origin.
