@@ -150,7 +150,7 @@ pub data Repair {
   // This is false if the repair used up every check word, so that one more mistake wouldn't show.
   is_checked: Bool,
 
-  // The number of the word that's most worth hearing again, if any is in doubt.
+  // The number of the word that's most worth hearing again, if too few were clear.
   confirm: Int?,
 }
 
@@ -275,13 +275,15 @@ fn Codebook.report(
     return ask_again(tally, :out_of_order)
   }
 
+  // This many clear words are as good as a whole call with two check words.
+  is_clear = tally.clear_digits(digits) >= @code.location_digits() + min_checks
   :repaired(Repair {
     square,
     words,
     changes: differences.changes,
     ignored,
     is_checked,
-    confirm: tally.place_to_confirm(digits).map(place => place + 1),
+    confirm: if is_clear { none } else { tally.place_to_confirm(digits).map(place => place + 1) },
   })
 }
 

@@ -107,6 +107,16 @@ pub fn Tally.agreement(self, digits: Digits) -> Int {
   count
 }
 
+// Counts the digits of a message that were the newest repeat, or else were spelled and uncontested.
+pub fn Tally.clear_digits(self, digits: Digits) -> Int {
+  var count = 0
+  for place in 0..@size {
+    count += Int(@slots[place].has(digits[place]) and @trust[place] is :by_spelling | :repeated)
+  }
+
+  count
+}
+
 // Returns the first of the least trusted places, if it's trusted less than `bar`.
 pub fn Tally.weakest_below(self, bar: Trust) -> Place? {
   claim if result is some(place) { place < @size and not @is_repeated(place) }

@@ -76,6 +76,38 @@ test "four check words make up for three words in one place" {
   expect mishaps(repair) == [(2, Mishap.wrong("walnut")), (3, Mishap.wrong("banana"))]
 }
 
+test "with three check words, two wrong words are settled by asking" {
+  heard = "tiger dolphin biscuit bookcase badger W6"
+  expect "{decode(3, heard)}" == "repeat(say again word 1: the words don't agree on one square)"
+  expect decode(3, heard, "tiger") is :repeat(request) and request.ask == :word(2)
+
+  repair = repair_of(decode(3, heard, "tiger lemon"))
+  expect repair.square == origin and repair.is_checked and repair.confirm is none
+  expect repair.changes.map(change => change.number) == [2, 3]
+}
+
+test "four check words make up for two wrong words, with none to confirm" {
+  repair = repair_of(decode(4, "tiger dolphin biscuit bookcase badger W6 W7"))
+  expect repair.square == origin and repair.is_checked and repair.confirm is none
+  expect mishaps(repair) == [(2, Mishap.wrong("dolphin")), (3, Mishap.wrong("biscuit"))]
+}
+
+test "a word that's matched by sound isn't clear until it's repeated" {
+  repair = repair_of(decode(4, "tiger linen pencil bookcase W6 W7"))
+  expect repair.square == origin and repair.is_checked and repair.confirm is none
+  expect mishaps(repair) == [(2, Mishap.sounded_alike("linen")), (5, Mishap.missed)]
+
+  expect repair_of(decode(4, "tiger linen pencil W6 W7")).confirm == 4
+  expect repair_of(decode(4, "tiger linen pencil W6 W7", "linen")).confirm is none
+}
+
+test "a request names its word however many are clear" {
+  // Five words are clear, but with the replaced ones counted, the origin is too far off.
+  heard = "walnut dolphin biscuit bookcase badger"
+  expect "{decode(4, heard, "tiger lemon pencil")}"
+    == "repeat(say again word 6: the words don't agree on one square)"
+}
+
 test "one word is asked for if one more would do, and otherwise all are" {
   expect "{decode(4, "W6 W7")}" == "repeat(say again word 1: too few words were recognized)"
   expect "{decode(4, "W7")}" == "repeat(say again all: too few words were recognized)"
@@ -109,4 +141,41 @@ test "damage up to the check words is repaired, and one more gives no other squa
     if total > check_words and outcome is :repeat(_) { continue }
     expect repair_of(outcome).square == square
   }
+}
+
+test "a clean call with fewer check words is a repair that names the rest as missed" {
+  repair = repair_of(decode(4, "tiger lemon pencil bookcase badger"))
+  expect repair.square == origin and repair.is_checked and repair.confirm is none
+  expect mishaps(repair) == missed([6, 7])
+}
+
+test "a clean call with more check words is a repair that ignores them" {
+  repair = repair_of(decode(2, "tiger lemon pencil bookcase badger W6 W7"))
+  expect repair.square == origin and repair.is_checked and repair.confirm is none
+  expect repair.changes.is_empty() and repair.ignored == book_with(4).encode(origin)[5..]
+}
+
+test "any two numbers of check words understand each other's clean calls" {
+  (sent, expected) = each((2, 3), (2, 4), (3, 2), (3, 4), (4, 2), (4, 3))
+  (columns, rows, location_words) = each((101, 1, 1), (11, 11, 2), (1000, 1000, 3), (6000, 7000, 4))
+  theirs = book_for(columns, rows, location_words, sent)
+  ours = book_for(columns, rows, location_words, expected)
+  var rng = random.new(1)
+  for _ in 0..300 {
+    square = square_at(ours, u64(rng.below(columns * rows)))
+    call = theirs.encode(square)
+    repair = repair_of(ours.decode(call.join(" ")))
+    expect repair.square == square and repair.is_checked and repair.confirm is none
+
+    unsent = List.filled_by(max(expected - sent, 0), n => call.size + 1 + n)
+    expect mishaps(repair) == missed(unsent)
+    expect repair.ignored == call.last_items(max(sent - expected, 0))
+  }
+}
+
+// README.md warns of this.
+test "a radio with more check words may want one that the other end doesn't have" {
+  expect repair_of(decode(4, "tiger linen pencil bookcase badger")).confirm == 6
+  expect decode(4, "tiger dolphin biscuit bookcase badger") is :repeat(request)
+    and request.ask == :word(6)
 }
