@@ -1,7 +1,7 @@
 // What comes of a clean call when the two ends have different grids.
 
 import random
-import saywhere { Codebook, Outcome, Square }
+import saywhere { CheckWords, Codebook, Outcome, Square }
 
 import ./helpers { book_for, repair_of, square_at }
 
@@ -40,6 +40,26 @@ test "no grid within 10 is exact, and one with just one side off gets a request"
   }
 }
 
+test "with extra check words, words for one grid get a request from one with both sides off" {
+  call = book_for(1000, 1000, 3, 3).encode(Square { column: 417, row: 11 }).join(" ")
+  expect book_for(1005, 996, 3, 3).decode(call) is :repeat(_)
+}
+
+test "with extra check words, every other grid within 10 gets a request" {
+  set_time_limit(120s)
+  check_words: CheckWords = each(3, 4)
+  (side, location_words) = each((1000, 3), (20, 3), (100, 4))
+  theirs = book_for(side, side, location_words, check_words)
+  var rng = random.new(1)
+  for across in -10..=10 {
+    for down in -10..=10 {
+      ours = book_for(side + across, side + down, location_words, check_words)
+      expect ours.words() == theirs.words()
+      expect (outcome_between(theirs, ours, edit rng) is :repeat(_)) == (across != 0 or down != 0)
+    }
+  }
+}
+
 test "between grids of 950 to 1,010 on a side, few calls give a square" {
   var rng = random.new(1), calls = 0, exact = 0, repaired = 0
   books = List.filled_by(200, _ => book_for(950 + rng.below(61), 950 + rng.below(61)))
@@ -70,4 +90,17 @@ test "what a mismatch can still do" {
 
   expect book_for(1101, 899).decode(words.join(" ")) == :exact(Square { column: 407, row: 10 })
   expect not repair_of(book_for(1010, 1000).decode(words[..3].join(" "))).is_checked
+}
+
+// README.md warns of these too.
+test "what a mismatch can still do with extra check words" {
+  square = Square { column: 417, row: 11 }
+  words = book_for(1000, 1000, 3, 4).encode(square)
+  expect book_for(1101, 899, 3, 4).decode(words.join(" "))
+    == :exact(Square { column: 407, row: 10 })
+
+  // Either end has just two check words.
+  (sent, expected) = each((2, 4), (4, 2))
+  repair = repair_of(book_for(1005, 996, 3, expected).decode(words[..3 + sent].join(" ")))
+  expect repair.square == Square { column: 362, row: 11 } and repair.is_checked
 }

@@ -17,13 +17,18 @@ pub fn book_for(
 pub fn big_book() -> Codebook { book_for(1010, 1010) }
 
 // Each word gets a homophone, which is spelled with "ish" on the end.
-pub fn book_with_homophones(columns: Int, rows: Int, location_words: LocationWords) -> Codebook {
+pub fn book_with_homophones(
+  columns: Int,
+  rows: Int,
+  location_words: LocationWords,
+  check_words: CheckWords = 2,
+) -> Codebook {
   var list = copy saywhere.starter_words
   for line in saywhere.starter_words.lines()[..160] {
     if line.cut(' ') is (word, some(sounds)) { list.add("{word}ish {sounds}\n") }
   }
 
-  Codebook.new(list, Grid { columns, rows }, Options { location_words })
+  Codebook.new(list, Grid { columns, rows }, Options { location_words, check_words })
 }
 
 pub fn square_at(book: Codebook, seed: u64) -> Square {

@@ -1,8 +1,8 @@
 // Compares `decode` with a plain reading of NOTES.md, which searches every square and doesn't
-// solve for any. The calls have four words, and their places are always heard in order.
+// solve for any. The calls have two location words, and their places are always heard in order.
 
 import random
-import saywhere { Ask, Codebook, Grid, Outcome, Reason, Request, Square }
+import saywhere { Ask, CheckWords, Codebook, Grid, Outcome, Reason, Request, Square }
 
 import ./helpers { book_with_homophones }
 
@@ -16,13 +16,19 @@ data Hearing { first: List<Said>, repeats: List<Said> }
 type Doubt = missing | contested | by_sound | clear | repeated
 
 // Searches for the check digits that NOTES.md's arithmetic asks for. The prime is 11.
-fn call_for(book: Codebook, number: Int) -> List<Text> {
+fn call_for(book: Codebook, number: Int, check_words: CheckWords) -> List<Text> {
   Grid { columns, rows } = book.grid
   for checks in 0..121 {
     d = [number / 11, number % 11, checks / 11, checks % 11]
     if (d.sum() + columns + rows) % 11 != 0 { continue }
     if (d[1] + 2 * d[2] + 3 * d[3] + 8 * columns + 9 * rows) % 11 != 0 { continue }
-    return List.filled_by(4, place => book.words()[4 * d[place] + place])
+    var call = List.filled_by(4, place => book.words()[4 * d[place] + place])
+    extras = [
+      d[1] + 4 * d[2] + 9 * d[3] + 64 * columns + 81 * rows,
+      2520 * d[0] + 1260 * d[1] + 840 * d[2] + 630 * d[3] + 280 * columns + 252 * rows,
+    ]
+    for sum in extras[..check_words - 2] { call.push(book.words()[call.size * 11 + sum % 11]) }
+    return call
   }
 
   panic("no check digits fit")
@@ -61,7 +67,15 @@ fn to_confirm(places: [Hearing], call: [Text]) -> Int? {
   counted = places.flat_map(place => place.words())
   unheard = call.find_where(word => not counted.has(word))
   at = unheard else return first_with(places, [:contested, :by_sound])
-  if places[at].doubt() == :repeated { first_with(places, [:by_sound, :clear]) } else { at + 1 }
+  for place in at..call.size {
+    if not counted.has(call[place]) and places[place].doubt() != :repeated { return place + 1 }
+  }
+
+  first_with(places, [:contested, :by_sound, :clear])
+}
+
+fn clear_words(places: [Hearing], call: [Text]) -> Int {
+  places.count(place => place.doubt() is :clear | :repeated and call.has(place.words()[0]))
 }
 
 // Whether the check words could repair the call if no repeat replaced anything.
@@ -69,7 +83,9 @@ fn fits_all_that_was_said(places: [Hearing], call: [Text]) -> Bool {
   said = places.map(place => Set.of((place.first + place.repeats).map(each => each.word)).keys())
   words = said.flat_map(each => each)
   fit = call.count(word => words.has(word))
-  (4 - fit) + (words.size - fit) <= 2 and said.all(each => each.size <= 2)
+  check_words = call.size - 2
+  (call.size - fit) + (words.size - fit) <= check_words
+    and said.all(each => each.size <= check_words)
 }
 
 // `calls` has the words for every number that two words can give, and the map has the first 99.
@@ -78,17 +94,19 @@ fn check(book: Codebook, calls: [List<Text>], places: [Hearing]) {
   outcome = book.decode(heard, text_of(places.flat_map(place => place.repeats)))
 
   counted = places.flat_map(place => place.words())
-  missing = places.count(place => place.doubt() == :missing)
-  if missing > 2 {
-    expect outcome == request(places, if missing == 3 { [:missing] } else { [] }, :too_few_words)
+  check_words = places.size - 2
+  places_heard = places.count(place => place.doubt() != :missing)
+  if places_heard < 2 {
+    expect outcome
+      == request(places, if places_heard == 1 { [:missing] } else { [] }, :too_few_words)
     return
   }
 
   fits = calls.map(call => call.count(word => counted.has(word)))
   best = fits.find_max_by(fit => fit) else panic("no calls")
-  lost = 4 - fits[best]
+  lost = places.size - fits[best]
   stray = counted.size - fits[best]
-  if lost + stray > 2 or places.any(place => place.words().size > 2) {
+  if lost + stray > check_words or places.any(place => place.words().size > check_words) {
     expect outcome == request(places, [:missing, :contested, :by_sound, :clear], :words_disagree)
     return
   }
@@ -104,12 +122,13 @@ fn check(book: Codebook, calls: [List<Text>], places: [Hearing]) {
   } else if heard == calls[best].join(" ") and overruled.is_empty() {
     expect outcome == :exact(square)
   } else {
+    is_clear = clear_words(places, calls[best]) >= 4
     expect outcome is :repaired(repair)
       and repair.square == square
       and repair.words == calls[best]
       and repair.ignored.last_items(overruled.size).join(" ") == text_of(overruled)
-      and repair.is_checked == (lost < 2)
-      and repair.confirm == to_confirm(places, calls[best])
+      and repair.is_checked == (fits[best] > 2)
+      and repair.confirm == if is_clear { none } else { to_confirm(places, calls[best]) }
   }
 }
 
@@ -122,9 +141,10 @@ fn some_words(edit rng: random.Rng, count: Int, right: Str, others: [Text]) -> L
 }
 
 test "what's picked, or asked for, agrees with a search of the map" (seed: u64) {
-  book = book_with_homophones(11, 9, 2)
-  calls = List.filled_by(121, number => call_for(book, number))
-  choices = List.filled_by(4, place => calls.map(call => call[place]))
+  check_words: CheckWords = each(2..=4)
+  book = book_with_homophones(11, 9, 2, check_words)
+  calls = List.filled_by(121, number => call_for(book, number, check_words))
+  choices = List.filled_by(2 + check_words, place => calls.map(call => call[place]))
 
   var rng = random.new(seed)
   for _ in 0..100 {

@@ -1,7 +1,7 @@
 // Which words a repair blames when some are heard twice, or out of order.
 
 import random
-import saywhere { Change, Codebook, LocationWords, Mishap, Outcome, Square }
+import saywhere { Change, CheckWords, Codebook, LocationWords, Mishap, Outcome, Square }
 
 import ./helpers { book_for, book_with_homophones, repair_of, square_at }
 
@@ -99,10 +99,10 @@ fn least_blame(words: [Text], heard: [Text], start: Int = 0) -> (Int, Int) {
   least
 }
 
-// Reads a call once or twice, without up to two of its words. Others are lost from one reading,
-// moved or heard by sound, and there's some chatter.
-fn jumble(edit rng: random.Rng, words: [Text]) -> List<Text> {
-  lost = List.filled_by(rng.below(3), _ => words[rng.below(words.size)])
+// Reads a call once or twice, without up to `most_lost` of its words. Others are lost from one
+// reading, moved or heard by sound, and there's some chatter.
+fn jumble(edit rng: random.Rng, words: [Text], most_lost: Int) -> List<Text> {
+  lost = List.filled_by(rng.below(most_lost + 1), _ => words[rng.below(words.size)])
   var heard = List<Text>()
   for reading in 0..1 + rng.below(2) {
     for word in words {
@@ -116,9 +116,9 @@ fn jumble(edit rng: random.Rng, words: [Text]) -> List<Text> {
   heard
 }
 
-fn check_blame(outcome: Outcome, words: [Text], heard: [Text], words_got: Int) {
+fn check_blame(outcome: Outcome, words: [Text], heard: [Text], spares: Int) {
   (moved, named) = least_blame(words, heard)
-  if moved > 0 and words_got == words.size - 2 {
+  if moved > 0 and spares == 0 {
     expect outcome is :repeat(request) and request.reason == :out_of_order
     return
   }
@@ -148,28 +148,35 @@ fn check_blame(outcome: Outcome, words: [Text], heard: [Text], words_got: Int) {
 }
 
 test "a repair blames no more than the best of all line-ups" (seed: u64) {
-  location_words: LocationWords = each(1..=6)
-  small = book_with_homophones(3, 3, location_words)
+  check_words: CheckWords = each(2..=4)
+  location_words: LocationWords = each(1..=8 - check_words)
+  small = book_with_homophones(3, 3, location_words, check_words)
   var rng = random.new(seed)
   for _ in 0..50 {
     words = small.encode(square_at(small, u64(rng.below(9))))
-    heard = jumble(edit rng, words)
+    heard = jumble(edit rng, words, check_words)
     words_got = words.count(word => heard.has(word) or heard.has("{word}ish"))
-    check_blame(small.decode(heard.join(" ")), words, heard, words_got)
+    check_blame(small.decode(heard.join(" ")), words, heard, words_got - location_words)
   }
 }
 
 test "a word that's only got by a repeat counts toward a spare, and has no order" (seed: u64) {
-  location_words: LocationWords = each(1..=6)
-  small = book_with_homophones(3, 3, location_words)
+  check_words: CheckWords = each(2..=4)
+  location_words: LocationWords = each(1..=8 - check_words)
+  small = book_with_homophones(3, 3, location_words, check_words)
   var rng = random.new(seed)
   for _ in 0..50 {
     words = small.encode(square_at(small, u64(rng.below(9))))
     answers = List.filled_by(1 + rng.below(3), _ => words[rng.below(words.size)])
-    heard = jumble(edit rng, words.filter(word => word != answers[0]))
+    heard = jumble(edit rng, words.filter(word => word != answers[0]), check_words)
     said = heard + answers
     words_got = words.count(word => said.has(word) or said.has("{word}ish"))
-    check_blame(small.decode(heard.join(" "), answers.join(" ")), words, heard, words_got)
+    check_blame(
+      small.decode(heard.join(" "), answers.join(" ")),
+      words,
+      heard,
+      words_got - location_words,
+    )
   }
 }
 

@@ -1,7 +1,7 @@
 // Which word is asked for, and what comes of hearing it again.
 
 import random
-import saywhere { Ask, Codebook, LocationWords, Request, Square }
+import saywhere { Ask, CheckWords, Codebook, LocationWords, Request, Square }
 
 import ./helpers { big_book, book_for, garble, repair_of, square_at }
 
@@ -89,7 +89,7 @@ test "repeats of all of a square's words give it, whatever came before" (
   seed: u64,
   location_words: LocationWords,
 ) {
-  book = book_for(3, 3, location_words)
+  book = book_for(3, 3, location_words, each(2..=min(4, 8 - location_words)))
   var rng = random.new(seed)
   for _ in 0..20 {
     square = square_at(book, u64(rng.below(9)))
@@ -212,9 +212,42 @@ test "after two wrong words and a missed one, asking ends at the right square" (
   }
 }
 
+test "with extra check words, asking ends at the right square after two wrong words" (seed: u64) {
+  check_words: CheckWords = each(3, 4)
+  book = book_for(121, 11, 3, check_words)
+  var rng = random.new(seed)
+  for _ in 0..100 {
+    square = square_at(book, u64(rng.below(1331)))
+    words = book.encode(square)
+
+    // Each wrong word is one for the right place, so that it's as misleading as can be.
+    other = book.encode(square_at(book, u64(rng.below(1331))))
+    wrong = List.filled_by(2, _ => rng.below(words.size)).map(place => (place, other[place]))
+    missed = List.filled_by(rng.below(check_words + 2), _ => (rng.below(words.size), Text("")))
+    heard = garble(words, missed + wrong)
+    expect talk_through(book, words, heard) == square
+  }
+}
+
+// README.md warns of this. The other square has five clear words, which is enough.
+test "three wrong words that fit another square leave none to confirm, even with four check words" {
+  book = book_for(121, 11, 3, 4)
+  words = book.encode(origin)
+  other = List
+      .filled_by(1331, number => book.encode(square_at(book, u64(number))))
+      .first_where(call => call.count(word => words.has(word)) == 2)
+    else panic("no call shares two words")
+
+  swapped = other.filter(word => not words.has(word))[..3]
+  heard =
+    List.filled_by(7, place => if swapped.has(other[place]) { other[place] } else { words[place] })
+  repair = repair_of(book.decode(heard.join(" ")))
+  expect repair.words == other and repair.confirm is none
+}
+
 // This searches the whole map, and knows nothing of check words or of what a repeat replaces.
 test "whatever the answers are heard as, a tie picks no square that lacks a word" (seed: u64) {
-  book = book_for(11, 11, 2)
+  book = book_for(11, 11, 2, each(2..=4))
   calls = List.filled_by(121, number => book.encode(square_at(book, u64(number))))
   var rng = random.new(seed)
   for _ in 0..100 {
@@ -222,14 +255,14 @@ test "whatever the answers are heard as, a tie picks no square that lacks a word
     var heard = List<Text>(), answers = List<Text>()
     for word in sent {
       if rng.below(3) != 0 { heard.push(word) }
-      if rng.below(6) == 0 { heard.push(book.words()[rng.below(44)]) }
+      if rng.below(6) == 0 { heard.push(book.words()[rng.below(book.words().size)]) }
       if rng.below(4) == 0 { answers.push(word) }
-      if rng.below(4) == 0 { answers.push(book.words()[rng.below(44)]) }
+      if rng.below(4) == 0 { answers.push(book.words()[rng.below(book.words().size)]) }
     }
 
     :repaired(repair) = book.decode(heard.join(" "), answers.join(" ")) else continue
     said = heard + answers
     fit = repair.words.count(word => said.has(word))
-    expect fit == 4 or calls.count(call => call.count(word => said.has(word)) >= fit) == 1
+    expect fit == sent.size or calls.count(call => call.count(word => said.has(word)) >= fit) == 1
   }
 }
