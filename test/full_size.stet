@@ -1,7 +1,7 @@
 // Repairs calls with a dictionary-sized word list and a grid that covers the Earth.
 
 import random
-import saywhere { Codebook, Options, Square }
+import saywhere { CheckWords, Codebook, Options, Square }
 
 import ../bench/made_up { grid, list_size }
 
@@ -11,20 +11,22 @@ fn check_repair(book: Codebook, heard: [Text], square: Square) {
   }
 }
 
-fn main() {
-  var rng = random.new(1)
-  book = Codebook.new(made_up.list(edit rng), grid, Options { location_words: 4 })
+fn check_book(edit rng: random.Rng, list: Str, check_words: CheckWords) {
+  book = Codebook.new(list, grid, Options { location_words: 4, check_words })
   for _ in 0..2000 {
     square = Square { column: rng.below(grid.columns), row: rng.below(grid.rows) }
     words = book.encode(square)
     if book.decode(words.join(" ")) != :exact(square) { panic("a call wasn't exact: {words}") }
 
     var with_gaps = copy words
-    for _ in 0..2 { _ = with_gaps.remove(rng.below(with_gaps.size)) }
+    for _ in 0..check_words { _ = with_gaps.remove(rng.below(with_gaps.size)) }
     check_repair(book, with_gaps, square)
 
     var with_wrong = copy words
-    with_wrong[rng.below(words.size)] = made_up.word(rng.below(list_size))
+    for _ in 0..check_words / 2 {
+      with_wrong[rng.below(words.size)] = made_up.word(rng.below(list_size))
+    }
+
     if with_wrong != words { check_repair(book, with_wrong, square) }
   }
 
@@ -38,4 +40,10 @@ fn main() {
   if not (book.decode(again_and_again) is :repaired(repair) and repair.changes.is_empty()) {
     panic("a word was named in a call that has them all")
   }
+}
+
+fn main() {
+  var rng = random.new(1)
+  list = made_up.list(edit rng)
+  for check_words in 2..=4 { check_book(edit rng, list, check_words) }
 }
