@@ -156,7 +156,10 @@ pub fn Code.encode(self, number: Int) -> Digits {
   }
 
   if rest > 0 { panic("the number has more digits than the code holds") }
-  @lengthened(@fill(digits, @short_size() - 2, @short_size() - 1))
+  short = @fill(digits, @short_size() - 2, @short_size() - 1)
+
+  // Even with nothing to add, the call would make encoding a third slower.
+  if @check_digits == min_checks { short } else { @lengthened(short) }
 }
 
 // Adds the extra check digits, if there are any, to a short message.
