@@ -22,7 +22,7 @@
 // From shared to plain to weighted to squared, each sum has one more power of the place. So with
 // either extra digit or both, the sums fix as many unknown digits as there are check digits.
 
-part restore, proofs/checks
+part restore, proofs/checks, proofs/restore
 
 pub const min_checks = 2
 pub const max_checks = 4
@@ -57,11 +57,14 @@ pub fn Code.location_digits(self) -> Int { @size - @check_digits }
 // How many digits come before the extra check digits.
 pub fn Code.short_size(self) -> Int { @location_digits() + min_checks }
 
+pub spec fn Code.is_short_message(self, d: Digits) -> Bool {
+  @has_digits(d, @short_size()) and @plain_sum(d) % @prime == 0 and @weighted_sum(d) % @prime == 0
+}
+
 pub spec fn Code.is_message(self, d: Digits) -> Bool {
   short = @shortened(d)
   @has_digits(d, @size)
-    and @plain_sum(short) % @prime == 0
-    and @weighted_sum(short) % @prime == 0
+    and @is_short_message(short)
     and (@check_digits < 3 or d[@short_size()] == @squared_sum(short) % @prime)
     and (@check_digits < 4 or d[@short_size() + 1] == @shared_sum(short) % @prime)
 }
@@ -164,6 +167,9 @@ pub fn Code.encode(self, number: Int) -> Digits {
 
 // Adds the extra check digits, if there are any, to a short message.
 fn Code.lengthened(self, short: Digits) -> Digits {
+  claim never panics
+  claim if @is_short_message(short) { @is_message(result) and @shortened(result) == short }
+
   var digits = short
   if @check_digits > 2 { digits[@short_size()] = u16(@squared_sum(short) % @prime) }
   if @check_digits > 3 { digits[@short_size() + 1] = u16(@shared_sum(short) % @prime) }
@@ -294,9 +300,12 @@ fn Code.shared_sum(self, d: Digits) -> Int {
     + 252 * Int(@silent[1])
 }
 
-// Two messages that agree everywhere else can't differ at just two places.
+// Two short messages that agree everywhere else can't differ at just two places.
 pub proof fn two_places_are_fixed(code: Code, a: Digits, b: Digits, low: Place, high: Place) {
-  require code.is_message(a), code.is_message(b), low < high, same_except(a, b, low, high)
+  require code.is_short_message(a),
+    code.is_short_message(b),
+    low < high,
+    same_except(a, b, low, high)
 
   claim a == b
 
@@ -308,6 +317,32 @@ pub proof fn two_places_are_fixed(code: Code, a: Digits, b: Digits, low: Place, 
   product_is_not_a_multiple(code, high - low, at_high, weighted - low * plain)
 }
 
+pub spec fn differences(a: Digits, b: Digits) -> Places {
+  [
+    a[0] != b[0],
+    a[1] != b[1],
+    a[2] != b[2],
+    a[3] != b[3],
+    a[4] != b[4],
+    a[5] != b[5],
+    a[6] != b[6],
+    a[7] != b[7],
+  ]
+}
+
+// Two messages differ in more places than there are check digits.
+pub proof fn messages_are_apart(code: Code, a: Digits, b: Digits) {
+  require code.is_message(a), code.is_message(b), a != b
+
+  claim differences(a, b).count(differs => differs) > code.check_digits
+
+  spec lost = differences(a, b)
+  if lost.count(is_lost => is_lost) <= code.check_digits {
+    prove is_only_lost(a, a, lost, code.size) and code.restore(a, lost) == a
+    prove is_only_lost(a, b, lost, code.size) and code.restore(a, lost) == b
+  }
+}
+
 // No two messages stand for the same number.
 pub proof fn value_fixes_message(code: Code, a: Digits, b: Digits) {
   require code.is_message(a), code.is_message(b), code.value(a) == code.value(b)
@@ -316,7 +351,7 @@ pub proof fn value_fixes_message(code: Code, a: Digits, b: Digits) {
 
   spec count = code.location_digits()
   numerals_are_unique(code, 0, a[..count], 0, b[..count])
-  two_places_are_fixed(code, a, b, count, count + 1)
+  two_places_are_fixed(code, code.shortened(a), code.shortened(b), count, count + 1)
 }
 
 // The sums point to a digit that's wrong, and to no other.
@@ -327,7 +362,9 @@ pub proof fn one_place_explains(
   wrong: Place,
   place: Place,
 ) {
-  require code.is_message(sent), same_except(heard, sent, wrong, wrong), heard[wrong] < code.prime
+  require code.is_short_message(sent),
+    same_except(heard, sent, wrong, wrong),
+    heard[wrong] < code.prime
 
   claim code.explains(heard, place) == (place == wrong or heard[wrong] == sent[wrong])
 
@@ -346,9 +383,10 @@ pub proof fn one_place_explains(
   }
 }
 
-// No message is valid with other silent digits. If just one differs, no wrong digit explains that.
+// No short message is valid with other silent digits. If just one differs, no wrong digit explains
+// that.
 pub proof fn silent_digits_are_checked(theirs: Code, ours: Code, sent: Digits, place: Place) {
-  require theirs.is_message(sent), ours.prime == theirs.prime
+  require theirs.is_short_message(sent), ours.prime == theirs.prime
 
   spec first = Int(ours.silent[0]) - theirs.silent[0]
   spec second = Int(ours.silent[1]) - theirs.silent[1]
@@ -356,13 +394,13 @@ pub proof fn silent_digits_are_checked(theirs: Code, ours: Code, sent: Digits, p
   require -ours.prime < first < ours.prime, -ours.prime < second < ours.prime
   require first != 0 or second != 0
 
-  claim not ours.is_message(sent)
+  claim not ours.is_short_message(sent)
   claim if first == 0 or second == 0 { not ours.explains(sent, place) }
 
   spec plain = theirs.plain_sum(sent) / ours.prime
   spec weighted = theirs.weighted_sum(sent) / ours.prime
   prove ours.weighted_sum(sent) == weighted * ours.prime + 8 * first + 9 * second
-  if ours.is_message(sent) {
+  if ours.is_short_message(sent) {
     spec more_plain = ours.plain_sum(sent) / ours.prime - plain
     spec more_weighted = ours.weighted_sum(sent) / ours.prime - weighted
     product_is_not_a_multiple(ours, 1, second, more_weighted - 8 * more_plain)
@@ -379,6 +417,47 @@ pub proof fn silent_digits_are_checked(theirs: Code, ours: Code, sent: Digits, p
     prove (8 - place) * first + (9 - place) * second == times * ours.prime by { cases place }
     if second == 0 { product_is_not_a_multiple(ours, 8 - place, first, times) }
     if first == 0 { product_is_not_a_multiple(ours, 9 - place, second, times) }
+  }
+}
+
+// With extra check digits, other silent digits can't be taken for wrong words that are few enough
+// to mend.
+pub proof fn extra_digits_check_the_silent_ones(
+  theirs: Code,
+  ours: Code,
+  sent: Digits,
+  found: Digits,
+) {
+  require ours.prime == theirs.prime, ours.size == theirs.size
+  require ours.check_digits == theirs.check_digits, ours.check_digits > 2
+  require theirs.is_message(sent), ours.is_message(found)
+  require every n in 0..2 {
+    ours.silent[n] < ours.prime and theirs.silent[n] < ours.prime
+  }
+
+  require ours.silent[0] != theirs.silent[0] or ours.silent[1] != theirs.silent[1]
+
+  claim 2 * differences(sent, found).count(differs => differs) > ours.check_digits
+
+  spec differ = differences(sent, found)
+  if 2 * differ.count(differs => differs) <= ours.check_digits {
+    spec end = ours.short_size()
+    spec e = errors_between(ours, ours.shortened(found), theirs, theirs.shortened(sent))
+    spec has_shared = ours.check_digits > 3 and not differ[end + 1]
+    spec powers = if differ[end] { 2 } else { 3 }
+    messages_lack_nothing(theirs, ours, sent, found, has_shared, powers)
+
+    // The errors that aren't silent are at these places, and each takes one sum to drop.
+    spec low = next_lost(differ, 0, end)
+    spec high = next_lost(differ, min(low + 1, end), end)
+    prove every at in 0..max_size { e[at] == 0 or (at < end and (at == low or at == high)) }
+    prove Int(has_shared) + powers >= 2 + Int(low < end) + Int(high < end)
+    spec wrong: [Int] =
+      (if low < end { [low] } else { [] }) + (if high < end { [high] } else { [] })
+    error_is_a_multiple(ours, e, wrong + [8], 9, has_shared, powers)
+    error_is_a_multiple(ours, e, wrong + [9], 8, has_shared, powers)
+    small_multiple_is_zero(ours, e[8])
+    small_multiple_is_zero(ours, e[9])
   }
 }
 

@@ -66,7 +66,7 @@ fn Slot.damage(self, digit: Digit) -> Int {
   if @has(digit) { @size() - 1 } else { @size() + 1 }
 }
 
-fn damage(s: Slots, d: Digits) -> Int {
+pub fn damage(s: Slots, d: Digits) -> Int {
   s[0].damage(d[0])
     + s[1].damage(d[1])
     + s[2].damage(d[2])
@@ -87,10 +87,16 @@ pub spec fn are_in_range(code: Code, slots: Slots) -> Bool {
   }
 }
 
+pub spec fn is_crowded(code: Code, slots: Slots) -> Bool {
+  any place in 0..max_size { slots[place].size() > code.check_digits }
+}
+
 // Returns the message that's within the check digits' power to repair. Such a message fits what was
 // heard better than any other does, so a tie always gives none.
 pub fn solve(code: Code, slots: Slots) -> Digits? {
+  claim never panics
   claim if result is some(found) { damage(slots, found) <= code.check_digits }
+  claim if result is not none { not is_crowded(code, slots) }
   claim if are_in_range(code, slots) and result is some(found) { code.is_message(found) }
 
   if slots.any(slot => slot.size() > code.check_digits) { return none }
@@ -106,19 +112,49 @@ pub fn solve(code: Code, slots: Slots) -> Digits? {
 // A wrong digit uses up two check digits, so at most two can be mended. This tries each place and
 // each pair of places as the wrong ones.
 fn search(code: Code, slots: Slots, digits: Digits) -> Digits? {
-  gaps: Places = arrays.map(slots, slot => slot is not :one(_))
+  claim never panics
+  claim if result is some(found) {
+    damage(slots, found) <= code.check_digits
+      and (not code.has_digits(digits, code.size) or code.is_message(found))
+  } else {
+    every low in 0..code.size {
+      every high in low..code.size { mend(code, slots, digits, low, high) is none }
+    }
+  }
+
   for low in 0..code.size {
     for high in low..code.size {
-      var lost = copy gaps
-      lost[low] = true
-      lost[high] = true
-      if lost.count(is_lost => is_lost) > code.check_digits { continue }
-      candidate = code.restore(digits, lost)
-      if damage(slots, candidate) <= code.check_digits { return candidate }
+      if mend(code, slots, digits, low, high) is some(found) { return found }
     }
   }
 
   none
+}
+
+// Returns the message that's within repair, if no digit is wrong but at these two places.
+fn mend(code: Code, slots: Slots, digits: Digits, low: Place, high: Place) -> Digits? {
+  claim never panics
+  claim if result is some(found) {
+    damage(slots, found) <= code.check_digits
+      and (not code.has_digits(digits, code.size) or code.is_message(found))
+  }
+
+  lost = gaps_and(slots, low, high)
+  if lost.count(is_lost => is_lost) > code.check_digits { return none }
+  candidate = code.restore(digits, lost)
+  if damage(slots, candidate) <= code.check_digits { candidate } else { none }
+}
+
+fn gaps_and(slots: Slots, low: Place, high: Place) -> Places {
+  claim never panics
+  claim every place in 0..max_size {
+    result[place] == (slots[place] is not :one(_) or place == low or place == high)
+  }
+
+  var places: Places = arrays.map(slots, slot => slot is not :one(_))
+  places[low] = true
+  places[high] = true
+  places
 }
 
 fn known_digits(slots: Slots) -> Digits {

@@ -37,12 +37,40 @@ pub proof fn one_wrong_is_repaired(
 }
 
 pub proof fn unexplained_is_not_solved(code: Code, slots: Slots, digits: Digits) {
+  require code.check_digits == 2
   require every place in 0..max_size { slots[place] == Slot.one(digits[place]) }
   require every place in 0..code.size { not code.explains(digits, place) }
 
   claim solve(code, slots) is none
 
   prove known_digits(slots) == digits
+}
+
+// With extra check digits, a whole message that has other silent digits is beyond repair.
+pub proof fn other_silent_digits_are_not_solved(
+  theirs: Code,
+  ours: Code,
+  slots: Slots,
+  sent: Digits,
+) {
+  require ours.prime == theirs.prime, ours.size == theirs.size
+  require ours.check_digits == theirs.check_digits, ours.check_digits > 2
+  require every n in 0..2 {
+    ours.silent[n] < ours.prime and theirs.silent[n] < ours.prime
+  }
+
+  require ours.silent[0] != theirs.silent[0] or ours.silent[1] != theirs.silent[1]
+  require theirs.is_message(sent),
+    every place in 0..max_size { slots[place] == Slot.one(sent[place]) }
+
+  claim solve(ours, slots) is none
+
+  prove are_in_range(ours, slots)
+
+  if solve(ours, slots) is some(found) {
+    checks.extra_digits_check_the_silent_ones(theirs, ours, sent, found)
+    differences_are_damage(slots, sent, found)
+  }
 }
 
 pub spec fn fit(s: Slots, d: Digits) -> Int {
@@ -64,24 +92,87 @@ pub proof fn no_other_fits_as_well(code: Code, slots: Slots, picked: Digits, oth
   claim fit(slots, other) < fit(slots, picked)
   claim every slot in slots { slot is not :many }
 
-  if damage(slots, other) <= 2 { small_damage_is_repaired(code, slots, other) }
+  no_other_is_near(code, slots, picked, other)
 }
 
-proof fn small_damage_is_repaired(code: Code, slots: Slots, sent: Digits) {
-  require are_in_range(code, slots), code.is_message(sent), damage(slots, sent) <= 2
+proof fn differences_are_damage(slots: Slots, a: Digits, b: Digits) {
+  spec differ = checks.differences(a, b)
+
+  claim damage(slots, a) + damage(slots, b) >= 2 * differ.count(differs => differs)
+
+  prove every place in 0..max_size {
+    slots[place].damage(a[place]) + slots[place].damage(b[place]) >= 2 * Int(differ[place])
+  }
+}
+
+// If one message is within repair, any other is at least two beyond it.
+pub proof fn no_other_is_near(code: Code, slots: Slots, a: Digits, b: Digits) {
+  require code.is_message(a), code.is_message(b), a != b
+
+  claim damage(slots, a) + damage(slots, b) >= 2 * code.check_digits + 2
+
+  checks.messages_are_apart(code, a, b)
+  differences_are_damage(slots, a, b)
+}
+
+pub proof fn small_damage_is_repaired(code: Code, slots: Slots, sent: Digits) {
+  require are_in_range(code, slots), code.is_message(sent)
+  require damage(slots, sent) <= code.check_digits, not is_crowded(code, slots)
 
   claim solve(code, slots) == sent
 
   spec digits = known_digits(slots)
-  damage_is_covered(code, slots, sent)
-  if doubtful_places(code, slots, digits) is some((low, high)) {
-    spec filled = code.fill(digits, low, high)
-    checks.two_places_are_fixed(code, filled, sent, low, high)
+  if code.check_digits > 2 {
+    some_pair_is_mended(code, slots, sent)
+    prove solve(code, slots) is not none
+    if solve(code, slots) is some(found) and found != sent {
+      no_other_is_near(code, slots, found, sent)
+    }
+  } else {
+    damage_is_covered(code, slots, sent)
+    if doubtful_places(code, slots, digits) is some((low, high)) {
+      spec filled = code.fill(digits, low, high)
+      checks.two_places_are_fixed(code, filled, sent, low, high)
+    }
   }
 }
 
+proof fn some_pair_is_mended(code: Code, slots: Slots, sent: Digits) {
+  require are_in_range(code, slots), code.is_message(sent), damage(slots, sent) <= code.check_digits
+
+  spec digits = known_digits(slots)
+
+  claim search(code, slots, digits) is not none
+
+  // With no wrong digit, a gap will do for both places, and with no gap either, any place will.
+  spec places = range_list(0, max_size)
+  spec gap = places.find_where(place => slots[place] is not :one(_)) else 0
+  spec low = places.find_where(place => slots[place].is_wrong(sent[place])) else gap
+  spec high = places.find_last_where(place => slots[place].is_wrong(sent[place])) else gap
+  prove 0 <= low <= high < code.size
+
+  spec lost = gaps_and(slots, low, high)
+  prove every place in 0..max_size {
+    slots[place].damage(sent[place])
+      >= 2 * Int(slots[place].is_wrong(sent[place])) + Int(slots[place] is not :one(_))
+  }
+
+  prove every place in low + 1..high { not slots[place].is_wrong(sent[place]) }
+  prove checks.is_only_lost(digits, sent, lost, code.size)
+  if damage(slots, sent) > 0 {
+    prove every place in 0..max_size { Int(lost[place]) <= slots[place].damage(sent[place]) }
+  }
+
+  prove lost.count(is_lost => is_lost) <= code.check_digits
+  prove code.restore(digits, lost) == sent
+  prove mend(code, slots, digits, low, high) is not none
+}
+
+spec fn Slot.is_wrong(self, digit: Digit) -> Bool { self is :one(heard) and heard != digit }
+
 proof fn damage_is_covered(code: Code, slots: Slots, sent: Digits) {
   require are_in_range(code, slots), code.is_message(sent), damage(slots, sent) <= 2
+  require code.check_digits == 2
 
   spec digits = known_digits(slots)
 
