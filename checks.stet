@@ -176,7 +176,7 @@ fn Code.lengthened(self, short: Digits) -> Digits {
   digits
 }
 
-fn Code.shortened(self, digits: Digits) -> Digits {
+pub fn Code.shortened(self, digits: Digits) -> Digits {
   var short = digits
   if @check_digits > 2 { short[@short_size()] = 0 }
   if @check_digits > 3 { short[@short_size() + 1] = 0 }

@@ -2,7 +2,7 @@
 
 part proofs/tally
 
-import ./checks { Code, Digit, Digits, MessageSize, Place, max_size }
+import ./checks { Code, Digit, Digits, MessageSize, Place, max_checks, max_size }
 import ./hearing { Heard }
 import ./solver { Slot, Slots }
 
@@ -27,25 +27,38 @@ pub spec fn support(heard: [Heard], repeated: [Heard], digits: Digits, size: Mes
   range_list(0, size).count(place => counts(heard, repeated, place, digits[place]))
 }
 
-// Whether a slot has just the digits that count, or is `many` because more than two do.
-pub spec fn holds(slot: Slot, heard: [Heard], repeated: [Heard], place: Int) -> Bool {
-  if slot is :many {
-    return any a: Digit {
-      any b: Digit {
-        any c: Digit {
-          a != b
-            and a != c
-            and b != c
-            and counts(heard, repeated, place, a)
-            and counts(heard, repeated, place, b)
-            and counts(heard, repeated, place, c)
-        }
-      }
-    }
-  }
+// How many different digits count as heard for a place.
+pub spec fn variety(heard: [Heard], repeated: [Heard], place: Int) -> Int {
+  if hearing.has_place(repeated, place) { 1 } else { different_digits(heard, place) }
+}
 
-  (slot is not :two(a, b) or a != b)
-    and every digit: Digit { slot.has(digit) == counts(heard, repeated, place, digit) }
+pub spec fn different_digits(heard: [Heard], place: Int) -> Int {
+  claim result >= 0
+
+  last = heard.last() else return 0
+  earlier = heard[..heard.size - 1]
+  is_new = last.guess is some(guess)
+    and guess.place == place
+    and not counts(earlier, [], place, guess.digit)
+  different_digits(earlier, place) + Int(is_new)
+}
+
+// One for each of a message's digits that wasn't heard, and one for each other digit that was.
+pub spec fn damage(heard: [Heard], repeated: [Heard], digits: Digits, size: MessageSize) -> Int {
+  matches = support(heard, repeated, digits, size)
+  (size - matches) + (range_list(0, size).sum(place => variety(heard, repeated, place)) - matches)
+}
+
+// Whether some place has more different digits than there are check digits.
+pub spec fn is_crowded(heard: [Heard], repeated: [Heard], code: Code) -> Bool {
+  any place in 0..code.size { variety(heard, repeated, place) > code.check_digits }
+}
+
+// Whether a slot has just the digits that count, or is `many` because too many do.
+pub spec fn holds(slot: Slot, heard: [Heard], repeated: [Heard], place: Int) -> Bool {
+  slot.size() == min(variety(heard, repeated, place), max_checks + 1)
+    and (slot is :many
+      or every digit: Digit { slot.has(digit) == counts(heard, repeated, place, digit) })
 }
 
 pub spec fn Tally.is_repeated(self, place: Place) -> Bool { @trust[place] == :repeated }
@@ -87,13 +100,7 @@ pub fn Tally.new(code: Code, heard: [Heard], repeated: [Heard]) -> Tally {
 
 // Counts the places for which some word was heard.
 pub fn Tally.places_heard(self) -> Int {
-  claim every a: Place {
-    every b: Place {
-      if every place in 0..@size { place == a or place == b or @slots[place] is not :empty } {
-        result >= @size - 2
-      }
-    }
-  }
+  claim result == range_list(0, @size).count(place => @slots[place] is not :empty)
 
   @slots[..@size].count(slot => slot is not :empty)
 }

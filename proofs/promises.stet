@@ -12,7 +12,9 @@ pub proof fn a_clean_call_is_exact(book: Codebook, square: Square, text: Str) {
   spec heard = book.hear(text)
   spec digits = book.digits_of(square)
   words_stand_for_digits(book, square, text)
-  tally.lost_places_are_filled(book.code, heard, digits, -1, -1)
+  prove every place in 0..book.code.size { tally.counts(heard, [], place, digits[place]) }
+  tally.wrong_words_count_twice(book.code, heard, digits, 0, 0)
+  tally.small_damage_is_solved(book.code, heard, [], digits)
   changes.words_in_place_are_not_named(heard, book.encode(square), digits, -1)
   solved_call_is_decoded(book, square, text)
 }
@@ -36,7 +38,12 @@ pub proof fn one_wrong_word_is_repaired(book: Codebook, square: Square, text: St
 
   // The other words give their own digits, which outvote the wrong one.
   words_stand_for_digits(book, square, text)
-  tally.one_wrong_word_is_outvoted(book.code, heard, digits, wrong)
+  prove every place in 0..words.size {
+    place == wrong or tally.counts(heard, [], place, digits[place])
+  }
+
+  tally.wrong_words_count_twice(book.code, heard, digits, 0, 1)
+  tally.small_damage_is_solved(book.code, heard, [], digits)
   changes.words_in_place_are_not_named(heard, words, digits, wrong)
   solved_call_is_decoded(book, square, text)
 }
@@ -61,7 +68,7 @@ pub proof fn two_missed_words_are_repaired(
 
   claim book.decode(text) is :repaired(repair)
     and repair.square == square
-    and repair.is_checked == (low == high)
+    and repair.is_checked == (low == high or book.code.check_digits > 2)
     and every place in 0..words.size {
       changes.names(repair.changes, place) == (place == low or place == high)
     }
@@ -69,7 +76,14 @@ pub proof fn two_missed_words_are_repaired(
   spec digits = book.digits_of(square)
   words_stand_for_digits(book, square, text)
   hearing.kept_words_are_in_order(heard, words, digits, low, high)
-  tally.lost_places_are_filled(book.code, heard, digits, low, high)
+  prove every place in 0..words.size {
+    tally.counts(heard, [], place, digits[place]) == (place != low and place != high)
+  }
+
+  spec missed = if low == high { 1 } else { 2 }
+  tally.support_lacks_the_missed(heard, digits, book.code.size, low, high)
+  tally.wrong_words_count_twice(book.code, heard, digits, missed, 0)
+  tally.small_damage_is_solved(book.code, heard, [], digits)
   changes.words_in_order_are_not_named(heard, words, digits, low, high)
   solved_call_is_decoded(book, square, text)
 }
@@ -101,12 +115,7 @@ pub proof fn no_other_square_fits_as_well(
 
   claim book.fit(other, text, repeated) < book.fit(picked, text, repeated)
 
-  spec counted = Tally.new(book.code, book.hear(text), book.hear(repeated))
-  prove solver.solve(book.code, counted.slots) is some(digits) and book.square_of(digits) == picked
-  if solver.solve(book.code, counted.slots) is some(digits) {
-    message_of_square(book, digits, picked)
-  }
-
+  picked_was_solved(book, text, repeated, picked)
   tally.solved_has_most_support(
     book.code,
     book.hear(text),
@@ -141,22 +150,19 @@ pub proof fn a_repeat_hides_no_tie(
   spec again = book.hear(repeated)
   spec digits = book.digits_of(picked)
   spec counted = Tally.new(book.code, first, again)
-  prove solver.solve(book.code, counted.slots) is some(found) and book.square_of(found) == picked
-  if solver.solve(book.code, counted.slots) is some(found) {
-    message_of_square(book, found, picked)
-  }
-
+  picked_was_solved(book, text, repeated, picked)
   if again.is_empty() {
     no_other_square_fits_as_well(book, text, repeated, picked, other)
   } else if counted.agreement(digits) < book.code.size {
     prove not needs_replacing(book.code, first, again, digits)
     tally.solved_has_most_support(book.code, first + again, [], digits, book.digits_of(other))
   } else {
-    tally.agreement_is_support(book.code, first, again, digits)
+    tally.small_damage_is_solved(book.code, first, again, digits)
   }
 }
 
-// The check words cover the grid. These are about a clean call, from a book with the same words.
+// The check words cover the grid. These are about a clean call, from a book with the same words
+// and as many check words.
 pub proof fn a_nearby_grid_is_never_exact(
   theirs: Codebook,
   ours: Codebook,
@@ -165,6 +171,7 @@ pub proof fn a_nearby_grid_is_never_exact(
   repeated: Str,
 ) {
   require theirs.grid.has(square), theirs.words() == ours.words()
+  require theirs.code.check_digits == ours.code.check_digits
   require ours.hear(text).map(each => each.spelling) == theirs.encode(square)
   require ours.grid.is_near(theirs.grid)
 
@@ -174,7 +181,7 @@ pub proof fn a_nearby_grid_is_never_exact(
   their_digits_are_heard(theirs, ours, square, text)
   near_sides_have_other_digits(ours.grid.columns, theirs.grid.columns, ours.code.prime)
   near_sides_have_other_digits(ours.grid.rows, theirs.grid.rows, ours.code.prime)
-  checks.silent_digits_are_checked(theirs.code, ours.code, digits, 0)
+  checks.silent_digits_are_checked(theirs.code, ours.code, theirs.code.shortened(digits), 0)
   if ours.decode(text, repeated) is :exact(found) {
     hearing.no_marks_are_dropped(ours.hear(text))
     words_stand_for_digits(ours, found, text)
@@ -187,16 +194,20 @@ pub proof fn a_nearby_grid_is_never_exact(
   }
 }
 
-pub proof fn a_grid_with_one_side_off_gets_a_request(
+// With two check words, that takes one side to be the same.
+pub proof fn a_nearby_grid_gets_a_request(
   theirs: Codebook,
   ours: Codebook,
   square: Square,
   text: Str,
 ) {
   require theirs.grid.has(square), theirs.words() == ours.words()
+  require theirs.code.check_digits == ours.code.check_digits
   require ours.hear(text).map(each => each.spelling) == theirs.encode(square)
   require ours.grid.is_near(theirs.grid)
-  require ours.grid.columns == theirs.grid.columns or ours.grid.rows == theirs.grid.rows
+  require ours.code.check_digits > 2
+    or ours.grid.columns == theirs.grid.columns
+    or ours.grid.rows == theirs.grid.rows
 
   claim ours.decode(text) is :repeat(_)
 
@@ -204,11 +215,17 @@ pub proof fn a_grid_with_one_side_off_gets_a_request(
   their_digits_are_heard(theirs, ours, square, text)
   near_sides_have_other_digits(ours.grid.columns, theirs.grid.columns, ours.code.prime)
   near_sides_have_other_digits(ours.grid.rows, theirs.grid.rows, ours.code.prime)
-  prove every place in 0..ours.code.size { not ours.code.explains(digits, place) } by {
-    checks.silent_digits_are_checked(theirs.code, ours.code, digits, place)
-  }
+  spec slots = Tally.new(ours.code, ours.hear(text), []).slots
+  tally.whole_call_fills_the_slots(ours.code, ours.hear(text), digits)
+  if ours.code.check_digits > 2 {
+    solver.other_silent_digits_are_not_solved(theirs.code, ours.code, slots, digits)
+  } else {
+    prove every place in 0..ours.code.size { not ours.code.explains(digits, place) } by {
+      checks.silent_digits_are_checked(theirs.code, ours.code, digits, place)
+    }
 
-  tally.unexplained_words_are_not_solved(ours.code, ours.hear(text), digits)
+    solver.unexplained_is_not_solved(ours.code, slots, digits)
+  }
 }
 
 spec fn Grid.is_near(self, other: Grid) -> Bool {
@@ -293,7 +310,7 @@ pub proof fn words_out_of_order_need_a_spare(book: Codebook, text: Str, repeated
       message_of_square(book, solved, found.square)
     }
 
-    tally.agreement_is_support(book.code, heard, book.hear(repeated), sent)
+    tally.small_damage_is_solved(book.code, heard, book.hear(repeated), sent)
     spec best = line_up.best(heard, found.words, sent)
     prove found.is_checked or line_up.blame(best, heard, found.words, sent).0 == 0
   }

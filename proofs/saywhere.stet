@@ -26,8 +26,14 @@ proof fn words_stand_for_digits(book: Codebook, square: Square, text: Str) {
   }
 
   prove every place in 0..book.code.size {
-    id = Int(book.digits_of(square)[place]) * book.code.size + place
-    id % book.code.size == place and id / book.code.size == book.digits_of(square)[place]
+    hearing.has_meaning(
+      hearing.id_for(place, book.digits_of(square)[place], book.code),
+      place,
+      book.digits_of(square)[place],
+      book.code,
+    )
+  } by {
+    hearing.id_has_its_meaning(place, book.digits_of(square)[place], book.code)
   }
 }
 
@@ -57,9 +63,25 @@ proof fn solved_call_is_decoded(book: Codebook, square: Square, text: Str) {
   square_of_message(book, square)
 }
 
-// A clean call from a book with the same words is heard as that book's digits.
+// A square that's picked is the one that the solver found.
+proof fn picked_was_solved(book: Codebook, text: Str, repeated: Str, picked: Square) {
+  require book.decode(text, repeated).picks(picked)
+
+  spec counted = Tally.new(book.code, book.hear(text), book.hear(repeated))
+
+  claim book.grid.has(picked) and solver.solve(book.code, counted.slots) == book.digits_of(picked)
+
+  prove solver.solve(book.code, counted.slots) is some(digits) and book.square_of(digits) == picked
+  if solver.solve(book.code, counted.slots) is some(digits) {
+    message_of_square(book, digits, picked)
+  }
+}
+
+// A clean call from a book with the same words and as many check words is heard as that book's
+// digits.
 proof fn their_digits_are_heard(theirs: Codebook, ours: Codebook, square: Square, text: Str) {
   require theirs.grid.has(square), theirs.words() == ours.words()
+  require theirs.code.check_digits == ours.code.check_digits
   require ours.hear(text).map(each => each.spelling) == theirs.encode(square)
 
   spec digits = theirs.digits_of(square)
@@ -70,10 +92,11 @@ proof fn their_digits_are_heard(theirs: Codebook, ours: Codebook, square: Square
 
   checks.word_count_fixes_shape(ours.code, theirs.code)
   prove every place in 0..ours.code.size {
-    id = Int(digits[place]) * ours.code.size + place
-    id % ours.code.size == place
-      and id / ours.code.size == digits[place]
+    id = hearing.id_for(place, digits[place], ours.code)
+    hearing.has_meaning(id, place, digits[place], ours.code)
       and ours.hear(text)[place].spelling == ours.vocabulary.words[id]
+  } by {
+    hearing.id_has_its_meaning(place, digits[place], ours.code)
   }
 }
 

@@ -2,40 +2,6 @@
 
 part of solver
 
-// Any two digits may be lost, or one, or none.
-pub proof fn two_missed_are_repaired(code: Code, sent: Digits, slots: Slots, a: Int, b: Int) {
-  require code.is_message(sent), a < code.size, b < code.size
-  require every place in 0..max_size {
-    slots[place] == if place == a or place == b { Slot.empty } else { Slot.one(sent[place]) }
-  }
-
-  claim solve(code, slots) == sent
-
-  small_damage_is_repaired(code, slots, sent)
-}
-
-// The word for the place `lost` is heard as any digit of any place, either before or after that
-// place's own word.
-pub proof fn one_wrong_is_repaired(
-  code: Code,
-  sent: Digits,
-  slots: Slots,
-  lost: Place,
-  to: Place,
-  digit: Digit,
-) {
-  require code.is_message(sent), lost < code.size, to < code.size, digit < code.prime
-  require every place in 0..max_size {
-    rest = if place == lost { Slot.empty } else { Slot.one(sent[place]) }
-    slots[place] == (if place == to { rest.adding(digit) } else { rest })
-      or (place == to and to != lost and slots[place] == Slot.one(digit).adding(sent[place]))
-  }
-
-  claim solve(code, slots) == sent
-
-  small_damage_is_repaired(code, slots, sent)
-}
-
 pub proof fn unexplained_is_not_solved(code: Code, slots: Slots, digits: Digits) {
   require code.check_digits == 2
   require every place in 0..max_size { slots[place] == Slot.one(digits[place]) }
@@ -73,26 +39,19 @@ pub proof fn other_silent_digits_are_not_solved(
   }
 }
 
-pub spec fn fit(s: Slots, d: Digits) -> Int {
-  Int(s[0].has(d[0]))
-    + Int(s[1].has(d[1]))
-    + Int(s[2].has(d[2]))
-    + Int(s[3].has(d[3]))
-    + Int(s[4].has(d[4]))
-    + Int(s[5].has(d[5]))
-    + Int(s[6].has(d[6]))
-    + Int(s[7].has(d[7]))
-}
+// The zeros past the end of a message add no damage.
+pub proof fn damage_adds_up(code: Code, slots: Slots, digits: Digits) {
+  require are_in_range(code, slots), code.has_digits(digits, code.size)
 
-// A message that's picked has more of the heard digits than any other, so a tie picks none.
-pub proof fn no_other_fits_as_well(code: Code, slots: Slots, picked: Digits, other: Digits) {
-  require are_in_range(code, slots), solve(code, slots) == picked
-  require code.is_message(other), other != picked
+  spec places = range_list(0, code.size)
+  spec matches = places.count(place => slots[place].has(digits[place]))
 
-  claim fit(slots, other) < fit(slots, picked)
-  claim every slot in slots { slot is not :many }
+  claim damage(slots, digits)
+      == code.size + places.sum(place => slots[place].size()) - 2 * matches by {
+    cases code.size
+  }
 
-  no_other_is_near(code, slots, picked, other)
+  claim matches <= places.sum(place => slots[place].size())
 }
 
 proof fn differences_are_damage(slots: Slots, a: Digits, b: Digits) {

@@ -20,11 +20,6 @@ proof fn one_more_heard(heard: [Heard], at: Int, slots: Slots, size: MessageSize
         == (counts(heard[..at], [], place, digit) or heard[at].stands_for(place, digit))
     }
   }
-
-  if heard[at].guess is some(guess) and guess.place < size and slots[guess.place] is :two(a, b) {
-    prove counts(heard[..at + 1], [], guess.place, a)
-      and counts(heard[..at + 1], [], guess.place, b)
-  }
 }
 
 proof fn one_more_repeated(heard: [Heard], repeated: [Heard], at: Int) {
@@ -42,110 +37,52 @@ proof fn one_more_repeated(heard: [Heard], repeated: [Heard], at: Int) {
   }
 }
 
-// No digit but `a` and `b` counts for this place.
-proof fn slot_follows_from_counts(slot: Slot, heard: [Heard], place: Int, a: Digit, b: Digit) {
-  require holds(slot, heard, [], place)
-  require every digit: Digit {
-    if counts(heard, [], place, digit) { digit == a or digit == b }
+// The solver's count is the one that's made from the words, unless a place is crowded.
+proof fn slots_show_the_damage(code: Code, heard: [Heard], repeated: [Heard], digits: Digits) {
+  require hearing.are_in_range(heard, code), hearing.are_in_range(repeated, code)
+  require code.has_digits(digits, code.size)
+
+  spec tally = Tally.new(code, heard, repeated)
+  spec slots = tally.slots
+
+  claim solver.is_crowded(code, slots) == is_crowded(heard, repeated, code)
+  claim if not is_crowded(heard, repeated, code) {
+    solver.damage(slots, digits) == damage(heard, repeated, digits, code.size)
+      and tally.agreement(digits) == support(heard, repeated, digits, code.size)
+      and tally.agreement(digits) <= tally.places_heard()
+      and code.size - tally.agreement(digits) <= solver.damage(slots, digits)
   }
 
-  spec has_a = counts(heard, [], place, a)
-  spec has_b = counts(heard, [], place, b)
-
-  claim if has_a and has_b and a != b {
-    slot == :two(a, b) or slot == :two(b, a)
-  } else {
-    slot == if has_a { Slot.one(a) } else if has_b { Slot.one(b) } else { Slot.empty }
-  }
-
-  prove if slot is :one(x) { slot.has(x) and counts(heard, [], place, x) }
-  prove if slot is :two(x, y) {
-    slot.has(x) and slot.has(y) and counts(heard, [], place, x) and counts(heard, [], place, y)
-  }
-}
-
-// Every word that's recognized is right, and only the places `a` and `b` have none.
-pub proof fn lost_places_are_filled(code: Code, heard: [Heard], sent: Digits, a: Int, b: Int) {
-  require code.is_message(sent), hearing.are_in_range(heard, code), a < code.size, b < code.size
-  require every each in heard {
-    if each.guess is some(guess) {
-      each.is_for(guess.place, sent) and guess.place != a and guess.place != b
-    }
-  }
-
-  require every place in 0..code.size {
-    place == a or place == b or any each in heard { each.is_for(place, sent) }
-  }
-
-  spec tally = Tally.new(code, heard, [])
-
-  claim solver.solve(code, tally.slots) == sent
-  claim tally.places_heard() >= code.size - 2
-  claim if 0 <= a <= b {
-    tally.agreement(sent) == code.size - if a == b { 1 } else { 2 }
-  }
-
-  prove every place in 0..code.size {
-    every digit: Digit {
-      counts(heard, [], place, digit) == (place != a and place != b and digit == sent[place])
-    }
-  }
-
-  prove every place in 0..code.size {
-    tally.slots[place] == if place == a or place == b { Slot.empty } else { Slot.one(sent[place]) }
-  } by {
-    slot_follows_from_counts(tally.slots[place], heard, place, sent[place], sent[place])
-  }
-
-  solver.two_missed_are_repaired(code, sent, tally.slots, a, b)
-}
-
-// Each word but the one at `wrong` is right, and was heard in its own place.
-pub proof fn one_wrong_word_is_outvoted(code: Code, heard: [Heard], sent: Digits, wrong: Place) {
-  require code.is_message(sent), hearing.are_in_range(heard, code)
-  require heard.size == code.size, wrong < code.size
-  require every place, each in heard { place == wrong or each.is_for(place, sent) }
-
-  spec tally = Tally.new(code, heard, [])
-
-  claim solver.solve(code, tally.slots) == sent
-  claim tally.places_heard() >= code.size - 2
-  claim tally.agreement(sent) >= code.size - 1
-
-  prove every place in 0..code.size {
-    every digit: Digit {
-      counts(heard, [], place, digit)
-        == ((place != wrong and digit == sent[place]) or heard[wrong].stands_for(place, digit))
-    }
-  }
-
-  if heard[wrong].guess is some(guess) {
+  if not is_crowded(heard, repeated, code) {
     prove every place in 0..code.size {
-      rest = if place == wrong { Slot.empty } else { Slot.one(sent[place]) }
-      tally.slots[place] == (if place == guess.place { rest.adding(guess.digit) } else { rest })
-        or (place == guess.place
-          and place != wrong
-          and tally.slots[place] == Slot.one(guess.digit).adding(sent[place]))
-    } by {
-      slot_follows_from_counts(tally.slots[place], heard, place, sent[place], guess.digit)
+      slots[place].has(digits[place]) == counts(heard, repeated, place, digits[place])
+        and slots[place].size() == variety(heard, repeated, place)
     }
 
-    solver.one_wrong_is_repaired(code, sent, tally.slots, wrong, guess.place, guess.digit)
-  } else {
-    lost_places_are_filled(code, heard, sent, wrong, wrong)
-  }
-
-  prove every place in 0..code.size { place == wrong or tally.slots[place].has(sent[place]) } by {
-    slot_follows_from_counts(
-      tally.slots[place],
-      heard,
-      place,
-      sent[place],
-      heard[wrong].guess?.digit else 0,
-    )
+    solver.damage_adds_up(code, slots, digits)
   }
 }
 
+// A message is found just when its damage is within the check digits, and no place is crowded.
+pub proof fn small_damage_is_solved(code: Code, heard: [Heard], repeated: [Heard], sent: Digits) {
+  require hearing.are_in_range(heard, code), hearing.are_in_range(repeated, code)
+  require code.is_message(sent)
+
+  spec tally = Tally.new(code, heard, repeated)
+  spec is_small = damage(heard, repeated, sent, code.size) <= code.check_digits
+    and not is_crowded(heard, repeated, code)
+
+  claim (solver.solve(code, tally.slots) == sent) == is_small
+  claim if is_small {
+    tally.agreement(sent) == support(heard, repeated, sent, code.size)
+      and code.location_digits() <= tally.agreement(sent) <= tally.places_heard()
+  }
+
+  slots_show_the_damage(code, heard, repeated, sent)
+  if is_small { solver.small_damage_is_repaired(code, tally.slots, sent) }
+}
+
+// A message that's found has more of the heard digits than any other, so a tie picks none.
 pub proof fn solved_has_most_support(
   code: Code,
   heard: [Heard],
@@ -160,65 +97,96 @@ pub proof fn solved_has_most_support(
   require solver.solve(code, slots) == picked, code.is_message(other), other != picked
 
   claim support(heard, repeated, other, code.size) < support(heard, repeated, picked, code.size)
+  claim damage(heard, repeated, other, code.size) >= code.check_digits + 2
 
-  solver.no_other_fits_as_well(code, slots, picked, other)
-  support_is_fit(code, heard, repeated, slots, picked)
+  solver.no_other_is_near(code, slots, picked, other)
+  slots_show_the_damage(code, heard, repeated, picked)
 
   // Both sides of the solver's comparison are restated.
-  support_is_fit(code, heard, repeated, slots, other)
+  slots_show_the_damage(code, heard, repeated, other)
 }
 
-pub proof fn agreement_is_support(code: Code, heard: [Heard], repeated: [Heard], picked: Digits) {
-  require hearing.are_in_range(heard, code), hearing.are_in_range(repeated, code)
+proof fn each_word_adds_one_digit(heard: [Heard], size: Int) {
+  require 0 <= size <= max_size
 
-  spec tally = Tally.new(code, heard, repeated)
+  claim range_list(0, size).sum(place => different_digits(heard, place))
+    <= hearing.recognized(heard).size
+  claim every place in 0..size {
+    every each in heard {
+      if each.guess is some(guess) and guess.place == place { different_digits(heard, place) > 0 }
+    }
+  }
 
-  require solver.solve(code, tally.slots) == picked
-
-  claim tally.agreement(picked) == support(heard, repeated, picked, code.size)
-
-  prove every place in 0..code.size {
-    tally.slots[place].has(picked[place]) == counts(heard, repeated, place, picked[place])
+  if heard.size > 0 {
+    each_word_adds_one_digit(heard[..heard.size - 1], size)
+    last_word_adds_one_digit(heard, size)
   }
 }
 
-// The solver also counts the zeros past the end of a message.
-proof fn support_is_fit(
+proof fn last_word_adds_one_digit(heard: [Heard], size: Int) {
+  require 0 <= size <= max_size, heard.size > 0
+
+  spec earlier = heard[..heard.size - 1]
+  spec places = range_list(0, size)
+
+  claim places.sum(place => different_digits(heard, place))
+    <= places.sum(place => different_digits(earlier, place))
+      + Int(heard[heard.size - 1].guess is some(guess) and guess.place < size)
+
+  if size > 0 { last_word_adds_one_digit(heard, size - 1) }
+}
+
+// The digits at `low` and `high` weren't heard, or just one if those are the same.
+pub proof fn support_lacks_the_missed(
+  heard: [Heard],
+  sent: Digits,
+  size: MessageSize,
+  low: Int,
+  high: Int,
+) {
+  require 0 <= low <= high < size
+  require every place in 0..size {
+    counts(heard, [], place, sent[place]) == (place != low and place != high)
+  }
+
+  claim support(heard, [], sent, size) == size - if low == high { 1 } else { 2 } by { cases size }
+}
+
+// At most `missed + wrong` of a message's digits weren't heard, and `wrong` others took their
+// place.
+pub proof fn wrong_words_count_twice(
   code: Code,
   heard: [Heard],
-  repeated: [Heard],
-  slots: Slots,
-  digits: Digits,
+  sent: Digits,
+  missed: Int,
+  wrong: Int,
 ) {
-  require code.is_message(digits), solver.are_in_range(code, slots)
-  require every place in 0..code.size {
-    slots[place] is not :many and holds(slots[place], heard, repeated, place)
-  }
+  require missed >= 0, wrong >= 0, hearing.recognized(heard).size <= code.size - missed
+  require support(heard, [], sent, code.size) >= code.size - missed - wrong
 
-  claim solver.fit(slots, digits)
-    == support(heard, repeated, digits, code.size) + max_size - code.size
+  claim damage(heard, [], sent, code.size) <= missed + 2 * wrong
+  claim every place in 0..code.size { variety(heard, [], place) <= wrong + 1 }
 
+  each_word_adds_one_digit(heard, code.size)
   prove every place in 0..code.size {
-    slots[place].has(digits[place]) == counts(heard, repeated, place, digits[place])
+    variety(heard, [], place) == different_digits(heard, place)
+      and different_digits(heard, place) >= Int(counts(heard, [], place, sent[place]))
   }
 }
 
-// Every word was heard in its own place, but no one wrong digit would make them a message.
-pub proof fn unexplained_words_are_not_solved(code: Code, heard: [Heard], digits: Digits) {
+// Every word was heard in its own place.
+pub proof fn whole_call_fills_the_slots(code: Code, heard: [Heard], digits: Digits) {
   require hearing.are_in_range(heard, code), heard.size == code.size
   require every place, each in heard { each.is_for(place, digits) }
   require every place in code.size..max_size { digits[place] == 0 }
-  require every place in 0..code.size { not code.explains(digits, place) }
 
   spec slots = Tally.new(code, heard, []).slots
 
-  claim solver.solve(code, slots) is none
+  claim every place in 0..max_size { slots[place] == Slot.one(digits[place]) }
 
-  prove every place in 0..code.size { slots[place] == Slot.one(digits[place]) } by {
-    slot_follows_from_counts(slots[place], heard, place, digits[place], digits[place])
-  }
-
-  solver.unexplained_is_not_solved(code, slots, digits)
+  prove every place in 0..code.size { counts(heard, [], place, digits[place]) }
+  wrong_words_count_twice(code, heard, digits, 0, 0)
+  prove every place in 0..code.size { slots[place].size() <= 1 and slots[place].has(digits[place]) }
 }
 
 proof fn newest_repeat_counts(heard: [Heard], repeated: [Heard], place: Place, sent: Digits) {
@@ -247,16 +215,13 @@ pub proof fn newest_repeats_are_solved(
   spec tally = Tally.new(code, heard, repeated)
 
   claim solver.solve(code, tally.slots) == sent
-  claim tally.places_heard() >= code.size - 2 and tally.agreement(sent) == code.size
+  claim tally.places_heard() >= code.location_digits() and tally.agreement(sent) == code.size
 
-  prove every place in 0..code.size { tally.slots[place] == Slot.one(sent[place]) } by {
+  prove every place in 0..code.size {
+    counts(heard, repeated, place, sent[place]) and variety(heard, repeated, place) == 1
+  } by {
     newest_repeat_counts(heard, repeated, place, sent)
-    prove if tally.slots[place] is :two(x, y) {
-      tally.slots[place].has(x) and tally.slots[place].has(y)
-    }
-
-    prove if tally.slots[place] is not :many { tally.slots[place].has(sent[place]) }
   }
 
-  solver.two_missed_are_repaired(code, sent, tally.slots, -1, -1)
+  small_damage_is_solved(code, heard, repeated, sent)
 }
