@@ -6,7 +6,7 @@
 
 pub module
 
-part proofs/promises, proofs/saywhere
+part proofs/promises, proofs/extra_checks, proofs/saywhere
 
 import ./changes
 import ./checks { Code, Digits, Place, max_size, min_checks }

@@ -145,7 +145,7 @@ proof fn worth_of_one_word(
     == (before.0 + 1, before.1 + Int(is_spelled_right(longer, heard, words, place)))
 }
 
-proof fn blame_follows_worth(line_up: LineUp, heard: [Heard], words: [Text], digits: Digits) {
+pub proof fn blame_follows_worth(line_up: LineUp, heard: [Heard], words: [Text], digits: Digits) {
   require words.size <= max_size, hearing.have_places_below(heard, words.size)
   require is_in_order(line_up, heard, digits)
 

@@ -1,0 +1,141 @@
+// What `decode` promises for each number of check words. These start from the words that `hear`
+// finds in a text.
+
+part of saywhere
+
+// One for each of a square's words that wasn't heard, and one for each other word of the book that
+// was. Copies count once, and a word that a repeat replaced doesn't count.
+spec fn Codebook.damage(self, square: Square, text: Str, repeated: Str) -> Int {
+  require @grid.has(square)
+
+  tally.damage(@hear(text), @hear(repeated), @digits_of(square), @code.size)
+}
+
+// A square is only given if the check words cover its damage, and no place has more different
+// words.
+pub proof fn a_square_is_only_given_within_repair(
+  book: Codebook,
+  text: Str,
+  repeated: Str,
+  picked: Square,
+) {
+  require book.decode(text, repeated).picks(picked)
+
+  claim book.damage(picked, text, repeated) <= book.code.check_digits
+  claim not tally.is_crowded(book.hear(text), book.hear(repeated), book.code)
+
+  picked_was_solved(book, text, repeated, picked)
+  tally.small_damage_is_solved(
+    book.code,
+    book.hear(text),
+    book.hear(repeated),
+    book.digits_of(picked),
+  )
+}
+
+// Before any repeat, such a square is always given, unless it's out of order with no word to spare.
+pub proof fn a_square_within_repair_is_given(book: Codebook, square: Square, text: Str) {
+  require book.grid.has(square), book.damage(square, text, "") <= book.code.check_digits
+  require not tally.is_crowded(book.hear(text), [], book.code)
+
+  spec outcome = book.decode(text)
+  spec differences = changes.compare(book.hear(text), book.encode(square), book.digits_of(square))
+
+  claim if book.fit(square, text, "") > book.code.location_digits()
+      or changes.blame(differences.changes).0 == 0 {
+    outcome.picks(square)
+  } else {
+    outcome is :repeat(request) and request.reason == :out_of_order
+  }
+
+  tally.small_damage_is_solved(book.code, book.hear(text), [], book.digits_of(square))
+  square_of_message(book, square)
+}
+
+// `kept` has the positions of the words that got through, in their order. Of the rest, `missed`
+// left nothing that's recognized, and `wrong` may have been heard as anything, anywhere.
+pub proof fn the_check_words_cover_missed_and_wrong_words(
+  book: Codebook,
+  square: Square,
+  text: Str,
+  kept: LineUp,
+  missed: Size,
+  wrong: Size,
+) {
+  require book.grid.has(square)
+
+  spec words = book.encode(square)
+  spec heard = book.hear(text)
+  spec total = missed + 2 * wrong
+
+  require line_up.is_rising(kept),
+    line_up.worth(kept, heard, words).0 == words.size - missed - wrong
+  require every place in 0..max_size {
+    kept[place] is none or line_up.is_spelled_right(kept, heard, words, place)
+  }
+
+  require hearing.recognized(heard).size <= words.size - missed
+
+  spec outcome = book.decode(text)
+
+  claim if total <= book.code.check_digits { outcome.picks(square) }
+  claim if total <= book.code.check_digits + 1 { outcome.picks(square) or outcome is :repeat(_) }
+
+  spec digits = book.digits_of(square)
+  words_stand_for_digits(book, square, text)
+  prove line_up.is_in_order(kept, heard, digits)
+  line_up_is_within_support(book, square, text, kept)
+  tally.wrong_words_count_twice(book.code, heard, digits, missed, wrong)
+  if total <= book.code.check_digits {
+    a_square_within_repair_is_given(book, square, text)
+
+    // With none to spare, the words that got through are all that was heard, so they're in order.
+    if book.fit(square, text, "") <= book.code.location_digits() {
+      prove line_up.blame(kept, heard, words, digits).0 == 0
+      line_up.best_blames_least(heard, words, digits, kept)
+      prove changes.blame(changes.compare(heard, words, digits).changes).0 == 0
+    }
+
+    prove outcome.picks(square)
+  }
+
+  if outcome is :exact(found) { no_other_is_picked(book, square, text, found) }
+  if outcome is :repaired(repair) { no_other_is_picked(book, square, text, repair.square) }
+}
+
+// A square that's just one beyond repair still keeps every other out of reach.
+proof fn no_other_is_picked(book: Codebook, square: Square, text: Str, picked: Square) {
+  require book.grid.has(square), book.decode(text).picks(picked)
+
+  claim picked == square or book.damage(square, text, "") > book.code.check_digits + 1
+
+  picked_was_solved(book, text, "", picked)
+  if picked != square {
+    tally.solved_has_most_support(
+      book.code,
+      book.hear(text),
+      [],
+      book.digits_of(picked),
+      book.digits_of(square),
+    )
+  }
+}
+
+// The words that were heard are those of a line-up, and those that it has out of order.
+proof fn line_up_is_within_support(book: Codebook, square: Square, text: Str, kept: LineUp) {
+  require book.grid.has(square)
+
+  spec words = book.encode(square)
+  spec heard = book.hear(text)
+  spec digits = book.digits_of(square)
+
+  require line_up.is_in_order(kept, heard, digits)
+
+  claim tally.support(heard, [], digits, book.code.size)
+    == line_up.worth(kept, heard, words).0 + line_up.blame(kept, heard, words, digits).0
+
+  line_up.blame_follows_worth(kept, heard, words, digits)
+  prove every place in 0..book.code.size {
+    tally.counts(heard, [], place, digits[place]) == hearing.has_word(heard, place, digits)
+  }
+}
