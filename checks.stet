@@ -83,6 +83,12 @@ pub spec fn Code.covers(self, a: Int, b: Int) -> Bool {
 // How many messages there are.
 pub spec fn Code.capacity(self) -> Int { @prime.power(@location_digits()) }
 
+pub spec fn Code.is_smallest_for(self, count: Int) -> Bool {
+  is_prime(@prime) and count <= @capacity() and every smaller in min_prime..@prime {
+    not is_prime(smaller) or smaller.power(@location_digits()) < count
+  }
+}
+
 // The number that a message stands for: its digits before the check digits, in base `prime`.
 pub spec fn Code.value(self, d: Digits) -> Int { @followed_by(0, d[..@location_digits()]) }
 
@@ -114,7 +120,9 @@ pub fn Code.smallest(
 
   claim if result is some(code) { code.check_digits == check_digits }
   claim if result is some(code) { code.size == size and count <= code.capacity() }
-  claim if result is some(code) { code.covers(covered.0, covered.1) }
+  claim if result is some(code) {
+    code.covers(covered.0, covered.1) and code.is_smallest_for(count)
+  }
 
   for prime in min_prime..=max_prime {
     // A power that overflows is more than any count.
@@ -315,6 +323,27 @@ pub proof fn two_places_are_fixed(code: Code, a: Digits, b: Digits, low: Place, 
   spec weighted = code.weighted_sum(a) / code.prime - code.weighted_sum(b) / code.prime
   prove at_low + at_high == plain * code.prime
   product_is_not_a_multiple(code, high - low, at_high, weighted - low * plain)
+}
+
+// Adding check digits changes none of the earlier digits.
+pub proof fn longer_message_begins_with_shorter(shorter: Code, longer: Code, a: Digits, b: Digits) {
+  require shorter.is_extended_by(longer), shorter.is_message(a), longer.is_message(b)
+  require shorter.value(a) == longer.value(b)
+
+  claim every place in 0..shorter.size { a[place] == b[place] }
+
+  spec count = shorter.location_digits()
+  same_prime_gives_same_value(shorter, longer, 0, b[..count])
+  numerals_are_unique(shorter, 0, a[..count], 0, b[..count])
+  two_places_are_fixed(shorter, shorter.shortened(a), longer.shortened(b), count, count + 1)
+}
+
+pub spec fn Code.is_extended_by(self, longer: Code) -> Bool {
+  @prime == longer.prime
+    and @silent[0] == longer.silent[0]
+    and @silent[1] == longer.silent[1]
+    and @location_digits() == longer.location_digits()
+    and @check_digits < longer.check_digits
 }
 
 pub spec fn differences(a: Digits, b: Digits) -> Places {

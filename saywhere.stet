@@ -94,6 +94,11 @@ pub fn Codebook.new(words: Str, grid: Grid, options: Options = Options {}) -> Co
   }
 
   claim if succeeds { result.code.check_digits == options.check_words }
+  claim if succeeds { result.code.is_smallest_for(grid.columns * grid.rows) }
+  claim if succeeds {
+    list = result.vocabulary.list
+    result.words().is_prefix_of(vocabulary.all_kept(list, list.keys(), [], options.separation))
+  }
 
   if grid.columns < 1 or grid.rows < 1 { fail BadSetup.empty_grid }
   squares = grid.columns.checked_mul(grid.rows) else fail BadSetup.grid_too_large

@@ -50,6 +50,17 @@ spec fn are_apart(list: WordList, words: [Text], separation: Int) -> Bool {
   }
 }
 
+// The words that are kept, after `kept`, by going down all of these candidates.
+pub spec fn all_kept(list: WordList, candidates: [Text], kept: [Text], separation: Int) -> [Text] {
+  claim kept.is_prefix_of(result)
+
+  word = candidates.first() else return kept
+  is_kept = list.get(word) is some(ways)
+    and can_be_read_out(word, ways)
+    and every other in kept { not are_closer_than(list, word, other, separation) }
+  all_kept(list, candidates[1..], if is_kept { kept + [word] } else { kept }, separation)
+}
+
 pub data Match { id: Int, is_by_sound: Bool }
 
 // Goes down the list, and keeps each word that's far enough from all that were kept before it,
@@ -60,10 +71,15 @@ pub fn Vocabulary.choose(take list: WordList, count: Int, separation: Separation
   claim result.words.size <= max(count, 0) and result.separation == separation
   claim identical(result.list, list)
 
+  // The count only decides where it stops.
+  claim result.words.is_prefix_of(all_kept(list, list.keys(), [], separation))
+
+  spec all = all_kept(list, list.keys(), [], separation)
   var words = List<Text>(), ids = Map<Text, Int>(), index = SoundIndex.new()
   for word, pronunciations in list {
     invariant every id, kept in words { kept != "" and ids.get(kept) == id and not _rest.has(kept) }
     invariant is_indexed(index, list, words) and are_apart(list, words, separation)
+    invariant all_kept(list, _rest.keys(), words, separation) == all
 
     if words.size >= count { break }
     if not can_be_read_out(word, pronunciations) { continue }

@@ -74,3 +74,9 @@ proof fn numerals_are_unique(code: Code, a: Int, after_a: [Digit], b: Int, after
     numerals_are_unique(code, next_a, after_a[1..], next_b, after_b[1..])
   }
 }
+
+proof fn same_prime_gives_same_value(a: Code, b: Code, start: Int, digits: [Digit]) {
+  require a.prime == b.prime
+
+  claim a.followed_by(start, digits) == b.followed_by(start, digits)
+}

@@ -139,3 +139,43 @@ proof fn line_up_is_within_support(book: Codebook, square: Square, text: Str, ke
     tally.counts(heard, [], place, digits[place]) == hearing.has_word(heard, place, digits)
   }
 }
+
+// Whether two books differ only in that the second has more check words.
+spec fn Codebook.is_extended_by(self, longer: Codebook) -> Bool {
+  @grid == longer.grid
+    and @code.is_extended_by(longer.code)
+    and @words().is_prefix_of(longer.words())
+    and identical(@vocabulary.list, longer.vocabulary.list)
+    and @vocabulary.separation == longer.vocabulary.separation
+}
+
+pub proof fn more_check_words_extend_a_book(
+  list: Str,
+  grid: Grid,
+  options: Options,
+  more: CheckWords,
+) {
+  require options.check_words < more
+
+  claim if Codebook.new(list, grid, options) returns shorter {
+    if Codebook.new(list, grid, Options { ..options, check_words: more }) returns longer {
+      shorter.is_extended_by(longer)
+    }
+  }
+}
+
+pub proof fn extra_words_go_on_the_end(shorter: Codebook, longer: Codebook, square: Square) {
+  require shorter.is_extended_by(longer), shorter.grid.has(square)
+
+  claim shorter.encode(square).is_prefix_of(longer.encode(square))
+
+  checks.longer_message_begins_with_shorter(
+    shorter.code,
+    longer.code,
+    shorter.digits_of(square),
+    longer.digits_of(square),
+  )
+  prove every place, word in shorter.encode(square) { word == longer.encode(square)[place] } by {
+    hearing.id_has_its_meaning(place, shorter.digits_of(square)[place], shorter.code)
+  }
+}
