@@ -63,6 +63,32 @@ pub spec fn holds(slot: Slot, heard: [Heard], repeated: [Heard], place: Int) -> 
 
 pub spec fn Tally.is_repeated(self, place: Place) -> Bool { @trust[place] == :repeated }
 
+// Whether a place was repeated, or else has just one digit, and a word for it was heard as spelled.
+pub spec fn is_clear(heard: [Heard], repeated: [Heard], place: Int) -> Bool {
+  hearing.has_place(repeated, place)
+    or (different_digits(heard, place) == 1 and was_spelled(heard, place))
+}
+
+pub spec fn was_spelled(heard: [Heard], place: Int) -> Bool {
+  any each in heard {
+    each.guess is some(guess) and guess.place == place and not guess.is_by_sound
+  }
+}
+
+// How many of a message's digits count as heard, and are clear.
+pub spec fn clear_support(
+  heard: [Heard],
+  repeated: [Heard],
+  digits: Digits,
+  size: MessageSize,
+) -> Int {
+  range_list(0, size).count(
+    place => counts(heard, repeated, place, digits[place]) and is_clear(heard, repeated, place)
+  )
+}
+
+pub spec fn Tally.is_clear(self, place: Place) -> Bool { @trust[place] is :by_spelling | :repeated }
+
 pub fn Tally.new(code: Code, heard: [Heard], repeated: [Heard]) -> Tally {
   proved require hearing.are_in_range(heard, code), hearing.are_in_range(repeated, code)
 
@@ -72,10 +98,18 @@ pub fn Tally.new(code: Code, heard: [Heard], repeated: [Heard]) -> Tally {
     result.is_repeated(place) == hearing.has_place(repeated, place)
   }
 
+  claim every place in 0..code.size { result.is_clear(place) == is_clear(heard, repeated, place) }
+
   var slots = solver.empty_slots(code), trust = [Trust.missing; max_size]
   for at, each in heard {
     // The slots have what's been heard so far.
     invariant every place in 0..code.size { holds(slots[place], heard[..at], [], place) }
+    invariant every place in 0..code.size {
+      trust[place] != :repeated
+        and (trust[place] == :by_spelling)
+          == (slots[place] is :one(_) and was_spelled(heard[..at], place))
+        and (slots[place] is not :empty or not was_spelled(heard[..at], place))
+    }
 
     proof one_more_heard(heard, at, slots, code.size)
     guess = each.guess else continue
@@ -116,6 +150,9 @@ pub fn Tally.agreement(self, digits: Digits) -> Int {
 
 // Counts the digits of a message that were the newest repeat, or else were spelled and uncontested.
 pub fn Tally.clear_digits(self, digits: Digits) -> Int {
+  claim result
+    == range_list(0, @size).count(place => @slots[place].has(digits[place]) and @is_clear(place))
+
   var count = 0
   for place in 0..@size {
     count += Int(@slots[place].has(digits[place]) and @trust[place] is :by_spelling | :repeated)
@@ -126,6 +163,10 @@ pub fn Tally.clear_digits(self, digits: Digits) -> Int {
 
 // Returns the first of the least trusted places, if it's trusted less than `bar`.
 pub fn Tally.weakest_below(self, bar: Trust) -> Place? {
+  claim if result is none {
+    every place in 0..@size { Int(@trust[place]) >= Int(bar) }
+  }
+
   claim if result is some(place) { place < @size and not @is_repeated(place) }
 
   var weakest: Place? = none, least = bar
@@ -142,6 +183,11 @@ pub fn Tally.weakest_below(self, bar: Trust) -> Place? {
 // Returns the first place whose digit wasn't heard, or else one that was heard doubtfully. If a
 // repeat goes against the message, the doubt falls on the places that outvoted it.
 pub fn Tally.place_to_confirm(self, digits: Digits) -> Place? {
+  claim if result is none {
+    (every place in 0..@size { @slots[place].has(digits[place]) and @is_clear(place) })
+      or every place in 0..@size { @is_repeated(place) }
+  }
+
   claim if result is some(place) { place < @size and not @is_repeated(place) }
 
   var bar = Trust.by_spelling

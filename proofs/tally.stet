@@ -225,3 +225,22 @@ pub proof fn newest_repeats_are_solved(
 
   small_damage_is_solved(code, heard, repeated, sent)
 }
+
+pub proof fn clear_digits_are_clear_support(
+  code: Code,
+  heard: [Heard],
+  repeated: [Heard],
+  picked: Digits,
+) {
+  require hearing.are_in_range(heard, code), hearing.are_in_range(repeated, code)
+
+  spec tally = Tally.new(code, heard, repeated)
+
+  require solver.solve(code, tally.slots) == picked
+
+  claim tally.clear_digits(picked) == clear_support(heard, repeated, picked, code.size)
+
+  prove every place in 0..code.size {
+    tally.slots[place].has(picked[place]) == counts(heard, repeated, place, picked[place])
+  }
+}
