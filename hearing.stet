@@ -93,6 +93,10 @@ pub fn hear(text: Str, vocabulary: Vocabulary, code: Code) -> List<Heard> {
     }
   }
 
+  claim every each in result {
+    each.guess?.is_by_sound == vocabulary.recognize(each.spelling)?.is_by_sound
+  }
+
   // A chosen word is always taken for itself.
   claim if fits(vocabulary, code) {
     every each in result {

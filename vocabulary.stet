@@ -146,3 +146,21 @@ pub fn Vocabulary.recognize(self, spelling: Str) -> Match? {
 
   Match { id: try found, is_by_sound: true }
 }
+
+// A word that's chosen later is too far from each earlier one to be taken for it.
+pub proof fn a_later_word_is_not_recognized(shorter: Vocabulary, longer: Vocabulary, id: Int) {
+  require shorter.words.is_prefix_of(longer.words), shorter.words.size <= id < longer.words.size
+  require identical(shorter.list, longer.list), shorter.separation == longer.separation
+
+  claim shorter.recognize(longer.words[id]) is none
+
+  if shorter.recognize(longer.words[id]) is some(found) {
+    prove shorter.words[found.id] == longer.words[found.id]
+    prove not are_closer_than(
+      longer.list,
+      longer.words[id],
+      longer.words[found.id],
+      longer.separation,
+    )
+  }
+}

@@ -209,3 +209,88 @@ pub proof fn extra_words_go_on_the_end(shorter: Codebook, longer: Codebook, squa
     hearing.id_has_its_meaning(place, shorter.digits_of(square)[place], shorter.code)
   }
 }
+
+// Whether this is a checked repair to the square, with none to confirm, that names just the words
+// from `count` on.
+spec fn Outcome.settles(self, square: Square, count: Int) -> Bool {
+  self is :repaired(repair)
+    and repair.square == square
+    and repair.is_checked
+    and repair.confirm is none
+    and every place in 0..repair.words.size {
+      changes.names(repair.changes, place) == (place >= count)
+    }
+}
+
+pub proof fn a_call_with_fewer_check_words_is_understood(
+  theirs: Codebook,
+  ours: Codebook,
+  square: Square,
+  text: Str,
+) {
+  require theirs.is_extended_by(ours), theirs.grid.has(square)
+  require ours.hear(text).map(each => each.spelling) == theirs.encode(square)
+
+  claim ours.decode(text).settles(square, theirs.code.size)
+
+  extra_words_go_on_the_end(theirs, ours, square)
+  the_first_words_settle_a_call(ours, square, text, theirs.code.size)
+}
+
+pub proof fn a_call_with_more_check_words_is_understood(
+  theirs: Codebook,
+  ours: Codebook,
+  square: Square,
+  text: Str,
+) {
+  require ours.is_extended_by(theirs), theirs.grid.has(square)
+  require ours.hear(text).map(each => each.spelling) == theirs.encode(square)
+
+  claim ours.decode(text).settles(square, ours.code.size)
+
+  spec digits = theirs.digits_of(square)
+  extra_words_go_on_the_end(ours, theirs, square)
+  prove every place in ours.code.size..theirs.code.size {
+    ours.hear(text)[place].guess is none
+  } by {
+    spec id = hearing.id_for(place, digits[place], theirs.code)
+    hearing.id_has_its_meaning(place, digits[place], theirs.code)
+    vocabulary.a_later_word_is_not_recognized(ours.vocabulary, theirs.vocabulary, id)
+  }
+
+  the_first_words_settle_a_call(ours, square, text, ours.code.size)
+}
+
+// The first `count` of a square's words were heard, and then nothing that's recognized.
+proof fn the_first_words_settle_a_call(book: Codebook, square: Square, text: Str, count: Int) {
+  require book.grid.has(square)
+
+  spec words = book.encode(square)
+  spec heard = book.hear(text)
+
+  require book.code.short_size() <= count <= min(words.size, heard.size), heard.size != words.size
+  require every at, each in heard {
+    each.spelling != "" and if at < count { each.spelling == words[at] } else { each.guess is none }
+  }
+
+  claim book.decode(text).settles(square, count)
+
+  spec digits = book.digits_of(square)
+  words_stand_for_digits(book, square, text)
+  prove every at in 0..count {
+    heard[at].is_for(at, digits) and heard[at].guess?.is_by_sound == false
+  } by {
+    hearing.id_has_its_meaning(at, digits[at], book.code)
+    prove heard[at].spelling == book.vocabulary.words[hearing.id_for(at, digits[at], book.code)]
+  }
+
+  tally.first_words_are_clear(book.code, heard, digits, count)
+  tally.small_damage_is_solved(book.code, heard, [], digits)
+
+  spec ideal = line_up.of(range_list(0, count).map(place => some(place)))
+  prove line_up.is_ideal(ideal, heard, words, digits)
+  changes.only_damage_is_named(heard, words, digits, ideal)
+  hearing.no_marks_are_dropped(heard)
+  solved_call_is_decoded(book, square, text)
+  confirming_ends_with_two_clear_words_spare(book, text, "")
+}

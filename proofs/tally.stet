@@ -244,3 +244,41 @@ pub proof fn clear_digits_are_clear_support(
     tally.slots[place].has(picked[place]) == counts(heard, repeated, place, picked[place])
   }
 }
+
+// The first `count` words were heard as spelled, each in its place, and no others were recognized.
+pub proof fn first_words_are_clear(code: Code, heard: [Heard], sent: Digits, count: Int) {
+  require code.short_size() <= count <= min(code.size, heard.size)
+  require every at, each in heard {
+    if at < count {
+      each.is_for(at, sent) and each.guess?.is_by_sound == false
+    } else {
+      each.guess is none
+    }
+  }
+
+  claim damage(heard, [], sent, code.size) <= code.check_digits and not is_crowded(heard, [], code)
+  claim support(heard, [], sent, code.size) == count
+  claim clear_support(heard, [], sent, code.size) == count
+
+  prove every place in 0..code.size { counts(heard, [], place, sent[place]) == (place < count) }
+  prove support(heard, [], sent, code.size) == count by { cases code.size }
+  prove hearing.recognized(heard).size <= count by { only_the_first_are_recognized(heard, count) }
+
+  wrong_words_count_twice(code, heard, sent, code.size - count, 0)
+  each_word_adds_one_digit(heard, code.size)
+  prove every place in 0..count { is_clear(heard, [], place) } by {
+    prove heard[place].is_for(place, sent) and variety(heard, [], place) <= 1
+  }
+
+  prove clear_support(heard, [], sent, code.size) == count by { cases code.size }
+}
+
+proof fn only_the_first_are_recognized(heard: [Heard], count: Int) {
+  require count >= 0, every at in count..heard.size { heard[at].guess is none }
+
+  claim hearing.recognized(heard).size <= count
+
+  if heard.size > count {
+    only_the_first_are_recognized(heard[..heard.size - 1], count)
+  }
+}
