@@ -1,7 +1,7 @@
 # Notes
 
 ## Open questions
-- Do "the same words" in rules 8 and 12 mean the same words for each place? That's how they're read here. On a small grid, a book with three location words and three check words can have the same `words()` as one with four and two, but deals them to other places. That's a mismatch of options, which the check words don't cover.
+- Do rules 8 and 12 need the two books to have the same `location_words`? They're read that way here, since the check words have never covered the options. Until now, the same words implied it. But on a small grid, a book with three location words and three check words has the same `words()` as one with four and two, dealt to other places. About 1 in a million clean calls between such books is exact for the wrong square, such as 0 0 from 19 by 19 heard on 11 by 19.
 
 ## Rules that must always hold
 1. Words that are heard as they were read out give the square that the dispatcher meant.

@@ -1,5 +1,5 @@
 # saywhere
-A Stet package that turns a map square into a few words that survive a noisy radio. Three words give the square, and two more are Reed-Solomon check words. Any one wrong word, or any two missed words, is repaired exactly. If the words fit several squares equally well, it picks none, and says which word to ask for again.
+A Stet package that turns a map square into a few words that survive a noisy radio. Three words give the square, and two more are Reed-Solomon check words. Any one wrong word, or any two missed words, is repaired exactly. For bad radios, a call can have three or four check words. If the words fit several squares equally well, it picks none, and says which word to ask for again.
 
 Add it with `stet add PATH_TO_THIS_FOLDER fire/saywhere`, and then:
 
@@ -7,7 +7,7 @@ Add it with `stet add PATH_TO_THIS_FOLDER fire/saywhere`, and then:
 import fire/saywhere { Codebook, Grid, Square }
 
 fn main() {
-  // 100 km on a side, in squares of 100 m. Both ends need the same list, grid and options.
+  // 100 km on a side, in squares of 100 m. Both ends need the same list and grid.
   book = Codebook.new(saywhere.starter_words, Grid { columns: 1000, rows: 1000 })
   Console.print(book.encode(Square { column: 417, row: 11 }).join(" "))
 
@@ -36,7 +36,7 @@ confirm word 3
 ## Calls
 | Call | What it does |
 |-|-|
-| `Codebook.new(words, grid, options)` | Chooses the words. `Options` has `location_words` (1 to 6, normally 3) and `separation`, which is how unlike they must sound. |
+| `Codebook.new(words, grid, options)` | Chooses the words. `Options` has `location_words` (1 to 6, normally 3), `check_words` (2 to 4, normally 2) and `separation`, which is how unlike they must sound. A call can't have over eight words. Both ends need the same options, apart from `check_words`. |
 | `book.encode(square)` | Returns the words to read out. |
 | `book.decode(heard)` | Returns `:exact(square)`, `:repaired(repair)` or `:repeat(request)`. A lost word may be marked with `?` or just left out. |
 | `book.decode(heard, repeated)` | The same, with the words that have been asked for or confirmed since, oldest first. |
@@ -44,7 +44,40 @@ confirm word 3
 
 The word list is in the format of the CMU Pronouncing Dictionary, with lines such as `tiger T AY1 G ER0`. Words are chosen from the top, so put the ones that you want to say first, and a whole dictionary after them. A listed word that sounds close to a chosen one counts as that word, and any other word is a gap. Each place in a call has its own words, so a crew needn't know which ones it lost, and a call may be read out twice.
 
-The starter list is enough for a million squares in five words, or 60 million in six. Its pronunciations were written by hand, and which sounds count as close is a judgment that hasn't been tried on a real radio.
+The starter list is enough for a million squares in three location words and up to four check words, or for 160 million in four and two. Its pronunciations were written by hand, and which sounds count as close is a judgment that hasn't been tried on a real radio.
+
+## Choosing how many check words
+Count a missed word as one and a wrong word as two. A call whose total is at most the number of check words gives exactly its square, and at one more it never gives another. Beyond that it can, which is what confirming is for. A repair names a word to confirm until two more words are clear than there are location words.
+
+These rates are from bench/noise.stet, which plays a million calls for each crew and row, with the book above. A wrong word is any other of the book's, drawn at random. Both crews make every request, and the answers are as noisy as the call. One takes the first square that it's given, and the other confirms until `confirm` is none.
+
+| Words lost, and wrong | Check words | Without confirming: wrong square | Has to ask | Confirming: wrong square | Has to ask | Words said in all |
+|-|-:|-:|-:|-:|-:|-:|
+| 5% and 1% | 2 | 0.028% | 1.1% | 0 in a million | 27% | 5.4 |
+| | 3 | 0.003% | 0.3% | 0 in a million | 8% | 6.1 |
+| | 4 | 0.0005% | 0.1% | 0 in a million | 2% | 7.0 |
+| 15% and 5% | 2 | 1.1% | 14% | 1 in a million | 67% | 6.8 |
+| | 3 | 0.35% | 8% | 0 in a million | 43% | 6.9 |
+| | 4 | 0.10% | 4% | 0 in a million | 24% | 7.5 |
+| 25% and 10% | 2 | 5.5% | 37% | 23 in a million | 88% | 9.9 |
+| | 3 | 2.6% | 27% | 5 in a million | 74% | 9.2 |
+| | 4 | 1.1% | 21% | 3 in a million | 58% | 9.0 |
+
+- Have crews confirm, whatever the setting. It does far more against wrong squares than extra check words do.
+- On good radios, two make the shortest calls. In a noisy cab, three take about as many words in all, and crews ask less often.
+- Choose four where asking is slow or crews may not confirm. At 15% and 5%, that's a tenth of the wrong squares, and a third of the asking.
+- Three or four also catch grids that differ on both sides, as below.
+
+The noise here is made up, and strikes each word by itself. A burst that takes out several words in a row will do worse. And with any setting, three wrong words that happen to fit another square can leave none to confirm.
+
+## Mixed radios
+Extra words go on the end, so radios can be upgraded one at a time. A clean call between books that differ only in `check_words` is a checked repair to the right square, with none to confirm. Words that weren't sent are named as missed, and surplus ones are ignored. An upgraded radio may need a longer word list, which has to begin with the old one.
+
+What mixed radios can't do:
+- They get no more protection than the end with fewer check words has, against noise or against different grids.
+- A clean call is never `:exact`, so crews will see a repair each time. A radio with more check words also reads back `words` that the dispatcher didn't say.
+- A radio with more check words can't tell that the last ones were never sent. After a damaged call it may ask for word 6 or 7, or name it to confirm, and it goes on doing so. If the dispatcher has no such word, have the whole call read again, and start afresh.
+- They can't differ in `location_words` or `separation`. Nothing checks that, and it can give the wrong square, even as exact.
 
 ## What two check words can't do
 - Two gaps use up both, so a wrong word among the rest can give the wrong square. Such a repair has `is_checked` false, and names a word to confirm.
@@ -52,49 +85,58 @@ The starter list is enough for a million squares in five words, or 60 million in
 
 ## If the two ends have different grids
 The check words cover the grid, so a clean call from another grid usually gets a request. Answering doesn't settle it, so if requests keep coming, compare the grids. A mismatch can still send a crew to the wrong square:
-- If both columns and rows differ, it can look like one wrong word, and give a checked repair. Between two such books that's so for call after call, as between 1000 by 1000 and 1005 by 996. Confirming doesn't undo it, but reading `words` back shows a word that the dispatcher didn't say.
-- If columns and rows each differ by a multiple of the books' prime (see NOTES.md), the check words are the same, and a call is exact for the wrong square. So it is between 1000 by 1000 and 1101 by 899. Books with different primes can also agree by chance.
-- A call that's damaged as well can be repaired to the wrong square, however little the grids differ. With two words missed, nothing is left to check the grid.
+- If either end has just two check words, and both columns and rows differ, it can look like one wrong word, and give a checked repair. Between two such books that's so for call after call, as between 1000 by 1000 and 1005 by 996. Confirming doesn't undo it, but reading `words` back shows a word that the dispatcher didn't say.
+- If columns and rows each differ by a multiple of the books' prime (see NOTES.md), the check words are the same, however many there are, and a call is exact for the wrong square. So it is between 1000 by 1000 and 1101 by 899. Books with different primes can also agree by chance.
+- A call that's damaged as well can be repaired to the wrong square, however little the grids differ. With as many words missed as there are check words, nothing is left to check the grid.
 
-Over all pairs of different grids from 950 to 1,010 on a side, 4.7% of clean calls were repaired, and under 1 in a million were exact. The check words don't cover the word list or the options.
+With two check words, over all pairs of different grids from 950 to 1,010 on a side, 4.7% of clean calls were repaired, and under 1 in a million were exact. The check words don't cover the word list or the options.
 
 ## What's proved
-These hold for every codebook. The proofs start once a text has been split into words, and their case and punctuation removed. They're the claims in saywhere.stet and vocabulary.stet, and the lemmas in proofs/promises.stet.
+These hold for every codebook, with any number of check words. The proofs start once a text has been split into words, and their case and punctuation removed. They're the claims in saywhere.stet and vocabulary.stet, and the lemmas in proofs/promises.stet and proofs/extra_checks.stet.
 
 For a square's words, before any repeat:
 - If they're heard as they were read out, `decode` gives that square, as `:exact`.
 - If any one is replaced by another word, it gives that square as a checked repair, which names just that word.
-- If any one or two are missed, it gives that square as a repair, which names just those words. Unknown words and question marks may come anywhere. With two missed, the repair is marked unchecked.
+- If any one or two are missed, it gives that square as a repair, which names just those words. Unknown words and question marks may come anywhere. With two missed and two check words, the repair is marked unchecked.
+- If some are missed, which count one, and some are replaced, which count two, it gives that square as long as the total is at most the number of check words. At one more, it gives that square or a request.
 
 For anything that's heard, with any repeats:
 - `:exact` is only given if the words first heard, apart from question marks, are just the square's words, in order, and no repeat goes against them. A repair lists each repeat that goes against it in `ignored`.
 - A repair's `words` are those of its `square`. The ones that it doesn't name were heard as they're spelled, and in order. One that it names really wasn't recognized, or was matched by sound, or came out of order, as the change says.
 - No way to line up the first hearing with a repair's words has fewer of them out of order, or as few and fewer named. If it has all of them, spelled right and in order, the repair names none, whatever else came between.
-- A repair is marked checked just when at most one of its words wasn't heard, or was replaced by a repeat. An unchecked one is only given if its words in the first hearing can all be lined up in order, so otherwise there's a request.
+- A square is only given if its words that weren't heard, and the book's other words that were, are no more than the check words, and no place has more different words than that. Words that a repeat replaced don't count. Before any repeat, such a square is always given, unless it's out of order with no word to spare.
+- A repair has none to confirm just when its clear words outnumber the location words by two, or every word has been repeated.
+- A repair is marked checked just when more of its words were heard, and not replaced by a repeat, than there are location words. An unchecked one is only given if its words in the first hearing can all be lined up in order, so otherwise there's a request.
 - A square that's picked has more of the heard words than any other on the map, so a tie picks none. That's so when the newest repeat of a place replaces what was heard there. Unless the square then has all of its words, it's also so when the replaced words are counted.
 - If the newest repeat of every place is a square's word, that square is given, whatever came before.
 - A word that's asked for, or is to be confirmed, is one of the call's, and no repeat of it has been recognized yet.
 - A square that's returned is on the map.
 - `decode` never panics. Nor does `encode`, which refuses just the squares that are off the map.
 
-For a clean call from a book with the same chosen words, but another grid:
-- If columns and rows each differ by 10 or less, it's never `:exact`, with any repeats. If just one of them differs, it gets a request before any repeat.
+For a clean call from a book with the same chosen words and as many check words, but another grid:
+- If columns and rows each differ by 10 or less, it's never `:exact`, with any repeats. It then gets a request before any repeat if there are three or four check words, or if just one side differs.
+
+For two books that are made from the same list, grid and options, apart from `check_words`:
+- The one with more begins with the other's chosen words, and each of its calls begins with the other's whole call.
+- A clean call from either is a checked repair to its square at the other, with none to confirm. It names just the words that weren't sent.
 
 Of the words, with distance as sounds.stet defines it:
 - A codebook has a different word for each digit of each place.
+- A word is only passed over if it can't be read out, or is too near one that was chosen before it.
 - Each chosen word is at least `separation` from all that were chosen before it, however the list says them.
 - A chosen word is always taken for itself. Another is only matched to a chosen one that's less than half the separation away.
 
 ## What's only tested
 - Splitting a text into words, removing case and punctuation, putting accents in one form, and reading the word list.
-- That `Codebook.new` accepts a list that's long enough, takes the earliest words that it can, and passes over those that can't be read out. Some of its indexes are checked at run time.
+- That `Codebook.new` accepts a list that's long enough, refuses a call of over eight words with that reason, and passes over words that can't be read out. Some of its indexes are checked at run time.
 - That a word near just one chosen word is matched to it, and that one near two is a gap. Also that a distance is the same in both directions.
 - Which word is asked for or is to be confirmed, the reason that's given, and that answering leads to the square, even after two wrong words and a missed one. tests/model.tests compares the first three with a plain model of NOTES.md, for calls whose words are in order.
 - The rest of a repair's `ignored` words, and whether a lost word is called missed, unknown or wrong.
 - Which line-up is taken when several are as good, such as which of two swapped words is named. tests/order.tests also compares repairs with a search of every line-up.
 - That a call is only refused as out of order when no line-up has its words in order.
 - How seldom other grids give a square, and that the check words follow the arithmetic in NOTES.md.
+- That a book with two check words answers as it did before there could be more.
 - That the starter list's words, and the costs of swapping sounds, stay the same from one version to the next.
 
 ## Speed
-bench/main.stet uses a made-up list of 135,000 words, and 10 m squares for the whole Earth in six words. On one x86-64 core, making the codebook takes 0.2 s. A decode takes about 1 µs, and 10 µs more for each word that has to be matched by sound. Finding out that such a list is too short for a grid takes up to 8 s.
+bench/main.stet uses a made-up list of 135,000 words, and 10 m squares for the whole Earth in six words. On one x86-64 core, making the codebook takes 0.2 s. A decode takes about 1 µs, and 10 µs more for each word that has to be matched by sound. With four check words, searching for wrong words adds up to 5 µs. Finding out that such a list is too short for a grid takes up to 8 s.

@@ -104,3 +104,11 @@ test "what a mismatch can still do with extra check words" {
   repair = repair_of(book_for(1005, 996, 3, expected).decode(words[..3 + sent].join(" ")))
   expect repair.square == Square { column: 362, row: 11 } and repair.is_checked
 }
+
+// NOTES.md asks the owner about this.
+test "books with other location words can have the same words, and aren't told apart" {
+  (theirs, ours) = (book_for(19, 19, 3, 3), book_for(11, 19, 4, 2))
+  expect theirs.words() == ours.words()
+  call = theirs.encode(Square { column: 0, row: 0 }).join(" ")
+  expect ours.decode(call) == :exact(Square { column: 5, row: 0 })
+}
