@@ -44,7 +44,6 @@ pub fn Code.restore(self, digits: Digits, lost: Places) -> Digits {
   if c < end { known[c] = @third_digit(known, a, b, c, by_shares: d == end) }
   short = @fill(@shortened(known), a, b)
 
-  prove if @has_digits(digits, @size) { @is_short_message(short) }
   prove every sent: Digits {
     if @is_message(sent) and is_only_lost(digits, sent, lost, @size) { short == @shortened(sent) }
   } by {

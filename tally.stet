@@ -111,7 +111,6 @@ pub fn Tally.new(code: Code, heard: [Heard], repeated: [Heard]) -> Tally {
         and (slots[place] is not :empty or not was_spelled(heard[..at], place))
     }
 
-    proof one_more_heard(heard, at, slots, code.size)
     guess = each.guess else continue
     place = guess.place
     slots[place] = slots[place].adding(guess.digit)
@@ -122,8 +121,7 @@ pub fn Tally.new(code: Code, heard: [Heard], repeated: [Heard]) -> Tally {
     }
   }
 
-  for at, each in repeated {
-    proof one_more_repeated(heard, repeated, at)
+  for each in repeated {
     guess = each.guess else continue
     slots[guess.place] = :one(guess.digit)
     trust[guess.place] = :repeated

@@ -153,14 +153,4 @@ pub proof fn a_later_word_is_not_recognized(shorter: Vocabulary, longer: Vocabul
   require identical(shorter.list, longer.list), shorter.separation == longer.separation
 
   claim shorter.recognize(longer.words[id]) is none
-
-  if shorter.recognize(longer.words[id]) is some(found) {
-    prove shorter.words[found.id] == longer.words[found.id]
-    prove not are_closer_than(
-      longer.list,
-      longer.words[id],
-      longer.words[found.id],
-      longer.separation,
-    )
-  }
 }

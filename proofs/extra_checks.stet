@@ -48,8 +48,14 @@ pub proof fn a_square_within_repair_is_given(book: Codebook, square: Square, tex
     outcome is :repeat(request) and request.reason == :out_of_order
   }
 
-  tally.small_damage_is_solved(book.code, book.hear(text), [], book.digits_of(square))
+  spec digits = book.digits_of(square)
+  spec counted = Tally.new(book.code, book.hear(text), book.hear(""))
+  tally.small_damage_is_solved(book.code, book.hear(text), book.hear(""), digits)
+  prove solver.solve(book.code, counted.slots) == digits
   square_of_message(book, square)
+
+  // So `decode` gets as far as its report, where only the order can stop it.
+  prove outcome == book.report(square, digits, counted, book.hear(text), book.hear(""))
 }
 
 // `kept` has the positions of the words that got through, in their order. Of the rest, `missed`
@@ -95,8 +101,6 @@ pub proof fn the_check_words_cover_missed_and_wrong_words(
       line_up.best_blames_least(heard, words, digits, kept)
       prove changes.blame(changes.compare(heard, words, digits).changes).0 == 0
     }
-
-    prove outcome.picks(square)
   }
 
   if outcome is :exact(found) { no_other_is_picked(book, square, text, found) }
@@ -254,7 +258,6 @@ pub proof fn a_call_with_more_check_words_is_understood(
     ours.hear(text)[place].guess is none
   } by {
     spec id = hearing.id_for(place, digits[place], theirs.code)
-    hearing.id_has_its_meaning(place, digits[place], theirs.code)
     vocabulary.a_later_word_is_not_recognized(ours.vocabulary, theirs.vocabulary, id)
   }
 
@@ -280,7 +283,6 @@ proof fn the_first_words_settle_a_call(book: Codebook, square: Square, text: Str
   prove every at in 0..count {
     heard[at].is_for(at, digits) and heard[at].guess?.is_by_sound == false
   } by {
-    hearing.id_has_its_meaning(at, digits[at], book.code)
     prove heard[at].spelling == book.vocabulary.words[hearing.id_for(at, digits[at], book.code)]
   }
 

@@ -38,10 +38,7 @@ pub proof fn one_wrong_word_is_repaired(book: Codebook, square: Square, text: St
 
   // The other words give their own digits, which outvote the wrong one.
   words_stand_for_digits(book, square, text)
-  prove every place in 0..words.size {
-    place == wrong or tally.counts(heard, [], place, digits[place])
-  }
-
+  tally.support_has_the_rest(heard, digits, book.code.size, wrong)
   tally.wrong_words_count_twice(book.code, heard, digits, 0, 1)
   tally.small_damage_is_solved(book.code, heard, [], digits)
   changes.words_in_place_are_not_named(heard, words, digits, wrong)
@@ -76,9 +73,6 @@ pub proof fn two_missed_words_are_repaired(
   spec digits = book.digits_of(square)
   words_stand_for_digits(book, square, text)
   hearing.kept_words_are_in_order(heard, words, digits, low, high)
-  prove every place in 0..words.size {
-    tally.counts(heard, [], place, digits[place]) == (place != low and place != high)
-  }
 
   spec missed = if low == high { 1 } else { 2 }
   tally.support_lacks_the_missed(heard, digits, book.code.size, low, high)

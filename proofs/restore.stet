@@ -87,10 +87,6 @@ proof fn multiples_add_up(code: Code, a: Int, x: Int, b: Int, y: Int, total: Int
   require code.is_multiple(x), code.is_multiple(y), total == a * x + b * y
 
   claim code.is_multiple(total)
-
-  spec times = a * (x / code.prime) + b * (y / code.prime)
-  prove x == x / code.prime * code.prime and y == y / code.prime * code.prime
-  prove total == times * code.prime
 }
 
 proof fn small_factor_cancels(code: Code, factor: Int, n: Int) {
@@ -99,7 +95,6 @@ proof fn small_factor_cancels(code: Code, factor: Int, n: Int) {
   claim code.is_multiple(n)
 
   spec times = factor * n / code.prime - factor * (n / code.prime)
-  prove factor * (n % code.prime) == times * code.prime
   product_is_not_a_multiple(code, factor, n % code.prime, times)
 }
 
@@ -117,14 +112,6 @@ proof fn quotient_is_found(code: Code, dividend: Int, divisor: Int, quotient: In
 
   claim code.is_multiple(found - quotient)
 
-  multiples_add_up(
-    code,
-    1,
-    found * divisor - dividend,
-    1,
-    dividend - divisor * quotient,
-    divisor * (found - quotient),
-  )
   small_factor_cancels(code, divisor, found - quotient)
 }
 
@@ -175,24 +162,13 @@ proof fn a_place_drops_out(
   if powers > 1 {
     multiples_add_up(code, 1, weighted, -place, plain, rest.plain - after.plain)
   }
-
-  if powers > 2 {
-    multiples_add_up(
-      code,
-      1,
-      lack.squared - before.squared,
-      -place,
-      weighted,
-      rest.weighted - after.weighted,
-    )
-  }
 }
 
 proof fn sums_of_one_error(e: [Int], place: Int) {
   require e.size == 10, 0 <= place < 10, every at in 0..10 { at == place or e[at] == 0 }
 
   claim sums_of(e).plain == e[place]
-  claim (place + 1) * sums_of(e).shared == 2520 * e[place] by { cases place }
+  claim (place + 1) * sums_of(e).shared == 2520 * e[place]
 }
 
 proof fn share_is_undone(code: Code, share: Int, e: [Int], place: Place) {
@@ -203,7 +179,6 @@ proof fn share_is_undone(code: Code, share: Int, e: [Int], place: Place) {
 
   spec whole = share * (place + 1)
   spec off = share - sums_of(e).shared
-  sums_of_one_error(e, place)
   multiples_add_up(code, place + 1, off, 0, off, whole - 3 * (840 * e[place]))
   quotient_is_found(code, whole, 3, 840 * e[place])
   spec by_3 = code.divide(whole, 3)
@@ -366,8 +341,6 @@ proof fn same_remainders(code: Code, a: Int, b: Int, difference: Int) {
   require a % code.prime == b % code.prime, difference == a - b
 
   claim code.is_multiple(difference)
-
-  prove difference == (a / code.prime - b / code.prime) * code.prime
 }
 
 // If more sums are multiples of the prime than there are other errors, this error is one too.
@@ -393,14 +366,13 @@ proof fn error_is_a_multiple(
     a_place_drops_out(code, no_lack, no_lack, e, others[0], has_shared, powers)
     error_is_a_multiple(code, rest, others[1..], place, has_shared, powers - 1)
     multiples_add_up(code, distance.sign(), rest[place], 0, rest[place], distance.abs() * e[place])
+
+    // Dropping the other place multiplied this error by their distance, which the prime doesn't
+    // divide.
     small_factor_cancels(code, distance.abs(), e[place])
-  } else if powers > 0 {
+  } else if powers == 0 {
+    // Just the shared sum is left, and 2520 is 5 * 7 * 8 * 9.
     sums_of_one_error(e, place)
-    multiples_add_up(code, -1, -e[place], 0, -e[place], e[place])
-  } else {
-    spec shared = -sums_of(e).shared
-    sums_of_one_error(e, place)
-    multiples_add_up(code, -place - 1, shared, 0, shared, 5 * (504 * e[place]))
     small_factor_cancels(code, 5, 504 * e[place])
     small_factor_cancels(code, 7, 72 * e[place])
     small_factor_cancels(code, 8, 9 * e[place])

@@ -31,8 +31,6 @@ pub proof fn other_silent_digits_are_not_solved(
 
   claim solve(ours, slots) is none
 
-  prove are_in_range(ours, slots)
-
   if solve(ours, slots) is some(found) {
     checks.extra_digits_check_the_silent_ones(theirs, ours, sent, found)
     differences_are_damage(slots, sent, found)
@@ -123,8 +121,6 @@ proof fn some_pair_is_mended(code: Code, slots: Slots, sent: Digits) {
   }
 
   prove lost.count(is_lost => is_lost) <= code.check_digits
-  prove code.restore(digits, lost) == sent
-  prove mend(code, slots, digits, low, high) is not none
 }
 
 spec fn Slot.is_wrong(self, digit: Digit) -> Bool { self is :one(heard) and heard != digit }

@@ -2,41 +2,6 @@
 
 part of tally
 
-proof fn one_more_heard(heard: [Heard], at: Int, slots: Slots, size: MessageSize) {
-  require 0 <= at < heard.size
-  require every place in 0..size { holds(slots[place], heard[..at], [], place) }
-
-  claim every place in 0..size {
-    if heard[at].guess is some(guess) and guess.place == place {
-      holds(slots[place].adding(guess.digit), heard[..at + 1], [], place)
-    } else {
-      holds(slots[place], heard[..at + 1], [], place)
-    }
-  }
-
-  prove every place: Place {
-    every digit: Digit {
-      counts(heard[..at + 1], [], place, digit)
-        == (counts(heard[..at], [], place, digit) or heard[at].stands_for(place, digit))
-    }
-  }
-}
-
-proof fn one_more_repeated(heard: [Heard], repeated: [Heard], at: Int) {
-  require 0 <= at < repeated.size
-
-  claim every place: Place {
-    every digit: Digit {
-      counts(heard, repeated[..at + 1], place, digit)
-        == if repeated[at].guess is some(guess) and guess.place == place {
-          guess.digit == digit
-        } else {
-          counts(heard, repeated[..at], place, digit)
-        }
-    }
-  }
-}
-
 // The solver's count is the one that's made from the words, unless a place is crowded.
 proof fn slots_show_the_damage(code: Code, heard: [Heard], repeated: [Heard], digits: Digits) {
   require hearing.are_in_range(heard, code), hearing.are_in_range(repeated, code)
@@ -150,6 +115,17 @@ pub proof fn support_lacks_the_missed(
   }
 
   claim support(heard, [], sent, size) == size - if low == high { 1 } else { 2 } by { cases size }
+}
+
+// Each word but the one at `wrong` is right, and was heard in its own place.
+pub proof fn support_has_the_rest(heard: [Heard], sent: Digits, size: MessageSize, wrong: Int) {
+  require heard.size == size,
+    every place, each in heard { place == wrong or each.is_for(place, sent) }
+
+  claim support(heard, [], sent, size) >= size - 1 by {
+    prove every place in 0..size { place == wrong or counts(heard, [], place, sent[place]) }
+    cases size
+  }
 }
 
 // At most `missed + wrong` of a message's digits weren't heard, and `wrong` others took their
@@ -266,11 +242,7 @@ pub proof fn first_words_are_clear(code: Code, heard: [Heard], sent: Digits, cou
 
   wrong_words_count_twice(code, heard, sent, code.size - count, 0)
   each_word_adds_one_digit(heard, code.size)
-  prove every place in 0..count { is_clear(heard, [], place) } by {
-    prove heard[place].is_for(place, sent) and variety(heard, [], place) <= 1
-  }
-
-  prove clear_support(heard, [], sent, code.size) == count by { cases code.size }
+  prove every place in 0..count { is_clear(heard, [], place) }
 }
 
 proof fn only_the_first_are_recognized(heard: [Heard], count: Int) {
