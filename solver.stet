@@ -2,7 +2,6 @@
 
 part proofs/solver
 
-import arrays
 import ./checks { Code, Digit, Digits, Place, Places, max_checks, max_size, min_checks }
 
 // The different digits that were heard for one place.
@@ -151,9 +150,11 @@ fn gaps_and(slots: Slots, low: Place, high: Place) -> Places {
     result[place] == (slots[place] is not :one(_) or place == low or place == high)
   }
 
-  var places: Places = arrays.map(slots, slot => slot is not :one(_))
-  places[low] = true
-  places[high] = true
+  var places: Places = [false; max_size]
+  for place, slot in slots {
+    places[place] = slot is not :one(_) or place == low or place == high
+  }
+
   places
 }
 
