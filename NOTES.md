@@ -1,8 +1,5 @@
 # Notes
 
-## Open questions
-- Do rules 8 and 12 need the two books to have the same `location_words`? They're read that way here, since the check words have never covered the options. Until now, the same words implied it. But on a small grid, a book with three location words and three check words has the same `words()` as one with four and two, dealt to other places. About 1 in a million clean calls between such books is exact for the wrong square, such as 0 0 from 19 by 19 heard on 11 by 19.
-
 ## Rules that must always hold
 1. Words that are heard as they were read out give the square that the dispatcher meant.
 2. Any one wrong word, or any two missed words, still gives exactly that square, even if the crew can't tell which words they missed.
@@ -11,11 +8,11 @@
 5. No two words that are read out sound alike.
 6. Nobody is sent to a square that's off the map.
 7. No word is asked for, or is to be confirmed, once a repeat of it has been recognized.
-8. A clean call from a book with the same words, whose grid is off by 1 to 10 columns or rows, is never exact.
+8. A clean call from a book with the same words and the same number of location words, whose grid is off by 1 to 10 columns or rows, is never exact.
 9. If the first hearing has all of a square's words, spelled right and in order, with or without others between them, a repair to that square names no word.
 10. Count a missed word as one and a wrong word as two. A call whose total is at most the number of check words gives exactly its square. At one more than that, it never gives another square.
 11. Adding check words changes none of a call's earlier words, and none of a book's earlier chosen words.
-12. With three or four check words, a clean call from a book with the same words, whose grid is off by 1 to 10 columns, rows or both, always gets a request.
+12. With three or four check words, a clean call from a book with the same words and the same number of location words, whose grid is off by 1 to 10 columns, rows or both, always gets a request.
 
 ## Other rules
 - A call has two, three or four check words, and two unless the caller says otherwise. A book whose calls would have over eight words is refused.

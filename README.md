@@ -113,7 +113,7 @@ For anything that's heard, with any repeats:
 - A square that's returned is on the map.
 - `decode` never panics. Nor does `encode`, which refuses just the squares that are off the map.
 
-For a clean call from a book with the same chosen words and as many check words, but another grid:
+For a clean call from a book with the same chosen words, and as many location words and check words, but another grid:
 - If columns and rows each differ by 10 or less, it's never `:exact`, with any repeats. It then gets a request before any repeat if there are three or four check words, or if just one side differs.
 
 For two books that are made from the same list, grid and options, apart from `check_words`:

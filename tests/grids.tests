@@ -105,7 +105,7 @@ test "what a mismatch can still do with extra check words" {
   expect repair.square == Square { column: 362, row: 11 } and repair.is_checked
 }
 
-// NOTES.md asks the owner about this.
+// This is why the rules on grids are for books with the same number of location words.
 test "books with other location words can have the same words, and aren't told apart" {
   (theirs, ours) = (book_for(19, 19, 3, 3), book_for(11, 19, 4, 2))
   expect theirs.words() == ours.words()
