@@ -1,5 +1,8 @@
 # Notes
 
+## Open questions
+- What should become of a procedure word that's also one of the book's own words, such as the call sign "Tiger"? The ticket has it passed over. But then "tiger lemon pencil bookcase badger" would lose a word, and couldn't survive one wrong word or two missed ones, against rules 2 and 10. With three of its words listed, it would give no square, against rule 1. So such a word still counts as the book's, and as a call sign it still makes a call a repair. The alternative is to refuse to make the book.
+
 ## Rules that must always hold
 1. Words that are heard as they were read out give the square that the dispatcher meant.
 2. Any one wrong word, or any two missed words, still gives exactly that square, even if the crew can't tell which words they missed.
@@ -13,12 +16,15 @@
 10. Count a missed word as one and a wrong word as two. A call whose total is at most the number of check words gives exactly its square. At one more than that, it never gives another square.
 11. Adding check words changes none of a call's earlier words, and none of a book's earlier chosen words.
 12. With three or four check words, a clean call from a book with the same words and the same number of location words, whose grid is off by 1 to 10 columns, rows or both, always gets a request.
+13. Radio talk that's been listed doesn't turn a clean call into a repair, unless it has one of the book's own words.
+14. Listing procedure words changes none of a book's chosen words, and no square's words.
+15. With no procedure words listed, every answer is as it was before they could be.
 
 ## Other rules
 - A call has two, three or four check words, and two unless the caller says otherwise. A book whose calls would have over eight words is refused.
 - For a square, count one for each of its words that wasn't heard, and one for each other word of the book that was. Copies count once. The square is given if that count is at most the number of check words, and otherwise there's a request. A place with more different words than there are check words always gets a request.
 - A repair is checked if the square has more heard words than location words. One that isn't has used up every check word, and names a word to confirm.
-- A clean call from a book that differs only in its number of check words is a checked repair to the right square, with none to confirm. Words that weren't sent are named as missed, and surplus ones are ignored.
+- A clean call from a book that differs only in its number of check words is a checked repair to the right square, with none to confirm. Words that weren't sent are named as missed, and surplus ones are ignored. If the surplus ones are all procedure words, it's exact.
 - The caller gives the grid, and converts coordinates. A square is just a column and a row.
 - A hearing is text, typed or from a speech recognizer. A word's sounds come from the word list, so a spelling that isn't listed is a gap.
 - The position of a "?" doesn't count, since crews miscount. A word's place comes from the word alone, so in "tiger ? dolphin ? badger", a word of place 2 is accepted though it came third.
@@ -34,7 +40,9 @@
   ```
 - Words are separated by whitespace, such as a tab or a no-break space, or by commas. Case, whether an accent is typed as one character or two, and punctuation around a word, such as curly quotes, make no difference. Words are read out with their case folded, so "Straße" becomes "strasse".
 - Punctuation by itself marks a lost word if it has a "?" in it. A mark that takes no word's place is dropped, so it doesn't make a call a repair.
-- A word that's matched by sound, even a homophone, makes the result a repair. So does an extra word such as "over", a word that was only got by a repeat, or a repeat that's overruled, which is listed as ignored. Changes are named against what was first heard.
+- A book has no procedure words unless the caller lists some. The list is split into words as a hearing is, so "say again" lists two, and a "?" lists none. They needn't be in the word list, and the two ends of a call needn't list the same ones.
+- A procedure word is passed over wherever it comes, in a hearing or a repeat, as if it hadn't been said. Only that spelling is, and not a word that sounds like it. One of the book's own words is never passed over, even if it's listed.
+- A word that's matched by sound, even a homophone, makes the result a repair. So does an extra word that isn't a procedure word, a word that was only got by a repeat, or a repeat that's overruled, which is listed as ignored. Changes are named against what was first heard.
 - A heard word is matched to a chosen one if it's less than half the separation away. If its pronunciations match different words, it's a gap.
 - A word with anything but letters and their accents in it, such as a digit, a hyphen or an apostrophe, or with more than 16 sounds, is never chosen. But punctuation around a listed word is dropped first, so "'cause" is another way to say "cause". Stress is ignored.
 - The first hearing is lined up with the square's words so that the fewest are out of order, and then so that the fewest are named. If that leaves a choice, lower numbers stay in order, so of two swapped neighbors the higher is named. But if just one of the two was matched by sound, only that one is named.
