@@ -79,8 +79,27 @@ pub spec fn are_in_range(heard: [Heard], code: Code) -> Bool {
   }
 }
 
-// A "?" is kept, since it shows where a word was lost. Other punctuation by itself is skipped.
-pub fn hear(text: Str, vocabulary: Vocabulary, code: Code) -> List<Heard> {
+// Returns the spellings of a text's words. A "?" is kept as an empty one, since it shows where a
+// word was lost. Other punctuation by itself is skipped.
+pub fn split(text: Str) -> List<Text> {
+  claim if text == "" { result.is_empty() }
+
+  var spellings = List<Text>()
+  for word in unicode.split_where(text, c => c.is_space() or c == ',') {
+    spelling = word_list.spelling(word)
+    if not spelling.is_empty() or word.has('?') { spellings.push(spelling) }
+  }
+
+  spellings
+}
+
+// Returns the listed words that may be passed over. A chosen word may not, since every call that
+// has it would lose it.
+pub fn procedure_words(listed: Str, vocabulary: Vocabulary) -> Set<Text> {
+  Set.of(split(listed).filter(word => word != "" and not vocabulary.is_chosen(word)))
+}
+
+pub fn hear(text: Str, vocabulary: Vocabulary, code: Code, passed_over: Set<Text>) -> List<Heard> {
   claim if fits(vocabulary, code) { are_in_range(result, code) }
   claim every each in result { each.spelling != "" or each.guess is none }
   claim if text == "" { result.is_empty() }
@@ -107,9 +126,8 @@ pub fn hear(text: Str, vocabulary: Vocabulary, code: Code) -> List<Heard> {
   }
 
   var heard = List<Heard>()
-  for word in unicode.split_where(text, c => c.is_space() or c == ',') {
-    spelling = word_list.spelling(word)
-    if spelling.is_empty() and not word.has('?') { continue }
+  for spelling in split(text) {
+    if passed_over.has(spelling) { continue }
     guess = vocabulary.recognize(spelling).map(found => Guess {
       place: place_for(found.id, code),
       digit: u16(digit_for(found.id, code)),

@@ -45,6 +45,10 @@ pub data Options {
   // Each one makes up for a missed word, and each two for a wrong one. Extra ones go on the end, so
   // the two ends of a call may differ in this.
   check_words: CheckWords = 2,
+
+  // Radio talk to pass over, such as "over, say again, Engine four". Each station may have its own.
+  // A word that's one of the book's `words()` isn't passed over, since it may be part of a call.
+  procedure_words: Text = "",
 }
 
 pub type BadLine = word_list.BadLine
@@ -74,8 +78,13 @@ OffTheMap is Shown {
 }
 
 // The words for one grid. Both ends of a call need the same word list, grid and options, apart
-// from `check_words`.
-pub type Codebook { pub readonly grid: Grid, code: Code, vocabulary: Vocabulary }
+// from `check_words` and `procedure_words`.
+pub type Codebook {
+  pub readonly grid: Grid,
+  code: Code,
+  vocabulary: Vocabulary,
+  procedure_words: Set<Text>,
+}
   claim hearing.fits(@vocabulary, @code)
   claim @grid.columns >= 1 and @grid.columns * @grid.rows <= min(@code.capacity(), Int.max_value())
   claim @code.covers(@grid.columns, @grid.rows)
@@ -111,7 +120,8 @@ pub fn Codebook.new(words: Str, grid: Grid, options: Options = Options {}) -> Co
   chosen = Vocabulary.choose(word_list.parse(words), needed, options.separation)
   found = chosen.words.size
   if found < needed { fail BadSetup.too_few_words(Shortage { needed, found }) }
-  Codebook { grid, code, vocabulary: chosen }
+  procedure_words = hearing.procedure_words(options.procedure_words, chosen)
+  Codebook { grid, code, vocabulary: chosen, procedure_words }
 }
 
 // Returns every word that may be read out, in the order of the word list.
@@ -148,7 +158,7 @@ pub data Repair {
   words: List<Text>,
   changes: List<Change>,
 
-  // Heard words that took no word's place, such as "over", and then any repeats that were
+  // Heard words that took no word's place, such as "thanks", and then any repeats that were
   // overruled.
   ignored: List<Text>,
 
@@ -181,7 +191,8 @@ Request is Shown {
 }
 
 // Finds the square for what a crew heard, which is words with spaces or commas between them. A lost
-// word may be marked with "?", or just left out.
+// word may be marked with "?", or just left out. Procedure words are passed over, here and in
+// `repeated`, as if they hadn't been said.
 //
 // After asking for or confirming single words, call this again with the same `heard`, and with all
 // the answers so far in `repeated`, oldest first. After asking for all of them, start afresh.
@@ -314,7 +325,9 @@ fn ask_for(wanted: Place?, reason: Reason) -> Outcome {
   :repeat(Request { ask, reason })
 }
 
-fn Codebook.hear(self, text: Str) -> List<Heard> { hearing.hear(text, @vocabulary, @code) }
+fn Codebook.hear(self, text: Str) -> List<Heard> {
+  hearing.hear(text, @vocabulary, @code, @procedure_words)
+}
 
 fn Codebook.digits_of(self, square: Square) -> Digits {
   proved require @grid.has(square)

@@ -1,0 +1,117 @@
+// Calls with radio talk around them.
+
+import saywhere { Change, CheckWords, Codebook, Grid, Mishap, Options, Repair, Square }
+
+import ./helpers { garble, repair_of }
+
+const origin = Square { column: 0, row: 0 }
+const call = "tiger lemon pencil bookcase badger"
+const talk = "Engine four, respond to, OVER, roger, say again, copy, over"
+
+// With this in the word list, "copy" sounds like the chosen word "coffee".
+const copy_line = "copy K AA P IY"
+
+fn book_with(procedure_words: Str, last_line: Str = "", check_words: CheckWords = 2) -> Codebook {
+  grid = Grid { columns: 1000, rows: 1000 }
+  Codebook.new(saywhere.starter_words + last_line, grid, Options { check_words, procedure_words })
+}
+
+fn mishaps(repair: Repair) -> List<(Int, Mishap)> {
+  repair.changes.map(change => (change.number, change.mishap))
+}
+
+test "talk around a clean call leaves it exact, once it's listed" {
+  heard = "Engine four, respond to {call}. Over."
+  expect book_with(talk).decode(heard) == :exact(origin)
+
+  repair = repair_of(book_with("").decode(heard))
+  expect repair.square == origin and repair.is_checked and repair.changes.is_empty()
+  expect repair.ignored == ["engine", "four", "respond", "to", "over"]
+}
+
+test "talk in the middle of a call is passed over" {
+  book = book_with(talk)
+  square = Square { column: 417, row: 11 }
+  expect book.decode("walnut breakfast, say again, octopus sparrow library") == :exact(square)
+  expect book.encode(square).join(" ") == "walnut breakfast octopus sparrow library"
+}
+
+test "talk isn't given as what a lost word was heard as" {
+  book = book_with(talk)
+  heard = "tiger lemon pencil bookcase over"
+  repair = repair_of(book.decode(heard))
+  expect repair.square == origin and repair.is_checked and repair.confirm == 5
+  expect mishaps(repair) == [(5, Mishap.missed)] and repair.ignored.is_empty()
+  expect book.decode(heard, "roger, badger, over") == :repaired(Repair { ..repair, confirm: none })
+}
+
+test "a stray word that isn't listed still makes a repair" {
+  repair = repair_of(book_with(talk).decode("roger {call} thanks over"))
+  expect repair.square == origin and repair.is_checked and repair.confirm is none
+  expect repair.changes.is_empty() and repair.ignored == ["thanks"]
+}
+
+test "talk isn't matched by sound" {
+  heard = "copy tiger pencil badger"
+  repair = repair_of(book_with(talk, copy_line).decode(heard))
+  expect repair.square == origin and not repair.is_checked and repair.confirm == 2
+  expect mishaps(repair) == [(2, Mishap.missed), (4, Mishap.missed)]
+
+  expect "{book_with("", copy_line).decode(heard)}"
+    == "repeat(say again word 4: the words don't agree on one square)"
+}
+
+test "talk in a repeat replaces no word" {
+  expect book_with(talk, copy_line).decode(call, "copy") == :exact(origin)
+  expect repair_of(book_with("", copy_line).decode(call, "copy")).ignored == ["copy"]
+}
+
+test "talk by itself gets a request for the whole call" {
+  expect "{book_with(talk).decode("roger, over")}"
+    == "repeat(say again all: too few words were recognized)"
+}
+
+test "talk is passed over with four check words" {
+  heard = "respond to {call} pomegranate suspenders over"
+  expect book_with(talk, check_words: 4).decode(heard) == :exact(origin)
+}
+
+test "the list is split into words as a hearing is" {
+  book = book_with("“Cami\u{d3}n\u{a0}12”,E-4\tover?")
+  expect book.decode("camio\u{301}n 12, e-4: {call} OVER?") == :exact(origin)
+}
+
+test "a question mark lists nothing, so it still shows where a word was lost" {
+  repair = repair_of(book_with("? — over").decode("tiger ? thanks pencil bookcase badger"))
+  expect mishaps(repair) == [(2, Mishap.missed)] and repair.ignored == ["thanks"]
+}
+
+test "only the listed spelling is passed over" {
+  book = book_with("linen, over")
+  expect repair_of(book.decode("{call} overs")).ignored == ["overs"]
+  expect mishaps(repair_of(book.decode("tighter linen pencil bookcase badger")))
+    == [(1, Mishap.sounded_alike("tighter")), (2, Mishap.missed)]
+}
+
+test "the book's own words aren't passed over, so their calls keep all of their protection" {
+  book = book_with("Tiger four, Lemon, Pencil, over")
+  expect book.words() == book_with("").words()
+  expect book.decode("{call}, over") == :exact(origin)
+
+  words = book.encode(origin)
+  expect repair_of(book.decode(garble(words, [(3, "dolphin")]))).square == origin
+  expect repair_of(book.decode(garble(words, [(3, ""), (4, "")]))).square == origin
+}
+
+// README.md warns of this.
+test "a call sign that's one of the book's own words still makes a repair" {
+  heard = "Tiger four, walnut breakfast octopus sparrow library"
+  repair = repair_of(book_with("Tiger four").decode(heard))
+  expect repair.square == Square { column: 417, row: 11 } and repair.ignored == ["tiger"]
+}
+
+test "a word is only the book's own if the book has enough check words to read it out" {
+  heard = "{call} pomegranate"
+  expect book_with("pomegranate").decode(heard) == :exact(origin)
+  expect book_with("pomegranate", check_words: 3).decode(heard) == :exact(origin)
+}
