@@ -42,8 +42,21 @@ fn check_book(edit rng: random.Rng, list: Str, check_words: CheckWords) {
   }
 }
 
+// Every word of the dictionary is listed, and all that aren't the book's own are said.
+fn check_talk(list: Str) {
+  listed = List.filled_by(list_size, number => made_up.word(number))
+  book = Codebook.new(list, grid, Options { location_words: 4, procedure_words: listed.join(" ") })
+  chosen = Set.of(book.words())
+  talk = listed.filter(word => not chosen.has(word)).join(" ")
+  corner = Square { column: grid.columns - 1, row: grid.rows - 1 }
+  if book.decode(book.encode(corner).join(" {talk} "), talk) != :exact(corner) {
+    panic("a call with talk wasn't exact")
+  }
+}
+
 fn main() {
   var rng = random.new(1)
   list = made_up.list(edit rng)
   for check_words in 2..=4 { check_book(edit rng, list, check_words) }
+  check_talk(list)
 }

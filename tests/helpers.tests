@@ -22,13 +22,15 @@ pub fn book_with_homophones(
   rows: Int,
   location_words: LocationWords,
   check_words: CheckWords = 2,
+  procedure_words: Str = "",
 ) -> Codebook {
   var list = copy saywhere.starter_words
   for line in saywhere.starter_words.lines()[..160] {
     if line.cut(' ') is (word, some(sounds)) { list.add("{word}ish {sounds}\n") }
   }
 
-  Codebook.new(list, Grid { columns, rows }, Options { location_words, check_words })
+  options = Options { location_words, check_words, procedure_words }
+  Codebook.new(list, Grid { columns, rows }, options)
 }
 
 pub fn square_at(book: Codebook, seed: u64) -> Square {

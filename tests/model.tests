@@ -4,7 +4,7 @@
 import random
 import saywhere { Ask, CheckWords, Codebook, Grid, Outcome, Reason, Request, Square }
 
-import ./helpers { book_with_homophones }
+import ./helpers { book_for, book_with_homophones }
 
 // A word that a crew heard, as the chosen word that it stands for.
 data Said { word: Text, is_by_sound: Bool }
@@ -34,8 +34,15 @@ fn call_for(book: Codebook, number: Int, check_words: CheckWords) -> List<Text> 
   panic("no check digits fit")
 }
 
-fn text_of(said: [Said]) -> Text {
-  said.map(each => if each.is_by_sound { "{each.word}ish" } else { each.word }).join(" ")
+fn Said.spelling(self) -> Text {
+  if @is_by_sound { "{@word}ish" } else { @word }
+}
+
+fn text_of(said: [Said]) -> Text { said.map(each => each.spelling()).join(" ") }
+
+// It's as if a listed spelling hadn't been said, unless it's one of the book's own words.
+fn without_talk(said: [Said], listed: [Text]) -> List<Said> {
+  said.filter(each => not (each.is_by_sound and listed.has(each.spelling())))
 }
 
 fn Hearing.words(self) -> List<Text> {
@@ -89,10 +96,18 @@ fn fits_all_that_was_said(places: [Hearing], call: [Text]) -> Bool {
 }
 
 // `calls` has the words for every number that two words can give, and the map has the first 99.
-fn check(book: Codebook, calls: [List<Text>], places: [Hearing]) {
-  heard = text_of(places.flat_map(place => place.first))
-  outcome = book.decode(heard, text_of(places.flat_map(place => place.repeats)))
+fn check(book: Codebook, calls: [List<Text>], listed: [Text], with_talk: [Hearing]) {
+  outcome = book.decode(
+    text_of(with_talk.flat_map(place => place.first)),
+    text_of(with_talk.flat_map(place => place.repeats)),
+  )
 
+  places = with_talk.map(place => Hearing {
+    first: without_talk(place.first, listed),
+    repeats: without_talk(place.repeats, listed),
+  })
+
+  heard = text_of(places.flat_map(place => place.first))
   counted = places.flat_map(place => place.words())
   check_words = places.size - 2
   places_heard = places.count(place => place.doubt() != :missing)
@@ -140,13 +155,20 @@ fn some_words(edit rng: random.Rng, count: Int, right: Str, others: [Text]) -> L
   })
 }
 
+// Lists half of the words that a book can choose, and half of their homophones.
+fn some_procedure_words(edit rng: random.Rng) -> List<Text> {
+  chosen = book_for(11, 9, 2, 4).words().flat_map(word => [word, "{word}ish"])
+  chosen.filter(_ => rng.below(2) == 0)
+}
+
 test "what's picked, or asked for, agrees with a search of the map" (seed: u64) {
   check_words: CheckWords = each(2..=4)
-  book = book_with_homophones(11, 9, 2, check_words)
+  var rng = random.new(seed)
+  listed: List<Text> = if each(false, true) { some_procedure_words(edit rng) } else { [] }
+  book = book_with_homophones(11, 9, 2, check_words, listed.join(" "))
   calls = List.filled_by(121, number => call_for(book, number, check_words))
   choices = List.filled_by(2 + check_words, place => calls.map(call => call[place]))
 
-  var rng = random.new(seed)
   for _ in 0..100 {
     sent = calls[rng.below(calls.size)]
     (gaps, repeats) = (rng.below(6), rng.below(6))
@@ -158,6 +180,6 @@ test "what's picked, or asked for, agrees with a search of the map" (seed: u64) 
       places.push(Hearing { first, repeats: some_words(edit rng, again, word, choices[place]) })
     }
 
-    check(book, calls, places)
+    check(book, calls, listed, places)
   }
 }

@@ -1,8 +1,9 @@
 // Calls with radio talk around them.
 
+import random
 import saywhere { Change, CheckWords, Codebook, Grid, Mishap, Options, Repair, Square }
 
-import ./helpers { garble, repair_of }
+import ./helpers { garble, repair_of, square_at }
 
 const origin = Square { column: 0, row: 0 }
 const call = "tiger lemon pencil bookcase badger"
@@ -114,4 +115,44 @@ test "a word is only the book's own if the book has enough check words to read i
   heard = "{call} pomegranate"
   expect book_with("pomegranate").decode(heard) == :exact(origin)
   expect book_with("pomegranate", check_words: 3).decode(heard) == :exact(origin)
+}
+
+// Puts some of these words anywhere in a call.
+fn with_some(edit rng: random.Rng, words: [Text], others: [Text]) -> List<Text> {
+  var heard = copy words
+  for _ in 0..rng.below(4) {
+    heard.insert(rng.below(heard.size + 1), others[rng.below(others.size)])
+  }
+
+  heard
+}
+
+test "a damaged call with talk gets the answer that it would without" {
+  check_words: CheckWords = each(2..=4)
+  listed: List<Text> = ["Roger,", "OVER.", "copy?", "linen", "tighter", "E-4"]
+  book = book_with(listed.join(" "), copy_line, check_words)
+  plain = book_with("", copy_line, check_words)
+  strays = plain.words()[..20] + ["?", "thanks", "wallet", "rapid"]
+
+  var rng = random.new(1)
+  for _ in 0..3000 {
+    words = plain.encode(square_at(plain, u64(rng.below(1_000_000))))
+    heard = with_some(edit rng, words.filter(_ => rng.below(6) != 0), strays)
+    repeats = with_some(edit rng, words.filter(_ => rng.below(4) == 0), strays)
+    heard_with_talk = with_some(edit rng, heard, listed).join(" ")
+    repeats_with_talk = with_some(edit rng, repeats, listed).join(" ")
+    expect book.decode(heard_with_talk, repeats_with_talk)
+      == plain.decode(heard.join(" "), repeats.join(" "))
+  }
+}
+
+test "any talk that's listed leaves a clean call exact" (before: Text, after: Text, seed: u64) {
+  listed = "{before} {after}"
+  book = book_with(listed)
+
+  // The book's own words are the exception, and have their own tests above.
+  if book.words().any(word => listed.lower_ascii().contains(word)) { return }
+  square = square_at(book, seed)
+  heard = "{before} {book.encode(square).join(" ")} {after}"
+  expect book.decode(heard, "{after} {before}") == :exact(square)
 }
