@@ -96,6 +96,10 @@ pub fn split(text: Str) -> List<Text> {
 // Returns the listed words that may be passed over. A chosen word may not, since every call that
 // has it would lose it.
 pub fn procedure_words(listed: Str, vocabulary: Vocabulary) -> Set<Text> {
+  claim every word: Text {
+    result.has(word) == (split(listed).has(word) and word != "" and not vocabulary.words.has(word))
+  }
+
   Set.of(split(listed).filter(word => word != "" and not vocabulary.is_chosen(word)))
 }
 
@@ -103,6 +107,7 @@ pub fn hear(text: Str, vocabulary: Vocabulary, code: Code, passed_over: Set<Text
   claim if fits(vocabulary, code) { are_in_range(result, code) }
   claim every each in result { each.spelling != "" or each.guess is none }
   claim if text == "" { result.is_empty() }
+  claim result.map(each => each.spelling) == split(text).filter(word => not passed_over.has(word))
 
   // Each guess is the word that the vocabulary recognized.
   claim every each in result {

@@ -6,7 +6,7 @@
 
 pub module
 
-part proofs/promises, proofs/extra_checks, proofs/saywhere
+part proofs/promises, proofs/extra_checks, proofs/procedure, proofs/saywhere
 
 import ./changes
 import ./checks { Code, Digits, Place, max_size, min_checks }
@@ -89,6 +89,9 @@ pub type Codebook {
   claim @grid.columns >= 1 and @grid.columns * @grid.rows <= min(@code.capacity(), Int.max_value())
   claim @code.covers(@grid.columns, @grid.rows)
 
+  // Nothing that's read out is ever passed over.
+  claim every word in @vocabulary.words { not @procedure_words.has(word) }
+
 // Takes a list in the format of the CMU Pronouncing Dictionary. Words are chosen from the top, so
 // put the ones that you prefer first. The rest help to match what a crew mishears.
 pub fn Codebook.new(words: Str, grid: Grid, options: Options = Options {}) -> Codebook
@@ -107,6 +110,15 @@ pub fn Codebook.new(words: Str, grid: Grid, options: Options = Options {}) -> Co
   claim if succeeds {
     list = result.vocabulary.list
     result.words().is_prefix_of(vocabulary.all_kept(list, list.keys(), [], options.separation))
+  }
+
+  claim if succeeds {
+    every word: Text {
+      result.procedure_words.has(word)
+        == (hearing.split(options.procedure_words).has(word)
+          and word != ""
+          and not result.words().has(word))
+    }
   }
 
   if grid.columns < 1 or grid.rows < 1 { fail BadSetup.empty_grid }

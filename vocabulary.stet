@@ -112,7 +112,11 @@ fn can_be_read_out(word: Str, pronunciations: [List<Sound>]) -> Bool {
     and pronunciations.all(each => each.size <= max_sounds)
 }
 
-pub fn Vocabulary.is_chosen(self, spelling: Str) -> Bool { @ids.has(spelling) }
+pub fn Vocabulary.is_chosen(self, spelling: Str) -> Bool {
+  claim result == @words.has(spelling)
+
+  @ids.has(spelling)
+}
 
 // Returns the chosen word that has this spelling, or else the only one that sounds like it.
 pub fn Vocabulary.recognize(self, spelling: Str) -> Match? {
