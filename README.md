@@ -36,7 +36,7 @@ confirm word 3
 ## Calls
 | Call | What it does |
 |-|-|
-| `Codebook.new(words, grid, options)` | Chooses the words. `Options` has `location_words` (1 to 6, normally 3), `check_words` (2 to 4, normally 2) and `separation`, which is how unlike they must sound. A call can't have over eight words. Both ends need the same options, apart from `check_words`. |
+| `Codebook.new(words, grid, options)` | Chooses the words. `Options` has `location_words` (1 to 6, normally 3), `check_words` (2 to 4, normally 2) and `separation`, which is how unlike they must sound. A call can't have over eight words. `procedure_words` is radio talk to pass over, and is normally empty. Both ends need the same options, apart from `check_words` and `procedure_words`. |
 | `book.encode(square)` | Returns the words to read out. |
 | `book.decode(heard)` | Returns `:exact(square)`, `:repaired(repair)` or `:repeat(request)`. A lost word may be marked with `?` or just left out. |
 | `book.decode(heard, repeated)` | The same, with the words that have been asked for or confirmed since, oldest first. |
@@ -45,6 +45,28 @@ confirm word 3
 The word list is in the format of the CMU Pronouncing Dictionary, with lines such as `tiger T AY1 G ER0`. Words are chosen from the top, so put the ones that you want to say first, and a whole dictionary after them. A listed word that sounds close to a chosen one counts as that word, and any other word is a gap. Each place in a call has its own words, so a crew needn't know which ones it lost, and a call may be read out twice.
 
 The starter list is enough for a million squares in three location words and up to four check words, or for 160 million in four and two. Its pronunciations were written by hand, and which sounds count as close is a judgment that hasn't been tried on a real radio.
+
+## Procedure words
+Real calls come with talk around them, and any stray word makes a call a repair. So list your procedure words and call signs:
+
+```stet
+import fire/saywhere { Codebook, Grid, Options }
+
+fn main() {
+  options = Options { procedure_words: "Engine four, respond to, over, roger, say again, copy" }
+  book = Codebook.new(saywhere.starter_words, Grid { columns: 1000, rows: 1000 }, options)
+
+  heard = "Engine four, respond to tiger lemon pencil bookcase badger. Over."
+  if book.decode(heard) is :exact(square) { Console.print("go to {square.column} {square.row}") }
+}
+```
+```text
+go to 0 0
+```
+
+The list is split into words as a hearing is, so case and punctuation make no difference, and "say again" lists two. They needn't be in the word list. Each is passed over wherever it comes, in a hearing or a repeat, as if it hadn't been said. Only that spelling is, so list both "four" and "4" if either may be written. The list changes no square's words, and each station may have its own.
+
+**One of the book's own words is never passed over,** even if it's listed, since it may be part of the location. The call sign "Tiger" still makes a call a repair, and uses up a check word. So compare your call signs with `book.words()`, and do so again if you add check words. The starter list leaves out numbers and the words of fire radio.
 
 ## Choosing how many check words
 Count a missed word as one and a wrong word as two. A call whose total is at most the number of check words gives exactly its square, and at one more it never gives another. Beyond that it can, which is what confirming is for. A repair names a word to confirm until two more words are clear than there are location words.
@@ -75,7 +97,7 @@ Extra words go on the end, so radios can be upgraded one at a time. A clean call
 
 What mixed radios can't do:
 - They get no more protection than the end with fewer check words has, against noise or against different grids.
-- A clean call is never `:exact`, so crews will see a repair each time. A radio with more check words also reads back `words` that the dispatcher didn't say.
+- A clean call isn't `:exact`, unless its surplus words are all procedure words, so crews will see a repair each time. A radio with more check words also reads back `words` that the dispatcher didn't say.
 - A radio with more check words can't tell that the last ones were never sent. After a damaged call it may ask for word 6 or 7, or name it to confirm, and it goes on doing so. If the dispatcher has no such word, have the whole call read again, and start afresh.
 - They can't differ in `location_words` or `separation`. Nothing checks that, and it can give the wrong square, even as exact.
 
@@ -92,7 +114,13 @@ The check words cover the grid, so a clean call from another grid usually gets a
 With two check words, over all pairs of different grids from 950 to 1,010 on a side, 4.7% of clean calls were repaired, and under 1 in a million were exact. The check words don't cover the word list or the options.
 
 ## What's proved
-These hold for every codebook, with any number of check words. The proofs start once a text has been split into words, and their case and punctuation removed. They're the claims in saywhere.stet and vocabulary.stet, and the lemmas in proofs/promises.stet and proofs/extra_checks.stet.
+These hold for every codebook, with any number of check words and any procedure words. The proofs start once a text has been split into words, and their case and punctuation removed. They're the claims in saywhere.stet and vocabulary.stet, and the lemmas in proofs/promises.stet, proofs/extra_checks.stet and proofs/procedure.stet.
+
+Of procedure words:
+- The words that are passed over are just those that were listed, less the book's own words and any "?".
+- An answer is the one that the same book with no procedure words would give if they hadn't been said. So the lists below are about the words that are left.
+- A clean call is `:exact` with any of them anywhere in it, and with repeats that have nothing else. With no talk, it's `:exact` whatever is listed.
+- Listing them gets no book refused, and changes none of its chosen words, and no square's words.
 
 For a square's words, before any repeat:
 - If they're heard as they were read out, `decode` gives that square, as `:exact`.
@@ -118,7 +146,7 @@ For a clean call from a book with the same chosen words, and as many location wo
 
 For two books that are made from the same list, grid and options, apart from `check_words`:
 - The one with more begins with the other's chosen words, and each of its calls begins with the other's whole call.
-- A clean call from either is a checked repair to its square at the other, with none to confirm. It names just the words that weren't sent.
+- A clean call from either is a checked repair to its square at the other, with none to confirm. It names just the words that weren't sent. This leaves out a call whose surplus words include a procedure word.
 
 Of the words, with distance as sounds.stet defines it:
 - A codebook has a different word for each digit of each place.
@@ -127,7 +155,7 @@ Of the words, with distance as sounds.stet defines it:
 - A chosen word is always taken for itself. Another is only matched to a chosen one that's less than half the separation away.
 
 ## What's only tested
-- Splitting a text into words, removing case and punctuation, putting accents in one form, and reading the word list.
+- Splitting a hearing or the procedure words into words, removing case and punctuation, putting accents in one form, and reading the word list.
 - That `Codebook.new` accepts a list that's long enough, refuses a call of over eight words with that reason, and passes over words that can't be read out. Some of its indexes are checked at run time.
 - That a word near just one chosen word is matched to it, and that one near two is a gap. Also that a distance is the same in both directions.
 - Which word is asked for or is to be confirmed, the reason that's given, and that answering leads to the square, even after two wrong words and a missed one. tests/model.tests compares the first three with a plain model of NOTES.md, for calls whose words are in order.
@@ -135,7 +163,7 @@ Of the words, with distance as sounds.stet defines it:
 - Which line-up is taken when several are as good, such as which of two swapped words is named. tests/order.tests also compares repairs with a search of every line-up.
 - That a call is only refused as out of order when no line-up has its words in order.
 - How seldom other grids give a square, and that the check words follow the arithmetic in NOTES.md.
-- That a book with two check words answers as it did before there could be more.
+- That a book with two check words and no procedure words answers as it did before there could be more of either.
 - That the starter list's words, and the costs of swapping sounds, stay the same from one version to the next.
 
 ## Speed
