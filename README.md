@@ -93,7 +93,7 @@ These rates are from bench/noise.stet, which plays a million calls for each crew
 The noise here is made up, and strikes each word by itself. A burst that takes out several words in a row will do worse. And with any setting, three wrong words that happen to fit another square can leave none to confirm.
 
 ## Mixed radios
-Extra words go on the end, so radios can be upgraded one at a time. A clean call between books that differ only in `check_words` is a checked repair to the right square, with none to confirm. Words that weren't sent are named as missed, and surplus ones are ignored. An upgraded radio may need a longer word list, which has to begin with the old one.
+Extra words go on the end, so radios can be upgraded one at a time. A clean call between books that differ only in `check_words` is a checked repair to the right square, with none to confirm. Words that weren't sent are named as missed, and surplus ones are ignored. An upgraded radio may need a longer word list, which has to begin with the old one. Even so, a line that gives a chosen word another pronunciation can change what most words mean, so check that the new `book.words()` begins with the old.
 
 What mixed radios can't do:
 - They get no more protection than the end with fewer check words has, against noise or against different grids.
@@ -108,55 +108,68 @@ What mixed radios can't do:
 ## If the two ends have different grids
 The check words cover the grid, so a clean call from another grid usually gets a request. Answering doesn't settle it, so if requests keep coming, compare the grids. A mismatch can still send a crew to the wrong square:
 - If either end has just two check words, and both columns and rows differ, it can look like one wrong word, and give a checked repair. Between two such books that's so for call after call, as between 1000 by 1000 and 1005 by 996. Confirming doesn't undo it, but reading `words` back shows a word that the dispatcher didn't say.
-- If columns and rows each differ by a multiple of the books' prime (see NOTES.md), the check words are the same, however many there are, and a call is exact for the wrong square. So it is between 1000 by 1000 and 1101 by 899. Books with different primes can also agree by chance.
+- If columns and rows each differ by a multiple of the books' prime (see NOTES.md), the check words are the same, however many there are, and a call is exact for the wrong square. So it is between 1000 by 1000 and 1101 by 899.
+- A grid with more squares may need more words, so even one more column can make `book.words()` longer. Between two such books, the check words may catch little, however many there are. Of the clean calls from 500 by 986, with two check words, 501 by 986 takes 18% as exact for a wrong square, and repairs 37% to one.
 - A call that's damaged as well can be repaired to the wrong square, however little the grids differ. With as many words missed as there are check words, nothing is left to check the grid.
 
 With two check words, over all pairs of different grids from 950 to 1,010 on a side, 4.7% of clean calls were repaired, and under 1 in a million were exact. The check words don't cover the word list or the options.
 
 ## What's proved
-These hold for every codebook, with any number of check words and any procedure words. The proofs start once a text has been split into words, and their case and punctuation removed. They're the claims in saywhere.stet and vocabulary.stet, and the lemmas in proofs/promises.stet, proofs/extra_checks.stet and proofs/procedure.stet.
+These hold for every codebook, with any number of check words. The proofs start once a text has been split into words, and their case and punctuation removed. They're the claims in saywhere.stet and vocabulary.stet, and the lemmas in proofs/promises.stet, proofs/extra_checks.stet and proofs/procedure.stet.
 
 Of procedure words:
-- The words that are passed over are just those that were listed, less the book's own words and any "?".
-- An answer is the one that the same book with no procedure words would give if they hadn't been said. So the lists below are about the words that are left.
-- A clean call is `:exact` with any of them anywhere in it, and with repeats that have nothing else. With no talk, it's `:exact` whatever is listed.
-- Listing them gets no book refused, and changes none of its chosen words, and no square's words.
+- The words that are passed over are just the listed ones, apart from "?" and the book's own words.
+- The answer is the same as if those hadn't been said, and none were listed. So a clean call stays `:exact` with them anywhere in it, and the rules below are about the words that are left.
+- No list spoils a clean call that has no talk in it.
+- A list gets no book refused, and changes none of its chosen words, and no square's words.
 
 For a square's words, before any repeat:
 - If they're heard as they were read out, `decode` gives that square, as `:exact`.
 - If any one is replaced by another word, it gives that square as a checked repair, which names just that word.
 - If any one or two are missed, it gives that square as a repair, which names just those words. Unknown words and question marks may come anywhere. With two missed and two check words, the repair is marked unchecked.
-- If some are missed, which count one, and some are replaced, which count two, it gives that square as long as the total is at most the number of check words. At one more, it gives that square or a request.
+- Count a missed word as one and a replaced word as two. If the total is at most the number of check words, it gives that square. At one more, it gives that square or a request.
 
-For anything that's heard, with any repeats:
-- `:exact` is only given if the words first heard, apart from question marks, are just the square's words, in order, and no repeat goes against them. A repair lists each repeat that goes against it in `ignored`.
-- A repair's `words` are those of its `square`. The ones that it doesn't name were heard as they're spelled, and in order. One that it names really wasn't recognized, or was matched by sound, or came out of order, as the change says.
-- No way to line up the first hearing with a repair's words has fewer of them out of order, or as few and fewer named. If it has all of them, spelled right and in order, the repair names none, whatever else came between.
-- A square is only given if its words that weren't heard, and the book's other words that were, are no more than the check words, and no place has more different words than that. Words that a repeat replaced don't count. Before any repeat, such a square is always given, unless it's out of order with no word to spare.
-- A repair has none to confirm just when its clear words outnumber the location words by two, or every word has been repeated.
-- A repair is marked checked just when more of its words were heard, and not replaced by a repeat, than there are location words. An unchecked one is only given if its words in the first hearing can all be lined up in order, so otherwise there's a request.
-- A square that's picked has more of the heard words than any other on the map, so a tie picks none. That's so when the newest repeat of a place replaces what was heard there. Unless the square then has all of its words, it's also so when the replaced words are counted.
+Of the square that's given, whatever was heard. Here a word counts as heard if it was spelled right or matched by sound, and the newest repeat of a place replaces what was heard there before.
+- It's on the map.
+- It has more of the heard words than any other square, so a tie picks none. If it lacks any of its words, that's so with the replaced words counted too.
+- Count one for each of its words that wasn't heard, and one for each other word of the book that was. The total is at most the number of check words, and so is the number of different words heard for any one place.
+- Before any repeat, a square that's within those two limits is always given, unless its words are out of order with none to spare.
 - If the newest repeat of every place is a square's word, that square is given, whatever came before.
-- A word that's asked for, or is to be confirmed, is one of the call's, and no repeat of it has been recognized yet.
-- A square that's returned is on the map.
+- It's only `:exact` if the first hearing is just its words, in order, and no repeat goes against them. Question marks don't count.
+- A repair is marked checked just when more of its words were heard than there are location words. An unchecked one is only given if the first hearing has none of its words out of order.
+
+Of what a repair says:
+- Its `words` are those of its `square`. The ones that it doesn't name were in the first hearing, spelled right and in order.
+- A word that it names really wasn't recognized in the first hearing, or was matched by sound, or came out of order, as the change says.
+- It names as few words as it can, once it has as few as possible out of order. If the first hearing has all of its words, spelled right and in order, it names none, whatever came between them.
+- Each repeat that goes against it is listed in `ignored`.
+- It has none to confirm just when it has two more clear words than there are location words, or every word has been repeated. A word is clear if it's the newest repeat of its place. With no repeat, it has to be spelled right, with no other word heard for that place.
+
+For any input:
+- A word that's asked for, or is to be confirmed, is one that this book's calls have, and no repeat of it has been recognized yet.
 - `decode` never panics. Nor does `encode`, which refuses just the squares that are off the map.
 
-For a clean call from a book with the same chosen words, and as many location words and check words, but another grid:
-- If columns and rows each differ by 10 or less, it's never `:exact`, with any repeats. It then gets a request before any repeat if there are three or four check words, or if just one side differs.
+For a clean call from another grid, whose columns and rows are each within 10 of ours, **if both books have the same `words()`** and the same numbers of location words and check words:
+- It's never `:exact`, with any repeats.
+- Before any repeat, it gets a request if there are three or four check words, or if just one side differs.
 
-For two books that are made from the same list, grid and options, apart from `check_words`:
+Having the same word list isn't enough for that. Grids that are one column apart can have different `words()`, and then a wrong square can be exact, as "If the two ends have different grids" shows.
+
+For two books with the very same list, grid and options, apart from `check_words`:
 - The one with more begins with the other's chosen words, and each of its calls begins with the other's whole call.
-- A clean call from either is a checked repair to its square at the other, with none to confirm. It names just the words that weren't sent. This leaves out a call whose surplus words include a procedure word.
+- A clean call from either is a checked repair to its square at the other, with none to confirm. It names just the words that weren't sent.
 
-Of the words, with distance as sounds.stet defines it:
+That leaves out a radio with a longer list, and a call whose surplus words include a procedure word.
+
+Of the chosen words, with distance as sounds.stet defines it:
 - A codebook has a different word for each digit of each place.
-- A word is only passed over if it can't be read out, or is too near one that was chosen before it.
-- Each chosen word is at least `separation` from all that were chosen before it, however the list says them.
+- They're chosen from the top of the list. A word is only skipped if it can't be read out, or is too near one that was chosen before it. Which words can't be read out is only tested.
+- Each is at least `separation` from all that were chosen before it, in every pronunciation that the list gives.
 - A chosen word is always taken for itself. Another is only matched to a chosen one that's less than half the separation away.
 
 ## What's only tested
 - Splitting a hearing or the procedure words into words, removing case and punctuation, putting accents in one form, and reading the word list.
-- That `Codebook.new` accepts a list that's long enough, refuses a call of over eight words with that reason, and passes over words that can't be read out. Some of its indexes are checked at run time.
+- That `Codebook.new` accepts a list that's long enough, refuses a call of over eight words with that reason, and skips words that can't be read out. Some of its indexes are checked at run time.
 - That a word near just one chosen word is matched to it, and that one near two is a gap. Also that a distance is the same in both directions.
 - Which word is asked for or is to be confirmed, the reason that's given, and that answering leads to the square, even after two wrong words and a missed one. tests/model.tests compares the first three with a plain model of NOTES.md, for calls whose words are in order.
 - The rest of a repair's `ignored` words, and whether a lost word is called missed, unknown or wrong.
