@@ -44,3 +44,36 @@ These gaps are named in README.md or NOTES.md. Each was tried, and could hurt a 
 6. **Talk with no location in it can give a square.** "smoke from the window, balcony and library" is an unchecked repair to 615 31. So can two gaps and a wrong word: "tiger breakfast octopus" gives 216 1.
 7. **An upgraded radio asks for a word that wasn't sent.** With four check words, "tiger lemon octopus sparrow library" gets "say again word 6".
 8. **Only spaces and commas separate words.** A whole call that's joined by hyphens, dots or semicolons gets "say again all". "walnut...breakfast octopus sparrow library" uses up both check words.
+
+## 2027-01-07, a second review, of commit b06811c
+One small bug was found, and it gave no wrong square. The code is as the review above saw it, so that one's bug and gaps still stand. Examples use the same book as there.
+
+### What was tried
+All through a separate project that imports the package, and where the review above didn't look. None of this showed a fault:
+- 400,000 noisy calls with repeats, against the code from before procedure words, and from before extra check words. Every answer was the same.
+- Whole exchanges with an honest dispatcher, on seven shapes of book, with bursts of noise, and between mixed radios. Each came to an end. An upgraded radio that wanted an unsent word started afresh, as README.md says.
+- All million squares, clean and with two words missed, from parallel tasks that share a book made at build time. Also catching each type of failure from outside the package, and the demo.
+- Word lists that are doubled, in capitals, with CR LF or tabs, or with the CMU dictionary's odd entries, typed from memory. Also some 20,000 letters and accents, at each end of a chosen word.
+- A call that's corrected halfway, two calls in one hearing, a million procedure words, and a word with 200,000 accents.
+
+### Small bug: punctuation in its emoji form costs the word beside it
+- **Input.** "tiger lemon pencil bookcase badger‼️". That ends in U+203C and U+FE0F, which is the emoji form of the mark "‼".
+- **Right answer.** `:exact` for 0 0, as it is with a plain "‼". NOTES.md says that punctuation around a word makes no difference.
+- **What it did.** A repair, in which word 5 "was heard as the unknown word", and is to be confirmed.
+
+That uses up a check word, so "tiger lemon trumpet bookcase badger‼️" gets a request, though it has just one wrong word. "⁉️" after a word and "⚠️" before one do the same. With a space between, the call is a repair that lists an invisible word as ignored.
+
+### For the owner to decide
+These follow from what README.md or NOTES.md says, or leaves open. Each was tried, and could hurt a crew.
+1. **A word's usual spelling may not be listed, and then it's asked for without end.** The starter list has "jalapeno", "lunchbox" and "theater", but not "jalapeño", "lunch box" or "theatre". A speech recognizer that writes those will do so for each repeat too.
+   - "gladiator jalapeño harmonica pajamas centipede" is a repair to 556 325, with word 2 to confirm however often it's repeated. 1% of squares have that word. With seven British spellings as well, it's 8%.
+   - "gladiator jalapeño harmonica" gets "say again word 2" after each repeat of it, though word 4 or 5 would give the square.
+   - "cereal jalapeño gazelle pyjamas theatre" is a clean call for 5 856, and gives no square even if it's all repeated.
+   - The extra check words add "rollercoaster", "fairytale" and "jellybean", which are usually two words.
+2. **The starter list has some words of fire radio,** though README.md says that it leaves them out. "Service" is taken for "circus", and "rapid" for "rabbit". So "in service, walnut breakfast trumpet sparrow library" gets a request, and "back in service, breakfast octopus" is an unchecked repair to 35 195. Both can be listed as procedure words, but nothing tells a station to.
+3. **Taking a word out of the list moves the later ones.** It's the obvious cure for a word such as "snorkel" or "window". A radio without "window" repairs 4.5% of the clean calls from one with it to a wrong square, as checked. The call for 639 664 gives 68 159. Without "snorkel" it's 0.5%, and 40% still give the right square, which hides the mismatch.
+4. **Another `separation`.** At 4, 1.5% of the clean calls from a book at 5 give a wrong square. The call for 969 476 is a checked repair to 217 923.
+5. **A damaged call from a nearby grid.** On 1001 by 1000, 99% of calls with two words missed are unchecked repairs to a wrong square. With three check words on 1005 by 996, a single missed word makes 34% of calls a checked repair to one. There, "gumdrop mango harpsichord origami parsley", for 523 922, gives 938 917.
+6. **A repair can blame the wrong heard word.** "Engine four, respond to walnut lemon pencil bookcase badger" says that "tiger" was heard as "engine". It lists "walnut" as ignored, though that's a word of place 1, and came just there. The square is right.
+7. **A procedure word is spelled with one kind of apostrophe or dash.** With "that's" and "10-4" listed, "that’s" and "10–4" still make a call a repair.
+8. **README.md's rates and times don't carry over to other books.** At 15% lost and 5% wrong, it gives a confirming crew one wrong square in a million. In 200,000 calls each, that was about 40 in a million on 36 by 36, and 90 with six location words. And a book of 260,000 words, for 65,000 by 65,000 in two location words, took two minutes to make from a made-up list of 500,000.
