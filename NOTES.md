@@ -38,6 +38,7 @@
                        d[1] +   4 * d[2] + … +   (n-1)² * d[n-1] +  64 * columns +  81 * rows
   2520 * d[0] + 1260 * d[1] + 840 * d[2] + … + 2520 / n * d[n-1] + 280 * columns + 252 * rows
   ```
+- A book's fingerprint is the first ten of the sixteen hexadecimal digits, in lower case, of a text's XXH64 hash with the seed 0. The text is in UTF-8, and has the columns, the rows and `location_words` in decimal, and then the first p * n of `words()`, with one space between each two. For the starter list on 1000 by 1000, that's "1000 1000 3 tiger lemon pencil …", which gives db5e94161e.
 - Words are separated by whitespace, such as a tab or a no-break space, or by commas. Case, whether an accent is typed as one character or two, and punctuation around a word, such as curly quotes, make no difference. Words are read out with their case folded, so "Straße" becomes "strasse".
 - Punctuation by itself marks a lost word if it has a "?" in it. A mark that takes no word's place is dropped, so it doesn't make a call a repair.
 - A book has no procedure words unless the caller lists some. The list is split into words as a hearing is, so "say again" lists two, and a "?" lists none. They needn't be in the word list, and the two ends of a call needn't list the same ones.

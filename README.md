@@ -41,6 +41,7 @@ confirm word 3
 | `book.decode(heard)` | Returns `:exact(square)`, `:repaired(repair)` or `:repeat(request)`. A lost word may be marked with `?` or just left out. |
 | `book.decode(heard, repeated)` | The same, with the words that have been asked for or confirmed since, oldest first. |
 | `book.words()` | Returns all of the chosen words. |
+| `book.fingerprint()` | Returns ten letters and digits that stand for the grid, `location_words` and the chosen words. |
 
 The word list is in the format of the CMU Pronouncing Dictionary, with lines such as `tiger T AY1 G ER0`. Words are chosen from the top, so put the ones that you want to say first, and a whole dictionary after them. A listed word that sounds close to a chosen one counts as that word, and any other word is a gap. Each place in a call has its own words, so a crew needn't know which ones it lost, and a call may be read out twice.
 

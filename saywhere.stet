@@ -8,6 +8,8 @@ pub module
 
 part proofs/promises, proofs/extra_checks, proofs/procedure, proofs/saywhere
 
+import xxh
+
 import ./changes
 import ./checks { Code, Digits, Place, max_size, min_checks }
 import ./hearing { Heard }
@@ -138,6 +140,19 @@ pub fn Codebook.new(words: Str, grid: Grid, options: Options = Options {}) -> Co
 
 // Returns every word that may be read out, in the order of the word list.
 pub fn Codebook.words(self) -> [Text] { @vocabulary.words }
+
+// Returns ten letters and digits that differ between books that don't agree on what calls mean.
+// Radios with other versions of the package compare these, so the recipe in NOTES.md can't change.
+pub fn Codebook.fingerprint(self) -> Text {
+  // The words for extra check words are left out, so that radios can be upgraded one at a time.
+  words = @words()[..@code.prime * @code.short_size()]
+  fingerprint_of(@grid, @code.location_digits(), words)
+}
+
+fn fingerprint_of(grid: Grid, location_words: Int, words: [Text]) -> Text {
+  hash = xxh.xxh64("{grid.columns} {grid.rows} {location_words} {words.join(" ")}")
+  (hash >> 24).hex(10)
+}
 
 // Returns the words to read out for a square.
 pub fn Codebook.encode(self, square: Square) -> List<Text> fails OffTheMap {
