@@ -51,11 +51,17 @@ pub data Options {
   // Radio talk to pass over, such as "over, say again, Engine four". Each station may have its own.
   // A word that's one of the book's `words()` isn't passed over, since it may be part of a call.
   procedure_words: Text = "",
+
+  // The other end's `fingerprint()`, in upper or lower case. A book with another is refused. With
+  // none, nothing is compared, and a book that doesn't match can send a crew to the wrong square.
+  expected_fingerprint: Text? = none,
 }
 
 pub type BadLine = word_list.BadLine
 pub type BadSetup = empty_grid | grid_too_large | too_few_words(Shortage) | call_too_long(Int)
+  | wrong_fingerprint(Mismatch)
 pub data Shortage { needed: Int, found: Int }
+pub data Mismatch { expected: Text, found: Text }
 pub data OffTheMap { square: Square }
 
 BadSetup is Shown {
@@ -70,6 +76,10 @@ BadSetup is Shown {
       :call_too_long(size) => {
         advice = "lower location_words or check_words"
         "a call would have {size} words, and can't have over {max_size}: {advice}"
+      }
+      :wrong_fingerprint(Mismatch { expected, found }) => {
+        advice = "compare the grid, the word list, location_words and separation"
+        "the book's fingerprint is {found}, and \"{expected}\" was expected: {advice}"
       }
     }
   }

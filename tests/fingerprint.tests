@@ -1,6 +1,6 @@
 // Telling books apart before any call is made.
 
-import saywhere { Codebook, Grid, Options }
+import saywhere { BadSetup, Codebook, Grid, Mismatch, Options, Square }
 
 import ./helpers { book_for }
 
@@ -54,3 +54,58 @@ test "a separation that chooses the same words gives the same fingerprint" {
   book = Codebook.new(small_list().join("\n"), Grid { columns: 11, rows: 1 }, options)
   expect book.fingerprint() == book_for(11, 1, 1).fingerprint()
 }
+
+const usual_grid = Grid { columns: 1000, rows: 1000 }
+const expecting_usual = Options { expected_fingerprint: "db5e94161e" }
+
+test "books that are one column apart refuse each other's fingerprints" {
+  (ours, theirs) = each((500, 501), (501, 500))
+  (expected, found) = (book_for(theirs, 986).fingerprint(), book_for(ours, 986).fingerprint())
+  grid = Grid { columns: ours, rows: 986 }
+  options = Options { expected_fingerprint: expected }
+  mismatch = Mismatch { expected, found }
+  expect Codebook.new(saywhere.starter_words, grid, options) fails BadSetup.wrong_fingerprint(
+    mismatch
+  )
+}
+
+// README.md warns of this.
+test "with no fingerprint expected, a mismatched book can give the wrong square as exact" {
+  call = book_for(500, 986).encode(Square { column: 28, row: 93 }).join(" ")
+  expect call == "angel hyena alligator backpack mystery"
+  expect book_for(501, 986).decode(call) == :exact(Square { column: 102, row: 102 })
+}
+
+test "a book that agrees with the usual one on what calls mean is made" {
+  (last_line, options) = each(
+    ("", expecting_usual),
+    ("", Options { expected_fingerprint: "DB5E94161E" }),
+    ("", Options { ..expecting_usual, check_words: 4 }),
+    ("", Options { ..expecting_usual, procedure_words: "over, say again, Tiger four" }),
+    ("copy K AA P IY", expecting_usual),
+  )
+  book = Codebook.new(saywhere.starter_words + last_line, usual_grid, options)
+  expect book.fingerprint() == "db5e94161e"
+}
+
+test "a book that doesn't is refused" {
+  starter = saywhere.starter_words
+  (list, grid, options) = each(
+    (starter + "caramel(2) K AA1 R M AH0 L", usual_grid, expecting_usual),
+    (starter.replace("window W IH N D OW\n", ""), usual_grid, expecting_usual),
+    (starter, Grid { columns: 1101, rows: 899 }, expecting_usual),
+    (starter, usual_grid, Options { ..expecting_usual, separation: 4 }),
+    (starter, usual_grid, Options { ..expecting_usual, location_words: 4 }),
+  )
+  expect Codebook.new(list, grid, options) fails BadSetup.wrong_fingerprint(_)
+}
+
+// A setting that was left blank or cut short mustn't turn the check off.
+test "only the whole fingerprint will do" {
+  options = Options { expected_fingerprint: each("", "db5e94161", "db5e94161e3", "db5e94161f") }
+  expect Codebook.new(saywhere.starter_words, usual_grid, options) fails :wrong_fingerprint(_)
+}
+
+expect "{BadSetup.wrong_fingerprint(Mismatch { expected: "007a7e64a0", found: "c1c6ea9900" })}"
+  == "the book's fingerprint is c1c6ea9900, and \"007a7e64a0\" was expected: "
+    + "compare the grid, the word list, location_words and separation"
