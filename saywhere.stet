@@ -6,7 +6,7 @@
 
 pub module
 
-part proofs/promises, proofs/extra_checks, proofs/procedure, proofs/saywhere
+part proofs/promises, proofs/extra_checks, proofs/procedure, proofs/fingerprint, proofs/saywhere
 
 import xxh
 
@@ -58,8 +58,14 @@ pub data Options {
 }
 
 pub type BadLine = word_list.BadLine
-pub type BadSetup = empty_grid | grid_too_large | too_few_words(Shortage) | call_too_long(Int)
+
+pub type BadSetup =
+  | empty_grid
+  | grid_too_large
+  | too_few_words(Shortage)
+  | call_too_long(Int)
   | wrong_fingerprint(Mismatch)
+
 pub data Shortage { needed: Int, found: Int }
 pub data Mismatch { expected: Text, found: Text }
 pub data OffTheMap { square: Square }
@@ -131,6 +137,11 @@ pub fn Codebook.new(words: Str, grid: Grid, options: Options = Options {}) -> Co
           and word != ""
           and not result.words().has(word))
     }
+  }
+
+  // A book that's told which fingerprint to expect is never made with another.
+  claim if succeeds and options.expected_fingerprint is some(expected) {
+    expected.equals_no_case_ascii(result.fingerprint())
   }
 
   if grid.columns < 1 or grid.rows < 1 { fail BadSetup.empty_grid }
