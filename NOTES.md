@@ -11,14 +11,15 @@
 5. No two words that are read out sound alike.
 6. Nobody is sent to a square that's off the map.
 7. No word is asked for, or is to be confirmed, once a repeat of it has been recognized.
-8. A clean call from a book with the same words and the same number of location words, whose grid is off by 1 to 10 columns or rows, is never exact.
+8. A clean call from a book with the same chosen words and the same number of location words, whose grid is off by 1 to 10 columns or rows, is never exact.
 9. If the first hearing has all of a square's words, spelled right and in order, with or without others between them, a repair to that square names no word.
 10. Count a missed word as one and a wrong word as two. A call whose total is at most the number of check words gives exactly its square. At one more than that, it never gives another square.
 11. Adding check words changes none of a call's earlier words, and none of a book's earlier chosen words.
-12. With three or four check words, a clean call from a book with the same words and the same number of location words, whose grid is off by 1 to 10 columns, rows or both, always gets a request.
+12. With three or four check words, a clean call from a book with the same chosen words and the same number of location words, whose grid is off by 1 to 10 columns, rows or both, always gets a request.
 13. Radio talk that's been listed doesn't turn a clean call into a repair, unless it has one of the book's own words.
 14. Listing procedure words changes none of a book's chosen words, and no square's words.
 15. With no procedure words listed, every answer is as it was before they could be.
+16. A book that's told which fingerprint to expect is never made with another.
 
 ## Other rules
 - A call has two, three or four check words, and two unless the caller says otherwise. A book whose calls would have over eight words is refused.
@@ -38,7 +39,8 @@
                        d[1] +   4 * d[2] + … +   (n-1)² * d[n-1] +  64 * columns +  81 * rows
   2520 * d[0] + 1260 * d[1] + 840 * d[2] + … + 2520 / n * d[n-1] + 280 * columns + 252 * rows
   ```
-- A book's fingerprint is the first ten of the sixteen hexadecimal digits, in lower case, of a text's XXH64 hash with the seed 0. The text is in UTF-8, and has the columns, the rows and `location_words` in decimal, and then the first p * n of `words()`, with one space between each two. For the starter list on 1000 by 1000, that's "1000 1000 3 tiger lemon pencil …", which gives db5e94161e.
+- A book's fingerprint is the first ten of the sixteen hexadecimal digits, in lower case, of a text's XXH64 hash with the seed 0. The text is in UTF-8, and has the columns, the rows and `location_words` in decimal, and then the first p * n of `words()`, with one space between each two. For the starter list on 1000 by 1000, that's "1000 1000 3 tiger lemon pencil …", which gives db5e94161e. It's the same in every version.
+- An expected fingerprint has to be the whole of the book's, in any case, so an empty one gets the book refused. It's only compared if nothing else is wrong with the setup.
 - Words are separated by whitespace, such as a tab or a no-break space, or by commas. Case, whether an accent is typed as one character or two, and punctuation around a word, such as curly quotes, make no difference. Words are read out with their case folded, so "Straße" becomes "strasse".
 - Punctuation by itself marks a lost word if it has a "?" in it. A mark that takes no word's place is dropped, so it doesn't make a call a repair.
 - A book has no procedure words unless the caller lists some. The list is split into words as a hearing is, so "say again" lists two, and a "?" lists none. They needn't be in the word list, and the two ends of a call needn't list the same ones.

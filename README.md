@@ -4,11 +4,12 @@ A Stet package that turns a map square into a few words that survive a noisy rad
 Add it with `stet add PATH_TO_THIS_FOLDER fire/saywhere`, and then:
 
 ```stet
-import fire/saywhere { Codebook, Grid, Square }
+import fire/saywhere { Codebook, Grid, Options, Square }
 
 fn main() {
-  // 100 km on a side, in squares of 100 m. Both ends need the same list and grid.
-  book = Codebook.new(saywhere.starter_words, Grid { columns: 1000, rows: 1000 })
+  // 100 km on a side, in squares of 100 m. The fingerprint is that of the dispatcher's book.
+  options = Options { expected_fingerprint: "db5e94161e" }
+  book = Codebook.new(saywhere.starter_words, Grid { columns: 1000, rows: 1000 }, options)
   Console.print(book.encode(Square { column: 417, row: 11 }).join(" "))
 
   match book.decode("wallet breakfast trumpet sparrow library") {
@@ -36,7 +37,7 @@ confirm word 3
 ## Calls
 | Call | What it does |
 |-|-|
-| `Codebook.new(words, grid, options)` | Chooses the words. `Options` has `location_words` (1 to 6, normally 3), `check_words` (2 to 4, normally 2) and `separation`, which is how unlike they must sound. A call can't have over eight words. `procedure_words` is radio talk to pass over, and is normally empty. Both ends need the same options, apart from `check_words` and `procedure_words`. |
+| `Codebook.new(words, grid, options)` | Chooses the words. `Options` has `location_words` (1 to 6, normally 3), `check_words` (2 to 4, normally 2) and `separation`, which is how unlike they must sound. A call can't have over eight words. `procedure_words` is radio talk to pass over, and is normally empty. `expected_fingerprint` refuses a book that doesn't match the other end's. Both ends need the same `location_words` and `separation`. |
 | `book.encode(square)` | Returns the words to read out. |
 | `book.decode(heard)` | Returns `:exact(square)`, `:repaired(repair)` or `:repeat(request)`. A lost word may be marked with `?` or just left out. |
 | `book.decode(heard, repeated)` | The same, with the words that have been asked for or confirmed since, oldest first. |
@@ -46,6 +47,34 @@ confirm word 3
 The word list is in the format of the CMU Pronouncing Dictionary, with lines such as `tiger T AY1 G ER0`. Words are chosen from the top, so put the ones that you want to say first, and a whole dictionary after them. A listed word that sounds close to a chosen one counts as that word, and any other word is a gap. Each place in a call has its own words, so a crew needn't know which ones it lost, and a call may be read out twice.
 
 The starter list is enough for a million squares in three location words and up to four check words, or for 160 million in four and two. Its pronunciations were written by hand, and which sounds count as close is a judgment that hasn't been tried on a real radio.
+
+## Check the fingerprint
+A call can't show that the two ends have different books. **So give every radio the dispatcher's fingerprint to expect,** and one that doesn't match is refused when it's set up:
+
+```stet
+import fire/saywhere { Codebook, Grid, Options }
+
+fn main() {
+  dispatch = Codebook.new(saywhere.starter_words, Grid { columns: 500, rows: 986 })
+  Console.print(dispatch.fingerprint())
+
+  // This radio has one column too many.
+  options = Options { expected_fingerprint: "007A7E64A0" }
+  _ = Codebook.new(saywhere.starter_words, Grid { columns: 501, rows: 986 }, options) catch e {
+    Console.print("{e}")
+  }
+}
+```
+```text
+007a7e64a0
+the book's fingerprint is c1c6ea9900, and "007A7E64A0" was expected: compare the grid, the word list, location_words and separation
+```
+
+The failure is `BadSetup.wrong_fingerprint`, and case makes no difference. A fingerprint is the same in every version. It depends on just the columns, the rows, `location_words`, and the words that two check words would need, in order. Two books that differ in those share one about once in a trillion times. It guards against accidents, and not against forgery.
+
+It leaves out `check_words`, `procedure_words` and words that are only matched by sound, so stations may differ in those. It also leaves out the words for a third and a fourth check word, so radios that use those should compare `book.words()` too.
+
+**With none expected, nothing is compared, and a mismatched book can send a crew to the wrong square.** The dispatcher above reads out 28 93 as "angel hyena alligator backpack mystery", which on 501 by 986 is exact for 102 102. And on 1000 by 1000, a radio that adds "caramel(2) K AA1 R M AH0 L" to its list repairs the call for 617 466 to 892 764, as checked.
 
 ## Procedure words
 Real calls come with talk around them, and any stray word makes a call a repair. So list your procedure words and call signs:
@@ -94,20 +123,20 @@ These rates are from bench/noise.stet, which plays a million calls for each crew
 The noise here is made up, and strikes each word by itself. A burst that takes out several words in a row will do worse. And with any setting, three wrong words that happen to fit another square can leave none to confirm.
 
 ## Mixed radios
-Extra words go on the end, so radios can be upgraded one at a time. A clean call between books that differ only in `check_words` is a checked repair to the right square, with none to confirm. Words that weren't sent are named as missed, and surplus ones are ignored. An upgraded radio may need a longer word list, which has to begin with the old one. Even so, a line that gives a chosen word another pronunciation can change what most words mean, so check that the new `book.words()` begins with the old.
+Extra words go on the end, so radios can be upgraded one at a time. A clean call between books that differ only in `check_words` is a checked repair to the right square, with none to confirm. Words that weren't sent are named as missed, and surplus ones are ignored. An upgraded radio may need a longer word list, which has to begin with the old one. Even so, a line that gives a chosen word another pronunciation can change what most words mean, so have it expect the old fingerprint. If it already had three check words, also check that the new `book.words()` begins with the old.
 
 What mixed radios can't do:
 - They get no more protection than the end with fewer check words has, against noise or against different grids.
 - A clean call isn't `:exact`, unless its surplus words are all procedure words, so crews will see a repair each time. A radio with more check words also reads back `words` that the dispatcher didn't say.
 - A radio with more check words can't tell that the last ones were never sent. After a damaged call it may ask for word 6 or 7, or name it to confirm, and it goes on doing so. If the dispatcher has no such word, have the whole call read again, and start afresh.
-- They can't differ in `location_words` or `separation`. Nothing checks that, and it can give the wrong square, even as exact.
+- They can't differ in `location_words` or `separation`. Only the fingerprint checks that, and without it they can give the wrong square, even as exact.
 
 ## What two check words can't do
 - Two gaps use up both, so a wrong word among the rest can give the wrong square. Such a repair has `is_checked` false, and names a word to confirm.
 - Two wrong words usually get a repeat or the right square. With the book above, and wrong words drawn from it at random, under 1% are repaired to a wrong square. So read every repair back, or confirm words until `confirm` is none.
 
 ## If the two ends have different grids
-The check words cover the grid, so a clean call from another grid usually gets a request. Answering doesn't settle it, so if requests keep coming, compare the grids. A mismatch can still send a crew to the wrong square:
+Expecting a fingerprint prevents this, so what follows is for radios that expect none. The check words cover the grid, so a clean call from another grid usually gets a request. Answering doesn't settle it, so if requests keep coming, compare the grids. A mismatch can still send a crew to the wrong square:
 - If either end has just two check words, and both columns and rows differ, it can look like one wrong word, and give a checked repair. Between two such books that's so for call after call, as between 1000 by 1000 and 1005 by 996. Confirming doesn't undo it, but reading `words` back shows a word that the dispatcher didn't say.
 - If columns and rows each differ by a multiple of the books' prime (see NOTES.md), the check words are the same, however many there are, and a call is exact for the wrong square. So it is between 1000 by 1000 and 1101 by 899.
 - A grid with more squares may need more words, so even one more column can make `book.words()` longer. Between two such books, the check words may catch little, however many there are. Of the clean calls from 500 by 986, with two check words, 501 by 986 takes 18% as exact for a wrong square, and repairs 37% to one.
@@ -116,7 +145,11 @@ The check words cover the grid, so a clean call from another grid usually gets a
 With two check words, over all pairs of different grids from 950 to 1,010 on a side, 4.7% of clean calls were repaired, and under 1 in a million were exact. The check words don't cover the word list or the options.
 
 ## What's proved
-These hold for every codebook, with any number of check words. The proofs start once a text has been split into words, and their case and punctuation removed. They're the claims in saywhere.stet and vocabulary.stet, and the lemmas in proofs/promises.stet, proofs/extra_checks.stet and proofs/procedure.stet.
+These hold for every codebook, with any number of check words. The proofs start once a text has been split into words, and their case and punctuation removed. They're the claims in saywhere.stet and vocabulary.stet, and the lemmas in proofs/promises.stet, proofs/extra_checks.stet, proofs/procedure.stet and proofs/fingerprint.stet.
+
+Of fingerprints:
+- A book that's told which to expect is never made with another. Expecting its own gets no book refused, and changes nothing in it.
+- Books that differ only in `check_words`, or only in `procedure_words`, have the same one. That other books have different ones is only tested.
 
 Of procedure words:
 - The words that are passed over are just the listed ones, apart from "?" and the book's own words.
@@ -176,6 +209,7 @@ Of the chosen words, with distance as sounds.stet defines it:
 - The rest of a repair's `ignored` words, and whether a lost word is called missed, unknown or wrong.
 - Which line-up is taken when several are as good, such as which of two swapped words is named. tests/order.tests also compares repairs with a search of every line-up.
 - That a call is only refused as out of order when no line-up has its words in order.
+- That a fingerprint follows the recipe in NOTES.md, and so changes with the grid, `location_words` or the words. Also the reason that's given when it isn't the expected one.
 - How seldom other grids give a square, and that the check words follow the arithmetic in NOTES.md.
 - That a book with two check words and no procedure words answers as it did before there could be more of either.
 - That the starter list's words, and the costs of swapping sounds, stay the same from one version to the next.

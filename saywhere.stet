@@ -95,8 +95,7 @@ OffTheMap is Shown {
   fn text(self) -> Text { "column {@square.column}, row {@square.row} is off the map" }
 }
 
-// The words for one grid. Both ends of a call need the same word list, grid and options, apart
-// from `check_words` and `procedure_words`.
+// The words for one grid. Both ends of a call need books with the same `fingerprint()`.
 pub type Codebook {
   pub readonly grid: Grid,
   code: Code,
@@ -156,7 +155,13 @@ pub fn Codebook.new(words: Str, grid: Grid, options: Options = Options {}) -> Co
   found = chosen.words.size
   if found < needed { fail BadSetup.too_few_words(Shortage { needed, found }) }
   procedure_words = hearing.procedure_words(options.procedure_words, chosen)
-  Codebook { grid, code, vocabulary: chosen, procedure_words }
+  book = Codebook { grid, code, vocabulary: chosen, procedure_words }
+  if options.expected_fingerprint is some(expected)
+      and not expected.equals_no_case_ascii(book.fingerprint()) {
+    fail BadSetup.wrong_fingerprint(Mismatch { expected, found: book.fingerprint() })
+  }
+
+  book
 }
 
 // Returns every word that may be read out, in the order of the word list.

@@ -9,8 +9,12 @@ pub proof fn the_right_fingerprint_is_accepted(list: Str, grid: Grid, options: O
   claim if Codebook.new(list, grid, unchecked) returns book {
     if options.expected_fingerprint is some(expected)
         and expected.equals_no_case_ascii(book.fingerprint()) {
-      Codebook.new(list, grid, options) returns checked and identical(checked, book)
+      not (Codebook.new(list, grid, options) fails)
     }
+  }
+
+  claim if Codebook.new(list, grid, unchecked) returns book {
+    if Codebook.new(list, grid, options) returns checked { identical(checked, book) }
   }
 }
 
