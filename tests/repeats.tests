@@ -1,7 +1,7 @@
 // Which word is asked for, and what comes of hearing it again.
 
 import random
-import saywhere { Ask, CheckWords, Codebook, LocationWords, Request, Square }
+import saywhere { Ask, CheckWords, Codebook, Grid, LocationWords, Options, Request, Square }
 
 import ./helpers { big_book, book_for, garble, repair_of, square_at }
 
@@ -129,6 +129,35 @@ test "a confirmation that contradicts a repair leads on to the other words" {
 test "an answer that isn't recognized is asked for again" {
   book = big_book()
   expect book.decode("tiger rabbit", "krrsh") == book.decode("tiger rabbit")
+}
+
+test "after two answers that aren't recognized, all are asked for" {
+  grid = Grid { columns: 1000, rows: 1000 }
+  book = Codebook.new(saywhere.starter_words, grid, Options { procedure_words: "over" })
+  square = Square { column: 100, row: 969 }
+  expect book.encode(square).join(" ") == "lunchbox lemon sandwich dragon mozzarella"
+
+  heard = "lunch box lemon sandwich"
+  for repeated in ["", "?", "? over", "over over"] {
+    expect "{book.decode(heard, repeated)}"
+      == "repeat(say again word 1: too few words were recognized)"
+  }
+
+  for repeated in ["lunch box", "? ?", "? over krrsh over"] {
+    expect "{book.decode(heard, repeated)}"
+      == "repeat(say again all: too few words were recognized)"
+  }
+
+  repair = repair_of(book.decode(heard, each("lunch box dragon", "dragon lunch box")))
+  expect repair.square == square and not repair.is_checked and repair.confirm == 1
+}
+
+test "a request for all keeps the reason that one word was asked for" {
+  book = book_for(1000, 1000)
+  expect book.decode("lemon tiger pencil", "? ?")
+    == :repeat(Request { ask: :all, reason: :out_of_order })
+  expect book.decode("tiger pencil", "dolphin lemon ? ?")
+    == :repeat(Request { ask: :all, reason: :words_disagree })
 }
 
 test "once every word has been repeated in vain, all are asked for" {
