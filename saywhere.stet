@@ -295,9 +295,17 @@ pub fn Codebook.decode(self, heard: Str, repeated: Str = "") -> Outcome {
     repair.changes == changes.compare(@hear(heard), repair.words, @digits_of(repair.square)).changes
   }
 
-  // No word is asked for once it's been repeated, so the asking comes to an end.
+  // No word is asked for once it's been repeated, nor after two answers in a row that weren't
+  // recognized.
   claim if result.word_wanted() is some(number) {
     1 <= number <= @code.size and not hearing.has_place(@hear(repeated), number - 1)
+  }
+
+  claim if result is :repeat(Request { ask: :word(_), .. }) {
+    answers = @hear(repeated)
+    answers.size < 2
+      or answers[answers.size - 1].guess is not none
+      or answers[answers.size - 2].guess is not none
   }
 
   first = @hear(heard)

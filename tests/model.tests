@@ -66,8 +66,13 @@ fn first_with(places: [Hearing], doubts: [Doubt]) -> Int? {
   none
 }
 
-fn request(places: [Hearing], doubts: [Doubt], reason: Reason) -> Outcome {
-  :repeat(Request { ask: first_with(places, doubts).map(n => Ask.word(n)) else Ask.all, reason })
+// These stand for no word of the book.
+const gaps: List<Text> = ["?", "krrsh"]
+
+fn request(number: Int?, reason: Reason, answers: [Said]) -> Outcome {
+  is_in_vain = answers.last_items(2).count(said => gaps.has(said.word)) == 2
+  ask = if number is some(wanted) and not is_in_vain { Ask.word(wanted) } else { Ask.all }
+  :repeat(Request { ask, reason })
 }
 
 fn to_confirm(places: [Hearing], call: [Text]) -> Int? {
@@ -96,12 +101,16 @@ fn fits_all_that_was_said(places: [Hearing], call: [Text]) -> Bool {
 }
 
 // `calls` has the words for every number that two words can give, and the map has the first 99.
-fn check(book: Codebook, calls: [List<Text>], listed: [Text], with_talk: [Hearing]) {
-  outcome = book.decode(
-    text_of(with_talk.flat_map(place => place.first)),
-    text_of(with_talk.flat_map(place => place.repeats)),
-  )
-
+// `repeated` has the repeats of each place in turn, with gaps among them.
+fn check(
+  book: Codebook,
+  calls: [List<Text>],
+  listed: [Text],
+  with_talk: [Hearing],
+  repeated: [Said],
+) {
+  outcome = book.decode(text_of(with_talk.flat_map(place => place.first)), text_of(repeated))
+  answers = without_talk(repeated, listed)
   places = with_talk.map(place => Hearing {
     first: without_talk(place.first, listed),
     repeats: without_talk(place.repeats, listed),
@@ -112,8 +121,8 @@ fn check(book: Codebook, calls: [List<Text>], listed: [Text], with_talk: [Hearin
   check_words = places.size - 2
   places_heard = places.count(place => place.doubt() != :missing)
   if places_heard < 2 {
-    expect outcome
-      == request(places, if places_heard == 1 { [:missing] } else { [] }, :too_few_words)
+    wanted = if places_heard == 1 { first_with(places, [:missing]) } else { none }
+    expect outcome == request(wanted, :too_few_words, answers)
     return
   }
 
@@ -122,7 +131,8 @@ fn check(book: Codebook, calls: [List<Text>], listed: [Text], with_talk: [Hearin
   lost = places.size - fits[best]
   stray = counted.size - fits[best]
   if lost + stray > check_words or places.any(place => place.words().size > check_words) {
-    expect outcome == request(places, [:missing, :contested, :by_sound, :clear], :words_disagree)
+    wanted = first_with(places, [:missing, :contested, :by_sound, :clear])
+    expect outcome == request(wanted, :words_disagree, answers)
     return
   }
 
@@ -130,10 +140,10 @@ fn check(book: Codebook, calls: [List<Text>], listed: [Text], with_talk: [Hearin
   square = Square { column: best % 11, row: best / 11 }
   overruled = places.flat_map(place => place.repeats).filter(said => not calls[best].has(said.word))
   if best >= 99 {
-    expect outcome == request(places, [:missing, :contested, :by_sound], :off_the_map)
+    wanted = first_with(places, [:missing, :contested, :by_sound])
+    expect outcome == request(wanted, :off_the_map, answers)
   } else if lost > 0 and not fits_all_that_was_said(places, calls[best]) {
-    ask = to_confirm(places, calls[best]).map(n => Ask.word(n)) else Ask.all
-    expect outcome == :repeat(Request { ask, reason: :words_disagree })
+    expect outcome == request(to_confirm(places, calls[best]), :words_disagree, answers)
   } else if heard == calls[best].join(" ") and overruled.is_empty() {
     expect outcome == :exact(square)
   } else {
@@ -155,6 +165,17 @@ fn some_words(edit rng: random.Rng, count: Int, right: Str, others: [Text]) -> L
   })
 }
 
+// Half of the time, puts a few gaps among the repeats, and mostly near their end.
+fn with_gaps(edit rng: random.Rng, repeats: [Said]) -> List<Said> {
+  var said = copy repeats
+  for _ in 0..rng.below(2) * (1 + rng.below(3)) {
+    gap = Said { word: gaps[rng.below(gaps.size)], is_by_sound: false }
+    said.insert(said.size - rng.below(min(said.size, 2) + 1), gap)
+  }
+
+  said
+}
+
 // Lists half of the words that a book can choose, and half of their homophones.
 fn some_procedure_words(edit rng: random.Rng) -> List<Text> {
   chosen = book_for(11, 9, 2, 4).words().flat_map(word => [word, "{word}ish"])
@@ -171,15 +192,15 @@ test "what's picked, or asked for, agrees with a search of the map" (seed: u64) 
 
   for _ in 0..100 {
     sent = calls[rng.below(calls.size)]
-    (gaps, repeats) = (rng.below(6), rng.below(6))
+    (losses, repeats) = (rng.below(6), rng.below(6))
     var places = List<Hearing>()
     for place, word in sent {
-      times = if rng.below(10) < gaps { 0 } else { [1, 1, 1, 1, 1, 2, 2, 3][rng.below(8)] }
+      times = if rng.below(10) < losses { 0 } else { [1, 1, 1, 1, 1, 2, 2, 3][rng.below(8)] }
       again = if 1 + rng.below(4) < repeats { 1 + rng.below(2) } else { 0 }
       first = some_words(edit rng, times, word, choices[place])
       places.push(Hearing { first, repeats: some_words(edit rng, again, word, choices[place]) })
     }
 
-    check(book, calls, listed, places)
+    check(book, calls, listed, places, with_gaps(edit rng, places.flat_map(place => place.repeats)))
   }
 }

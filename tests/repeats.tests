@@ -258,6 +258,31 @@ test "with extra check words, asking ends at the right square after two wrong wo
   }
 }
 
+// The recognizer writes one word in a way that isn't listed, every time. Others are lost at first.
+test "a word that's never recognized keeps no crew from its square" (seed: u64) {
+  book = book_for(121, 11, 3, each(2..=4))
+  var rng = random.new(seed)
+  for _ in 0..100 {
+    square = square_at(book, u64(rng.below(1331)))
+    var written = book.encode(square)
+    written[rng.below(written.size)] = ["krrsh", "lunch box", "?"][rng.below(3)]
+
+    var heard = written.filter(_ => rng.below(2) == 0).join(" "), answers = List<Text>()
+    while book.decode(heard, answers.join(" ")) is :repeat(request) {
+      if request.ask is :word(number) {
+        expect answers.count(answer => answer == written[number - 1]) < 2
+        answers.push(written[number - 1])
+      } else {
+        expect heard != written.join(" ")
+        heard = written.join(" ")
+        answers.clear()
+      }
+    }
+
+    expect repair_of(book.decode(heard, answers.join(" "))).square == square
+  }
+}
+
 // README.md warns of this. The other square has five clear words, which is enough.
 test "three wrong words that fit another square leave none to confirm, even with four check words" {
   book = book_for(121, 11, 3, 4)
