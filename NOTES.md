@@ -18,7 +18,7 @@
 12. With three or four check words, a clean call from a book with the same chosen words and the same number of location words, whose grid is off by 1 to 10 columns, rows or both, always gets a request.
 13. Radio talk that's been listed doesn't turn a clean call into a repair, unless it has one of the book's own words.
 14. Listing procedure words changes none of a book's chosen words, and no square's words.
-15. With no procedure words listed, every answer is as it was before they could be.
+15. With no procedure words listed, every answer is as it was before they could be, apart from the rule below on repeats that end in two gaps.
 16. A book that's told which fingerprint to expect is never made with another.
 
 ## Other rules
@@ -55,6 +55,7 @@
 - A repeated word replaces what was heard for its place, including an earlier repeat. But a square that lacks any of its words is only picked if the check words could also repair it with the replaced words counted. Otherwise the word that would have been confirmed is asked for, however many are clear.
 - A word of the square is clear if it's the newest repeat of its place. In a place with no repeat, it's clear if it was heard as spelled and is uncontested. Once the clear words outnumber the location words by two, none is to be confirmed.
 - Until then, the word to confirm is the first of the square's that wasn't heard, or else the first that's contested, or else matched by sound. If a repeat was outvoted, the square still stands, and each word that hasn't been repeated is to be confirmed in turn.
+- If the last two words of the repeats are each unknown or a "?", a request for one word becomes a request for all, with the same reason. Procedure words don't count, and one answer such as "lunch box" can be both. It makes no difference to confirming.
 - If the places heard are one fewer than the location words, one word is asked for. All are asked for if they're fewer still, if each word has been repeated in vain, or if clearly heard words give a square that's off the map.
 - Adding to the end of a word list changes no square's words, unless it gives a chosen word another pronunciation. Any other change to the list, the grid, `location_words` or `separation` may.
 - A grid is refused if it has more squares than an Int holds, or needs more than 65,521 words for each place.

@@ -316,15 +316,15 @@ pub fn Codebook.decode(self, heard: Str, repeated: Str = "") -> Outcome {
     return :repeat(Request { ask: :all, reason: :too_few_words })
   }
 
-  if short_by == 1 { return ask_again(tally, :too_few_words) }
-  digits = solver.solve(@code, tally.slots) else return ask_again(tally, :words_disagree)
-  square = @square_of(digits) else return ask_again(tally, :off_the_map)
+  if short_by == 1 { return ask_again(tally, :too_few_words, again) }
+  digits = solver.solve(@code, tally.slots) else return ask_again(tally, :words_disagree, again)
+  square = @square_of(digits) else return ask_again(tally, :off_the_map, again)
   proof message_of_square(self, digits, square)
 
   // An answer can be misheard too, and then replaces a good word. So until all of a square's words
   // have been heard, it has to fit best with the replaced ones counted as well.
   if tally.agreement(digits) < @code.size and needs_replacing(@code, first, again, digits) {
-    return ask_for(tally.place_to_confirm(digits), :words_disagree)
+    return ask_for(tally.place_to_confirm(digits), :words_disagree, again)
   }
 
   @report(square, digits, tally, first, again)
@@ -349,7 +349,7 @@ fn Codebook.report(
   // Any words at all fit some square when none is spare, so their order is the only check left.
   is_checked = tally.agreement(digits) > @code.location_digits()
   if not is_checked and differences.changes.any(change => change.mishap is :out_of_order(_)) {
-    return ask_again(tally, :out_of_order)
+    return ask_again(tally, :out_of_order, again)
   }
 
   // This many clear words are as good as a whole call with two check words.
@@ -371,19 +371,25 @@ fn needs_replacing(code: Code, first: [Heard], again: [Heard], digits: Digits) -
   not again.is_empty() and solver.solve(code, Tally.new(code, first + again, []).slots) != digits
 }
 
-fn ask_again(tally: Tally, reason: Reason) -> Outcome {
+fn ask_again(tally: Tally, reason: Reason, again: [Heard]) -> Outcome {
   // Clear words for a square that's off the map suggest another codebook, and not one bad word.
   bar = if reason is :off_the_map { Trust.by_spelling } else { Trust.repeated }
-  ask_for(tally.weakest_below(bar), reason)
+  ask_for(tally.weakest_below(bar), reason, again)
 }
 
-fn ask_for(wanted: Place?, reason: Reason) -> Outcome {
+fn ask_for(wanted: Place?, reason: Reason, again: [Heard]) -> Outcome {
   ask = match wanted {
-    some(place) => Ask.word(place + 1)
-    none => Ask.all
+    some(place) if not ends_with_two_gaps(again) => Ask.word(place + 1)
+    else => Ask.all
   }
 
   :repeat(Request { ask, reason })
+}
+
+// A recognizer that has failed on a word twice may never get it, and the other words can do
+// instead.
+fn ends_with_two_gaps(again: [Heard]) -> Bool {
+  again.size >= 2 and again.last_items(2).all(each => each.guess is none)
 }
 
 fn Codebook.hear(self, text: Str) -> List<Heard> {

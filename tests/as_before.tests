@@ -1,4 +1,5 @@
-// Radios are upgraded one at a time, so a book with two check words has to answer as it always did.
+// Radios are upgraded one at a time, so a book with two check words has to answer as it always did,
+// apart from what rule 15 in NOTES.md allows.
 
 import codec
 import random
@@ -42,5 +43,5 @@ test "with two check words, damaged calls get the answers that they always did" 
   }
 
   expect codec.hex(sha256.sha256(answers))
-    == "44fd3e4e3900cfb43d675950d04854c7a38e36a840b4fe2de6f9b664815d1fc1"
+    == "6e4bf709d5b0a1903090bcbbd0deed442a614d251543420fc89f4eea1421bcbe"
 }
