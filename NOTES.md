@@ -18,8 +18,9 @@
 12. With three or four check words, a clean call from a book with the same chosen words and the same number of location words, whose grid is off by 1 to 10 columns, rows or both, always gets a request.
 13. Radio talk that's been listed doesn't turn a clean call into a repair, unless it has one of the book's own words.
 14. Listing procedure words changes none of a book's chosen words, and no square's words.
-15. With no procedure words listed, every answer is as it was before they could be, apart from the rule below on repeats that end in two gaps.
+15. With no procedure words listed, every answer is as it was before they could be, apart from the starter list's other spellings, and the rule below on repeats that end in two gaps.
 16. A book that's told which fingerprint to expect is never made with another.
+17. Every book that the starter list could make keeps its chosen words, and each square's words.
 
 ## Other rules
 - A call has two, three or four check words, and two unless the caller says otherwise. A book whose calls would have over eight words is refused.

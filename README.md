@@ -48,6 +48,8 @@ The word list is in the format of the CMU Pronouncing Dictionary, with lines suc
 
 The starter list is enough for a million squares in three location words and up to four check words, or for 160 million in four and two. Its pronunciations were written by hand, and which sounds count as close is a judgment that hasn't been tried on a real radio.
 
+It also knows jalapeño, theatre, pyjamas, moustache, omelette, yoghurt, catalogue, liquorice and jewellery, and matches each by sound to the spelling that's read out. Other spellings, such as "lunch box" for "lunchbox", are still gaps. A crew that can't get such a word is told to ask for the whole call, but it may be told to confirm that word however often it's repeated.
+
 ## Check the fingerprint
 A call can't show that the two ends have different books. **So give every radio the dispatcher's fingerprint to expect,** and one that doesn't match is refused when it's set up:
 
@@ -213,7 +215,7 @@ Of the chosen words, with distance as sounds.stet defines it:
 - That a fingerprint follows the recipe in NOTES.md, and so changes with the grid, `location_words` or the words. Also the reason that's given when it isn't the expected one.
 - How seldom other grids give a square, and that the check words follow the arithmetic in NOTES.md.
 - That a book with two check words and no procedure words answers as it did before there could be more of either.
-- That the starter list's words, and the costs of swapping sounds, stay the same from one version to the next.
+- That the starter list's words, and the costs of swapping sounds, stay the same from one version to the next, and that it knows the other spellings.
 
 ## Speed
 bench/main.stet uses a made-up list of 135,000 words, and 10 m squares for the whole Earth in six words. On one x86-64 core, making the codebook takes 0.2 s. A decode takes about 1 µs, and 10 µs more for each word that has to be matched by sound. With four check words, searching for wrong words adds up to 5 µs. Finding out that such a list is too short for a grid takes up to 8 s.

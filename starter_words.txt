@@ -896,3 +896,16 @@ vocabulary V OW K AE B Y AH L EH R IY
 washcloth W AA SH K L AO TH
 wristwatch R IH S T W AA CH
 yearbook Y IH R B UH K
+
+;;; Other spellings of words above. Each has just that word's pronunciations, so none is ever chosen.
+
+jalapeño HH AA L AH P EY N Y OW
+theatre TH IY AH T ER
+pyjamas P AH JH AA M AH Z
+pyjamas(2) P AH JH AE M AH Z
+moustache M AH S T AE SH
+omelette AA M L AH T
+yoghurt Y OW G ER T
+catalogue K AE T AH L AO G
+liquorice L IH K ER IH SH
+jewellery JH UW AH L R IY
