@@ -1,8 +1,10 @@
 // What separates words, and what makes no difference to them.
 
+import random
 import saywhere { Change, Codebook, Grid, Options, Square }
+import unicode
 
-import ./helpers { repair_of }
+import ./helpers { repair_of, square_at }
 
 fn book_with(procedure_words: Str = "") -> Codebook {
   grid = Grid { columns: 1000, rows: 1000 }
@@ -26,4 +28,60 @@ test "a hyphen or an apostrophe doesn't separate words" {
   call_sign = each("Snorkel-1", "Snorkel's", "Snorkel’s")
   expect book_with(call_sign).decode("{call_sign}, walnut breakfast octopus sparrow library")
     == :exact(walnut_square)
+}
+
+const separators: List<Text> = [",", ".", "…", ";", "/", "—"]
+
+// Returns every character that has this Unicode property.
+fn characters(property: Str) -> List<Text> {
+  ranges = unicode.property_ranges(property) else panic("no such property")
+  var found = List<Text>()
+  for range in ranges.chunks(2) {
+    for code in range[0]..=range[1] {
+      found.push("{Char.of(u32(code)) else panic("no character")}")
+    }
+  }
+
+  found
+}
+
+test "of all punctuation, just the separators part two words" {
+  book = book_with()
+  parting = characters("P")
+    .filter(mark => book.decode("walnut{mark}breakfast octopus sparrow library") is :exact(_))
+  expect parting.sorted() == separators.sorted()
+}
+
+// Loses some of these words, and adds some of the others.
+fn damaged(edit rng: random.Rng, words: [Text], others: [Text]) -> List<Text> {
+  var heard = words.filter(_ => rng.below(5) != 0)
+  for _ in 0..rng.below(3) {
+    heard.insert(rng.below(heard.size + 1), others[rng.below(others.size)])
+  }
+
+  heard
+}
+
+fn joined(edit rng: random.Rng, words: [Text]) -> Text {
+  var text = ""
+  for word in words {
+    text.add(word)
+    for _ in 0..1 + rng.below(2) { text.add(separators[rng.below(separators.size)]) }
+  }
+
+  text
+}
+
+test "any separator does as a space does, in a hearing, a repeat or a list of talk" (seed: u64) {
+  var rng = random.new(seed)
+  talk: List<Text> = ["over", "E-4", "that's"]
+  (book, spaced) = (book_with(joined(edit rng, talk)), book_with(talk.join(" ")))
+  others = talk + ["?", "krrsh", "wallet", "trumpet"]
+  for _ in 0..50 {
+    words = book.encode(square_at(book, u64(rng.below(1_000_000))))
+    heard = damaged(edit rng, words, others)
+    repeats = damaged(edit rng, words[..rng.below(3)], others)
+    expect book.decode(joined(edit rng, heard), joined(edit rng, repeats))
+      == spaced.decode(heard.join(" "), repeats.join(" "))
+  }
 }
