@@ -39,7 +39,7 @@ confirm word 3
 |-|-|
 | `Codebook.new(words, grid, options)` | Chooses the words. `Options` has `location_words` (1 to 6, normally 3), `check_words` (2 to 4, normally 2) and `separation`, which is how unlike they must sound. A call can't have over eight words. `procedure_words` is radio talk to pass over, and is normally empty. `expected_fingerprint` refuses a book that doesn't match the other end's. Both ends need the same `location_words` and `separation`. |
 | `book.encode(square)` | Returns the words to read out. |
-| `book.decode(heard)` | Returns `:exact(square)`, `:repaired(repair)` or `:repeat(request)`. A lost word may be marked with `?` or just left out. |
+| `book.decode(heard)` | Returns `:exact(square)`, `:repaired(repair)` or `:repeat(request)`. Words are separated by spaces, commas, full stops, ellipses, semicolons, slashes or em dashes. A lost word may be marked with `?` or just left out. |
 | `book.decode(heard, repeated)` | The same, with the words that have been asked for or confirmed since, oldest first. If the last two are each unknown or a `?`, any request is for all of the words. |
 | `book.words()` | Returns all of the chosen words. |
 | `book.fingerprint()` | Returns ten letters and digits that stand for the grid, `location_words` and the chosen words. |

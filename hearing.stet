@@ -85,13 +85,16 @@ pub fn split(text: Str) -> List<Text> {
   claim if text == "" { result.is_empty() }
 
   var spellings = List<Text>()
-  for word in unicode.split_where(text, c => c.is_space() or c == ',') {
+  for word in unicode.split_where(text, c => is_separator(c)) {
     spelling = word_list.spelling(word)
     if not spelling.is_empty() or word.has('?') { spellings.push(spelling) }
   }
 
   spellings
 }
+
+// A hyphen or an apostrophe isn't one, since it's part of a word such as "Snorkel-1" or "that's".
+fn is_separator(c: Char) -> Bool { c.is_space() or c is ',' | '.' | '…' | ';' | '/' | '—' }
 
 // Returns the listed words that may be passed over. A chosen word may not, since every call that
 // has it would lose it.

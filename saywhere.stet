@@ -243,9 +243,9 @@ Request is Shown {
   }
 }
 
-// Finds the square for what a crew heard, which is words with spaces or commas between them. A lost
-// word may be marked with "?", or just left out. Procedure words are passed over, here and in
-// `repeated`, as if they hadn't been said.
+// Finds the square for what a crew heard, which is words with spaces, commas, full stops, ellipses,
+// semicolons, slashes or em dashes between them. A lost word may be marked with "?", or just left
+// out. Procedure words are passed over, here and in `repeated`, as if they hadn't been said.
 //
 // After asking for or confirming single words, call this again with the same `heard`, and with all
 // the answers so far in `repeated`, oldest first. After asking for all of them, start afresh.
