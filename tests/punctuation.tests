@@ -11,6 +11,7 @@ fn book_with(procedure_words: Str = "") -> Codebook {
   Codebook.new(saywhere.starter_words, grid, Options { procedure_words })
 }
 
+const origin = Square { column: 0, row: 0 }
 const walnut_square = Square { column: 417, row: 11 }
 
 test "words that are joined by punctuation are told apart" {
@@ -28,6 +29,17 @@ test "a hyphen or an apostrophe doesn't separate words" {
   call_sign = each("Snorkel-1", "Snorkel's", "Snorkel’s")
   expect book_with(call_sign).decode("{call_sign}, walnut breakfast octopus sparrow library")
     == :exact(walnut_square)
+}
+
+test "punctuation in its emoji form costs no word" {
+  book = book_with()
+  call = "tiger lemon pencil bookcase badger"
+  expect book.decode("{call}\u{203c}\u{fe0f}") == :exact(origin)
+  expect book.decode("\u{26a0}\u{fe0f}{each("", " ")}{call}") == :exact(origin)
+
+  repair = repair_of(book.decode("tiger lemon trumpet bookcase badger\u{203c}\u{fe0f}"))
+  expect repair.square == origin and repair.is_checked and repair.ignored.is_empty()
+  expect repair.changes.map(change => change.number) == [3]
 }
 
 const separators: List<Text> = [",", ".", "…", ";", "/", "—"]
