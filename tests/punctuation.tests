@@ -97,3 +97,39 @@ test "any separator does as a space does, in a hearing, a repeat or a list of ta
       == spaced.decode(heard.join(" "), repeats.join(" "))
   }
 }
+
+// A mark may be followed by a selector, which asks for its text form or its emoji form. With U+20E3
+// after that, it's a keycap.
+const forms: List<Text> = ["", "\u{fe0e}", "\u{fe0f}", "\u{fe0f}\u{20e3}"]
+
+test "no punctuation or emoji makes a difference before a word, after it or alone, in any form" {
+  (book, form) = (book_with("over"), each(forms))
+
+  // Unicode also counts the ten digits and the letter "ℹ" as emoji.
+  emoji = characters("Emoji").filter(mark => not "0123456789ℹ".contains(mark))
+  for plain in characters("P") + emoji {
+    mark = "{plain}{form}"
+    heard = "{mark}tiger{mark} lemon {mark} pencil {mark}bookcase badger{mark}{mark} over{mark}"
+    expect book.decode(heard) == :exact(origin)
+  }
+}
+
+test "a mark gets the same answer in any form, wherever it's put" (seed: u64) {
+  var rng = random.new(seed)
+  marks = separators + ["?", "‼", "⁉", "⚠", "#", "-", "'", "1", "ℹ"]
+  for _ in 0..5 {
+    plain = marks[rng.below(marks.size)]
+    emoji = "{plain}{forms[1 + rng.below(2)]}"
+    (book, emoji_book) = (book_with("{plain}over"), book_with("{emoji}over"))
+
+    // Each "@" is where the mark goes.
+    others: List<Text> = ["@", "@over", "krrsh@", "@wallet", "trumpet@", "tiger@lemon"]
+    for _ in 0..20 {
+      words = book.encode(square_at(book, u64(rng.below(1_000_000))))
+      heard = damaged(edit rng, words, others).join(" ")
+      repeats = damaged(edit rng, words[..rng.below(3)], others).join(" ")
+      expect emoji_book.decode(heard.replace("@", emoji), repeats.replace("@", emoji))
+        == book.decode(heard.replace("@", plain), repeats.replace("@", plain))
+    }
+  }
+}
