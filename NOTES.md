@@ -18,9 +18,10 @@
 12. With three or four check words, a clean call from a book with the same chosen words and the same number of location words, whose grid is off by 1 to 10 columns, rows or both, always gets a request.
 13. Radio talk that's been listed doesn't turn a clean call into a repair, unless it has one of the book's own words.
 14. Listing procedure words changes none of a book's chosen words, and no square's words.
-15. With no procedure words listed, every answer is as it was before they could be, apart from the starter list's other spellings, and the rules below on separators and on repeats that end in two gaps.
+15. With no procedure words listed, every answer is as it was before they could be, apart from the starter list's other spellings, and the rules below on separators, on emoji forms and on repeats that end in two gaps.
 16. A book that's told which fingerprint to expect is never made with another.
 17. Every book that the starter list could make keeps its chosen words, and each square's words.
+18. Punctuation around a word makes no difference, in emoji form or not.
 
 ## Other rules
 - A call has two, three or four check words, and two unless the caller says otherwise. A book whose calls would have over eight words is refused.
@@ -43,6 +44,7 @@
 - A book's fingerprint is the first ten of the sixteen hexadecimal digits, in lower case, of a text's XXH64 hash with the seed 0. The text is in UTF-8, and has the columns, the rows and `location_words` in decimal, and then the first p * n of `words()`, with one space between each two. For the starter list on 1000 by 1000, that's "1000 1000 3 tiger lemon pencil …", which gives db5e94161e. It's the same in every version.
 - An expected fingerprint has to be the whole of the book's, in any case, so an empty one gets the book refused. It's only compared if nothing else is wrong with the setup.
 - Words are separated by whitespace, such as a tab or a no-break space, or by commas, full stops, ellipses (…), semicolons, slashes or em dashes. Hyphens and apostrophes don't separate them. Case, whether an accent is typed as one character or two, and punctuation around a word, such as curly quotes, make no difference. Words are read out with their case folded, so "Straße" becomes "strasse".
+- A mark's emoji form, or its text form, counts as its plain form does. The selectors for those, U+FE0F and U+FE0E, are dropped wherever they come, in the word list too.
 - Punctuation by itself marks a lost word if it has a "?" in it. It's by itself if any separator parts it from the words, as in "tiger/?/pencil". A mark that takes no word's place is dropped, so it doesn't make a call a repair.
 - A book has no procedure words unless the caller lists some. The list is split into words as a hearing is, so "say again" lists two, and a "?" lists none. They needn't be in the word list, and the two ends of a call needn't list the same ones.
 - A procedure word is passed over wherever it comes, in a hearing or a repeat, as if it hadn't been said. Only that spelling is, and not a word that sounds like it. One of the book's own words is never passed over, even if it's listed.

@@ -205,7 +205,7 @@ Of the chosen words, with distance as sounds.stet defines it:
 - A chosen word is always taken for itself. Another is only matched to a chosen one that's less than half the separation away.
 
 ## What's only tested
-- Splitting a hearing or the procedure words into words, removing case and punctuation, putting accents in one form, and reading the word list.
+- Splitting a hearing or the procedure words into words, removing case and punctuation, in emoji form or not, putting accents in one form, and reading the word list.
 - That `Codebook.new` accepts a list that's long enough, refuses a call of over eight words with that reason, and skips words that can't be read out. Some of its indexes are checked at run time.
 - That a word near just one chosen word is matched to it, and that one near two is a gap. Also that a distance is the same in both directions.
 - Which word is asked for or is to be confirmed, the reason that's given, and that answering leads to the square, even after two wrong words and a missed one. tests/model.tests compares the first three with a plain model of NOTES.md, for calls whose words are in order.

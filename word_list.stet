@@ -59,7 +59,10 @@ const ascii_punctuation = ascii_set_where(c => not c.is_letter() and not c.is_di
 // punctuation around it.
 pub fn spelling(word: Str) -> Text {
   if word.is_ascii() { return word.trim_chars(ascii_punctuation).lower_ascii() }
-  key = unicode.name_key(word)
+
+  // These only choose a mark's text form or its emoji form, but `is_letter` takes them for accents.
+  plain = word.replace("\u{fe0e}", "").replace("\u{fe0f}", "")
+  key = unicode.name_key(plain)
   unicode.trim_where(key, c => not is_letter(c) and not is_digit(c))
 }
 

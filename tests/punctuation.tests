@@ -114,22 +114,19 @@ test "no punctuation or emoji makes a difference before a word, after it or alon
   }
 }
 
-test "a mark gets the same answer in any form, wherever it's put" (seed: u64) {
-  var rng = random.new(seed)
-  marks = separators + ["?", "‼", "⁉", "⚠", "#", "-", "'", "1", "ℹ"]
-  for _ in 0..5 {
-    plain = marks[rng.below(marks.size)]
-    emoji = "{plain}{forms[1 + rng.below(2)]}"
-    (book, emoji_book) = (book_with("{plain}over"), book_with("{emoji}over"))
+test "a mark gets the same answer in any form, wherever it's put" {
+  plain = each(separators + ["?", "‼", "⁉", "⚠", "#", "-", "'", "1", "ℹ"])
+  emoji = "{plain}{each("\u{fe0e}", "\u{fe0f}")}"
+  (book, emoji_book) = (book_with("{plain}over"), book_with("{emoji}over"))
 
-    // Each "@" is where the mark goes.
-    others: List<Text> = ["@", "@over", "krrsh@", "@wallet", "trumpet@", "tiger@lemon"]
-    for _ in 0..20 {
-      words = book.encode(square_at(book, u64(rng.below(1_000_000))))
-      heard = damaged(edit rng, words, others).join(" ")
-      repeats = damaged(edit rng, words[..rng.below(3)], others).join(" ")
-      expect emoji_book.decode(heard.replace("@", emoji), repeats.replace("@", emoji))
-        == book.decode(heard.replace("@", plain), repeats.replace("@", plain))
-    }
+  // Each "@" is where the mark goes.
+  others: List<Text> = ["@", "@over", "krrsh@", "@wallet", "trumpet@", "tiger@lemon"]
+  var rng = random.new(1)
+  for _ in 0..700 {
+    words = book.encode(square_at(book, u64(rng.below(1_000_000))))
+    heard = damaged(edit rng, words, others).join(" ")
+    repeats = damaged(edit rng, words[..rng.below(3)], others).join(" ")
+    expect emoji_book.decode(heard.replace("@", emoji), repeats.replace("@", emoji))
+      == book.decode(heard.replace("@", plain), repeats.replace("@", plain))
   }
 }
