@@ -1,8 +1,9 @@
 // What a repair says that a lost word was heard as.
 
-import saywhere { Change, CheckWords, Mishap, Repair, Square }
+import random
+import saywhere { Change, CheckWords, Codebook, LocationWords, Mishap, Repair, Square }
 
-import ./helpers { book_for, repair_of }
+import ./helpers { book_for, book_with_homophones, repair_of, square_at }
 
 // The origin is "tiger lemon pencil bookcase badger", and then "pomegranate suspenders".
 fn repair_to_origin(heard: Str, check_words: CheckWords = 2) -> Repair {
@@ -32,9 +33,93 @@ test "a word of a lost word's own place stands in for no other" {
   expect repair.ignored.is_empty()
 }
 
-test "a word that's out of order only ends the stretch where a lost one belongs if it's a later one" {
+test "a later word that's out of order ends the stretch where a lost one belongs" {
   expect mishaps(repair_to_origin("lemon pencil krrsh tiger sparrow badger"))
     == [(1, Mishap.out_of_order("tiger")), (4, Mishap.wrong("sparrow"))]
   expect mishaps(repair_to_origin("tiger krrsh badger dolphin pencil bookcase"))
     == [(2, Mishap.unknown("krrsh")), (5, Mishap.out_of_order("badger"))]
+}
+
+// Something that was heard and isn't one of the call's words, with the place that it's taken for.
+data Stray { spelling: Text, place: Int? = none }
+
+// The lost places between two words that got through, and what was heard there instead.
+data Stretch { lost: List<Int> = [], strays: List<Stray> = [] }
+
+// Returns which of the strays each lost word was heard as, by NOTES.md.
+fn Stretch.stand_ins(self) -> List<Int?> {
+  own = @lost.map(place => @strays.find_where(stray => stray.place == place))
+  var chosen = copy own
+  for n in 0..@lost.size {
+    end = own[n + 1..].filter_map(at => at).min() else @strays.size
+    for at in 0..end {
+      if chosen[n] is none and not chosen.has(at) { chosen[n] = at }
+    }
+  }
+
+  chosen
+}
+
+fn Stray.mishap(self) -> Mishap {
+  if @spelling == "?" { return :missed }
+  if @place is none { :unknown(@spelling) } else { :wrong(@spelling) }
+}
+
+// Returns a word of this place, or its homophone, that isn't the call's. In NOTES.md's arithmetic,
+// p is 11 for this book.
+fn wrong_word(edit rng: random.Rng, book: Codebook, call: [Text], n: Int, place: Int) -> Stray {
+  ids = List.filled_by(11, d => if place < n { d * n + place } else { place * 11 + d })
+  others = ids.map(id => book.words()[id]).filter(word => word != call[place])
+  word = others[rng.below(others.size)]
+  Stray { spelling: if rng.below(4) == 0 { "{word}ish" } else { word }, place }
+}
+
+test "each lost word is given what was heard where it belongs" (seed: u64) {
+  check_words: CheckWords = each(2..=4)
+  location_words: LocationWords = each(1..=8 - check_words)
+  book = book_with_homophones(3, 3, location_words, check_words)
+  var rng = random.new(seed)
+  for _ in 0..50 {
+    call = book.encode(square_at(book, u64(rng.below(9))))
+    lost = List.filled_by(1 + rng.below(check_words - 1), _ => rng.below(call.size))
+
+    // The wrong words use up the other check words, and are mostly of lost places.
+    var pool = ["?", "uh", "krrsh"].map(spelling => Stray { spelling })
+    for _ in lost.size..check_words {
+      place = if rng.below(4) == 0 { rng.below(call.size) } else { lost[rng.below(lost.size)] }
+      pool.push(wrong_word(edit rng, book, call, location_words + 2, place))
+    }
+
+    var heard = List<Text>(), stretches = List<Stretch>(), stretch = Stretch {}
+    for place in 0..=call.size {
+      if lost.has(place) {
+        stretch.lost.push(place)
+        continue
+      }
+
+      stretch.strays = List.filled_by(rng.below(4), _ => pool[rng.below(pool.size)])
+      heard.append(stretch.strays.map(stray => stray.spelling))
+      if call.get(place) is some(word) { heard.push(word) }
+      stretches.push(replace(edit stretch, Stretch {}))
+    }
+
+    check_blame(repair_of(book.decode(heard.join(" "))), stretches)
+  }
+}
+
+fn check_blame(repair: Repair, stretches: [Stretch]) {
+  var named = List<(Int, Mishap)>(), ignored = List<Text>()
+  for stretch in stretches {
+    stand_ins = stretch.stand_ins()
+    for n, place in stretch.lost {
+      mishap = stand_ins[n].map(at => stretch.strays[at].mishap()) else Mishap.missed
+      named.push((place + 1, mishap))
+    }
+
+    for at, stray in stretch.strays {
+      if not stand_ins.has(at) and stray.spelling != "?" { ignored.push(stray.spelling) }
+    }
+  }
+
+  expect mishaps(repair) == named and repair.ignored == ignored
 }
