@@ -18,7 +18,7 @@
 12. With three or four check words, a clean call from a book with the same chosen words and the same number of location words, whose grid is off by 1 to 10 columns, rows or both, always gets a request.
 13. Radio talk that's been listed doesn't turn a clean call into a repair, unless it has one of the book's own words.
 14. Listing procedure words changes none of a book's chosen words, and no square's words.
-15. With no procedure words listed, every answer is as it was before they could be, apart from the starter list's other spellings, and the rules below on separators, on emoji forms and on repeats that end in two gaps.
+15. With no procedure words listed, every answer is as it was before they could be, apart from the starter list's other spellings, and the rules below on separators, emoji forms, repeats that end in two gaps, and words of a lost word's own place.
 16. A book that's told which fingerprint to expect is never made with another.
 17. Every book that the starter list could make keeps its chosen words, and each square's words.
 18. Punctuation around a word makes no difference, in emoji form or not.
@@ -53,6 +53,7 @@
 - A word with anything but letters and their accents in it, such as a digit, a hyphen or an apostrophe, or with more than 16 sounds, is never chosen. But punctuation around a listed word is dropped first, so "'cause" is another way to say "cause". Stress is ignored.
 - The first hearing is lined up with the square's words so that the fewest are out of order, and then so that the fewest are named. If that leaves a choice, lower numbers stay in order, so of two swapped neighbors the higher is named. But if just one of the two was matched by sound, only that one is named.
 - Of copies that would do equally well, the one nearest to its own place is lined up. Spare copies are listed as ignored, except that one which came just where a lost word belongs is given as what that word was wrongly heard as.
+- A lost word belongs after the last earlier word of that line-up, and before the next heard word that's given to a later place. If a word that's taken for its own place came there, it was heard as the first such word, which stands in for no other. Each other lost word, in order, was heard as the first spare word or "?" where it belongs, if there is one.
 - Words that are out of order in that line-up are put back, unless no check word is spare, and then a repeat is asked for.
 - The word that's asked for is the first that's missing, or else contested, or else matched by sound, or else not yet repeated, however many are clear. A word that was heard both as spelled and by sound counts as spelled.
 - A repeated word replaces what was heard for its place, including an earlier repeat. But a square that lacks any of its words is only picked if the check words could also repair it with the replaced words counted. Otherwise the word that would have been confirmed is asked for, however many are clear.

@@ -209,7 +209,7 @@ Of the chosen words, with distance as sounds.stet defines it:
 - That `Codebook.new` accepts a list that's long enough, refuses a call of over eight words with that reason, and skips words that can't be read out. Some of its indexes are checked at run time.
 - That a word near just one chosen word is matched to it, and that one near two is a gap. Also that a distance is the same in both directions.
 - Which word is asked for or is to be confirmed, the reason that's given, and that answering leads to the square, even after two wrong words and a missed one. tests/model.tests compares the first three with a plain model of NOTES.md, for calls whose words are in order.
-- The rest of a repair's `ignored` words, and whether a lost word is called missed, unknown or wrong.
+- The rest of a repair's `ignored` words, whether a lost word is called missed, unknown or wrong, and what it's said to have been heard as.
 - Which line-up is taken when several are as good, such as which of two swapped words is named. tests/order.tests also compares repairs with a search of every line-up.
 - That a call is only refused as out of order when no line-up has its words in order.
 - That a fingerprint follows the recipe in NOTES.md, and so changes with the grid, `location_words` or the words. Also the reason that's given when it isn't the expected one.

@@ -97,16 +97,10 @@ pub fn compare(heard: [Heard], words: [Text], digits: Digits) -> Differences {
   claim if every at in 0..heard.size { best.has(at) } { result.ignored.is_empty() }
 
   in_order = line_up.best(heard, words, digits)
-  var sources = find_sources(heard, digits, in_order), changes = List<Change>()
-  spec found_at = sources
-
-  // This is just past the last word that's been lined up in order.
-  var next: Size = 0
+  sources = find_sources(heard, digits, in_order)
+  taken = with_stand_ins(sources, in_order, heard, words.size)
+  var changes = List<Change>()
   for place, word in words {
-    invariant every p in 0..max_size {
-      if p >= place or found_at[p] is not none or changes.is_empty() { sources[p] == found_at[p] }
-    }
-
     invariant every p in 0..place {
       names(changes, p) == not line_up.is_spelled_right(best, heard, words, p)
     }
@@ -117,7 +111,7 @@ pub fn compare(heard: [Heard], words: [Text], digits: Digits) -> Differences {
 
     invariant blame(changes) == line_up.blame_before(place, best, heard, words, digits)
 
-    prove if found_at[place] is not none and best[place] is none {
+    prove if sources[place] is not none and best[place] is none {
       any other in 0..max_size { hearing.were_swapped(heard, digits, place, other) }
     } by {
       line_up.a_word_left_out_was_swapped(heard, words, digits, place)
@@ -126,10 +120,8 @@ pub fn compare(heard: [Heard], words: [Text], digits: Digits) -> Differences {
     var mishap: Mishap? = :missed
     if sources[place] is some(at) {
       mishap = mishap_of_source(heard[at].spelling, word, has_moved: in_order[place] is none)
-      if in_order[place] is not none { next = at + 1 }
-    } else if find_stand_in(sources, place, next, heard.size) is some(at) {
+    } else if taken[place] is some(at) {
       mishap = mishap_of_stand_in(heard[at])
-      sources[place] = at
     }
 
     if mishap is some(found) {
@@ -140,9 +132,9 @@ pub fn compare(heard: [Heard], words: [Text], digits: Digits) -> Differences {
   var ignored = List<Text>()
   for at, each in heard {
     invariant ignored.is_empty()
-      == every done in 0..at { sources.has(done) or heard[done].spelling == "" }
+      == every done in 0..at { taken.has(done) or heard[done].spelling == "" }
 
-    if not sources.has(at) and not each.spelling.is_empty() { ignored.push(each.spelling) }
+    if not taken.has(at) and not each.spelling.is_empty() { ignored.push(each.spelling) }
   }
 
   proof intact_words_are_in_order(heard, words, best, changes)
@@ -176,11 +168,50 @@ fn mishap_of_source(spelling: Str, word: Str, has_moved: Bool) -> Mishap? {
 }
 
 // A word that's of no other use, and came just where a lost one belongs, was heard in its place.
-// Words that are already taken for earlier places are passed over.
-fn find_stand_in(sources: LineUp, place: Place, start: Size, end: Size) -> Size? {
-  for at in start..end {
-    if not sources.has(at) { return at }
-    if not sources[..place].has(at) { break }
+// Returns the sources, with such a word for each lost one that has any.
+fn with_stand_ins(sources: LineUp, in_order: LineUp, heard: [Heard], size: Size) -> LineUp {
+  proved require size <= max_size
+  proved require every each in in_order {
+    if each is some(at) { at < heard.size }
+  }
+
+  claim never panics
+  claim every place in 0..max_size {
+    if sources[place] is not none or place >= size { result[place] == sources[place] }
+  }
+
+  claim every place in 0..max_size {
+    if sources[place] is none and result[place] is some(at) { at < heard.size }
+  }
+
+  // Words of a lost word's own place are given out first, so that they stand in for no other.
+  var taken = sources
+  for only_own_place in [true, false] {
+    // This is just past the last word that's been lined up in order.
+    var next: Size = 0
+    for place in 0..size {
+      if in_order[place] is some(at) { next = at + 1 }
+      if taken[place] is none {
+        taken[place] = find_stand_in(heard, taken, place, next, only_own_place)
+      }
+    }
+  }
+
+  taken
+}
+
+// Words that are taken for earlier places are passed over, and one for a later place ends the
+// search.
+fn find_stand_in(
+  heard: [Heard],
+  taken: LineUp,
+  place: Place,
+  start: Size,
+  only_own_place: Bool,
+) -> Size? {
+  for at in start..heard.size {
+    if taken[place..].has(at) { break }
+    if not taken.has(at) and (not only_own_place or heard[at].guess?.place == place) { return at }
   }
 
   none

@@ -43,5 +43,5 @@ test "with two check words, damaged calls get the answers that they always did" 
   }
 
   expect codec.hex(sha256.sha256(answers))
-    == "6e4bf709d5b0a1903090bcbbd0deed442a614d251543420fc89f4eea1421bcbe"
+    == "e185f577b6701d6cdcdd41ec106c61ee243c81405dcd262b52ecff2209c984e4"
 }
