@@ -154,7 +154,7 @@ Of fingerprints:
 - Books that differ only in `check_words`, or only in `procedure_words`, have the same one. That other books have different ones is only tested.
 
 Of procedure words:
-- The words that are passed over are just the listed ones, apart from "?" and the book's own words.
+- The words that are passed over are just the listed ones, apart from "?" and the book's own words. By default there are none.
 - The answer is the same as if those hadn't been said, and none were listed. So a clean call stays `:exact` with them anywhere in it, and the rules below are about the words that are left.
 - No list spoils a clean call that has no talk in it.
 - A list gets no book refused, and changes none of its chosen words, and no square's words.

@@ -35,6 +35,14 @@ pub proof fn no_list_spoils_a_clean_call(book: Codebook, square: Square, text: S
   a_clean_call_is_exact(book, square, text)
 }
 
+// A book has no procedure words unless its maker lists some.
+pub proof fn nothing_is_passed_over_by_default(list: Str, grid: Grid) {
+  claim Options {}.procedure_words == ""
+  claim if Codebook.new(list, grid) returns book {
+    every word: Text { not book.procedure_words.has(word) }
+  }
+}
+
 // Whether two books differ only in their procedure words.
 spec fn Codebook.is_twin_of(self, other: Codebook) -> Bool {
   @grid == other.grid and identical(@code, other.code) and identical(@vocabulary, other.vocabulary)

@@ -30,6 +30,14 @@ test "talk around a clean call leaves it exact, once it's listed" {
   expect repair.ignored == ["engine", "four", "respond", "to", "over"]
 }
 
+test "no talk is passed over by default" {
+  grid = Grid { columns: 1000, rows: 1000 }
+  book = Codebook.new(saywhere.starter_words, grid)
+  expect repair_of(book.decode("wilco roger {call} over out")).ignored
+    == ["wilco", "roger", "over", "out"]
+  expect Options {}.procedure_words == ""
+}
+
 test "talk in the middle of a call is passed over" {
   book = book_with(talk)
   square = Square { column: 417, row: 11 }
