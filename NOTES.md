@@ -1,7 +1,7 @@
 # Notes
 
 ## Open questions
-- What should become of a procedure word that's also one of the book's own words, such as the call sign "Tiger"? The ticket has it passed over. But then "tiger lemon pencil bookcase badger" would lose a word, and couldn't survive one wrong word or two missed ones, against rules 2 and 10. With three of its words listed, it would give no square, against rule 1. So such a word still counts as the book's, and as a call sign it still makes a call a repair. The alternative is to refuse to make the book.
+- Is the "?" in "lemon…?" punctuation around a word, or a mark for a lost one? Rule 18 suggests the first. But an ellipsis separates words wherever a comma does, and "lemon,?" is a word and a mark, so it's the second. That never changes the square, or whether it's exact. It can change what a lost word is said to have been heard as, and it counts as a gap at the end of the repeats.
 
 ## Rules that must always hold
 1. Words that are heard as they were read out give the square that the dispatcher meant.
@@ -47,7 +47,7 @@
 - A mark's emoji form, or its text form, counts as its plain form does. The selectors for those, U+FE0F and U+FE0E, are dropped wherever they come, in the word list too.
 - Punctuation by itself marks a lost word if it has a "?" in it. It's by itself if any separator parts it from the words, as in "tiger/?/pencil". A mark that takes no word's place is dropped, so it doesn't make a call a repair.
 - A book has no procedure words unless the caller lists some. The list is split into words as a hearing is, so "say again" lists two, and a "?" lists none. They needn't be in the word list, and the two ends of a call needn't list the same ones.
-- A procedure word is passed over wherever it comes, in a hearing or a repeat, as if it hadn't been said. Only that spelling is, and not a word that sounds like it. One of the book's own words is never passed over, even if it's listed.
+- A procedure word is passed over wherever it comes, in a hearing or a repeat, as if it hadn't been said. Only that spelling is, and not a word that sounds like it. One of the book's own words is never passed over, even if it's listed. The book isn't refused for that, since adding check words could then break a station's list.
 - A word that's matched by sound, even a homophone, makes the result a repair. So does an extra word that isn't a procedure word, a word that was only got by a repeat, or a repeat that's overruled, which is listed as ignored. Changes are named against what was first heard.
 - A heard word is matched to a chosen one if it's less than half the separation away. If its pronunciations match different words, it's a gap.
 - A word with anything but letters and their accents in it, such as a digit, a hyphen or an apostrophe, or with more than 16 sounds, is never chosen. But punctuation around a listed word is dropped first, so "'cause" is another way to say "cause". Stress is ignored.
