@@ -54,9 +54,28 @@ fn check_talk(list: Str) {
   }
 }
 
+// A great deal of punctuated talk comes where the first word belongs, and then a wrong one.
+fn check_blame(list: Str) {
+  fingerprint = Codebook.new(list, grid, Options { location_words: 4 }).fingerprint()
+  options = Options { location_words: 4, check_words: 4, expected_fingerprint: fingerprint }
+  book = Codebook.new(list, grid, options)
+  words = book.encode(Square { column: grid.columns - 1, row: grid.rows - 1 })
+  wrong = book.words()[0]
+  talk = "krrsh\u{203c}\u{fe0f}…".repeat(500_000)
+  outcome = book.decode("{talk}{wrong}/{words[3..].join(".")}")
+  if not (outcome is :repaired(repair) and repair.changes[0].mishap == :wrong(wrong)) {
+    panic("the wrong word wasn't blamed")
+  }
+
+  if not (book.decode(words[..3].join(";"), talk) is :repeat(request) and request.ask == :all) {
+    panic("one word was asked for in vain")
+  }
+}
+
 fn main() {
   var rng = random.new(1)
   list = made_up.list(edit rng)
   for check_words in 2..=4 { check_book(edit rng, list, check_words) }
   check_talk(list)
+  check_blame(list)
 }
