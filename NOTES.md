@@ -42,7 +42,7 @@
   2520 * d[0] + 1260 * d[1] + 840 * d[2] + … + 2520 / n * d[n-1] + 280 * columns + 252 * rows
   ```
 - A book's fingerprint is the first ten of the sixteen hexadecimal digits, in lower case, of a text's XXH64 hash with the seed 0. The text is in UTF-8, and has the columns, the rows and `location_words` in decimal, and then the first p * n of `words()`, with one space between each two. For the starter list on 1000 by 1000, that's "1000 1000 3 tiger lemon pencil …", which gives db5e94161e. It's the same in every version.
-- An expected fingerprint has to be the whole of the book's, in any case, so an empty one gets the book refused. It's only compared if nothing else is wrong with the setup.
+- An expected fingerprint has to be the whole of the book's, in upper or lower case, so an empty one gets the book refused. It's only compared if nothing else is wrong with the setup.
 - Words are separated by whitespace, such as a tab or a no-break space, or by commas, full stops, ellipses (…), semicolons, slashes or em dashes. Hyphens and apostrophes don't separate them. Case, whether an accent is typed as one character or two, and punctuation around a word, such as curly quotes, make no difference. Words are read out with their case folded, so "Straße" becomes "strasse".
 - A mark's emoji form, or its text form, counts as its plain form does. The selectors for those, U+FE0F and U+FE0E, are dropped wherever they come, in the word list too.
 - Punctuation by itself marks a lost word if it has a "?" in it. It's by itself if any separator parts it from the words, as in "tiger/?/pencil". A mark that takes no word's place is dropped, so it doesn't make a call a repair.

@@ -183,7 +183,7 @@ Of what a repair says:
 
 For any input:
 - A word that's asked for, or is to be confirmed, is one that this book's calls have, and no repeat of it has been recognized yet.
-- If the last two words of the repeats are each unknown or a "?", no request is for just one word. That its reason stays the same is only tested.
+- If the last two words of the repeats, apart from procedure words, are each unknown or a "?", no request is for just one word. That its reason stays the same is only tested.
 - `decode` never panics. Nor does `encode`, which refuses just the squares that are off the map.
 
 For a clean call from another grid, whose columns and rows are each within 10 of ours, **if both books have the same `words()`** and the same numbers of location words and check words:
@@ -214,7 +214,7 @@ Of the chosen words, with distance as sounds.stet defines it:
 - That a call is only refused as out of order when no line-up has its words in order.
 - That a fingerprint follows the recipe in NOTES.md, and so changes with the grid, `location_words` or the words. Also the reason that's given when it isn't the expected one.
 - How seldom other grids give a square, and that the check words follow the arithmetic in NOTES.md.
-- That a book with two check words and no procedure words answers as it did before there could be more of either.
+- That a book with two check words and no procedure words answers as it did before there could be more of either, apart from what rule 15 in NOTES.md allows.
 - That the starter list's words, and the costs of swapping sounds, stay the same from one version to the next, and that it knows the other spellings.
 
 ## Speed

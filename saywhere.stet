@@ -167,7 +167,7 @@ pub fn Codebook.new(words: Str, grid: Grid, options: Options = Options {}) -> Co
 // Returns every word that may be read out, in the order of the word list.
 pub fn Codebook.words(self) -> [Text] { @vocabulary.words }
 
-// Returns ten letters and digits that differ between books that don't agree on what calls mean.
+// Returns ten letters and digits that stand for the grid, `location_words` and the chosen words.
 // Radios with other versions of the package compare these, so the recipe in NOTES.md can't change.
 pub fn Codebook.fingerprint(self) -> Text {
   // The words for extra check words are left out, so that radios can be upgraded one at a time.

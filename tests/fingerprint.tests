@@ -2,7 +2,7 @@
 
 import saywhere { BadSetup, Codebook, Grid, Mismatch, Options, Square }
 
-import ./helpers { book_for }
+import ./helpers { book_for, repair_of }
 
 // Radios that have different versions of the package must still agree on these. They were worked
 // out from NOTES.md, by another program.
@@ -74,6 +74,14 @@ test "with no fingerprint expected, a mismatched book can give the wrong square 
   call = book_for(500, 986).encode(Square { column: 28, row: 93 }).join(" ")
   expect call == "angel hyena alligator backpack mystery"
   expect book_for(501, 986).decode(call) == :exact(Square { column: 102, row: 102 })
+}
+
+// README.md warns of this too.
+test "with no fingerprint expected, one more line in a list can give a wrong square as checked" {
+  call = book_for(1000, 1000).encode(Square { column: 617, row: 466 }).join(" ")
+  book = Codebook.new(saywhere.starter_words + "caramel(2) K AA1 R M AH0 L", usual_grid)
+  repair = repair_of(book.decode(call))
+  expect repair.square == Square { column: 892, row: 764 } and repair.is_checked
 }
 
 test "a book that agrees with the usual one on what calls mean is made" {
