@@ -101,14 +101,6 @@ pub fn compare(heard: [Heard], words: [Text], digits: Digits) -> Differences {
   taken = with_stand_ins(sources, in_order, heard, words.size)
   var changes = List<Change>()
   for place, word in words {
-    invariant every p in 0..place {
-      names(changes, p) == not line_up.is_spelled_right(best, heard, words, p)
-    }
-
-    invariant every change in changes {
-      change.number <= place and is_true(change, heard, words, digits)
-    }
-
     invariant blame(changes) == line_up.blame_before(place, best, heard, words, digits)
 
     prove if sources[place] is not none and best[place] is none {

@@ -369,7 +369,7 @@ pub proof fn messages_are_apart(code: Code, a: Digits, b: Digits) {
   if lost.count(is_lost => is_lost) <= code.check_digits {
     // Restoring those places would have to give both messages.
     prove is_only_lost(a, a, lost, code.size) and code.restore(a, lost) == a
-    prove is_only_lost(a, b, lost, code.size) and code.restore(a, lost) == b
+    prove is_only_lost(a, b, lost, code.size) and code.restore(a, lost) == b  // So a is b.
   }
 }
 

@@ -89,7 +89,6 @@ pub proof fn the_check_words_cover_missed_and_wrong_words(
 
   spec digits = book.digits_of(square)
   words_stand_for_digits(book, square, text)
-  prove line_up.is_in_order(kept, heard, digits)
   line_up_is_within_support(book, square, text, kept)
   tally.wrong_words_count_twice(book.code, heard, digits, missed, wrong)
   if total <= book.code.check_digits {

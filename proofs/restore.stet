@@ -149,6 +149,7 @@ proof fn a_place_drops_out(
   spec weighted = lack.weighted - before.weighted
   sums_are_scaled(e, place)
   if has_shared {
+    // Each new sum is a combination of two old ones.
     multiples_add_up(
       code,
       2520,
@@ -365,6 +366,8 @@ proof fn error_is_a_multiple(
     spec rest = scaled(e, others[0])
     a_place_drops_out(code, no_lack, no_lack, e, others[0], has_shared, powers)
     error_is_a_multiple(code, rest, others[1..], place, has_shared, powers - 1)
+
+    // The sign of their distance makes no difference.
     multiples_add_up(code, distance.sign(), rest[place], 0, rest[place], distance.abs() * e[place])
 
     // Dropping the other place multiplied this error by their distance, which the prime doesn't
@@ -375,7 +378,7 @@ proof fn error_is_a_multiple(
     sums_of_one_error(e, place)
     small_factor_cancels(code, 5, 504 * e[place])
     small_factor_cancels(code, 7, 72 * e[place])
-    small_factor_cancels(code, 8, 9 * e[place])
+    small_factor_cancels(code, 8, 9 * e[place])  // The prime is odd.
     small_factor_cancels(code, 9, e[place])
   }
 }

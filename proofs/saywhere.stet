@@ -71,7 +71,6 @@ proof fn picked_was_solved(book: Codebook, text: Str, repeated: Str, picked: Squ
 
   claim book.grid.has(picked) and solver.solve(book.code, counted.slots) == book.digits_of(picked)
 
-  prove solver.solve(book.code, counted.slots) is some(digits) and book.square_of(digits) == picked
   if solver.solve(book.code, counted.slots) is some(digits) {
     message_of_square(book, digits, picked)
   }

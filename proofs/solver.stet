@@ -114,7 +114,6 @@ proof fn some_pair_is_mended(code: Code, slots: Slots, sent: Digits) {
       >= 2 * Int(slots[place].is_wrong(sent[place])) + Int(slots[place] is not :one(_))
   }
 
-  prove every place in low + 1..high { not slots[place].is_wrong(sent[place]) }
   prove checks.is_only_lost(digits, sent, lost, code.size)
   if damage(slots, sent) > 0 {
     prove every place in 0..max_size { Int(lost[place]) <= slots[place].damage(sent[place]) }

@@ -124,7 +124,6 @@ pub proof fn support_has_the_rest(heard: [Heard], sent: Digits, size: MessageSiz
 
   claim support(heard, [], sent, size) >= size - 1 by {
     prove every place in 0..size { place == wrong or counts(heard, [], place, sent[place]) }
-    cases size
   }
 }
 
