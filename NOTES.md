@@ -1,27 +1,19 @@
 # Notes
 
-## Open questions
-- Is the "?" in "lemon…?" punctuation around a word, or a mark for a lost one? Rule 18 suggests the first. But an ellipsis separates words wherever a comma does, and "lemon,?" is a word and a mark, so it's the second. That never changes the square, or whether it's exact. It can change what a lost word is said to have been heard as, and it counts as a gap at the end of the repeats.
-
 ## Rules that must always hold
 1. Words that are heard as they were read out give the square that the dispatcher meant.
-2. Any one wrong word, or any two missed words, still gives exactly that square, even if the crew can't tell which words they missed.
-3. A repaired location is never passed off as exact, and every changed word is named.
+2. Count a missed word as one and a wrong word as two. A call whose total is at most the number of check words gives exactly its square, even if the crew can't tell which words they missed. So any one wrong word, or any two missed words, is repaired. At one more than that number, a call never gives another square.
+3. A repaired location is never passed off as exact, and every changed word is named. If the first hearing has all of a square's words, spelled right and in order, with or without others between them, a repair to that square names no word.
 4. If another location fits what was heard as well, none is picked, and the crew is told what to ask for again. Repeats only break a tie for a square whose words have all been heard.
 5. No two words that are read out sound alike.
 6. Nobody is sent to a square that's off the map.
 7. No word is asked for, or is to be confirmed, once a repeat of it has been recognized.
-8. A clean call from a book with the same chosen words and the same number of location words, whose grid is off by 1 to 10 columns or rows, is never exact.
-9. If the first hearing has all of a square's words, spelled right and in order, with or without others between them, a repair to that square names no word.
-10. Count a missed word as one and a wrong word as two. A call whose total is at most the number of check words gives exactly its square. At one more than that, it never gives another square.
-11. Adding check words changes none of a call's earlier words, and none of a book's earlier chosen words.
-12. With three or four check words, a clean call from a book with the same chosen words and the same number of location words, whose grid is off by 1 to 10 columns, rows or both, always gets a request.
-13. Radio talk that's been listed doesn't turn a clean call into a repair, unless it has one of the book's own words.
-14. Listing procedure words changes none of a book's chosen words, and no square's words.
-15. With no procedure words listed, every answer is as it was before they could be, apart from the starter list's other spellings, and the rules below on separators, emoji forms, repeats that end in two gaps, and words of a lost word's own place.
-16. A book that's told which fingerprint to expect is never made with another.
-17. Every book that the starter list could make keeps its chosen words, and each square's words.
-18. Punctuation around a word makes no difference, in emoji form or not.
+8. A clean call from a book with the same chosen words and the same number of location words, whose grid is off by 1 to 10 columns, rows or both, is never exact. With three or four check words, it always gets a request.
+9. A book that's told which fingerprint to expect is never made with another.
+10. Adding check words, or listing procedure words, changes none of the words that a book had chosen, and none that a call had. Extra ones go on the end.
+11. In every version, a book from the starter list has the same chosen words, and the same words for each square.
+12. Radio talk that's been listed doesn't turn a clean call into a repair, unless it has one of the book's own words.
+13. Punctuation around a word makes no difference, in emoji form or not. A "?" that a separator parts from a word, as in "lemon…?", is a mark for a lost word, and not punctuation around that word.
 
 ## Other rules
 - A call has two, three or four check words, and two unless the caller says otherwise. A book whose calls would have over eight words is refused.

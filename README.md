@@ -214,7 +214,7 @@ Of the chosen words, with distance as sounds.stet defines it:
 - That a call is only refused as out of order when no line-up has its words in order.
 - That a fingerprint follows the recipe in NOTES.md, and so changes with the grid, `location_words` or the words. Also the reason that's given when it isn't the expected one.
 - How seldom other grids give a square, and that the check words follow the arithmetic in NOTES.md.
-- That a book with two check words and no procedure words answers as it did before there could be more of either, apart from what rule 15 in NOTES.md allows.
+- That the answers to 12,000 damaged calls, with two check words and no procedure words, don't change unnoticed.
 - That the starter list's words, and the costs of swapping sounds, stay the same from one version to the next, and that it knows the other spellings.
 
 ## Speed

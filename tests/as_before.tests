@@ -1,5 +1,5 @@
-// Radios are upgraded one at a time, so a book with two check words has to answer as it always did,
-// apart from what rule 15 in NOTES.md allows.
+// Radios are upgraded one at a time, so answers shouldn't change by accident. Some have changed on
+// purpose, when a rule did, and the hash changed with them.
 
 import codec
 import random
@@ -27,7 +27,7 @@ fn damaged(edit rng: random.Rng, words: [Text], chosen: [Text], listed: [Text]) 
   heard.join(" ")
 }
 
-test "with two check words, damaged calls get the answers that they always did" {
+test "with two check words, damaged calls get the answers that were recorded" {
   lines = old_lines()
   listed = lines.map(line => Text(line.cut(' ').0))
   var rng = random.new(1), answers = ""
