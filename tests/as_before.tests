@@ -3,7 +3,7 @@
 
 import codec
 import random
-import saywhere { Codebook, Grid, LocationWords, Options }
+import saywhere { Codebook, Grid, Options }
 import sha256
 
 import ./helpers { square_at }

@@ -5,12 +5,8 @@ import random
 import saywhere { Change, Codebook, Grid, LocationWords, Request, Square }
 import sha256
 
-import ./helpers { big_book, book_for, garble, repair_of, square_at }
-
-// A grid that needs this many location words, and doesn't fill them.
-fn book_with(location_words: LocationWords) -> Codebook {
-  book_for(3, 20.pow(location_words) / 3, location_words)
-}
+import ./books { big_book, book_for, origin, partly_filled_book, usual_book, walnut_square }
+import ./helpers { garble, repair_of, square_at }
 
 // Every word of the starter list, chosen or not, and some that aren't in it.
 fn any_words() -> List<Text> {
@@ -34,13 +30,13 @@ test "every square of a grid comes back exactly" {
 }
 
 test "the corners of the largest starter grids come back exactly" {
-  book = each(book_for(1000, 1000), book_for(130_000, 130_000, 6))
+  book = each(usual_book(), book_for(130_000, 130_000, 6))
   square = Square { column: each(0, book.grid.columns - 1), row: each(0, book.grid.rows - 1) }
   expect book.decode(book.encode(square).join(", ").upper_ascii()) == :exact(square)
 }
 
 test "any whitespace, or a comma, separates words" {
-  book = book_with(3)
+  book = partly_filled_book(3)
   square = square_at(book, 7)
   for between in ["\t", "\r", "\n", "\r\n", ",", " , ", "\u{b}", "\u{c}", "\u{a0}", "\u{2028}"] {
     expect book.decode(book.encode(square).join(between)) == :exact(square)
@@ -50,7 +46,7 @@ test "any whitespace, or a comma, separates words" {
 // A phone's keyboard and a speech recognizer both write these.
 test "curly quotes, dashes and dots make no difference" {
   heard = "“Tiger — lemon… pencil ‘rabbit’ guitar”"
-  expect big_book().decode(heard) == :exact(Square { column: 0, row: 0 })
+  expect big_book().decode(heard) == :exact(origin)
 }
 
 test "a word is the same however its accents and capitals are typed" {
@@ -58,7 +54,7 @@ test "a word is the same however its accents and capitals are typed" {
     each(("caf\u{e9}", "cafe\u{301}"), ("cafe\u{301}", "CAF\u{c9}"), ("stra\u{df}e", "STRASSE"))
   grid = Grid { columns: 11, rows: 11 }
   book = Codebook.new("{listed} K AE F EY\n{saywhere.starter_words}", grid)
-  expect book.decode("{typed} tiger lemon pencil rabbit") == :exact(Square { column: 0, row: 0 })
+  expect book.decode("{typed} tiger lemon pencil rabbit") == :exact(origin)
 }
 
 test "two words that only differ in how an accent is typed aren't both chosen" {
@@ -68,7 +64,7 @@ test "two words that only differ in how an accent is typed aren't both chosen" {
 }
 
 test "any one wrong word is repaired and named" (seed: u64, location_words: LocationWords, at: u8) {
-  book = book_with(location_words)
+  book = partly_filled_book(location_words)
   square = square_at(book, seed)
   words = book.encode(square)
   place = Int(at) % words.size
@@ -82,7 +78,7 @@ test "any one wrong word is repaired and named" (seed: u64, location_words: Loca
 }
 
 test "any two missed words are repaired and named" (seed: u64, location_words: LocationWords) {
-  book = book_with(location_words)
+  book = partly_filled_book(location_words)
   square = square_at(book, seed)
   words = book.encode(square)
   gaps: List<Text> = ["", "?", "krrsh"]
@@ -100,17 +96,16 @@ test "any two missed words are repaired and named" (seed: u64, location_words: L
 
 test "a word that's matched by sound uses up no check word" {
   book = big_book()
-  square = Square { column: 0, row: 0 }
-  expect book.encode(square) == ["tiger", "lemon", "pencil", "rabbit", "guitar"]
+  expect book.encode(origin) == ["tiger", "lemon", "pencil", "rabbit", "guitar"]
   repair = repair_of(book.decode("tighter linen pencils rapid walnut"))
-  expect repair.square == square and repair.is_checked
+  expect repair.square == origin and repair.is_checked
   expect repair.changes.size == 5
   expect repair.changes[0] == Change { number: 1, word: "tiger", mishap: :sounded_alike("tighter") }
 }
 
 test "words out of order are put back only if one is spare" {
   book = big_book()
-  expect repair_of(book.decode("lemon tiger pencil rabbit")).square == Square { column: 0, row: 0 }
+  expect repair_of(book.decode("lemon tiger pencil rabbit")).square == origin
   expect book.decode("lemon tiger pencil") is :repeat(request) and request.reason == :out_of_order
 }
 
@@ -126,7 +121,6 @@ test "extra words make a repair, and each is listed" {
 
 test "a whole call is exact despite a spare question mark, or a repeat that agrees" {
   book = big_book()
-  origin = Square { column: 0, row: 0 }
   expect book.decode("tiger ? lemon pencil rabbit guitar") == :exact(origin)
   expect book.decode("tiger lemon pencil rabbit guitar", each("lemon", "linen", "krrsh"))
     == :exact(origin)
@@ -134,11 +128,11 @@ test "a whole call is exact despite a spare question mark, or a repeat that agre
 
 test "a repeat that's outvoted makes a whole call a repair, and is listed" {
   repair = repair_of(big_book().decode("tiger lemon pencil rabbit guitar", "dolphin"))
-  expect repair.square == Square { column: 0, row: 0 } and repair.ignored == ["dolphin"]
+  expect repair.square == origin and repair.ignored == ["dolphin"]
 }
 
 test "a wrong word and a missed one pick no square" (seed: u64, wrong: u16, at: u8, step: u8) {
-  book = book_with(3)
+  book = partly_filled_book(3)
   words = book.encode(square_at(book, seed))
   intruder = book.words()[Int(wrong) % book.words().size]
   if words.has(intruder) { return }
@@ -148,7 +142,7 @@ test "a wrong word and a missed one pick no square" (seed: u64, wrong: u16, at: 
 }
 
 test "two locations in one breath pick neither" (a: u64, b: u64) {
-  book = book_with(3)
+  book = partly_filled_book(3)
   (first, second) = (square_at(book, a), square_at(book, b))
   if first == second { return }
   heard = (book.encode(first) + book.encode(second)).join(" ")
@@ -157,7 +151,8 @@ test "two locations in one breath pick neither" (a: u64, b: u64) {
 
 test "three missed words, or none heard, pick no square" {
   heard = each("", "? ? ? ? ?", "tiger ? ? ? guitar", "tiger tiger tiger tiger tiger")
-  expect book_with(3).decode(heard) is :repeat(request) and request.reason == :too_few_words
+  expect partly_filled_book(3).decode(heard) is :repeat(request)
+    and request.reason == :too_few_words
 }
 
 // The grids differ by their prime, so they have the same check words.
@@ -206,7 +201,7 @@ test "a square that's picked fits better than any other" (seed: u64, slips: List
 
 // This is past what two check words can promise, so the README gives the odds.
 test "two wrong words are never exact, and seldom give the wrong square" {
-  book = book_for(1000, 1000)
+  book = usual_book()
   var rng = random.new(1), wrong_squares = 0
   for _ in 0..20_000 {
     square = Square { column: rng.below(1000), row: rng.below(1000) }
@@ -229,7 +224,7 @@ test "any text after some words gives an outcome" (
   repeated: Text,
   location_words: LocationWords,
 ) {
-  book = book_with(location_words)
+  book = partly_filled_book(location_words)
   words = book.encode(square_at(book, 7)).first_items(kept).join(" ")
   match book.decode("{words} {noise}", repeated) {
     :exact(square) => expect book.grid.has(square)
@@ -240,9 +235,8 @@ test "any text after some words gives an outcome" (
 
 // Radios that have different versions of the package must still agree on what words mean.
 test "the starter list's words keep their meaning" {
-  book = book_for(1000, 1000)
-  expect book.encode(Square { column: 417, row: 11 }).join(" ")
-    == "walnut breakfast octopus sparrow library"
+  book = usual_book()
+  expect book.encode(walnut_square).join(" ") == "walnut breakfast octopus sparrow library"
   expect codec.hex(sha256.sha256(book.words().join(" ")))
     == "7b4110b9a6a5f5c320bda47cc4678e6c0c5e11d9da0abd94821cd32805ba4ac5"
 }

@@ -2,37 +2,21 @@
 
 import codec
 import random
-import saywhere { Change, CheckWords, Codebook, Mishap, Outcome, Repair, Square }
+import saywhere { CheckWords, Mishap }
 import sha256
 
-import ./helpers { book_for, repair_of, square_at }
-
-const origin = Square { column: 0, row: 0 }
-
-fn book_with(check_words: CheckWords) -> Codebook { book_for(1000, 1000, 3, check_words) }
-
-// W6 and W7 stand for the origin's extra words, after "tiger lemon pencil bookcase badger".
-fn decode(check_words: CheckWords, heard: Str, repeated: Str = "") -> Outcome {
-  words = book_with(4).encode(origin)
-  book_with(check_words).decode(heard.replace("W6", words[5]).replace("W7", words[6]), repeated)
-}
-
-fn mishaps(repair: Repair) -> List<(Int, Mishap)> {
-  repair.changes.map(change => (change.number, change.mishap))
-}
-
-fn missed(numbers: [Int]) -> List<(Int, Mishap)> { numbers.map(number => (number, Mishap.missed)) }
+import ./books { book_for, origin, origin_call, partly_filled_book, usual_book, walnut_square }
+import ./helpers { mishaps, missed, repair_of, square_at }
 
 // Radios that have different versions of the package must still agree on what words mean.
 test "the starter list's extra words keep their meaning" {
-  square = Square { column: 417, row: 11 }
-  call = book_with(4).encode(square)
+  call = usual_book(check_words: 4).encode(walnut_square)
   expect call.join(" ") == "walnut breakfast octopus sparrow library explorer godmother"
-  expect book_with(4).decode(call.join(" ")) == :exact(square)
-  expect book_with(3).encode(square) == call[..6]
+  expect usual_book(check_words: 4).decode(call.join(" ")) == :exact(walnut_square)
+  expect usual_book(check_words: 3).encode(walnut_square) == call[..6]
 
-  chosen = book_with(4).words()
-  expect chosen.size == 707 and chosen[..505] == book_with(2).words()
+  chosen = usual_book(check_words: 4).words()
+  expect chosen.size == 707 and chosen[..505] == usual_book().words()
   expect codec.hex(sha256.sha256(chosen.join(" ")))
     == "be788038dad18e278a1ae82700cf1916e15b596b14254706d83413e2f472a4d3"
 }
@@ -40,9 +24,8 @@ test "the starter list's extra words keep their meaning" {
 test "adding a check word changes no earlier word" (seed: u64) {
   check_words: CheckWords = each(3, 4)
   location_words = each(1..=8 - check_words)
-  rows = 20.pow(location_words) / 3
-  shorter = book_for(3, rows, location_words, check_words - 1)
-  longer = book_for(3, rows, location_words, check_words)
+  shorter = partly_filled_book(location_words, check_words - 1)
+  longer = partly_filled_book(location_words, check_words)
   expect longer.words().first_items(shorter.words().size) == shorter.words()
 
   square = square_at(longer, seed)
@@ -52,65 +35,73 @@ test "adding a check word changes no earlier word" (seed: u64) {
 }
 
 test "three check words make up for three missed words" {
-  checked = repair_of(decode(3, "tiger ? pencil ? badger W6"))
+  book = usual_book(check_words: 3)
+  checked = repair_of(book.decode("tiger ? pencil ? badger pomegranate"))
   expect checked.square == origin and checked.is_checked and checked.confirm == 2
   expect mishaps(checked) == missed([2, 4])
 
-  unchecked = repair_of(decode(3, "tiger pencil W6"))
+  unchecked = repair_of(book.decode("tiger pencil pomegranate"))
   expect unchecked.square == origin and not unchecked.is_checked and unchecked.confirm == 2
   expect mishaps(unchecked) == missed([2, 4, 5])
 
-  expect "{decode(3, "W6 tiger pencil")}"
+  expect "{book.decode("pomegranate tiger pencil")}"
     == "repeat(say again word 2: the words were out of order, with none to spare)"
 }
 
 test "three check words make up for a wrong word and a missed one" {
-  repair = repair_of(decode(3, "tiger dolphin pencil badger W6"))
+  repair = repair_of(usual_book(check_words: 3).decode("tiger dolphin pencil badger pomegranate"))
   expect repair.square == origin and repair.is_checked and repair.confirm == 2
   expect mishaps(repair) == [(2, Mishap.wrong("dolphin")), (4, Mishap.missed)]
 }
 
 test "four check words make up for three words in one place" {
-  repair = repair_of(decode(4, "tiger walnut banana bookcase badger W6 W7"))
+  heard = "tiger walnut banana bookcase badger pomegranate suspenders"
+  repair = repair_of(usual_book(check_words: 4).decode(heard))
   expect repair.square == origin and repair.is_checked and repair.confirm == 2
   expect mishaps(repair) == [(2, Mishap.wrong("walnut")), (3, Mishap.wrong("banana"))]
 }
 
 test "with three check words, two wrong words are settled by asking" {
-  heard = "tiger dolphin biscuit bookcase badger W6"
-  expect "{decode(3, heard)}" == "repeat(say again word 1: the words don't agree on one square)"
-  expect decode(3, heard, "tiger") is :repeat(request) and request.ask == :word(2)
+  book = usual_book(check_words: 3)
+  heard = "tiger dolphin biscuit bookcase badger pomegranate"
+  expect "{book.decode(heard)}" == "repeat(say again word 1: the words don't agree on one square)"
+  expect book.decode(heard, "tiger") is :repeat(request) and request.ask == :word(2)
 
-  repair = repair_of(decode(3, heard, "tiger lemon"))
+  repair = repair_of(book.decode(heard, "tiger lemon"))
   expect repair.square == origin and repair.is_checked and repair.confirm is none
   expect repair.changes.map(change => change.number) == [2, 3]
 }
 
 test "four check words make up for two wrong words, with none to confirm" {
-  repair = repair_of(decode(4, "tiger dolphin biscuit bookcase badger W6 W7"))
+  heard = "tiger dolphin biscuit bookcase badger pomegranate suspenders"
+  repair = repair_of(usual_book(check_words: 4).decode(heard))
   expect repair.square == origin and repair.is_checked and repair.confirm is none
   expect mishaps(repair) == [(2, Mishap.wrong("dolphin")), (3, Mishap.wrong("biscuit"))]
 }
 
 test "a word that's matched by sound isn't clear until it's repeated" {
-  repair = repair_of(decode(4, "tiger linen pencil bookcase W6 W7"))
+  book = usual_book(check_words: 4)
+  repair = repair_of(book.decode("tiger linen pencil bookcase pomegranate suspenders"))
   expect repair.square == origin and repair.is_checked and repair.confirm is none
   expect mishaps(repair) == [(2, Mishap.sounded_alike("linen")), (5, Mishap.missed)]
 
-  expect repair_of(decode(4, "tiger linen pencil W6 W7")).confirm == 4
-  expect repair_of(decode(4, "tiger linen pencil W6 W7", "linen")).confirm is none
+  heard = "tiger linen pencil pomegranate suspenders"
+  expect repair_of(book.decode(heard)).confirm == 4
+  expect repair_of(book.decode(heard, "linen")).confirm is none
 }
 
 test "a request names its word however many are clear" {
   // Five words are clear, but with the replaced ones counted, the origin is too far off.
   heard = "walnut dolphin biscuit bookcase badger"
-  expect "{decode(4, heard, "tiger lemon pencil")}"
+  expect "{usual_book(check_words: 4).decode(heard, "tiger lemon pencil")}"
     == "repeat(say again word 6: the words don't agree on one square)"
 }
 
 test "one word is asked for if one more would do, and otherwise all are" {
-  expect "{decode(4, "W6 W7")}" == "repeat(say again word 1: too few words were recognized)"
-  expect "{decode(4, "W7")}" == "repeat(say again all: too few words were recognized)"
+  book = usual_book(check_words: 4)
+  expect "{book.decode("pomegranate suspenders")}"
+    == "repeat(say again word 1: too few words were recognized)"
+  expect "{book.decode("suspenders")}" == "repeat(say again all: too few words were recognized)"
 }
 
 // The books are small, so that a wrong square is never far off.
@@ -144,15 +135,15 @@ test "damage up to the check words is repaired, and one more gives no other squa
 }
 
 test "a clean call with fewer check words is a repair that names the rest as missed" {
-  repair = repair_of(decode(4, "tiger lemon pencil bookcase badger"))
+  repair = repair_of(usual_book(check_words: 4).decode(origin_call))
   expect repair.square == origin and repair.is_checked and repair.confirm is none
   expect mishaps(repair) == missed([6, 7])
 }
 
 test "a clean call with more check words is a repair that ignores them" {
-  repair = repair_of(decode(2, "tiger lemon pencil bookcase badger W6 W7"))
+  repair = repair_of(usual_book().decode("{origin_call} pomegranate suspenders"))
   expect repair.square == origin and repair.is_checked and repair.confirm is none
-  expect repair.changes.is_empty() and repair.ignored == book_with(4).encode(origin)[5..]
+  expect repair.changes.is_empty() and repair.ignored == ["pomegranate", "suspenders"]
 }
 
 test "any two numbers of check words understand each other's clean calls" {
@@ -175,7 +166,8 @@ test "any two numbers of check words understand each other's clean calls" {
 
 // README.md warns of this.
 test "a radio with more check words may want one that the other end doesn't have" {
-  expect repair_of(decode(4, "tiger linen pencil bookcase badger")).confirm == 6
-  expect decode(4, "tiger dolphin biscuit bookcase badger") is :repeat(request)
+  book = usual_book(check_words: 4)
+  expect repair_of(book.decode("tiger linen pencil bookcase badger")).confirm == 6
+  expect book.decode("tiger dolphin biscuit bookcase badger") is :repeat(request)
     and request.ask == :word(6)
 }

@@ -2,12 +2,13 @@
 
 import saywhere { BadSetup, Codebook, Grid, Mismatch, Options, Square }
 
-import ./helpers { book_for, repair_of }
+import ./books { book_for, usual_book, usual_grid }
+import ./helpers { repair_of }
 
 // Radios that have different versions of the package must still agree on these. They were worked
 // out from NOTES.md, by another program.
 test "fingerprints are the same in every version" {
-  expect book_for(1000, 1000).fingerprint() == "db5e94161e"
+  expect usual_book().fingerprint() == "db5e94161e"
   expect book_for(1000, 1000, 4).fingerprint() == "51d24e69cc"
   expect book_for(500, 986).fingerprint() == "007a7e64a0"
   expect book_for(501, 986).fingerprint() == "c1c6ea9900"
@@ -55,7 +56,6 @@ test "a separation that chooses the same words gives the same fingerprint" {
   expect book.fingerprint() == book_for(11, 1, 1).fingerprint()
 }
 
-const usual_grid = Grid { columns: 1000, rows: 1000 }
 const expecting_usual = Options { expected_fingerprint: "db5e94161e" }
 
 test "books that are one column apart refuse each other's fingerprints" {
@@ -78,8 +78,8 @@ test "with no fingerprint expected, a mismatched book can give the wrong square 
 
 // README.md warns of this too.
 test "with no fingerprint expected, one more line in a list can give a wrong square as checked" {
-  call = book_for(1000, 1000).encode(Square { column: 617, row: 466 }).join(" ")
-  book = Codebook.new(saywhere.starter_words + "caramel(2) K AA1 R M AH0 L", usual_grid)
+  call = usual_book().encode(Square { column: 617, row: 466 }).join(" ")
+  book = usual_book(more_lines: "caramel(2) K AA1 R M AH0 L")
   repair = repair_of(book.decode(call))
   expect repair.square == Square { column: 892, row: 764 } and repair.is_checked
 }

@@ -3,7 +3,8 @@
 import random
 import saywhere { CheckWords, Codebook, Outcome, Square }
 
-import ./helpers { book_for, repair_of, square_at }
+import ./books { book_for, origin, usual_book, walnut_square }
+import ./helpers { repair_of, square_at }
 
 fn outcome_between(theirs: Codebook, ours: Codebook, edit rng: random.Rng) -> Outcome {
   square = square_at(theirs, u64(rng.below(theirs.grid.columns * theirs.grid.rows)))
@@ -11,10 +12,10 @@ fn outcome_between(theirs: Codebook, ours: Codebook, edit rng: random.Rng) -> Ou
 }
 
 test "words for one grid send nobody to a square of a slightly different one" {
-  book = book_for(1000, 1000)
-  square = Square { column: 417, row: 11 }
-  call = book.encode(square).join(" ")
-  expect call.starts_with("walnut breakfast octopus ") and book.decode(call) == :exact(square)
+  book = usual_book()
+  call = book.encode(walnut_square).join(" ")
+  expect call.starts_with("walnut breakfast octopus ")
+    and book.decode(call) == :exact(walnut_square)
 
   for (columns, rows) in [(1010, 1000), (999, 1000), (1000, 990)] {
     expect book_for(columns, rows).decode(call) is :repeat(_)
@@ -26,11 +27,11 @@ test "words for one grid send nobody to a square of a slightly different one" {
 // Each of these has the same words as all of its neighbors. Those with the prime 11 have the least
 // room to tell grids apart.
 test "no grid within 10 is exact, and one with just one side off gets a request" {
-  theirs = each(book_for(1000, 1000), book_for(20, 20), book_for(1200, 1200, 6))
+  theirs = each(usual_book(), book_for(20, 20), book_for(1200, 1200, 6))
   var rng = random.new(1)
   for across in -10..=10 {
     for down in -10..=10 {
-      location_words = theirs.encode(Square { column: 0, row: 0 }).size - 2
+      location_words = theirs.encode(origin).size - 2
       ours = book_for(theirs.grid.columns + across, theirs.grid.rows + down, location_words)
       expect ours.words() == theirs.words()
       outcome = outcome_between(theirs, ours, edit rng)
@@ -41,7 +42,7 @@ test "no grid within 10 is exact, and one with just one side off gets a request"
 }
 
 test "with extra check words, words for one grid get a request from one with both sides off" {
-  call = book_for(1000, 1000, 3, 3).encode(Square { column: 417, row: 11 }).join(" ")
+  call = usual_book(check_words: 3).encode(walnut_square).join(" ")
   expect book_for(1005, 996, 3, 3).decode(call) is :repeat(_)
 }
 
@@ -77,13 +78,13 @@ test "between grids of 950 to 1,010 on a side, few calls give a square" {
 }
 
 test "answering the requests for a call from another grid ends with asking for all" {
-  call = book_for(1000, 1000).encode(Square { column: 417, row: 11 }).join(" ")
+  call = usual_book().encode(walnut_square).join(" ")
   expect book_for(1010, 1000).decode(call, call) is :repeat(request) and request.ask == :all
 }
 
 // README.md warns of each of these.
 test "what a mismatch can still do" {
-  words = book_for(1000, 1000).encode(Square { column: 417, row: 11 })
+  words = usual_book().encode(walnut_square)
   repair = repair_of(book_for(1005, 996).decode(words.join(" ")))
   expect repair.square == Square { column: 362, row: 11 } and repair.is_checked
   expect repair.words != words
@@ -94,8 +95,7 @@ test "what a mismatch can still do" {
 
 // README.md warns of these too.
 test "what a mismatch can still do with extra check words" {
-  square = Square { column: 417, row: 11 }
-  words = book_for(1000, 1000, 3, 4).encode(square)
+  words = usual_book(check_words: 4).encode(walnut_square)
   expect book_for(1101, 899, 3, 4).decode(words.join(" "))
     == :exact(Square { column: 407, row: 10 })
 
@@ -109,6 +109,6 @@ test "what a mismatch can still do with extra check words" {
 test "books with other location words can have the same words, and aren't told apart" {
   (theirs, ours) = (book_for(19, 19, 3, 3), book_for(11, 19, 4, 2))
   expect theirs.words() == ours.words()
-  call = theirs.encode(Square { column: 0, row: 0 }).join(" ")
+  call = theirs.encode(origin).join(" ")
   expect ours.decode(call) == :exact(Square { column: 5, row: 0 })
 }

@@ -4,7 +4,7 @@
 import random
 import saywhere { Ask, CheckWords, Codebook, Grid, Outcome, Reason, Request, Square }
 
-import ./helpers { book_for, book_with_homophones }
+import ./books { book_for, book_with_homophones }
 
 // A word that a crew heard, as the chosen word that it stands for.
 data Said { word: Text, is_by_sound: Bool }

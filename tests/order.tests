@@ -1,32 +1,28 @@
 // Which words a repair blames when some are heard twice, or out of order.
 
 import random
-import saywhere { Change, CheckWords, Codebook, LocationWords, Mishap, Outcome, Square }
+import saywhere { Change, CheckWords, LocationWords, Mishap, Outcome }
 
-import ./helpers { book_for, book_with_homophones, repair_of, square_at }
-
-// In this book, "tiger lemon pencil bookcase badger" is the origin.
-fn book() -> Codebook { book_for(1000, 1000) }
-
-const origin = Square { column: 0, row: 0 }
+import ./books { book_for, book_with_homophones, origin, usual_book }
+import ./helpers { mishaps, missed, repair_of, square_at }
 
 test "a call that's read twice, with its start missed, names no word" {
   heard = "lemon pencil bookcase badger i say again tiger lemon pencil bookcase badger"
-  repair = repair_of(book().decode(heard))
+  repair = repair_of(usual_book().decode(heard))
   expect repair.square == origin and repair.is_checked
   expect repair.changes.is_empty() and repair.confirm is none
   expect repair.ignored == ["lemon", "pencil", "bookcase", "badger", "i", "say", "again"]
 }
 
 test "a spare copy doesn't put the words out of order" {
-  repair = repair_of(book().decode("lemon i say again tiger lemon pencil"))
+  repair = repair_of(usual_book().decode("lemon i say again tiger lemon pencil"))
   expect repair.square == origin and not repair.is_checked and repair.confirm == 4
   expect repair.changes == [
     Change { number: 4, word: "bookcase", mishap: :missed },
     Change { number: 5, word: "badger", mishap: :missed },
   ]
 
-  expect "{book().decode("lemon tiger pencil")}"
+  expect "{usual_book().decode("lemon tiger pencil")}"
     == "repeat(say again word 4: the words were out of order, with none to spare)"
 }
 
@@ -45,19 +41,19 @@ test "a word that has moved, or is wrong, is the only one named" {
       Change { number: 1, word: "tiger", mishap: :wrong("lemon") },
     ),
   )
-  repair = repair_of(book().decode(heard))
+  repair = repair_of(usual_book().decode(heard))
   expect repair.square == origin and repair.is_checked
   expect repair.changes == [change] and repair.ignored.is_empty()
 }
 
 test "a copy that's spelled right is lined up before one that only sounds alike" {
-  repair = repair_of(book().decode("tiger linen lemon pencil bookcase badger"))
+  repair = repair_of(usual_book().decode("tiger linen lemon pencil bookcase badger"))
   expect repair.square == origin and repair.is_checked
   expect repair.changes.is_empty() and repair.ignored == ["linen"]
 }
 
 test "of two swapped words, one that only sounds alike is the only one named" {
-  expect repair_of(book().decode("lemon tighter pencil bookcase badger")).changes
+  expect repair_of(usual_book().decode("lemon tighter pencil bookcase badger")).changes
     == [Change { number: 1, word: "tiger", mishap: :out_of_order("tighter") }]
 }
 
@@ -67,12 +63,12 @@ test "a first word that comes late doesn't change what stands in for a lost one"
     ("lemon pencil krrsh badger tiger", Mishap.unknown("krrsh")),
     ("lemon pencil badger tiger krrsh", Mishap.missed),
   )
-  expect repair_of(book().decode(heard)).changes.map(change => (change.number, change.mishap))
+  expect mishaps(repair_of(usual_book().decode(heard)))
     == [(1, Mishap.out_of_order("tiger")), (4, mishap)]
 }
 
 test "words out of order with none to spare get a request, also after a repeat" {
-  expect "{book().decode("pencil tiger", "lemon")}"
+  expect "{usual_book().decode("pencil tiger", "lemon")}"
     == "repeat(say again word 4: the words were out of order, with none to spare)"
 }
 

@@ -1,52 +1,41 @@
 // Calls with radio talk around them.
 
 import random
-import saywhere { Change, CheckWords, Codebook, Grid, Mishap, Options, Repair, Square }
+import saywhere { CheckWords, Codebook, Mishap, Options, Repair }
 
-import ./helpers { garble, repair_of, square_at }
+import ./books { origin, origin_call, usual_book, usual_grid, walnut_square }
+import ./helpers { garble, mishaps, repair_of, square_at }
 
-const origin = Square { column: 0, row: 0 }
-const call = "tiger lemon pencil bookcase badger"
 const talk = "Engine four, respond to, OVER, roger, say again, copy, over"
 
 // With this in the word list, "copy" sounds like the chosen word "coffee".
 const copy_line = "copy K AA P IY"
 
-fn book_with(procedure_words: Str, last_line: Str = "", check_words: CheckWords = 2) -> Codebook {
-  grid = Grid { columns: 1000, rows: 1000 }
-  Codebook.new(saywhere.starter_words + last_line, grid, Options { check_words, procedure_words })
-}
-
-fn mishaps(repair: Repair) -> List<(Int, Mishap)> {
-  repair.changes.map(change => (change.number, change.mishap))
-}
-
 test "talk around a clean call leaves it exact, once it's listed" {
-  heard = "Engine four, respond to {call}. Over."
-  expect book_with(talk).decode(heard) == :exact(origin)
+  heard = "Engine four, respond to {origin_call}. Over."
+  expect usual_book(procedure_words: talk).decode(heard) == :exact(origin)
 
-  repair = repair_of(book_with("").decode(heard))
+  repair = repair_of(usual_book().decode(heard))
   expect repair.square == origin and repair.is_checked and repair.changes.is_empty()
   expect repair.ignored == ["engine", "four", "respond", "to", "over"]
 }
 
 test "no talk is passed over by default" {
-  grid = Grid { columns: 1000, rows: 1000 }
-  book = Codebook.new(saywhere.starter_words, grid)
-  expect repair_of(book.decode("wilco roger {call} over out")).ignored
+  book = Codebook.new(saywhere.starter_words, usual_grid)
+  expect repair_of(book.decode("wilco roger {origin_call} over out")).ignored
     == ["wilco", "roger", "over", "out"]
   expect Options {}.procedure_words == ""
 }
 
 test "talk in the middle of a call is passed over" {
-  book = book_with(talk)
-  square = Square { column: 417, row: 11 }
-  expect book.decode("walnut breakfast, say again, octopus sparrow library") == :exact(square)
-  expect book.encode(square).join(" ") == "walnut breakfast octopus sparrow library"
+  book = usual_book(procedure_words: talk)
+  expect book.decode("walnut breakfast, say again, octopus sparrow library")
+    == :exact(walnut_square)
+  expect book.encode(walnut_square).join(" ") == "walnut breakfast octopus sparrow library"
 }
 
 test "talk isn't given as what a lost word was heard as" {
-  book = book_with(talk)
+  book = usual_book(procedure_words: talk)
   heard = "tiger lemon pencil bookcase over"
   repair = repair_of(book.decode(heard))
   expect repair.square == origin and repair.is_checked and repair.confirm == 5
@@ -55,57 +44,60 @@ test "talk isn't given as what a lost word was heard as" {
 }
 
 test "a stray word that isn't listed still makes a repair" {
-  repair = repair_of(book_with(talk).decode("roger {call} thanks over"))
+  repair = repair_of(usual_book(procedure_words: talk).decode("roger {origin_call} thanks over"))
   expect repair.square == origin and repair.is_checked and repair.confirm is none
   expect repair.changes.is_empty() and repair.ignored == ["thanks"]
 }
 
 test "talk isn't matched by sound" {
   heard = "copy tiger pencil badger"
-  repair = repair_of(book_with(talk, copy_line).decode(heard))
+  repair = repair_of(usual_book(procedure_words: talk, more_lines: copy_line).decode(heard))
   expect repair.square == origin and not repair.is_checked and repair.confirm == 2
   expect mishaps(repair) == [(2, Mishap.missed), (4, Mishap.missed)]
 
-  expect "{book_with("", copy_line).decode(heard)}"
+  expect "{usual_book(more_lines: copy_line).decode(heard)}"
     == "repeat(say again word 4: the words don't agree on one square)"
 }
 
 test "talk in a repeat replaces no word" {
-  expect book_with(talk, copy_line).decode(call, "copy") == :exact(origin)
-  expect repair_of(book_with("", copy_line).decode(call, "copy")).ignored == ["copy"]
+  expect usual_book(procedure_words: talk, more_lines: copy_line).decode(origin_call, "copy")
+    == :exact(origin)
+  expect repair_of(usual_book(more_lines: copy_line).decode(origin_call, "copy")).ignored
+    == ["copy"]
 }
 
 test "talk by itself gets a request for the whole call" {
-  expect "{book_with(talk).decode("roger, over")}"
+  expect "{usual_book(procedure_words: talk).decode("roger, over")}"
     == "repeat(say again all: too few words were recognized)"
 }
 
 test "talk is passed over with four check words" {
-  heard = "respond to {call} pomegranate suspenders over"
-  expect book_with(talk, check_words: 4).decode(heard) == :exact(origin)
+  heard = "respond to {origin_call} pomegranate suspenders over"
+  expect usual_book(check_words: 4, procedure_words: talk).decode(heard) == :exact(origin)
 }
 
 test "the list is split into words as a hearing is" {
-  book = book_with("“Cami\u{d3}n\u{a0}12”,E-4\tover?")
-  expect book.decode("camio\u{301}n 12, e-4: {call} OVER?") == :exact(origin)
+  book = usual_book(procedure_words: "“Cami\u{d3}n\u{a0}12”,E-4\tover?")
+  expect book.decode("camio\u{301}n 12, e-4: {origin_call} OVER?") == :exact(origin)
 }
 
 test "a question mark lists nothing, so it still shows where a word was lost" {
-  repair = repair_of(book_with("? — over").decode("tiger ? thanks pencil bookcase badger"))
+  heard = "tiger ? thanks pencil bookcase badger"
+  repair = repair_of(usual_book(procedure_words: "? — over").decode(heard))
   expect mishaps(repair) == [(2, Mishap.missed)] and repair.ignored == ["thanks"]
 }
 
 test "only the listed spelling is passed over" {
-  book = book_with("linen, over")
-  expect repair_of(book.decode("{call} overs")).ignored == ["overs"]
+  book = usual_book(procedure_words: "linen, over")
+  expect repair_of(book.decode("{origin_call} overs")).ignored == ["overs"]
   expect mishaps(repair_of(book.decode("tighter linen pencil bookcase badger")))
     == [(1, Mishap.sounded_alike("tighter")), (2, Mishap.missed)]
 }
 
 test "the book's own words aren't passed over, so their calls keep all of their protection" {
-  book = book_with("Tiger four, Lemon, Pencil, over")
-  expect book.words() == book_with("").words()
-  expect book.decode("{call}, over") == :exact(origin)
+  book = usual_book(procedure_words: "Tiger four, Lemon, Pencil, over")
+  expect book.words() == usual_book().words()
+  expect book.decode("{origin_call}, over") == :exact(origin)
 
   words = book.encode(origin)
   expect repair_of(book.decode(garble(words, [(3, "dolphin")]))).square == origin
@@ -115,14 +107,14 @@ test "the book's own words aren't passed over, so their calls keep all of their 
 // README.md warns of this.
 test "a call sign that's one of the book's own words still makes a repair" {
   heard = "Tiger four, walnut breakfast octopus sparrow library"
-  repair = repair_of(book_with("Tiger four").decode(heard))
-  expect repair.square == Square { column: 417, row: 11 } and repair.ignored == ["tiger"]
+  repair = repair_of(usual_book(procedure_words: "Tiger four").decode(heard))
+  expect repair.square == walnut_square and repair.ignored == ["tiger"]
 }
 
 test "a word is only the book's own if the book has enough check words to read it out" {
-  heard = "{call} pomegranate"
-  expect book_with("pomegranate").decode(heard) == :exact(origin)
-  expect book_with("pomegranate", check_words: 3).decode(heard) == :exact(origin)
+  heard = "{origin_call} pomegranate"
+  expect usual_book(procedure_words: "pomegranate").decode(heard) == :exact(origin)
+  expect usual_book(check_words: 3, procedure_words: "pomegranate").decode(heard) == :exact(origin)
 }
 
 // Puts some of these words anywhere in a call.
@@ -138,8 +130,8 @@ fn with_some(edit rng: random.Rng, words: [Text], others: [Text]) -> List<Text> 
 test "a damaged call with talk gets the answer that it would without" {
   check_words: CheckWords = each(2..=4)
   listed: List<Text> = ["Roger,", "OVER.", "copy?", "linen", "tighter", "E-4"]
-  book = book_with(listed.join(" "), copy_line, check_words)
-  plain = book_with("", copy_line, check_words)
+  book = usual_book(check_words, procedure_words: listed.join(" "), more_lines: copy_line)
+  plain = usual_book(check_words, more_lines: copy_line)
   strays = plain.words()[..20] + ["?", "thanks", "wallet", "rapid"]
 
   var rng = random.new(1)
@@ -156,7 +148,7 @@ test "a damaged call with talk gets the answer that it would without" {
 
 test "any talk that's listed leaves a clean call exact" (before: Text, after: Text, seed: u64) {
   listed = "{before} {after}"
-  book = book_with(listed)
+  book = usual_book(procedure_words: listed)
 
   // The book's own words are the exception, and have their own tests above.
   if book.words().any(word => listed.lower_ascii().contains(word)) { return }

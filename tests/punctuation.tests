@@ -1,21 +1,14 @@
 // What separates words, and what makes no difference to them.
 
 import random
-import saywhere { Change, Codebook, Grid, Options, Square }
+import saywhere { Change }
 import unicode
 
+import ./books { origin, origin_call, usual_book, walnut_square }
 import ./helpers { repair_of, square_at }
 
-fn book_with(procedure_words: Str = "") -> Codebook {
-  grid = Grid { columns: 1000, rows: 1000 }
-  Codebook.new(saywhere.starter_words, grid, Options { procedure_words })
-}
-
-const origin = Square { column: 0, row: 0 }
-const walnut_square = Square { column: 417, row: 11 }
-
 test "words that are joined by punctuation are told apart" {
-  book = book_with()
+  book = usual_book()
   expect book.decode("walnut.breakfast.octopus.sparrow.library") == :exact(walnut_square)
   expect book.decode("walnut...breakfast;octopus/sparrow—library") == :exact(walnut_square)
 
@@ -27,15 +20,15 @@ test "words that are joined by punctuation are told apart" {
 // "Snorkel" by itself is one of the book's own words.
 test "a hyphen or an apostrophe doesn't separate words" {
   call_sign = each("Snorkel-1", "Snorkel's", "Snorkel’s")
-  expect book_with(call_sign).decode("{call_sign}, walnut breakfast octopus sparrow library")
+  expect usual_book(procedure_words: call_sign)
+      .decode("{call_sign}, walnut breakfast octopus sparrow library")
     == :exact(walnut_square)
 }
 
 test "punctuation in its emoji form costs no word" {
-  book = book_with()
-  call = "tiger lemon pencil bookcase badger"
-  expect book.decode("{call}\u{203c}\u{fe0f}") == :exact(origin)
-  expect book.decode("\u{26a0}\u{fe0f}{each("", " ")}{call}") == :exact(origin)
+  book = usual_book()
+  expect book.decode("{origin_call}\u{203c}\u{fe0f}") == :exact(origin)
+  expect book.decode("\u{26a0}\u{fe0f}{each("", " ")}{origin_call}") == :exact(origin)
 
   repair = repair_of(book.decode("tiger lemon trumpet bookcase badger\u{203c}\u{fe0f}"))
   expect repair.square == origin and repair.is_checked and repair.ignored.is_empty()
@@ -58,7 +51,7 @@ fn characters(property: Str) -> List<Text> {
 }
 
 test "of all punctuation, just the separators part two words" {
-  book = book_with()
+  book = usual_book()
   parting = characters("P")
     .filter(mark => book.decode("walnut{mark}breakfast octopus sparrow library") is :exact(_))
   expect parting.sorted() == separators.sorted()
@@ -87,7 +80,10 @@ fn joined(edit rng: random.Rng, words: [Text]) -> Text {
 test "any separator does as a space does, in a hearing, a repeat or a list of talk" (seed: u64) {
   var rng = random.new(seed)
   talk: List<Text> = ["over", "E-4", "that's"]
-  (book, spaced) = (book_with(joined(edit rng, talk)), book_with(talk.join(" ")))
+  (book, spaced) = (
+    usual_book(procedure_words: joined(edit rng, talk)),
+    usual_book(procedure_words: talk.join(" ")),
+  )
   others = talk + ["?", "krrsh", "wallet", "trumpet"]
   for _ in 0..50 {
     words = book.encode(square_at(book, u64(rng.below(1_000_000))))
@@ -103,7 +99,7 @@ test "any separator does as a space does, in a hearing, a repeat or a list of ta
 const forms: List<Text> = ["", "\u{fe0e}", "\u{fe0f}", "\u{fe0f}\u{20e3}"]
 
 test "no punctuation or emoji makes a difference before a word, after it or alone, in any form" {
-  (book, form) = (book_with("over"), each(forms))
+  (book, form) = (usual_book(procedure_words: "over"), each(forms))
 
   // Unicode also counts the ten digits and the letter "ℹ" as emoji.
   emoji = characters("Emoji").filter(mark => not "0123456789ℹ".contains(mark))
@@ -117,7 +113,8 @@ test "no punctuation or emoji makes a difference before a word, after it or alon
 test "a mark gets the same answer in any form, wherever it's put" {
   plain = each(separators + ["?", "‼", "⁉", "⚠", "#", "-", "'", "1", "ℹ"])
   emoji = "{plain}{each("\u{fe0e}", "\u{fe0f}")}"
-  (book, emoji_book) = (book_with("{plain}over"), book_with("{emoji}over"))
+  (book, emoji_book) =
+    (usual_book(procedure_words: "{plain}over"), usual_book(procedure_words: "{emoji}over"))
 
   // Each "@" is where the mark goes.
   others: List<Text> = ["@", "@over", "krrsh@", "@wallet", "trumpet@", "tiger@lemon"]

@@ -1,11 +1,10 @@
 // Which word is asked for, and what comes of hearing it again.
 
 import random
-import saywhere { Ask, CheckWords, Codebook, Grid, LocationWords, Options, Request, Square }
+import saywhere { Ask, CheckWords, Codebook, LocationWords, Request, Square }
 
-import ./helpers { big_book, book_for, garble, repair_of, square_at }
-
-const origin = Square { column: 0, row: 0 }
+import ./books { big_book, book_for, origin, origin_call, usual_book }
+import ./helpers { garble, missed, repair_of, square_at }
 
 fn babble(edit rng: random.Rng, book: Codebook) -> Text {
   List.filled_by(rng.below(100), _ => book.words()[rng.below(book.words().size)]).join(" ")
@@ -78,8 +77,8 @@ test "a square that needed a repeat is still marked as repaired" {
 }
 
 test "a call that's repeated three times over gives its square" {
-  repeated = "tiger lemon pencil bookcase badger ".repeat(3)
-  repair = repair_of(book_for(1000, 1000).decode("tiger", repeated))
+  repeated = "{origin_call} ".repeat(3)
+  repair = repair_of(usual_book().decode("tiger", repeated))
   expect repair.square == origin and repair.is_checked and repair.confirm is none
   expect repair.changes.map(change => change.number) == [2, 3, 4, 5]
   expect repair.changes.all(change => change.mishap == :missed)
@@ -132,8 +131,7 @@ test "an answer that isn't recognized is asked for again" {
 }
 
 test "after two answers that aren't recognized, all are asked for" {
-  grid = Grid { columns: 1000, rows: 1000 }
-  book = Codebook.new(saywhere.starter_words, grid, Options { procedure_words: "over" })
+  book = usual_book(procedure_words: "over")
   square = Square { column: 100, row: 969 }
   expect book.encode(square).join(" ") == "lunchbox lemon sandwich dragon mozzarella"
 
@@ -153,7 +151,7 @@ test "after two answers that aren't recognized, all are asked for" {
 }
 
 test "a request for all keeps the reason that one word was asked for" {
-  book = book_for(1000, 1000)
+  book = usual_book()
   expect book.decode("lemon tiger pencil", "? ?")
     == :repeat(Request { ask: :all, reason: :out_of_order })
   expect book.decode("tiger pencil", "dolphin lemon ? ?")

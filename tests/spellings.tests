@@ -2,12 +2,13 @@
 
 import saywhere { Mishap, Square }
 
-import ./helpers { book_for, repair_of }
+import ./books { usual_book }
+import ./helpers { mishaps, repair_of }
 
 test "other spellings are heard as similar words" {
-  repair = repair_of(book_for(1000, 1000).decode("cereal jalapeño gazelle pyjamas theatre"))
+  repair = repair_of(usual_book().decode("cereal jalapeño gazelle pyjamas theatre"))
   expect repair.square == Square { column: 5, row: 856 } and repair.is_checked
-  expect repair.changes.map(change => (change.number, change.mishap)) == [
+  expect mishaps(repair) == [
     (2, Mishap.sounded_alike("jalapeño")),
     (4, Mishap.sounded_alike("pyjamas")),
     (5, Mishap.sounded_alike("theatre")),
@@ -15,7 +16,7 @@ test "other spellings are heard as similar words" {
 }
 
 test "a repeat in another spelling confirms its word" {
-  book = book_for(1000, 1000)
+  book = usual_book()
   square = Square { column: 556, row: 325 }
   heard = "gladiator jalapeño harmonica pajamas centipede"
   repair = repair_of(book.decode(heard))

@@ -1,19 +1,15 @@
 // What a repair says that a lost word was heard as.
 
 import random
-import saywhere { Change, CheckWords, Codebook, LocationWords, Mishap, Repair, Square }
+import saywhere { Change, CheckWords, Codebook, LocationWords, Mishap, Repair }
 
-import ./helpers { book_for, book_with_homophones, repair_of, square_at }
+import ./books { book_with_homophones, origin, usual_book }
+import ./helpers { mishaps, missed, repair_of, square_at }
 
-// The origin is "tiger lemon pencil bookcase badger", and then "pomegranate suspenders".
 fn repair_to_origin(heard: Str, check_words: CheckWords = 2) -> Repair {
-  repair = repair_of(book_for(1000, 1000, 3, check_words).decode(heard))
-  expect repair.square == Square { column: 0, row: 0 } and repair.is_checked
+  repair = repair_of(usual_book(check_words).decode(heard))
+  expect repair.square == origin and repair.is_checked
   repair
-}
-
-fn mishaps(repair: Repair) -> List<(Int, Mishap)> {
-  repair.changes.map(change => (change.number, change.mishap))
 }
 
 test "a word of the lost word's own place is blamed before the talk around it" {

@@ -1,0 +1,60 @@
+// The books that the tests share. All are made from the starter list.
+
+import saywhere { CheckWords, Codebook, Grid, LocationWords, Options, Square }
+
+pub const usual_grid = Grid { columns: 1000, rows: 1000 }
+
+// The everyday book, which README.md uses too. `more_lines` go on the end of its word list.
+pub fn usual_book(
+  check_words: CheckWords = 2,
+  procedure_words: Str = "",
+  more_lines: Str = "",
+) -> Codebook {
+  options = Options { check_words, procedure_words }
+  Codebook.new(saywhere.starter_words + more_lines, usual_grid, options)
+}
+
+// In the usual book, extra check words add "pomegranate" and "suspenders" to this call.
+pub const origin = Square { column: 0, row: 0 }
+pub const origin_call = "tiger lemon pencil bookcase badger"
+
+// In the usual book, this is "walnut breakfast octopus sparrow library".
+pub const walnut_square = Square { column: 417, row: 11 }
+
+pub fn book_for(
+  columns: Int,
+  rows: Int,
+  location_words: LocationWords = 3,
+  check_words: CheckWords = 2,
+) -> Codebook {
+  Codebook.new(
+    saywhere.starter_words,
+    Grid { columns, rows },
+    Options { location_words, check_words },
+  )
+}
+
+// Its grid needs this many location words, and doesn't fill them.
+pub fn partly_filled_book(location_words: LocationWords, check_words: CheckWords = 2) -> Codebook {
+  book_for(3, 20.pow(location_words) / 3, location_words, check_words)
+}
+
+// Both sides are multiples of the prime, 101, so "tiger lemon pencil rabbit guitar" is the origin.
+pub fn big_book() -> Codebook { book_for(1010, 1010) }
+
+// Each word gets a homophone, which is spelled with "ish" on the end.
+pub fn book_with_homophones(
+  columns: Int,
+  rows: Int,
+  location_words: LocationWords,
+  check_words: CheckWords = 2,
+  procedure_words: Str = "",
+) -> Codebook {
+  var list = copy saywhere.starter_words
+  for line in saywhere.starter_words.lines()[..160] {
+    if line.cut(' ') is (word, some(sounds)) { list.add("{word}ish {sounds}\n") }
+  }
+
+  options = Options { location_words, check_words, procedure_words }
+  Codebook.new(list, Grid { columns, rows }, options)
+}
