@@ -13,8 +13,9 @@ fn old_lines() -> List<Text> {
   saywhere.starter_words.lines()[..738].map(line => Text(line))
 }
 
-// Loses some of the words, and adds others. Half of those are the book's own.
-fn damaged(edit rng: random.Rng, words: [Text], chosen: [Text], listed: [Text]) -> Text {
+// Loses some of the words, and adds others. Half of those are the book's own. The hash depends on
+// every draw, so this test shares none with the others.
+fn recorded_damage(edit rng: random.Rng, words: [Text], chosen: [Text], listed: [Text]) -> Text {
   var heard = List<Text>()
   for word in words {
     if rng.below(5) != 0 { heard.push(word) }
@@ -36,8 +37,9 @@ test "with two check words, damaged calls get the answers that were recorded" {
     book = Codebook.new(lines.join("\n"), grid, Options { location_words })
     for _ in 0..2000 {
       words = book.encode(square_at(book, u64(rng.below(1_000_000))))
-      heard = damaged(edit rng, words, book.words(), listed)
-      repeats = damaged(edit rng, words.filter(_ => rng.below(4) == 0), book.words(), listed)
+      heard = recorded_damage(edit rng, words, book.words(), listed)
+      repeats =
+        recorded_damage(edit rng, words.filter(_ => rng.below(4) == 0), book.words(), listed)
       answers.add("{book.decode(heard, repeats)}\n")
     }
   }

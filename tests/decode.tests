@@ -6,7 +6,7 @@ import saywhere { Change, Codebook, Grid, LocationWords, Request, Square }
 import sha256
 
 import ./books { big_book, book_for, origin, partly_filled_book, usual_book, walnut_square }
-import ./helpers { garble, repair_of, square_at }
+import ./helpers { draw_square, garble, repair_of, square_at }
 
 // Every word of the starter list, chosen or not, and some that aren't in it.
 fn any_words() -> List<Text> {
@@ -204,7 +204,7 @@ test "two wrong words are never exact, and seldom give the wrong square" {
   book = usual_book()
   var rng = random.new(1), wrong_squares = 0
   for _ in 0..20_000 {
-    square = Square { column: rng.below(1000), row: rng.below(1000) }
+    square = draw_square(edit rng, book)
     words = book.encode(square)
     place = rng.below(5)
     other = (place + 1 + rng.below(4)) % 5

@@ -6,7 +6,7 @@ import saywhere { CheckWords, Mishap }
 import sha256
 
 import ./books { book_for, origin, origin_call, partly_filled_book, usual_book, walnut_square }
-import ./helpers { mishaps, missed, repair_of, square_at }
+import ./helpers { all_missed, draw_square, mishaps, repair_of, square_at }
 
 // Radios that have different versions of the package must still agree on what words mean.
 test "the starter list's extra words keep their meaning" {
@@ -38,11 +38,11 @@ test "three check words make up for three missed words" {
   book = usual_book(check_words: 3)
   checked = repair_of(book.decode("tiger ? pencil ? badger pomegranate"))
   expect checked.square == origin and checked.is_checked and checked.confirm == 2
-  expect mishaps(checked) == missed([2, 4])
+  expect mishaps(checked) == all_missed([2, 4])
 
   unchecked = repair_of(book.decode("tiger pencil pomegranate"))
   expect unchecked.square == origin and not unchecked.is_checked and unchecked.confirm == 2
-  expect mishaps(unchecked) == missed([2, 4, 5])
+  expect mishaps(unchecked) == all_missed([2, 4, 5])
 
   expect "{book.decode("pomegranate tiger pencil")}"
     == "repeat(say again word 2: the words were out of order, with none to spare)"
@@ -111,7 +111,7 @@ test "damage up to the check words is repaired, and one more gives no other squa
   book = book_for(11, 11.pow(location_words - 1), location_words, check_words)
   var rng = random.new(seed)
   for _ in 0..100 {
-    square = square_at(book, u64(rng.below(book.grid.columns * book.grid.rows)))
+    square = draw_square(edit rng, book)
     words = book.encode(square)
     total = 1 + rng.below(check_words + 1)
     wrong = rng.below(total / 2 + 1)
@@ -137,7 +137,7 @@ test "damage up to the check words is repaired, and one more gives no other squa
 test "a clean call with fewer check words is a repair that names the rest as missed" {
   repair = repair_of(usual_book(check_words: 4).decode(origin_call))
   expect repair.square == origin and repair.is_checked and repair.confirm is none
-  expect mishaps(repair) == missed([6, 7])
+  expect mishaps(repair) == all_missed([6, 7])
 }
 
 test "a clean call with more check words is a repair that ignores them" {
@@ -153,13 +153,13 @@ test "any two numbers of check words understand each other's clean calls" {
   ours = book_for(columns, rows, location_words, expected)
   var rng = random.new(1)
   for _ in 0..300 {
-    square = square_at(ours, u64(rng.below(columns * rows)))
+    square = draw_square(edit rng, ours)
     call = theirs.encode(square)
     repair = repair_of(ours.decode(call.join(" ")))
     expect repair.square == square and repair.is_checked and repair.confirm is none
 
     unsent = List.filled_by(max(expected - sent, 0), n => call.size + 1 + n)
-    expect mishaps(repair) == missed(unsent)
+    expect mishaps(repair) == all_missed(unsent)
     expect repair.ignored == call.last_items(max(sent - expected, 0))
   }
 }

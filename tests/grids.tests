@@ -4,10 +4,10 @@ import random
 import saywhere { CheckWords, Codebook, Outcome, Square }
 
 import ./books { book_for, origin, usual_book, walnut_square }
-import ./helpers { repair_of, square_at }
+import ./helpers { draw_square, repair_of }
 
 fn outcome_between(theirs: Codebook, ours: Codebook, edit rng: random.Rng) -> Outcome {
-  square = square_at(theirs, u64(rng.below(theirs.grid.columns * theirs.grid.rows)))
+  square = draw_square(edit rng, theirs)
   ours.decode(theirs.encode(square).join(" "))
 }
 

@@ -4,7 +4,7 @@ import random
 import saywhere { Change, CheckWords, LocationWords, Mishap, Outcome }
 
 import ./books { book_for, book_with_homophones, origin, usual_book }
-import ./helpers { mishaps, missed, repair_of, square_at }
+import ./helpers { draw_square, mishaps, repair_of }
 
 test "a call that's read twice, with its start missed, names no word" {
   heard = "lemon pencil bookcase badger i say again tiger lemon pencil bookcase badger"
@@ -149,7 +149,7 @@ test "a repair blames no more than the best of all line-ups" (seed: u64) {
   small = book_with_homophones(3, 3, location_words, check_words)
   var rng = random.new(seed)
   for _ in 0..50 {
-    words = small.encode(square_at(small, u64(rng.below(9))))
+    words = small.encode(draw_square(edit rng, small))
     heard = jumble(edit rng, words, check_words)
     words_got = words.count(word => heard.has(word) or heard.has("{word}ish"))
     check_blame(small.decode(heard.join(" ")), words, heard, words_got - location_words)
@@ -162,7 +162,7 @@ test "a word that's only got by a repeat counts toward a spare, and has no order
   small = book_with_homophones(3, 3, location_words, check_words)
   var rng = random.new(seed)
   for _ in 0..50 {
-    words = small.encode(square_at(small, u64(rng.below(9))))
+    words = small.encode(draw_square(edit rng, small))
     answers = List.filled_by(1 + rng.below(3), _ => words[rng.below(words.size)])
     heard = jumble(edit rng, words.filter(word => word != answers[0]), check_words)
     said = heard + answers

@@ -4,7 +4,7 @@ import random
 import saywhere { CheckWords, Codebook, Mishap, Options, Repair }
 
 import ./books { origin, origin_call, usual_book, usual_grid, walnut_square }
-import ./helpers { garble, mishaps, repair_of, square_at }
+import ./helpers { damaged, draw_square, garble, mishaps, repair_of, square_at, with_strays }
 
 const talk = "Engine four, respond to, OVER, roger, say again, copy, over"
 
@@ -117,16 +117,6 @@ test "a word is only the book's own if the book has enough check words to read i
   expect usual_book(check_words: 3, procedure_words: "pomegranate").decode(heard) == :exact(origin)
 }
 
-// Puts some of these words anywhere in a call.
-fn with_some(edit rng: random.Rng, words: [Text], others: [Text]) -> List<Text> {
-  var heard = copy words
-  for _ in 0..rng.below(4) {
-    heard.insert(rng.below(heard.size + 1), others[rng.below(others.size)])
-  }
-
-  heard
-}
-
 test "a damaged call with talk gets the answer that it would without" {
   check_words: CheckWords = each(2..=4)
   listed: List<Text> = ["Roger,", "OVER.", "copy?", "linen", "tighter", "E-4"]
@@ -136,11 +126,11 @@ test "a damaged call with talk gets the answer that it would without" {
 
   var rng = random.new(1)
   for _ in 0..3000 {
-    words = plain.encode(square_at(plain, u64(rng.below(1_000_000))))
-    heard = with_some(edit rng, words.filter(_ => rng.below(6) != 0), strays)
-    repeats = with_some(edit rng, words.filter(_ => rng.below(4) == 0), strays)
-    heard_with_talk = with_some(edit rng, heard, listed).join(" ")
-    repeats_with_talk = with_some(edit rng, repeats, listed).join(" ")
+    words = plain.encode(draw_square(edit rng, plain))
+    heard = damaged(edit rng, words, strays)
+    repeats = with_strays(edit rng, words.filter(_ => rng.below(4) == 0), strays)
+    heard_with_talk = with_strays(edit rng, heard, listed).join(" ")
+    repeats_with_talk = with_strays(edit rng, repeats, listed).join(" ")
     expect book.decode(heard_with_talk, repeats_with_talk)
       == plain.decode(heard.join(" "), repeats.join(" "))
   }

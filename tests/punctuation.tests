@@ -5,7 +5,7 @@ import saywhere { Change }
 import unicode
 
 import ./books { origin, origin_call, usual_book, walnut_square }
-import ./helpers { repair_of, square_at }
+import ./helpers { damaged, draw_square, repair_of }
 
 test "words that are joined by punctuation are told apart" {
   book = usual_book()
@@ -57,16 +57,6 @@ test "of all punctuation, just the separators part two words" {
   expect parting.sorted() == separators.sorted()
 }
 
-// Loses some of these words, and adds some of the others.
-fn damaged(edit rng: random.Rng, words: [Text], others: [Text]) -> List<Text> {
-  var heard = words.filter(_ => rng.below(5) != 0)
-  for _ in 0..rng.below(3) {
-    heard.insert(rng.below(heard.size + 1), others[rng.below(others.size)])
-  }
-
-  heard
-}
-
 fn joined(edit rng: random.Rng, words: [Text]) -> Text {
   var text = ""
   for word in words {
@@ -86,7 +76,7 @@ test "any separator does as a space does, in a hearing, a repeat or a list of ta
   )
   others = talk + ["?", "krrsh", "wallet", "trumpet"]
   for _ in 0..50 {
-    words = book.encode(square_at(book, u64(rng.below(1_000_000))))
+    words = book.encode(draw_square(edit rng, book))
     heard = damaged(edit rng, words, others)
     repeats = damaged(edit rng, words[..rng.below(3)], others)
     expect book.decode(joined(edit rng, heard), joined(edit rng, repeats))
@@ -120,7 +110,7 @@ test "a mark gets the same answer in any form, wherever it's put" {
   others: List<Text> = ["@", "@over", "krrsh@", "@wallet", "trumpet@", "tiger@lemon"]
   var rng = random.new(1)
   for _ in 0..700 {
-    words = book.encode(square_at(book, u64(rng.below(1_000_000))))
+    words = book.encode(draw_square(edit rng, book))
     heard = damaged(edit rng, words, others).join(" ")
     repeats = damaged(edit rng, words[..rng.below(3)], others).join(" ")
     expect emoji_book.decode(heard.replace("@", emoji), repeats.replace("@", emoji))

@@ -4,7 +4,7 @@ import random
 import saywhere { Ask, CheckWords, Codebook, LocationWords, Request, Square }
 
 import ./books { big_book, book_for, origin, origin_call, usual_book }
-import ./helpers { garble, missed, repair_of, square_at }
+import ./helpers { all_calls, draw_square, garble, repair_of, square_at }
 
 fn babble(edit rng: random.Rng, book: Codebook) -> Text {
   List.filled_by(rng.below(100), _ => book.words()[rng.below(book.words().size)]).join(" ")
@@ -91,7 +91,7 @@ test "repeats of all of a square's words give it, whatever came before" (
   book = book_for(3, 3, location_words, each(2..=min(4, 8 - location_words)))
   var rng = random.new(seed)
   for _ in 0..20 {
-    square = square_at(book, u64(rng.below(9)))
+    square = draw_square(edit rng, book)
     var words = book.encode(square)
     rng.shuffle(edit words)
     heard = "uh {babble(edit rng, book)}"
@@ -220,7 +220,7 @@ test "after two wrong words and a missed one, asking ends at the right square" (
   book = book_for(121, 11)
   var rng = random.new(seed)
   for _ in 0..100 {
-    square = square_at(book, u64(rng.below(1331)))
+    square = draw_square(edit rng, book)
     words = book.encode(square)
     var slips = List<(Int, Text)>()
     for _ in 0..2 {
@@ -244,11 +244,11 @@ test "with extra check words, asking ends at the right square after two wrong wo
   book = book_for(121, 11, 3, check_words)
   var rng = random.new(seed)
   for _ in 0..100 {
-    square = square_at(book, u64(rng.below(1331)))
+    square = draw_square(edit rng, book)
     words = book.encode(square)
 
     // Each wrong word is one for the right place, so that it's as misleading as can be.
-    other = book.encode(square_at(book, u64(rng.below(1331))))
+    other = book.encode(draw_square(edit rng, book))
     wrong = List.filled_by(2, _ => rng.below(words.size)).map(place => (place, other[place]))
     missed = List.filled_by(rng.below(check_words + 2), _ => (rng.below(words.size), Text("")))
     heard = garble(words, missed + wrong)
@@ -261,7 +261,7 @@ test "a word that's never recognized keeps no crew from its square" (seed: u64) 
   book = book_for(121, 11, 3, each(2..=4))
   var rng = random.new(seed)
   for _ in 0..100 {
-    square = square_at(book, u64(rng.below(1331)))
+    square = draw_square(edit rng, book)
     var written = book.encode(square)
     written[rng.below(written.size)] = ["krrsh", "lunch box", "?"][rng.below(3)]
 
@@ -285,9 +285,7 @@ test "a word that's never recognized keeps no crew from its square" (seed: u64) 
 test "three wrong words that fit another square leave none to confirm, even with four check words" {
   book = book_for(121, 11, 3, 4)
   words = book.encode(origin)
-  other = List
-      .filled_by(1331, number => book.encode(square_at(book, u64(number))))
-      .first_where(call => call.count(word => words.has(word)) == 2)
+  other = all_calls(book).first_where(call => call.count(word => words.has(word)) == 2)
     else panic("no call shares two words")
 
   swapped = other.filter(word => not words.has(word))[..3]
@@ -300,7 +298,7 @@ test "three wrong words that fit another square leave none to confirm, even with
 // This searches the whole map, and knows nothing of check words or of what a repeat replaces.
 test "whatever the answers are heard as, a tie picks no square that lacks a word" (seed: u64) {
   book = book_for(11, 11, 2, each(2..=4))
-  calls = List.filled_by(121, number => book.encode(square_at(book, u64(number))))
+  calls = all_calls(book)
   var rng = random.new(seed)
   for _ in 0..100 {
     sent = calls[rng.below(calls.size)]

@@ -4,7 +4,7 @@ import random
 import saywhere { Change, CheckWords, Codebook, LocationWords, Mishap, Repair }
 
 import ./books { book_with_homophones, origin, usual_book }
-import ./helpers { mishaps, missed, repair_of, square_at }
+import ./helpers { draw_square, mishaps, repair_of }
 
 fn repair_to_origin(heard: Str, check_words: CheckWords = 2) -> Repair {
   repair = repair_of(usual_book(check_words).decode(heard))
@@ -76,7 +76,7 @@ test "each lost word is given what was heard where it belongs" (seed: u64) {
   book = book_with_homophones(3, 3, location_words, check_words)
   var rng = random.new(seed)
   for _ in 0..50 {
-    call = book.encode(square_at(book, u64(rng.below(9))))
+    call = book.encode(draw_square(edit rng, book))
     lost = List.filled_by(1 + rng.below(check_words - 1), _ => rng.below(call.size))
 
     // The wrong words use up the other check words, and are mostly of lost places.
