@@ -39,9 +39,6 @@ pub fn partly_filled_book(location_words: LocationWords, check_words: CheckWords
   book_for(3, 20.pow(location_words) / 3, location_words, check_words)
 }
 
-// Both sides are multiples of the prime, 101, so "tiger lemon pencil rabbit guitar" is the origin.
-pub fn big_book() -> Codebook { book_for(1010, 1010) }
-
 // Each word gets a homophone, which is spelled with "ish" on the end.
 pub fn book_with_homophones(
   columns: Int,
@@ -58,3 +55,6 @@ pub fn book_with_homophones(
   options = Options { location_words, check_words, procedure_words }
   Codebook.new(list, Grid { columns, rows }, options)
 }
+
+// No word of the starter list sounds like "bookcase". With this line, one does.
+pub const bootcase_line = "bootcase B UW T K EY S"

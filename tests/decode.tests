@@ -5,7 +5,7 @@ import random
 import saywhere { Change, Codebook, Grid, LocationWords, Request, Square }
 import sha256
 
-import ./books { big_book, book_for, origin, partly_filled_book, usual_book, walnut_square }
+import ./books { book_for, bootcase_line, origin, partly_filled_book, usual_book, walnut_square }
 import ./helpers { draw_square, garble, repair_of, square_at }
 
 // Every word of the starter list, chosen or not, and some that aren't in it.
@@ -45,8 +45,8 @@ test "any whitespace, or a comma, separates words" {
 
 // A phone's keyboard and a speech recognizer both write these.
 test "curly quotes, dashes and dots make no difference" {
-  heard = "“Tiger — lemon… pencil ‘rabbit’ guitar”"
-  expect big_book().decode(heard) == :exact(origin)
+  heard = "“Tiger — lemon… pencil ‘bookcase’ badger”"
+  expect usual_book().decode(heard) == :exact(origin)
 }
 
 test "a word is the same however its accents and capitals are typed" {
@@ -95,39 +95,39 @@ test "any two missed words are repaired and named" (seed: u64, location_words: L
 }
 
 test "a word that's matched by sound uses up no check word" {
-  book = big_book()
-  expect book.encode(origin) == ["tiger", "lemon", "pencil", "rabbit", "guitar"]
-  repair = repair_of(book.decode("tighter linen pencils rapid walnut"))
+  book = usual_book(more_lines: bootcase_line)
+  expect book.encode(origin) == ["tiger", "lemon", "pencil", "bookcase", "badger"]
+  repair = repair_of(book.decode("tighter linen pencils bootcase walnut"))
   expect repair.square == origin and repair.is_checked
   expect repair.changes.size == 5
   expect repair.changes[0] == Change { number: 1, word: "tiger", mishap: :sounded_alike("tighter") }
 }
 
 test "words out of order are put back only if one is spare" {
-  book = big_book()
-  expect repair_of(book.decode("lemon tiger pencil rabbit")).square == origin
+  book = usual_book()
+  expect repair_of(book.decode("lemon tiger pencil bookcase")).square == origin
   expect book.decode("lemon tiger pencil") is :repeat(request) and request.reason == :out_of_order
 }
 
 test "a call that's out of order is asked for its first missing word" {
-  expect big_book().decode("lemon tiger guitar")
+  expect usual_book().decode("lemon tiger badger")
     == :repeat(Request { ask: :word(3), reason: :out_of_order })
 }
 
 test "extra words make a repair, and each is listed" {
-  repair = repair_of(big_book().decode("uh tiger lemon pencil rabbit guitar guitar over"))
-  expect repair.changes.is_empty() and repair.ignored == ["uh", "guitar", "over"]
+  repair = repair_of(usual_book().decode("uh tiger lemon pencil bookcase badger badger over"))
+  expect repair.changes.is_empty() and repair.ignored == ["uh", "badger", "over"]
 }
 
 test "a whole call is exact despite a spare question mark, or a repeat that agrees" {
-  book = big_book()
-  expect book.decode("tiger ? lemon pencil rabbit guitar") == :exact(origin)
-  expect book.decode("tiger lemon pencil rabbit guitar", each("lemon", "linen", "krrsh"))
+  book = usual_book()
+  expect book.decode("tiger ? lemon pencil bookcase badger") == :exact(origin)
+  expect book.decode("tiger lemon pencil bookcase badger", each("lemon", "linen", "krrsh"))
     == :exact(origin)
 }
 
 test "a repeat that's outvoted makes a whole call a repair, and is listed" {
-  repair = repair_of(big_book().decode("tiger lemon pencil rabbit guitar", "dolphin"))
+  repair = repair_of(usual_book().decode("tiger lemon pencil bookcase badger", "dolphin"))
   expect repair.square == origin and repair.ignored == ["dolphin"]
 }
 
@@ -239,4 +239,9 @@ test "the starter list's words keep their meaning" {
   expect book.encode(walnut_square).join(" ") == "walnut breakfast octopus sparrow library"
   expect codec.hex(sha256.sha256(book.words().join(" ")))
     == "7b4110b9a6a5f5c320bda47cc4678e6c0c5e11d9da0abd94821cd32805ba4ac5"
+}
+
+// Both sides are multiples of the prime, 101, so every digit of the origin is 0.
+test "each place's first word is one of the first five of the starter list" {
+  expect book_for(1010, 1010).encode(origin) == ["tiger", "lemon", "pencil", "rabbit", "guitar"]
 }

@@ -3,7 +3,7 @@
 import random
 import saywhere { Ask, CheckWords, Codebook, LocationWords, Request, Square }
 
-import ./books { big_book, book_for, origin, origin_call, usual_book }
+import ./books { book_for, bootcase_line, origin, origin_call, usual_book }
 import ./helpers { all_calls, draw_square, garble, repair_of, square_at }
 
 fn babble(edit rng: random.Rng, book: Codebook) -> Text {
@@ -11,15 +11,16 @@ fn babble(edit rng: random.Rng, book: Codebook) -> Text {
 }
 
 test "the word that's most in doubt is asked for" {
+  book = usual_book(more_lines: bootcase_line)
   (heard, ask) = each(
-    ("tiger ? ? rabbit ?", Ask.word(2)),
+    ("tiger ? ? bookcase ?", Ask.word(2)),
     ("tiger lemon pencil ? trumpet", Ask.word(4)),
-    ("tiger lemon pencil magnet rabbit velvet", Ask.word(4)),
-    ("walnut dolphin pencil rapid guitar", Ask.word(4)),
-    ("walnut dolphin pencil rabbit guitar", Ask.word(1)),
+    ("tiger lemon pencil broomstick bookcase beehive", Ask.word(4)),
+    ("walnut dolphin pencil bootcase badger", Ask.word(4)),
+    ("walnut dolphin pencil bookcase badger", Ask.word(1)),
     ("tiger ? ? ? ?", Ask.all),
   )
-  expect big_book().decode(heard) is :repeat(request) and request.ask == ask
+  expect book.decode(heard) is :repeat(request) and request.ask == ask
 }
 
 test "a request reads as it's said on the radio" {
@@ -30,48 +31,50 @@ test "a request reads as it's said on the radio" {
 }
 
 test "a contested place is asked for before an earlier one that was matched by sound" {
-  heard = "tighter dolphin pencil magnet rabbit guitar"
-  expect big_book().decode(heard) is :repeat(request) and request.ask == :word(4)
+  heard = "tighter dolphin pencil broomstick bookcase badger"
+  expect usual_book().decode(heard) is :repeat(request) and request.ask == :word(4)
 }
 
 test "a word that was heard both clearly and by sound counts as clear" {
-  both = each("rabbit rapid", "rapid rabbit")
-  expect repair_of(big_book().decode("tiger lemon pencil {both} guitar")).confirm is none
-  heard = "walnut dolphin pencil {both} guitar"
-  expect big_book().decode(heard) is :repeat(request) and request.ask == :word(1)
+  book = usual_book(more_lines: bootcase_line)
+  both = each("bookcase bootcase", "bootcase bookcase")
+  expect repair_of(book.decode("tiger lemon pencil {both} badger")).confirm is none
+  heard = "walnut dolphin pencil {both} badger"
+  expect book.decode(heard) is :repeat(request) and request.ask == :word(1)
 }
 
 test "the newest repeat of a place wins" {
-  book = big_book()
-  (ours, theirs) = ("lemon rabbit guitar", "dolphin nutcracker monkey")
+  book = usual_book()
+  (ours, theirs) = ("lemon bookcase badger", "dolphin athlete boomerang")
   expect repair_of(book.decode("tiger pencil", "{theirs} {ours}")).square == origin
   expect repair_of(book.decode("tiger pencil", "{ours} {theirs}")).square
     == Square { column: 101, row: 0 }
 }
 
 test "two repeats that differ are a tie while other words are missing" {
-  expect big_book().decode("tiger pencil", each("dolphin lemon", "lemon dolphin"))
+  expect usual_book().decode("tiger pencil", each("dolphin lemon", "lemon dolphin"))
     == :repeat(Request { ask: :word(4), reason: :words_disagree })
 }
 
 test "an answer that's misheard as another place's word picks neither square" {
   // Each call is repaired to the origin. With the answer, another square has as many of the words.
   (heard, answer) =
-    each(("tiger lemon pencil", "dolphin"), ("tiger dolphin pencil rabbit guitar", "hamster"))
-  expect repair_of(big_book().decode(heard)).square == origin
-  expect big_book().decode(heard, answer) is :repeat(request) and request.reason == :words_disagree
+    each(("tiger lemon pencil", "dolphin"), ("tiger dolphin pencil bookcase badger", "hamster"))
+  expect repair_of(usual_book().decode(heard)).square == origin
+  expect usual_book().decode(heard, answer) is :repeat(request)
+    and request.reason == :words_disagree
 }
 
 test "a repair names the word to confirm" {
-  book = big_book()
+  book = usual_book(more_lines: bootcase_line)
   expect repair_of(book.decode("tiger lemon pencil")).confirm == 4
-  expect repair_of(book.decode("tighter dolphin pencil rabbit guitar")).confirm == 2
-  expect repair_of(book.decode("tiger lemon pencil rapid guitar")).confirm == 4
-  expect repair_of(book.decode("tiger lemon pencil rabbit guitar over")).confirm is none
+  expect repair_of(book.decode("tighter dolphin pencil bookcase badger")).confirm == 2
+  expect repair_of(book.decode("tiger lemon pencil bootcase badger")).confirm == 4
+  expect repair_of(book.decode("tiger lemon pencil bookcase badger over")).confirm is none
 }
 
 test "a square that needed a repeat is still marked as repaired" {
-  repair = repair_of(big_book().decode("tiger ? ? rabbit ?", "lemon pencil guitar"))
+  repair = repair_of(usual_book().decode("tiger ? ? bookcase ?", "lemon pencil badger"))
   expect repair.square == origin and repair.is_checked and repair.confirm is none
   expect repair.changes.map(change => change.number) == [2, 3, 5]
 }
@@ -101,33 +104,33 @@ test "repeats of all of a square's words give it, whatever came before" (
 }
 
 test "no repeat makes a damaged call exact" {
-  heard = each("", "tiger ? pencil rabbit guitar", "tighter lemon pencil rabbit guitar")
-  repeated = each("tiger lemon pencil rabbit guitar", "tiger lemon pencil", "krrsh")
-  expect big_book().decode(heard, repeated) is not :exact(_)
+  heard = each("", "tiger ? pencil bookcase badger", "tighter lemon pencil bookcase badger")
+  repeated = each("tiger lemon pencil bookcase badger", "tiger lemon pencil", "krrsh")
+  expect usual_book().decode(heard, repeated) is not :exact(_)
 }
 
 test "confirming an unchecked repair exposes a wrong word" {
-  book = big_book()
+  book = usual_book()
   heard = "tiger dolphin pencil"
   guess = repair_of(book.decode(heard))
   expect guess.square != origin and not guess.is_checked and guess.confirm == 4
-  expect book.decode(heard, "rabbit") is :repeat(request) and request.ask == :word(5)
-  expect repair_of(book.decode(heard, "rabbit guitar")).square == origin
+  expect book.decode(heard, "bookcase") is :repeat(request) and request.ask == :word(5)
+  expect repair_of(book.decode(heard, "bookcase badger")).square == origin
 }
 
 test "a confirmation that contradicts a repair leads on to the other words" {
-  // The first two words are wrong, and happen to fit another square that has no "rabbit".
-  book = big_book()
-  heard = "walnut orchestra pencil rabbit guitar"
+  // The first two words are wrong, and happen to fit another square that has no "bookcase".
+  book = usual_book()
+  heard = "walnut orchestra pencil bookcase badger"
   guess = repair_of(book.decode(heard))
   expect guess.square != origin and guess.confirm == 4
-  expect repair_of(book.decode(heard, "rabbit")).confirm == 1
-  expect repair_of(book.decode(heard, "rabbit tiger lemon")).square == origin
+  expect repair_of(book.decode(heard, "bookcase")).confirm == 1
+  expect repair_of(book.decode(heard, "bookcase tiger lemon")).square == origin
 }
 
 test "an answer that isn't recognized is asked for again" {
-  book = big_book()
-  expect book.decode("tiger rabbit", "krrsh") == book.decode("tiger rabbit")
+  book = usual_book()
+  expect book.decode("tiger bookcase", "krrsh") == book.decode("tiger bookcase")
 }
 
 test "after two answers that aren't recognized, all are asked for" {
@@ -159,8 +162,8 @@ test "a request for all keeps the reason that one word was asked for" {
 }
 
 test "once every word has been repeated in vain, all are asked for" {
-  heard = "walnut dolphin pencil rabbit guitar"
-  expect big_book().decode(heard, heard) is :repeat(request) and request.ask == :all
+  heard = "walnut dolphin pencil bookcase badger"
+  expect usual_book().decode(heard, heard) is :repeat(request) and request.ask == :all
 }
 
 // The grids differ by their prime, so they have the same check words.
