@@ -6,11 +6,21 @@ import random
 import saywhere { Codebook, Grid, Options }
 import sha256
 
+import ./books { entries }
 import ./helpers { square_at }
 
-// The starter list, as it was before words were added for extra check words.
-fn old_lines() -> List<Text> {
-  saywhere.starter_words.lines()[..738].map(line => Text(line))
+// Returns the part of the starter list that's above this heading.
+fn starter_list_above(heading: Str) -> Text {
+  (above, some(_)) = saywhere.starter_words.cut_text(";;; {heading}") else panic("no {heading}")
+  above
+}
+
+// The words that were listed when the answers were recorded. The blanks stand for the comments that
+// the list had then, which could be drawn too, and added nothing.
+fn recorded_words(list: Str) -> List<Text> {
+  words = entries(list).map(line => Text(line.cut(' ').0))
+  end = entries(starter_list_above("Words that a crew might hear")).size
+  List.filled(6, Text("")) + words[..end] + List.filled(3, Text("")) + words[end..]
 }
 
 // Loses some of the words, and adds others. Half of those are the book's own. The hash depends on
@@ -29,12 +39,12 @@ fn recorded_damage(edit rng: random.Rng, words: [Text], chosen: [Text], listed: 
 }
 
 test "with two check words, damaged calls get the answers that were recorded" {
-  lines = old_lines()
-  listed = lines.map(line => Text(line.cut(' ').0))
+  list = starter_list_above("More words")
+  listed = recorded_words(list)
   var rng = random.new(1), answers = ""
   for location_words in 1..=6 {
     grid = Grid { columns: 3, rows: 10.pow(location_words) / 3 }
-    book = Codebook.new(lines.join("\n"), grid, Options { location_words })
+    book = Codebook.new(list, grid, Options { location_words })
     for _ in 0..2000 {
       words = book.encode(square_at(book, u64(rng.below(1_000_000))))
       heard = recorded_damage(edit rng, words, book.words(), listed)

@@ -39,7 +39,20 @@ pub fn partly_filled_book(location_words: LocationWords, check_words: CheckWords
   book_for(3, 20.pow(location_words) / 3, location_words, check_words)
 }
 
+// Returns the lines of a word list, without its comments and blank lines.
+pub fn entries(list: Str) -> List<Text> {
+  list.lines().filter(line => line != "" and not line.starts_with(";;;")).map(line => Text(line))
+}
+
 // Each word gets a homophone, which is spelled with "ish" on the end.
+const with_homophones: Text = saywhere.starter_words
+  + entries(saywhere.starter_words).map(line => homophone_of(line)).join("\n")
+
+fn homophone_of(entry: Str) -> Text {
+  (word, some(sounds)) = entry.cut(' ') else panic("{entry} has no pronunciation")
+  "{word}ish {sounds}"
+}
+
 pub fn book_with_homophones(
   columns: Int,
   rows: Int,
@@ -47,13 +60,8 @@ pub fn book_with_homophones(
   check_words: CheckWords = 2,
   procedure_words: Str = "",
 ) -> Codebook {
-  var list = copy saywhere.starter_words
-  for line in saywhere.starter_words.lines()[..160] {
-    if line.cut(' ') is (word, some(sounds)) { list.add("{word}ish {sounds}\n") }
-  }
-
   options = Options { location_words, check_words, procedure_words }
-  Codebook.new(list, Grid { columns, rows }, options)
+  Codebook.new(with_homophones, Grid { columns, rows }, options)
 }
 
 // No word of the starter list sounds like "bookcase". With this line, one does.
