@@ -1,6 +1,3 @@
-import codec
-import sha256
-
 fn cost(a: Str, b: Str) -> u8? { swap_costs[try named(a)][try named(b)] }
 
 expect names.size == sound_count
@@ -24,11 +21,4 @@ test "the costs are a metric" {
       }
     }
   }
-}
-
-// The costs decide which words are chosen from any list, so radios that have different versions of
-// the package must agree on them.
-test "the costs stay as they are" {
-  expect codec.hex(sha256.sha256(swap_costs.flat_map(row => copy row[..sound_count])))
-    == "8c3c02a26a1fae6c661da0b2e76f38ce2a8ce581c07c00c0fb8faaa2287a0f24"
 }

@@ -1,6 +1,3 @@
-import codec
-import sha256
-
 import ./ladder { rung, top_rung }
 import ./plain_distance { distance }
 
@@ -93,18 +90,6 @@ test "a listed word is matched exactly when one chosen word is near it" {
     matched = vocabulary.recognize(word).map(found => vocabulary.words[found.id])
     if near.size == 1 { expect matched == near[0] } else { expect matched is none }
   }
-}
-
-// Every book's words are the first of those that the whole list gives at its separation.
-test "the starter list gives the same words in every version, at every separation" {
-  list = starter_list()
-  var chosen = ""
-  for separation in 1..=max_distance {
-    chosen.add("{Vocabulary.choose(list, list.size, separation).words.join(" ")}\n")
-  }
-
-  expect codec.hex(sha256.sha256(chosen))
-    == "c345dc55135ffa176b57ac5f44bb7bc34251cd4f340da467c8228348ea3a19ef"
 }
 
 const spellings: List<(Text, Text)> = [

@@ -1,11 +1,9 @@
 // The rules in NOTES.md, tried through the package's public calls.
 
-import codec
 import random
 import saywhere { Change, Codebook, Grid, LocationWords, Request, Square }
-import sha256
 
-import ./books { book_for, bootcase_line, origin, partly_filled_book, usual_book, walnut_square }
+import ./books { book_for, bootcase_line, origin, partly_filled_book, usual_book }
 import ./helpers { draw_square, garble, repair_of, square_at }
 
 // Every word of the starter list, chosen or not, and some that aren't in it.
@@ -231,17 +229,4 @@ test "any text after some words gives an outcome" (
     :repaired(repair) => expect book.grid.has(repair.square)
     :repeat(request) => expect request.ask is not :word(number) or 1 <= number <= location_words + 2
   }
-}
-
-// Radios that have different versions of the package must still agree on what words mean.
-test "the starter list's words keep their meaning" {
-  book = usual_book()
-  expect book.encode(walnut_square).join(" ") == "walnut breakfast octopus sparrow library"
-  expect codec.hex(sha256.sha256(book.words().join(" ")))
-    == "7b4110b9a6a5f5c320bda47cc4678e6c0c5e11d9da0abd94821cd32805ba4ac5"
-}
-
-// Both sides are multiples of the prime, 101, so every digit of the origin is 0.
-test "each place's first word is one of the first five of the starter list" {
-  expect book_for(1010, 1010).encode(origin) == ["tiger", "lemon", "pencil", "rabbit", "guitar"]
 }

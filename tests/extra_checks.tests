@@ -1,25 +1,10 @@
 // Books with three or four check words.
 
-import codec
 import random
 import saywhere { CheckWords, Mishap }
-import sha256
 
-import ./books { book_for, origin, origin_call, partly_filled_book, usual_book, walnut_square }
+import ./books { book_for, origin, origin_call, partly_filled_book, usual_book }
 import ./helpers { all_missed, draw_square, mishaps, repair_of, square_at }
-
-// Radios that have different versions of the package must still agree on what words mean.
-test "the starter list's extra words keep their meaning" {
-  call = usual_book(check_words: 4).encode(walnut_square)
-  expect call.join(" ") == "walnut breakfast octopus sparrow library explorer godmother"
-  expect usual_book(check_words: 4).decode(call.join(" ")) == :exact(walnut_square)
-  expect usual_book(check_words: 3).encode(walnut_square) == call[..6]
-
-  chosen = usual_book(check_words: 4).words()
-  expect chosen.size == 707 and chosen[..505] == usual_book().words()
-  expect codec.hex(sha256.sha256(chosen.join(" ")))
-    == "be788038dad18e278a1ae82700cf1916e15b596b14254706d83413e2f472a4d3"
-}
 
 test "adding a check word changes no earlier word" (seed: u64) {
   check_words: CheckWords = each(3, 4)

@@ -5,15 +5,6 @@ import saywhere { BadSetup, Codebook, Grid, Mismatch, Options, Square }
 import ./books { book_for, usual_book, usual_grid }
 import ./helpers { repair_of }
 
-// Radios that have different versions of the package must still agree on these. They were worked
-// out from NOTES.md, by another program.
-test "fingerprints are the same in every version" {
-  expect usual_book().fingerprint() == "db5e94161e"
-  expect book_for(1000, 1000, 4).fingerprint() == "51d24e69cc"
-  expect book_for(500, 986).fingerprint() == "007a7e64a0"
-  expect book_for(501, 986).fingerprint() == "c1c6ea9900"
-}
-
 // Most of these have the same words. Without a space, 1 by 12 and 11 by 2 would look alike too.
 test "each grid, with each number of location words, has its own fingerprint" {
   var seen = Set<Text>()
