@@ -1,8 +1,5 @@
 import ./ladder { rung }
-
-fn book_for(columns: Int, rows: Int, location_words: LocationWords = 3) -> Codebook {
-  Codebook.new(starter_words, Grid { columns, rows }, Options { location_words })
-}
+import ./tests/books { book_for }
 
 test "a square's words, worked by hand" {
   // This is square 146, whose digits are 1 2 3 9 4 in checks.tests.

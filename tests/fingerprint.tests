@@ -1,9 +1,8 @@
 // Telling books apart before any call is made.
 
-import saywhere { BadSetup, Codebook, Grid, Mismatch, Options, Square }
+import saywhere { BadSetup, Codebook, Grid, Mismatch, Options }
 
-import ./books { book_for, usual_book, usual_grid }
-import ./helpers { repair_of }
+import ./books { book_for, usual_grid }
 
 // Most of these have the same words. Without a space, 1 by 12 and 11 by 2 would look alike too.
 test "each grid, with each number of location words, has its own fingerprint" {
@@ -58,21 +57,6 @@ test "books that are one column apart refuse each other's fingerprints" {
   expect Codebook.new(saywhere.starter_words, grid, options) fails BadSetup.wrong_fingerprint(
     mismatch
   )
-}
-
-// README.md warns of this.
-test "with no fingerprint expected, a mismatched book can give the wrong square as exact" {
-  call = book_for(500, 986).encode(Square { column: 28, row: 93 }).join(" ")
-  expect call == "angel hyena alligator backpack mystery"
-  expect book_for(501, 986).decode(call) == :exact(Square { column: 102, row: 102 })
-}
-
-// README.md warns of this too.
-test "with no fingerprint expected, one more line in a list can give a wrong square as checked" {
-  call = usual_book().encode(Square { column: 617, row: 466 }).join(" ")
-  book = usual_book(more_lines: "caramel(2) K AA1 R M AH0 L")
-  repair = repair_of(book.decode(call))
-  expect repair.square == Square { column: 892, row: 764 } and repair.is_checked
 }
 
 test "a book that agrees with the usual one on what calls mean is made" {

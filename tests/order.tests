@@ -1,10 +1,21 @@
 // Which words a repair blames when some are heard twice, or out of order.
 
 import random
-import saywhere { Change, CheckWords, LocationWords, Mishap, Outcome }
+import saywhere { Change, CheckWords, LocationWords, Outcome, Request }
 
 import ./books { book_for, book_with_homophones, origin, usual_book }
-import ./helpers { draw_square, mishaps, repair_of }
+import ./helpers { draw_square, repair_of }
+
+test "words out of order are put back only if one is spare" {
+  book = usual_book()
+  expect repair_of(book.decode("lemon tiger pencil bookcase")).square == origin
+  expect book.decode("lemon tiger pencil") is :repeat(request) and request.reason == :out_of_order
+}
+
+test "a call that's out of order is asked for its first missing word" {
+  expect usual_book().decode("lemon tiger badger")
+    == :repeat(Request { ask: :word(3), reason: :out_of_order })
+}
 
 test "a call that's read twice, with its start missed, names no word" {
   heard = "lemon pencil bookcase badger i say again tiger lemon pencil bookcase badger"
@@ -55,16 +66,6 @@ test "a copy that's spelled right is lined up before one that only sounds alike"
 test "of two swapped words, one that only sounds alike is the only one named" {
   expect repair_of(usual_book().decode("lemon tighter pencil bookcase badger")).changes
     == [Change { number: 1, word: "tiger", mishap: :out_of_order("tighter") }]
-}
-
-test "a first word that comes late doesn't change what stands in for a lost one" {
-  (heard, mishap) = each(
-    ("lemon pencil tiger krrsh badger", Mishap.unknown("krrsh")),
-    ("lemon pencil krrsh badger tiger", Mishap.unknown("krrsh")),
-    ("lemon pencil badger tiger krrsh", Mishap.missed),
-  )
-  expect mishaps(repair_of(usual_book().decode(heard)))
-    == [(1, Mishap.out_of_order("tiger")), (4, mishap)]
 }
 
 test "words out of order with none to spare get a request, also after a repeat" {

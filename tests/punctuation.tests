@@ -4,8 +4,22 @@ import random
 import saywhere { Change }
 import unicode
 
-import ./books { origin, origin_call, usual_book, walnut_square }
-import ./helpers { damaged, draw_square, repair_of }
+import ./books { origin, origin_call, partly_filled_book, usual_book, walnut_square }
+import ./helpers { damaged, draw_square, repair_of, square_at }
+
+test "any whitespace, or a comma, separates words" {
+  book = partly_filled_book(3)
+  square = square_at(book, 7)
+  for between in ["\t", "\r", "\n", "\r\n", ",", " , ", "\u{b}", "\u{c}", "\u{a0}", "\u{2028}"] {
+    expect book.decode(book.encode(square).join(between)) == :exact(square)
+  }
+}
+
+// A phone's keyboard and a speech recognizer both write these.
+test "curly quotes, dashes and dots make no difference" {
+  heard = "“Tiger — lemon… pencil ‘bookcase’ badger”"
+  expect usual_book().decode(heard) == :exact(origin)
+}
 
 test "words that are joined by punctuation are told apart" {
   book = usual_book()

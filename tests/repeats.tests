@@ -1,47 +1,10 @@
-// Which word is asked for, and what comes of hearing it again.
+// What comes of hearing words again, whether they were asked for or are being confirmed.
 
 import random
-import saywhere { Ask, CheckWords, Codebook, LocationWords, Request, Square }
+import saywhere { CheckWords, Codebook, LocationWords, Mishap, Request, Square }
 
 import ./books { book_for, bootcase_line, origin, origin_call, usual_book }
-import ./helpers { all_calls, draw_square, garble, repair_of, square_at }
-
-fn babble(edit rng: random.Rng, book: Codebook) -> Text {
-  List.filled_by(rng.below(100), _ => book.words()[rng.below(book.words().size)]).join(" ")
-}
-
-test "the word that's most in doubt is asked for" {
-  book = usual_book(more_lines: bootcase_line)
-  (heard, ask) = each(
-    ("tiger ? ? bookcase ?", Ask.word(2)),
-    ("tiger lemon pencil ? trumpet", Ask.word(4)),
-    ("tiger lemon pencil broomstick bookcase beehive", Ask.word(4)),
-    ("walnut dolphin pencil bootcase badger", Ask.word(4)),
-    ("walnut dolphin pencil bookcase badger", Ask.word(1)),
-    ("tiger ? ? ? ?", Ask.all),
-  )
-  expect book.decode(heard) is :repeat(request) and request.ask == ask
-}
-
-test "a request reads as it's said on the radio" {
-  expect "{Request { ask: :word(2), reason: :too_few_words }}"
-    == "say again word 2: too few words were recognized"
-  expect "{Request { ask: :all, reason: :words_disagree }}"
-    == "say again all: the words don't agree on one square"
-}
-
-test "a contested place is asked for before an earlier one that was matched by sound" {
-  heard = "tighter dolphin pencil broomstick bookcase badger"
-  expect usual_book().decode(heard) is :repeat(request) and request.ask == :word(4)
-}
-
-test "a word that was heard both clearly and by sound counts as clear" {
-  book = usual_book(more_lines: bootcase_line)
-  both = each("bookcase bootcase", "bootcase bookcase")
-  expect repair_of(book.decode("tiger lemon pencil {both} badger")).confirm is none
-  heard = "walnut dolphin pencil {both} badger"
-  expect book.decode(heard) is :repeat(request) and request.ask == :word(1)
-}
+import ./helpers { all_calls, draw_square, garble, mishaps, repair_of, square_at }
 
 test "the newest repeat of a place wins" {
   book = usual_book()
@@ -65,12 +28,35 @@ test "an answer that's misheard as another place's word picks neither square" {
     and request.reason == :words_disagree
 }
 
+test "a whole call is exact despite a spare question mark, or a repeat that agrees" {
+  book = usual_book()
+  expect book.decode("tiger ? lemon pencil bookcase badger") == :exact(origin)
+  expect book.decode("tiger lemon pencil bookcase badger", each("lemon", "linen", "krrsh"))
+    == :exact(origin)
+}
+
+test "a repeat that's outvoted makes a whole call a repair, and is listed" {
+  repair = repair_of(usual_book().decode("tiger lemon pencil bookcase badger", "dolphin"))
+  expect repair.square == origin and repair.ignored == ["dolphin"]
+}
+
 test "a repair names the word to confirm" {
   book = usual_book(more_lines: bootcase_line)
   expect repair_of(book.decode("tiger lemon pencil")).confirm == 4
   expect repair_of(book.decode("tighter dolphin pencil bookcase badger")).confirm == 2
   expect repair_of(book.decode("tiger lemon pencil bootcase badger")).confirm == 4
   expect repair_of(book.decode("tiger lemon pencil bookcase badger over")).confirm is none
+}
+
+test "a word that's matched by sound isn't clear until it's repeated" {
+  book = usual_book(check_words: 4)
+  repair = repair_of(book.decode("tiger linen pencil bookcase pomegranate suspenders"))
+  expect repair.square == origin and repair.is_checked and repair.confirm is none
+  expect mishaps(repair) == [(2, Mishap.sounded_alike("linen")), (5, Mishap.missed)]
+
+  heard = "tiger linen pencil pomegranate suspenders"
+  expect repair_of(book.decode(heard)).confirm == 4
+  expect repair_of(book.decode(heard, "linen")).confirm is none
 }
 
 test "a square that needed a repeat is still marked as repaired" {
@@ -85,6 +71,10 @@ test "a call that's repeated three times over gives its square" {
   expect repair.square == origin and repair.is_checked and repair.confirm is none
   expect repair.changes.map(change => change.number) == [2, 3, 4, 5]
   expect repair.changes.all(change => change.mishap == :missed)
+}
+
+fn babble(edit rng: random.Rng, book: Codebook) -> Text {
+  List.filled_by(rng.below(100), _ => book.words()[rng.below(book.words().size)]).join(" ")
 }
 
 test "repeats of all of a square's words give it, whatever came before" (
@@ -128,55 +118,15 @@ test "a confirmation that contradicts a repair leads on to the other words" {
   expect repair_of(book.decode(heard, "bookcase tiger lemon")).square == origin
 }
 
-test "an answer that isn't recognized is asked for again" {
-  book = usual_book()
-  expect book.decode("tiger bookcase", "krrsh") == book.decode("tiger bookcase")
-}
+test "with three check words, two wrong words are settled by asking" {
+  book = usual_book(check_words: 3)
+  heard = "tiger dolphin biscuit bookcase badger pomegranate"
+  expect "{book.decode(heard)}" == "repeat(say again word 1: the words don't agree on one square)"
+  expect book.decode(heard, "tiger") is :repeat(request) and request.ask == :word(2)
 
-test "after two answers that aren't recognized, all are asked for" {
-  book = usual_book(procedure_words: "over")
-  square = Square { column: 100, row: 969 }
-  expect book.encode(square).join(" ") == "lunchbox lemon sandwich dragon mozzarella"
-
-  heard = "lunch box lemon sandwich"
-  for repeated in ["", "?", "? over", "over over"] {
-    expect "{book.decode(heard, repeated)}"
-      == "repeat(say again word 1: too few words were recognized)"
-  }
-
-  for repeated in ["lunch box", "? ?", "? over krrsh over"] {
-    expect "{book.decode(heard, repeated)}"
-      == "repeat(say again all: too few words were recognized)"
-  }
-
-  repair = repair_of(book.decode(heard, each("lunch box dragon", "dragon lunch box")))
-  expect repair.square == square and not repair.is_checked and repair.confirm == 1
-}
-
-test "a request for all keeps the reason that one word was asked for" {
-  book = usual_book()
-  expect book.decode("lemon tiger pencil", "? ?")
-    == :repeat(Request { ask: :all, reason: :out_of_order })
-  expect book.decode("tiger pencil", "dolphin lemon ? ?")
-    == :repeat(Request { ask: :all, reason: :words_disagree })
-}
-
-test "once every word has been repeated in vain, all are asked for" {
-  heard = "walnut dolphin pencil bookcase badger"
-  expect usual_book().decode(heard, heard) is :repeat(request) and request.ask == :all
-}
-
-// The grids differ by their prime, so they have the same check words.
-test "clear words for a square that's off the map are all asked for" {
-  heard = book_for(10, 21).encode(Square { column: 0, row: 10 }).join(" ")
-  expect book_for(10, 10).decode(heard) is :repeat(request) and request.ask == :all
-}
-
-test "a gap among the words for a square that's off the map is asked for alone" {
-  words = book_for(10, 21).encode(Square { column: 0, row: 10 })
-  place = each(0..5)
-  expect book_for(10, 10).decode(garble(words, [(place, "?")]))
-    == :repeat(Request { ask: :word(place + 1), reason: :off_the_map })
+  repair = repair_of(book.decode(heard, "tiger lemon"))
+  expect repair.square == origin and repair.is_checked and repair.confirm is none
+  expect repair.changes.map(change => change.number) == [2, 3]
 }
 
 test "answering each request settles a wrong and a missed word" (

@@ -29,6 +29,16 @@ test "a word of a lost word's own place stands in for no other" {
   expect repair.ignored.is_empty()
 }
 
+test "a first word that comes late doesn't change what stands in for a lost one" {
+  (heard, mishap) = each(
+    ("lemon pencil tiger krrsh badger", Mishap.unknown("krrsh")),
+    ("lemon pencil krrsh badger tiger", Mishap.unknown("krrsh")),
+    ("lemon pencil badger tiger krrsh", Mishap.missed),
+  )
+  expect mishaps(repair_of(usual_book().decode(heard)))
+    == [(1, Mishap.out_of_order("tiger")), (4, mishap)]
+}
+
 test "a later word that's out of order ends the stretch where a lost one belongs" {
   expect mishaps(repair_to_origin("lemon pencil krrsh tiger sparrow badger"))
     == [(1, Mishap.out_of_order("tiger")), (4, Mishap.wrong("sparrow"))]

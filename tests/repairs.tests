@@ -1,21 +1,10 @@
-// The rules in NOTES.md, tried through the package's public calls.
+// Which square a hearing gives, if any, and what it takes to repair it.
 
 import random
-import saywhere { Change, Codebook, Grid, LocationWords, Request, Square }
+import saywhere { Change, CheckWords, LocationWords, Mishap, Square }
 
 import ./books { book_for, bootcase_line, origin, partly_filled_book, usual_book }
-import ./helpers { draw_square, garble, repair_of, square_at }
-
-// Every word of the starter list, chosen or not, and some that aren't in it.
-fn any_words() -> List<Text> {
-  var words: List<Text> = ["krrsh", "tiger-lemon", "né", "42"]
-  for line in saywhere.starter_words.lines() {
-    word = line.cut(' ').0
-    if word != "" and word.bytes.all(byte => byte.is_letter()) { words.push(word) }
-  }
-
-  words
-}
+import ./helpers { all_missed, draw_square, garble, mishaps, repair_of, square_at }
 
 test "every square of a grid comes back exactly" {
   book = book_for(61, 43)
@@ -33,32 +22,15 @@ test "the corners of the largest starter grids come back exactly" {
   expect book.decode(book.encode(square).join(", ").upper_ascii()) == :exact(square)
 }
 
-test "any whitespace, or a comma, separates words" {
-  book = partly_filled_book(3)
-  square = square_at(book, 7)
-  for between in ["\t", "\r", "\n", "\r\n", ",", " , ", "\u{b}", "\u{c}", "\u{a0}", "\u{2028}"] {
-    expect book.decode(book.encode(square).join(between)) == :exact(square)
+// Every word of the starter list, chosen or not, and some that aren't in it.
+fn any_words() -> List<Text> {
+  var words: List<Text> = ["krrsh", "tiger-lemon", "né", "42"]
+  for line in saywhere.starter_words.lines() {
+    word = line.cut(' ').0
+    if word != "" and word.bytes.all(byte => byte.is_letter()) { words.push(word) }
   }
-}
 
-// A phone's keyboard and a speech recognizer both write these.
-test "curly quotes, dashes and dots make no difference" {
-  heard = "“Tiger — lemon… pencil ‘bookcase’ badger”"
-  expect usual_book().decode(heard) == :exact(origin)
-}
-
-test "a word is the same however its accents and capitals are typed" {
-  (listed, typed) =
-    each(("caf\u{e9}", "cafe\u{301}"), ("cafe\u{301}", "CAF\u{c9}"), ("stra\u{df}e", "STRASSE"))
-  grid = Grid { columns: 11, rows: 11 }
-  book = Codebook.new("{listed} K AE F EY\n{saywhere.starter_words}", grid)
-  expect book.decode("{typed} tiger lemon pencil rabbit") == :exact(origin)
-}
-
-test "two words that only differ in how an accent is typed aren't both chosen" {
-  twins = "expos\u{e9} EH K S P OW Z EY\nexpose\u{301} IH G Z IH B IH T\n"
-  book = Codebook.new(twins + saywhere.starter_words, Grid { columns: 9, rows: 9 })
-  expect book.words()[..2] == ["expos\u{e9}", "tiger"]
+  words
 }
 
 test "any one wrong word is repaired and named" (seed: u64, location_words: LocationWords, at: u8) {
@@ -101,32 +73,73 @@ test "a word that's matched by sound uses up no check word" {
   expect repair.changes[0] == Change { number: 1, word: "tiger", mishap: :sounded_alike("tighter") }
 }
 
-test "words out of order are put back only if one is spare" {
-  book = usual_book()
-  expect repair_of(book.decode("lemon tiger pencil bookcase")).square == origin
-  expect book.decode("lemon tiger pencil") is :repeat(request) and request.reason == :out_of_order
-}
-
-test "a call that's out of order is asked for its first missing word" {
-  expect usual_book().decode("lemon tiger badger")
-    == :repeat(Request { ask: :word(3), reason: :out_of_order })
-}
-
 test "extra words make a repair, and each is listed" {
   repair = repair_of(usual_book().decode("uh tiger lemon pencil bookcase badger badger over"))
   expect repair.changes.is_empty() and repair.ignored == ["uh", "badger", "over"]
 }
 
-test "a whole call is exact despite a spare question mark, or a repeat that agrees" {
-  book = usual_book()
-  expect book.decode("tiger ? lemon pencil bookcase badger") == :exact(origin)
-  expect book.decode("tiger lemon pencil bookcase badger", each("lemon", "linen", "krrsh"))
-    == :exact(origin)
+test "three check words make up for three missed words" {
+  book = usual_book(check_words: 3)
+  checked = repair_of(book.decode("tiger ? pencil ? badger pomegranate"))
+  expect checked.square == origin and checked.is_checked and checked.confirm == 2
+  expect mishaps(checked) == all_missed([2, 4])
+
+  unchecked = repair_of(book.decode("tiger pencil pomegranate"))
+  expect unchecked.square == origin and not unchecked.is_checked and unchecked.confirm == 2
+  expect mishaps(unchecked) == all_missed([2, 4, 5])
+
+  expect "{book.decode("pomegranate tiger pencil")}"
+    == "repeat(say again word 2: the words were out of order, with none to spare)"
 }
 
-test "a repeat that's outvoted makes a whole call a repair, and is listed" {
-  repair = repair_of(usual_book().decode("tiger lemon pencil bookcase badger", "dolphin"))
-  expect repair.square == origin and repair.ignored == ["dolphin"]
+test "three check words make up for a wrong word and a missed one" {
+  repair = repair_of(usual_book(check_words: 3).decode("tiger dolphin pencil badger pomegranate"))
+  expect repair.square == origin and repair.is_checked and repair.confirm == 2
+  expect mishaps(repair) == [(2, Mishap.wrong("dolphin")), (4, Mishap.missed)]
+}
+
+test "four check words make up for three words in one place" {
+  heard = "tiger walnut banana bookcase badger pomegranate suspenders"
+  repair = repair_of(usual_book(check_words: 4).decode(heard))
+  expect repair.square == origin and repair.is_checked and repair.confirm == 2
+  expect mishaps(repair) == [(2, Mishap.wrong("walnut")), (3, Mishap.wrong("banana"))]
+}
+
+test "four check words make up for two wrong words, with none to confirm" {
+  heard = "tiger dolphin biscuit bookcase badger pomegranate suspenders"
+  repair = repair_of(usual_book(check_words: 4).decode(heard))
+  expect repair.square == origin and repair.is_checked and repair.confirm is none
+  expect mishaps(repair) == [(2, Mishap.wrong("dolphin")), (3, Mishap.wrong("biscuit"))]
+}
+
+// The books are small, so that a wrong square is never far off.
+test "damage up to the check words is repaired, and one more gives no other square" (seed: u64) {
+  check_words: CheckWords = each(2..=4)
+  location_words = each(1..=8 - check_words)
+  book = book_for(11, 11.pow(location_words - 1), location_words, check_words)
+  var rng = random.new(seed)
+  for _ in 0..100 {
+    square = draw_square(edit rng, book)
+    words = book.encode(square)
+    total = 1 + rng.below(check_words + 1)
+    wrong = rng.below(total / 2 + 1)
+
+    var places = List.filled_by(words.size, place => place), heard = copy words
+    rng.shuffle(edit places)
+    for n, place in places[..total - wrong] {
+      while n < wrong and heard[place] == words[place] {
+        heard[place] = book.words()[rng.below(book.words().size)]
+      }
+
+      if n >= wrong {
+        heard[place] = if rng.below(2) == 0 { "" } else { "?" }
+      }
+    }
+
+    outcome = book.decode(heard.join(" "))
+    if total > check_words and outcome is :repeat(_) { continue }
+    expect repair_of(outcome).square == square
+  }
 }
 
 test "a wrong word and a missed one pick no square" (seed: u64, wrong: u16, at: u8, step: u8) {

@@ -1,4 +1,5 @@
-// What comes of a clean call when the two ends have different grids.
+// What comes of a call when the two ends have different grids or lists, and no fingerprint is
+// expected.
 
 import random
 import saywhere { CheckWords, Codebook, Outcome, Square }
@@ -103,6 +104,21 @@ test "what a mismatch can still do with extra check words" {
   (sent, expected) = each((2, 4), (4, 2))
   repair = repair_of(book_for(1005, 996, 3, expected).decode(words[..3 + sent].join(" ")))
   expect repair.square == Square { column: 362, row: 11 } and repair.is_checked
+}
+
+// README.md warns of this.
+test "with no fingerprint expected, a mismatched book can give the wrong square as exact" {
+  call = book_for(500, 986).encode(Square { column: 28, row: 93 }).join(" ")
+  expect call == "angel hyena alligator backpack mystery"
+  expect book_for(501, 986).decode(call) == :exact(Square { column: 102, row: 102 })
+}
+
+// README.md warns of this.
+test "with no fingerprint expected, one more line in a list can give a wrong square as checked" {
+  call = usual_book().encode(Square { column: 617, row: 466 }).join(" ")
+  book = usual_book(more_lines: "caramel(2) K AA1 R M AH0 L")
+  repair = repair_of(book.decode(call))
+  expect repair.square == Square { column: 892, row: 764 } and repair.is_checked
 }
 
 // This is why the rules on grids are for books with the same number of location words.
