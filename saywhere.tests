@@ -1,5 +1,5 @@
 import ./ladder { rung }
-import ./tests/books { book_for }
+import ./tests/books { book_for, usual_book, usual_grid }
 
 test "a square's words, worked by hand" {
   // This is square 146, whose digits are 1 2 3 9 4 in checks.tests.
@@ -19,6 +19,11 @@ test "the words of any two squares differ in three places" {
 test "a square that's off the map has no words" {
   (column, row) = each((-1, 0), (0, -1), (30, 0), (0, 20), (Int.max_value(), Int.min_value()))
   expect book_for(30, 20).encode(Square { column, row }) fails OffTheMap { .. }
+}
+
+test "a square that's off the map is named" {
+  said = usual_book().encode(Square { column: 1000, row: 0 }).join(" ") catch e { "{e}" }
+  expect said == "column 1000, row 0 is off the map"
 }
 
 test "adding to the end of the list changes no square's words" {
@@ -50,6 +55,26 @@ test "a setup that can't work is refused" {
   expect book_for(1000, 1000, 1) fails BadSetup.grid_too_large
   expect book_for(1000, 1000, 2) fails BadSetup.too_few_words(Shortage { needed: 4036, found: 707 })
   expect Codebook.new("a AH0\nbe", Grid { columns: 1, rows: 1 }) fails BadLine.no_sounds(2)
+}
+
+fn refusal_of(list: Str, grid: Grid, options: Options) -> Text? {
+  _ = Codebook.new(list, grid, options) catch e { return "{e}" }
+  none
+}
+
+test "a refusal says what's wrong with the setup, whatever fingerprint is expected" {
+  options = Options { expected_fingerprint: each(none, some("0000000000")) }
+  expect refusal_of(starter_words, Grid { columns: 0, rows: 5 }, options)
+    == "the grid needs at least one column and one row"
+  expect refusal_of(starter_words, usual_grid, Options { ..options, location_words: 1 })
+    == "the grid has too many squares for this many location_words"
+  expect refusal_of(starter_words, usual_grid, Options { ..options, location_words: 2 })
+    == "the grid needs 4036 words that sound unlike each other, and the list has 707: "
+      + "add words, raise location_words or lower separation"
+
+  grid = Grid { columns: 1, rows: 1 }
+  expect refusal_of("a AH0\nbe", grid, options) == "the word on line 2 has no pronunciation"
+  expect refusal_of("a AH0\nbe B EE", grid, options) == "EE, on line 2, isn't an ARPAbet sound"
 }
 
 test "the separation option decides what's chosen, and what's matched by sound" {

@@ -51,6 +51,8 @@ pub fn mishaps(repair: Repair) -> List<(Int, Mishap)> {
   repair.changes.map(change => (change.number, change.mishap))
 }
 
+pub fn changes_as_read(repair: Repair) -> List<Text> { repair.changes.map(change => "{change}") }
+
 pub fn all_missed(numbers: [Int]) -> List<(Int, Mishap)> {
   numbers.map(number => (number, Mishap.missed))
 }

@@ -4,7 +4,7 @@ import random
 import saywhere { Change, CheckWords, LocationWords, Outcome, Request }
 
 import ./books { book_for, book_with_homophones, origin, usual_book }
-import ./helpers { draw_square, repair_of }
+import ./helpers { changes_as_read, draw_square, repair_of }
 
 test "words out of order are put back only if one is spare" {
   book = usual_book()
@@ -55,6 +55,15 @@ test "a word that has moved, or is wrong, is the only one named" {
   repair = repair_of(usual_book().decode(heard))
   expect repair.square == origin and repair.is_checked
   expect repair.changes == [change] and repair.ignored.is_empty()
+}
+
+test "a moved word and an unknown one each say what became of them" {
+  repair = repair_of(usual_book().decode("lemon tiger pencil krrsh badger"))
+  expect repair.square == origin and repair.is_checked and repair.confirm == 4
+  expect changes_as_read(repair) == [
+    `word 2, "lemon", was heard out of order`,
+    `word 4, "bookcase", was heard as the unknown word "krrsh"`,
+  ]
 }
 
 test "a copy that's spelled right is lined up before one that only sounds alike" {

@@ -1,10 +1,12 @@
 // Calls with radio talk around them.
 
 import random
-import saywhere { CheckWords, Codebook, Mishap, Options, Repair }
+import saywhere { CheckWords, Codebook, Mishap, Options, Repair, Square }
 
 import ./books { origin, origin_call, usual_book, usual_grid, walnut_square }
-import ./helpers { damaged, draw_square, garble, mishaps, repair_of, square_at, with_strays }
+import ./helpers {
+  changes_as_read, damaged, draw_square, garble, mishaps, repair_of, square_at, with_strays,
+}
 
 const talk = "Engine four, respond to, OVER, roger, say again, copy, over"
 
@@ -109,6 +111,41 @@ test "a call sign that's one of the book's own words still makes a repair" {
   heard = "Tiger four, walnut breakfast octopus sparrow library"
   repair = repair_of(usual_book(procedure_words: "Tiger four").decode(heard))
   expect repair.square == walnut_square and repair.ignored == ["tiger"]
+}
+
+// README.md warns of this.
+test "talk that sounds like one of the book's words uses up a check word until it's listed" {
+  heard = "in service, walnut breakfast trumpet sparrow library"
+  expect "{usual_book().decode(heard)}"
+    == "repeat(say again word 3: the words don't agree on one square)"
+
+  repair = repair_of(usual_book(procedure_words: "in service").decode(heard))
+  expect repair.square == walnut_square and repair.is_checked and repair.ignored.is_empty()
+  expect changes_as_read(repair) == [`word 3, "octopus", was wrongly heard as "trumpet"`]
+}
+
+// README.md names these, and so does the list's heading.
+test "the starter list has some words of fire radio" {
+  book = usual_book()
+  expect ["snorkel", "window", "balcony"].all(word => book.words().has(word))
+
+  (said, word) = each(("service", "circus"), ("rapid", "rabbit"))
+  call = List
+      .filled_by(1000, n => book.encode(Square { column: n, row: n }))
+      .first_where(words => words.has(word))
+    else panic("no call on the diagonal has {word}")
+  repair = repair_of(book.decode(call.join(" ").replace(word, said)))
+  expect repair.changes.map(change => change.mishap) == [Mishap.sounded_alike(said)]
+}
+
+// README.md warns of this.
+test "a procedure word has one kind of apostrophe" {
+  book = usual_book(procedure_words: "that's")
+  expect book.decode("that's {origin_call}") == :exact(origin)
+
+  repair = repair_of(book.decode("that\u{2019}s {origin_call}"))
+  expect repair.square == origin and repair.is_checked
+  expect repair.changes.is_empty() and repair.ignored == ["that\u{2019}s"]
 }
 
 test "a word is only the book's own if the book has enough check words to read it out" {

@@ -1,11 +1,11 @@
 // What separates words, and what makes no difference to them.
 
 import random
-import saywhere { Change }
+import saywhere { Change, Mishap }
 import unicode
 
 import ./books { origin, origin_call, partly_filled_book, usual_book, walnut_square }
-import ./helpers { damaged, draw_square, repair_of, square_at }
+import ./helpers { damaged, draw_square, mishaps, repair_of, square_at }
 
 test "any whitespace, or a comma, separates words" {
   book = partly_filled_book(3)
@@ -37,6 +37,21 @@ test "a hyphen or an apostrophe doesn't separate words" {
   expect usual_book(procedure_words: call_sign)
       .decode("{call_sign}, walnut breakfast octopus sparrow library")
     == :exact(walnut_square)
+}
+
+test "a question mark that a separator parts from a word marks a lost one" {
+  book = usual_book()
+  expect book.decode("tiger lemon…? pencil bookcase badger") == :exact(origin)
+
+  parted = repair_of(book.decode("tiger lemon…? krrsh bookcase badger"))
+  expect mishaps(parted) == [(3, Mishap.missed)] and parted.ignored == ["krrsh"]
+  expect mishaps(repair_of(book.decode("tiger lemon? krrsh bookcase badger")))
+    == [(3, Mishap.unknown("krrsh"))]
+
+  expect "{book.decode("tiger lemon", "krrsh?")}"
+    == "repeat(say again word 3: too few words were recognized)"
+  expect "{book.decode("tiger lemon", "krrsh…?")}"
+    == "repeat(say again all: too few words were recognized)"
 }
 
 test "punctuation in its emoji form costs no word" {

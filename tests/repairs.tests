@@ -229,6 +229,13 @@ test "two wrong words are never exact, and seldom give the wrong square" {
   expect wrong_squares < 200
 }
 
+// README.md warns of this.
+test "talk with no location in it can give a square" {
+  repair = repair_of(usual_book().decode("smoke from the window, balcony and library"))
+  expect repair.square == Square { column: 615, row: 31 }
+  expect not repair.is_checked and repair.confirm == 3
+}
+
 test "any text after some words gives an outcome" (
   kept: u8,
   noise: Text,

@@ -234,6 +234,18 @@ test "a word that's never recognized keeps no crew from its square" (seed: u64) 
   }
 }
 
+// README.md warns of this. The call is for 417 11.
+test "two wrong words that are repeated the same way can end on a wrong square" {
+  book = usual_book()
+  heard = "tiger camel octopus sparrow library"
+  wrong_square = Square { column: 417, row: 1 }
+  first = repair_of(book.decode(heard))
+  expect first.square == wrong_square and first.is_checked and first.confirm == 3
+
+  last = repair_of(book.decode(heard, "octopus tiger camel sparrow library"))
+  expect last.square == wrong_square and last.confirm is none and last.ignored == ["octopus"]
+}
+
 // README.md warns of this. The other square has five clear words, which is enough.
 test "three wrong words that fit another square leave none to confirm, even with four check words" {
   book = book_for(121, 11, 3, 4)

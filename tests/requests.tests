@@ -98,6 +98,15 @@ test "a request for all keeps the reason that one word was asked for" {
     == :repeat(Request { ask: :all, reason: :words_disagree })
 }
 
+test "after two gaps, all are asked for when the square is off the map too" {
+  book = usual_book()
+  heard = "parmesan lemon pencil cartoon"
+  expect "{book.decode(heard)}"
+    == "repeat(say again word 5: the words give a square that's off the map)"
+  expect "{book.decode(heard, "? ?")}"
+    == "repeat(say again all: the words give a square that's off the map)"
+}
+
 test "once every word has been repeated in vain, all are asked for" {
   heard = "walnut dolphin pencil bookcase badger"
   expect usual_book().decode(heard, heard) is :repeat(request) and request.ask == :all
