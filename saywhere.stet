@@ -15,7 +15,7 @@ import ./checks { Code, Digits, Place, max_size, min_checks }
 import ./hearing { Heard }
 import ./line_up { LineUp }
 import ./solver
-import ./tally { Tally, Trust }
+import ./tally { Tally }
 import ./vocabulary { Vocabulary }
 import ./word_list
 
@@ -302,32 +302,46 @@ pub fn Codebook.decode(self, heard: Str, repeated: Str = "") -> Outcome {
   }
 
   claim if result is :repeat(Request { ask: :word(_), .. }) {
-    answers = @hear(repeated)
-    answers.size < 2
-      or answers[answers.size - 1].guess is not none
-      or answers[answers.size - 2].guess is not none
+    repeats = @hear(repeated)
+    repeats.size < 2
+      or repeats[repeats.size - 1].guess is not none
+      or repeats[repeats.size - 2].guess is not none
   }
 
-  first = @hear(heard)
-  again = @hear(repeated)
-  tally = Tally.new(@code, first, again)
+  repeats = @hear(repeated)
+  outcome = @weigh(@hear(heard), repeats)
+
+  // A recognizer that has failed on a word twice may never get it, and the other words can do
+  // instead.
+  if outcome is :repeat(request) and ends_with_two_gaps(repeats) {
+    return ask_for(none, request.reason)
+  }
+
+  outcome
+}
+
+// Gives the square that the words stand for, or else asks for the word that would help most.
+fn Codebook.weigh(self, first: [Heard], repeats: [Heard]) -> Outcome {
+  proved require hearing.are_in_range(first, @code), hearing.are_in_range(repeats, @code)
+
+  tally = Tally.new(@code, first, repeats)
   short_by = @code.location_digits() - tally.places_heard()
-  if short_by > 1 {
-    return :repeat(Request { ask: :all, reason: :too_few_words })
-  }
+  if short_by > 1 { return ask_for(none, :too_few_words) }
+  if short_by == 1 { return ask_for(tally.weakest_unrepeated(), :too_few_words) }
+  digits = solver.solve(@code, tally.slots)
+    else return ask_for(tally.weakest_unrepeated(), :words_disagree)
 
-  if short_by == 1 { return ask_again(tally, :too_few_words, again) }
-  digits = solver.solve(@code, tally.slots) else return ask_again(tally, :words_disagree, again)
-  square = @square_of(digits) else return ask_again(tally, :off_the_map, again)
+  // Clear words for a square that's off the map suggest another codebook, and not one bad word.
+  square = @square_of(digits) else return ask_for(tally.weakest_unclear(), :off_the_map)
   proof message_of_square(self, digits, square)
 
-  // An answer can be misheard too, and then replaces a good word. So until all of a square's words
+  // A repeat can be misheard too, and then replaces a good word. So until all of a square's words
   // have been heard, it has to fit best with the replaced ones counted as well.
-  if tally.agreement(digits) < @code.size and needs_replacing(@code, first, again, digits) {
-    return ask_for(tally.place_to_confirm(digits), :words_disagree, again)
+  if tally.agreement(digits) < @code.size and needs_replacing(@code, first, repeats, digits) {
+    return ask_for(tally.place_to_confirm(digits), :words_disagree)
   }
 
-  @report(square, digits, tally, first, again)
+  @report(square, digits, tally, first, repeats)
 }
 
 // Gives the square that was found, with whatever had to be repaired.
@@ -337,19 +351,19 @@ fn Codebook.report(
   digits: Digits,
   tally: Tally,
   first: [Heard],
-  again: [Heard],
+  repeats: [Heard],
 ) -> Outcome {
   proved require @code.is_message(digits), hearing.are_in_range(first, @code)
 
   words = hearing.spell(digits, @vocabulary, @code)
   differences = changes.compare(first, words, digits)
-  ignored = differences.ignored + changes.overruled(again, digits)
+  ignored = differences.ignored + changes.overruled(repeats, digits)
   if differences.changes.is_empty() and ignored.is_empty() { return :exact(square) }
 
   // Any words at all fit some square when none is spare, so their order is the only check left.
   is_checked = tally.agreement(digits) > @code.location_digits()
   if not is_checked and differences.changes.any(change => change.mishap is :out_of_order(_)) {
-    return ask_again(tally, :out_of_order, again)
+    return ask_for(tally.weakest_unrepeated(), :out_of_order)
   }
 
   // This many clear words are as good as a whole call with two check words.
@@ -365,31 +379,21 @@ fn Codebook.report(
 }
 
 // Whether these digits are only found because repeats replaced other words.
-fn needs_replacing(code: Code, first: [Heard], again: [Heard], digits: Digits) -> Bool {
-  proved require hearing.are_in_range(first, code), hearing.are_in_range(again, code)
+fn needs_replacing(code: Code, first: [Heard], repeats: [Heard], digits: Digits) -> Bool {
+  proved require hearing.are_in_range(first, code), hearing.are_in_range(repeats, code)
 
-  not again.is_empty() and solver.solve(code, Tally.new(code, first + again, []).slots) != digits
+  not repeats.is_empty()
+    and solver.solve(code, Tally.new(code, first + repeats, []).slots) != digits
 }
 
-fn ask_again(tally: Tally, reason: Reason, again: [Heard]) -> Outcome {
-  // Clear words for a square that's off the map suggest another codebook, and not one bad word.
-  bar = if reason is :off_the_map { Trust.by_spelling } else { Trust.repeated }
-  ask_for(tally.weakest_below(bar), reason, again)
-}
-
-fn ask_for(wanted: Place?, reason: Reason, again: [Heard]) -> Outcome {
-  ask = match wanted {
-    some(place) if not ends_with_two_gaps(again) => Ask.word(place + 1)
-    else => Ask.all
-  }
-
+// Asks for the word of this place, or with no place, for all of the words.
+fn ask_for(wanted: Place?, reason: Reason) -> Outcome {
+  ask = if wanted is some(place) { Ask.word(place + 1) } else { Ask.all }
   :repeat(Request { ask, reason })
 }
 
-// A recognizer that has failed on a word twice may never get it, and the other words can do
-// instead.
-fn ends_with_two_gaps(again: [Heard]) -> Bool {
-  again.size >= 2 and again.last_items(2).all(each => each.guess is none)
+fn ends_with_two_gaps(repeats: [Heard]) -> Bool {
+  repeats.size >= 2 and repeats.last_items(2).all(each => each.guess is none)
 }
 
 fn Codebook.hear(self, text: Str) -> List<Heard> {

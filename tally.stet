@@ -7,7 +7,7 @@ import ./hearing { Heard }
 import ./solver { Slot, Slots }
 
 // How far what was heard for a place can be relied on, from least to most.
-pub type Trust = missing | contested | by_sound | by_spelling | repeated
+type Trust = missing | contested | by_sound | by_spelling | repeated
 
 pub type Tally {
   pub readonly slots: Slots,
@@ -159,8 +159,14 @@ pub fn Tally.clear_digits(self, digits: Digits) -> Int {
   count
 }
 
+// Returns the place that's most in doubt, of those that haven't been repeated.
+pub fn Tally.weakest_unrepeated(self) -> Place? { @weakest_below(:repeated) }
+
+// Returns the place that's most in doubt, of those that aren't clear.
+pub fn Tally.weakest_unclear(self) -> Place? { @weakest_below(:by_spelling) }
+
 // Returns the first of the least trusted places, if it's trusted less than `bar`.
-pub fn Tally.weakest_below(self, bar: Trust) -> Place? {
+fn Tally.weakest_below(self, bar: Trust) -> Place? {
   claim if result is none {
     every place in 0..@size { Int(@trust[place]) >= Int(bar) }
   }

@@ -154,22 +154,22 @@ spec fn Codebook.clear_words(self, square: Square, text: Str, repeated: Str) -> 
 // Confirming ends just when two clear words are spare, or there's no word left to repeat.
 pub proof fn confirming_ends_with_two_clear_words_spare(book: Codebook, text: Str, repeated: Str) {
   spec heard = book.hear(text)
-  spec again = book.hear(repeated)
+  spec repeats = book.hear(repeated)
 
   claim if book.decode(text, repeated) is :repaired(repair) {
     (repair.confirm is none)
       == (book.clear_words(repair.square, text, repeated) >= book.code.location_digits() + 2
-        or every place in 0..book.code.size { hearing.has_place(again, place) })
+        or every place in 0..book.code.size { hearing.has_place(repeats, place) })
   }
 
   if book.decode(text, repeated) is :repaired(found) {
     spec sent = book.digits_of(found.square)
-    spec counted = Tally.new(book.code, heard, again)
+    spec counted = Tally.new(book.code, heard, repeats)
     picked_was_solved(book, text, repeated, found.square)
     prove (found.confirm is none)
       == (counted.clear_digits(sent) >= book.code.location_digits() + 2
         or counted.place_to_confirm(sent) is none)
-    tally.clear_digits_are_clear_support(book.code, heard, again, sent)
+    tally.clear_digits_are_clear_support(book.code, heard, repeats, sent)
   }
 }
 

@@ -141,17 +141,17 @@ pub proof fn a_repeat_hides_no_tie(
     or book.fit(picked, text, repeated) == book.code.size
 
   spec first = book.hear(text)
-  spec again = book.hear(repeated)
+  spec repeats = book.hear(repeated)
   spec digits = book.digits_of(picked)
-  spec counted = Tally.new(book.code, first, again)
+  spec counted = Tally.new(book.code, first, repeats)
   picked_was_solved(book, text, repeated, picked)
-  if again.is_empty() {
+  if repeats.is_empty() {
     no_other_square_fits_as_well(book, text, repeated, picked, other)
   } else if counted.agreement(digits) < book.code.size {
-    prove not needs_replacing(book.code, first, again, digits)
-    tally.solved_has_most_support(book.code, first + again, [], digits, book.digits_of(other))
+    prove not needs_replacing(book.code, first, repeats, digits)
+    tally.solved_has_most_support(book.code, first + repeats, [], digits, book.digits_of(other))
   } else {
-    tally.small_damage_is_solved(book.code, first, again, digits)
+    tally.small_damage_is_solved(book.code, first, repeats, digits)
   }
 }
 
@@ -321,12 +321,12 @@ pub proof fn repeats_of_every_word_give_the_square(
   require book.grid.has(square)
 
   spec digits = book.digits_of(square)
-  spec again = book.hear(repeated)
+  spec repeats = book.hear(repeated)
 
-  require every place in 0..book.code.size { hearing.ends_with_word(again, place, digits) }
+  require every place in 0..book.code.size { hearing.ends_with_word(repeats, place, digits) }
 
   claim book.decode(text, repeated).picks(square)
 
-  tally.newest_repeats_are_solved(book.code, book.hear(text), again, digits)
+  tally.newest_repeats_are_solved(book.code, book.hear(text), repeats, digits)
   square_of_message(book, square)
 }
