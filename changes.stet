@@ -96,37 +96,31 @@ pub fn compare(heard: [Heard], words: [Text], digits: Digits) -> Differences {
   claim blame(result.changes) == line_up.blame(best, heard, words, digits)
   claim if every at in 0..heard.size { best.has(at) } { result.ignored.is_empty() }
 
-  in_order = line_up.best(heard, words, digits)
-  sources = find_sources(heard, digits, in_order)
-  taken = with_stand_ins(sources, in_order, heard, words.size)
+  sources = with_stand_ins(find_sources(heard, words, digits), heard, words.size)
   var changes = List<Change>()
   for place, word in words {
     invariant blame(changes) == line_up.blame_before(place, best, heard, words, digits)
 
-    prove if sources[place] is not none and best[place] is none {
+    prove if sources[place] is :out_of_order(_) {
       any other in 0..max_size { hearing.were_swapped(heard, digits, place, other) }
     } by {
       line_up.a_word_left_out_was_swapped(heard, words, digits, place)
     }
 
-    var mishap: Mishap? = :missed
-    if sources[place] is some(at) {
-      mishap = mishap_of_source(heard[at].spelling, word, has_moved: in_order[place] is none)
-    } else if taken[place] is some(at) {
-      mishap = mishap_of_stand_in(heard[at])
-    }
-
-    if mishap is some(found) {
-      changes.push(Change { number: place + 1, word, mishap: found })
+    if sources[place].mishap(word, heard) is some(mishap) {
+      changes.push(Change { number: place + 1, word, mishap })
     }
   }
 
   var ignored = List<Text>()
   for at, each in heard {
-    invariant ignored.is_empty()
-      == every done in 0..at { taken.has(done) or heard[done].spelling == "" }
+    invariant ignored.is_empty() == every done in 0..at {
+      place_given(sources, done) is not none or heard[done].spelling == ""
+    }
 
-    if not taken.has(at) and not each.spelling.is_empty() { ignored.push(each.spelling) }
+    if place_given(sources, at) is none and not each.spelling.is_empty() {
+      ignored.push(each.spelling)
+    }
   }
 
   proof intact_words_are_in_order(heard, words, best, changes)
@@ -154,83 +148,106 @@ pub fn overruled(repeated: [Heard], digits: Digits) -> List<Text> {
   spellings
 }
 
-fn mishap_of_source(spelling: Str, word: Str, has_moved: Bool) -> Mishap? {
-  if has_moved { return :out_of_order(spelling) }
-  if spelling == word { none } else { :sounded_alike(spelling) }
+// The heard word that a place is given, by its position in the hearing. A stand-in isn't the
+// place's word, but was heard where that belongs.
+type Source = nothing | in_order(Size) | out_of_order(Size) | stand_in(Size)
+type Sources = [Source; max_size]
+
+fn Source.position(self) -> Size? {
+  match self {
+    :nothing => none
+    :in_order(at) | :out_of_order(at) | :stand_in(at) => at
+  }
 }
 
-// A word that's of no other use, and came just where a lost one belongs, was heard in its place.
-// Returns the sources, with such a word for each lost one that has any.
-fn with_stand_ins(sources: LineUp, in_order: LineUp, heard: [Heard], size: Size) -> LineUp {
-  proved require size <= max_size
-  proved require every each in in_order {
-    if each is some(at) { at < heard.size }
+// Returns what became of the place's word, or none if it came through as it was read out.
+fn Source.mishap(self, word: Str, heard: [Heard]) -> Mishap? {
+  match self {
+    :in_order(at) if heard[at].spelling == word => none
+    :in_order(at) => :sounded_alike(heard[at].spelling)
+    :out_of_order(at) => :out_of_order(heard[at].spelling)
+    :stand_in(at) if heard[at].spelling.is_empty() => :missed
+    :stand_in(at) if heard[at].guess is none => :unknown(heard[at].spelling)
+    :stand_in(at) => :wrong(heard[at].spelling)
+    :nothing => :missed
   }
+}
+
+// Returns the place that's given the word at this position, or none if that word is spare.
+fn place_given(sources: Sources, at: Size) -> Place? {
+  sources.find_where(source => source.position() == at)
+}
+
+// Returns where each place's own word was heard. If one that's out of order was heard more than
+// once, the copy nearest to its own place is taken.
+fn find_sources(heard: [Heard], words: [Text], digits: Digits) -> Sources {
+  proved require words.size <= max_size, hearing.have_places_below(heard, words.size)
 
   claim never panics
-  claim every place in 0..max_size {
-    if sources[place] is not none or place >= size { result[place] == sources[place] }
+  claim are_sources(result, line_up.best(heard, words, digits), heard, digits)
+
+  var sources = [Source.nothing; max_size]
+  for place, position in line_up.best(heard, words, digits) {
+    if position is some(at) { sources[place] = :in_order(at) }
   }
 
-  claim every place in 0..max_size {
-    if sources[place] is none and result[place] is some(at) { at < heard.size }
-  }
-
-  // Words of a lost word's own place are given out first, so that they stand in for no other.
-  var taken = sources
-  for only_own_place in [true, false] {
-    // This is just past the last word that's been lined up in order.
-    var next: Size = 0
-    for place in 0..size {
-      if in_order[place] is some(at) { next = at + 1 }
-      if taken[place] is none {
-        taken[place] = find_stand_in(heard, taken, place, next, only_own_place)
-      }
-    }
-  }
-
-  taken
-}
-
-// Words that are taken for earlier places are passed over, and one for a later place ends the
-// search.
-fn find_stand_in(
-  heard: [Heard],
-  taken: LineUp,
-  place: Place,
-  start: Size,
-  only_own_place: Bool,
-) -> Size? {
-  for at in start..heard.size {
-    if taken[place..].has(at) { break }
-    if not taken.has(at) and (not only_own_place or heard[at].guess?.place == place) { return at }
-  }
-
-  none
-}
-
-fn mishap_of_stand_in(heard: Heard) -> Mishap {
-  if heard.spelling.is_empty() { return :missed }
-  if heard.guess is none { :unknown(heard.spelling) } else { :wrong(heard.spelling) }
-}
-
-// Returns where each place's word was heard. If one that's out of order was heard more than once,
-// the copy nearest to its own place is taken.
-fn find_sources(heard: [Heard], digits: Digits, in_order: LineUp) -> LineUp {
-  claim never panics
-  claim are_sources(result, in_order, heard, digits)
-
-  var sources = in_order
   for at, each in heard {
     guess = each.guess else continue
     place = guess.place
-    if guess.digit != digits[place] or in_order[place] is not none { continue }
-    if sources[place] is some(earlier) and (earlier - place).abs() <= (at - place).abs() {
-      continue
+    if guess.digit != digits[place] { continue }
+    is_better = match sources[place] {
+      :out_of_order(earlier) => (at - place).abs() < (earlier - place).abs()
+      else => sources[place] is :nothing
     }
 
-    sources[place] = at
+    if is_better { sources[place] = :out_of_order(at) }
   }
 
   sources
+}
+
+// A spare word that came just where a lost one belongs was heard in its place.
+fn with_stand_ins(found: Sources, heard: [Heard], size: Size) -> Sources {
+  proved require size <= max_size
+
+  claim never panics
+  claim every place in 0..max_size {
+    result[place] == found[place]
+      or (place < size
+        and found[place] is :nothing
+        and result[place] is :stand_in(at)
+        and at < heard.size)
+  }
+
+  // Words of a lost word's own place are given out first, so that they stand in for no other.
+  var sources = found
+  give_stand_ins(edit sources, heard, size, (place, spare) => spare.guess?.place == place)
+  give_stand_ins(edit sources, heard, size, (_, _) => true)
+  sources
+}
+
+// Gives each place that has nothing the first spare word that suits it, of those that came where
+// its own belongs. That's after the last earlier word that's in order, and before the next word
+// that's given to a later place.
+fn give_stand_ins(
+  edit sources: Sources,
+  heard: [Heard],
+  size: Size,
+  suits: fn(Place, Heard) -> Bool,
+) {
+  proved require size <= max_size
+
+  var start = 0
+  for place in 0..size {
+    if sources[place] is :in_order(at) { start = at + 1 }
+    if sources[place] is not :nothing { continue }
+    for at in start..heard.size {
+      if place_given(sources, at) is some(other) {
+        if other > place { break }
+      } else if suits(place, heard[at]) {
+        sources[place] = :stand_in(at)
+        break
+      }
+    }
+  }
 }

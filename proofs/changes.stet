@@ -2,14 +2,15 @@
 
 part of changes
 
-spec fn are_sources(sources: LineUp, in_order: LineUp, heard: [Heard], digits: Digits) -> Bool {
+// Whether each place has the line-up's word, or else a copy of its word if any was heard.
+spec fn are_sources(sources: Sources, lined_up: LineUp, heard: [Heard], digits: Digits) -> Bool {
   every place in 0..max_size {
-    if in_order[place] is not none {
-      sources[place] == in_order[place]
-    } else if sources[place] is some(at) {
+    if lined_up[place] is some(at) {
+      sources[place] == :in_order(at)
+    } else if sources[place] is :out_of_order(at) {
       at < heard.size and heard[at].is_for(place, digits)
     } else {
-      not hearing.has_word(heard, place, digits)
+      sources[place] is :nothing and not hearing.has_word(heard, place, digits)
     }
   }
 }
@@ -17,22 +18,22 @@ spec fn are_sources(sources: LineUp, in_order: LineUp, heard: [Heard], digits: D
 proof fn intact_words_are_in_order(
   heard: [Heard],
   words: [Text],
-  sources: LineUp,
+  lined_up: LineUp,
   changes: [Change],
 ) {
-  require words.size <= max_size, line_up.is_rising(sources)
+  require words.size <= max_size, line_up.is_rising(lined_up)
   require every place in 0..words.size {
-    names(changes, place) or line_up.is_spelled_right(sources, heard, words, place)
+    names(changes, place) or line_up.is_spelled_right(lined_up, heard, words, place)
   }
 
   claim others_are_in_order(changes, heard, words)
 }
 
-proof fn nothing_else_was_heard(heard: [Heard], words: [Text], sources: LineUp) {
-  require words.size <= max_size, line_up.is_rising(sources), not words.has("")
-  require every place in 0..words.size { line_up.is_spelled_right(sources, heard, words, place) }
+proof fn nothing_else_was_heard(heard: [Heard], words: [Text], lined_up: LineUp) {
+  require words.size <= max_size, line_up.is_rising(lined_up), not words.has("")
+  require every place in 0..words.size { line_up.is_spelled_right(lined_up, heard, words, place) }
   require every at in 0..heard.size {
-    heard[at].spelling == "" or any place in 0..words.size { sources[place] == at }
+    heard[at].spelling == "" or any place in 0..words.size { lined_up[place] == at }
   }
 
   claim hearing.without_marks(heard) == words
@@ -40,9 +41,9 @@ proof fn nothing_else_was_heard(heard: [Heard], words: [Text], sources: LineUp) 
   if heard.size > 0 {
     spec rest = heard[..heard.size - 1]
     if heard[heard.size - 1].spelling == "" {
-      nothing_else_was_heard(rest, words, sources)
+      nothing_else_was_heard(rest, words, lined_up)
     } else {
-      nothing_else_was_heard(rest, words[..words.size - 1], sources)
+      nothing_else_was_heard(rest, words[..words.size - 1], lined_up)
     }
   }
 }
