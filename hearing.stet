@@ -1,12 +1,10 @@
-// Splits what a crew heard into words, and works out which digit each one stands for.
+// Works out which digit each word that a crew heard stands for, and passes over their radio talk.
 
 part proofs/hearing
 
-import unicode
-
 import ./checks { Code, Digit, Digits, Place }
 import ./vocabulary { Vocabulary }
-import ./word_list
+import ./writing
 
 pub data Guess { place: Place, digit: Digit, is_by_sound: Bool }
 
@@ -79,38 +77,23 @@ pub spec fn are_in_range(heard: [Heard], code: Code) -> Bool {
   }
 }
 
-// Returns the spellings of a text's words. A "?" is kept as an empty one, since it shows where a
-// word was lost. Other punctuation by itself is skipped.
-pub fn split(text: Str) -> List<Text> {
-  claim if text == "" { result.is_empty() }
-
-  var spellings = List<Text>()
-  for word in unicode.split_where(text, c => is_separator(c)) {
-    spelling = word_list.spelling(word)
-    if not spelling.is_empty() or word.has('?') { spellings.push(spelling) }
-  }
-
-  spellings
-}
-
-// A hyphen or an apostrophe isn't one, since it's part of a word such as "Snorkel-1" or "that's".
-fn is_separator(c: Char) -> Bool { c.is_space() or c is ',' | '.' | '…' | ';' | '/' | '—' }
-
 // Returns the listed words that may be passed over. A chosen word may not, since every call that
 // has it would lose it.
 pub fn procedure_words(listed: Str, vocabulary: Vocabulary) -> Set<Text> {
   claim every word: Text {
-    result.has(word) == (split(listed).has(word) and word != "" and not vocabulary.words.has(word))
+    result.has(word)
+      == (writing.split(listed).has(word) and word != "" and not vocabulary.words.has(word))
   }
 
-  Set.of(split(listed).filter(word => word != "" and not vocabulary.is_chosen(word)))
+  Set.of(writing.split(listed).filter(word => word != "" and not vocabulary.is_chosen(word)))
 }
 
 pub fn hear(text: Str, vocabulary: Vocabulary, code: Code, passed_over: Set<Text>) -> List<Heard> {
   claim if fits(vocabulary, code) { are_in_range(result, code) }
   claim every each in result { each.spelling != "" or each.guess is none }
   claim if text == "" { result.is_empty() }
-  claim result.map(each => each.spelling) == split(text).filter(word => not passed_over.has(word))
+  claim result.map(each => each.spelling)
+    == writing.split(text).filter(word => not passed_over.has(word))
 
   // Each guess is the word that the vocabulary recognized.
   claim every each in result {
@@ -134,7 +117,7 @@ pub fn hear(text: Str, vocabulary: Vocabulary, code: Code, passed_over: Set<Text
   }
 
   var heard = List<Heard>()
-  for spelling in split(text) {
+  for spelling in writing.split(text) {
     if passed_over.has(spelling) { continue }
     guess = vocabulary.recognize(spelling).map(found => Guess {
       place: place_for(found.id, code),

@@ -18,6 +18,7 @@ import ./solver
 import ./tally { Tally }
 import ./vocabulary { Vocabulary }
 import ./word_list
+import ./writing
 
 const starter_bytes: [u8] = embed "starter_words.txt"
 
@@ -132,7 +133,7 @@ pub fn Codebook.new(words: Str, grid: Grid, options: Options = Options {}) -> Co
   claim if succeeds {
     every word: Text {
       result.procedure_words.has(word)
-        == (hearing.split(options.procedure_words).has(word)
+        == (writing.split(options.procedure_words).has(word)
           and word != ""
           and not result.words().has(word))
     }

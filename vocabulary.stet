@@ -3,6 +3,7 @@
 import ./sound_index { SoundIndex, max_distance, max_sounds }
 import ./sounds { Sound }
 import ./word_list { WordList }
+import ./writing
 
 // The least distance between two chosen words. At 0, two of them could sound the same.
 pub type Separation = Int where 1 <= it <= max_distance
@@ -108,8 +109,7 @@ pub fn Vocabulary.choose(take list: WordList, count: Int, separation: Separation
 
 // People write down a word with a digit, a hyphen or an apostrophe in too many ways.
 fn can_be_read_out(word: Str, pronunciations: [List<Sound>]) -> Bool {
-  word.chars.all(c => word_list.is_letter(c))
-    and pronunciations.all(each => each.size <= max_sounds)
+  word.chars.all(c => writing.is_letter(c)) and pronunciations.all(each => each.size <= max_sounds)
 }
 
 pub fn Vocabulary.is_chosen(self, spelling: Str) -> Bool {

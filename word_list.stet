@@ -4,9 +4,8 @@
 //   tomato     T AH0 M EY1 T OW2
 //   tomato(2)  T AH0 M AA1 T OW2  # Another way to say it.
 
-import unicode
-
 import ./sounds { Sound }
+import ./writing
 
 // Lines are counted from 1.
 pub type BadLine = no_sounds(Int) | unknown_sound(Int, Text)
@@ -39,7 +38,7 @@ pub fn parse(text: Str) -> WordList fails BadLine {
     }
 
     if pronunciation.is_empty() { fail :no_sounds(index + 1) }
-    list.get_or_insert(spelling(without_variant(head)), []).push_unique(pronunciation)
+    list.get_or_insert(writing.spelling(without_variant(head)), []).push_unique(pronunciation)
   }
 
   // An entry that's all punctuation isn't a word, and must not be found by a "?" that marks a gap.
@@ -51,31 +50,4 @@ pub fn parse(text: Str) -> WordList fails BadLine {
 fn without_variant(head: Str) -> Str {
   (word, rest) = head.cut_last('(')
   if rest?.strip_suffix(")") is some(number) and number.to_u64() is not none { word } else { head }
-}
-
-const ascii_punctuation = ascii_set_where(c => not c.is_letter() and not c.is_digit())
-
-// Returns a word as it's looked up: in lower case, with its accents in one form, and without the
-// punctuation around it.
-pub fn spelling(word: Str) -> Text {
-  if word.is_ascii() { return word.trim_chars(ascii_punctuation).lower_ascii() }
-
-  // These only choose a mark's text form or its emoji form, but `is_letter` takes them for accents.
-  plain = word.replace("\u{fe0e}", "").replace("\u{fe0f}", "")
-  key = unicode.name_key(plain)
-  unicode.trim_where(key, c => not is_letter(c) and not is_digit(c))
-}
-
-// An accent that's written after its letter counts. A modifier letter, such as the apostrophe in
-// "donʼt", doesn't.
-pub fn is_letter(c: Char) -> Bool {
-  match unicode.category(c) {
-    :uppercase_letter | :lowercase_letter | :titlecase_letter | :other_letter => true
-    :nonspacing_mark | :spacing_mark => true
-    else => false
-  }
-}
-
-fn is_digit(c: Char) -> Bool {
-  unicode.category(c) is :decimal_number | :letter_number | :other_number
 }

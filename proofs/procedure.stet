@@ -3,6 +3,8 @@
 
 part of saywhere
 
+import ../writing
+
 // Talk that's been listed may come anywhere in a clean call, and in any repeats.
 pub proof fn listed_talk_leaves_a_call_exact(
   book: Codebook,
@@ -20,17 +22,17 @@ pub proof fn listed_talk_leaves_a_call_exact(
 }
 
 spec fn Codebook.without_talk(self, text: Str) -> [Text] {
-  hearing.split(text).filter(word => not @procedure_words.has(word))
+  writing.split(text).filter(word => not @procedure_words.has(word))
 }
 
 // Whatever a station lists, it loses none of the words that a dispatcher reads out.
 pub proof fn no_list_spoils_a_clean_call(book: Codebook, square: Square, text: Str) {
-  require book.grid.has(square), hearing.split(text) == book.encode(square)
+  require book.grid.has(square), writing.split(text) == book.encode(square)
 
   claim book.decode(text) == :exact(square)
 
-  prove every word in hearing.split(text) { not book.procedure_words.has(word) }
-  prove book.without_talk(text) == hearing.split(text)
+  prove every word in writing.split(text) { not book.procedure_words.has(word) }
+  prove book.without_talk(text) == writing.split(text)
 
   a_clean_call_is_exact(book, square, text)
 }
