@@ -5,6 +5,7 @@ part proofs/changes
 import ./checks { Digits, Place, max_size }
 import ./hearing { Heard }
 import ./line_up { LineUp }
+import ./writing { gap_mark }
 
 // What became of a word on its way. The cases that hold a text give what was heard in its place.
 pub type Mishap = missed | unknown(Text) | wrong(Text) | sounded_alike(Text) | out_of_order(Text)
@@ -72,7 +73,7 @@ pub spec fn is_true(change: Change, heard: [Heard], words: [Text], digits: Digit
 
 pub fn compare(heard: [Heard], words: [Text], digits: Digits) -> Differences {
   require words.size <= max_size
-  proved require not words.has("")
+  proved require not words.has(gap_mark)
   proved require hearing.have_places_below(heard, words.size)
 
   claim every place, word in words { is_heard_or_named(heard, result.changes, place + 1, word) }
@@ -115,10 +116,10 @@ pub fn compare(heard: [Heard], words: [Text], digits: Digits) -> Differences {
   var ignored = List<Text>()
   for at, each in heard {
     invariant ignored.is_empty() == every done in 0..at {
-      place_given(sources, done) is not none or heard[done].spelling == ""
+      place_given(sources, done) is not none or heard[done].spelling == gap_mark
     }
 
-    if place_given(sources, at) is none and not each.spelling.is_empty() {
+    if place_given(sources, at) is none and each.spelling != gap_mark {
       ignored.push(each.spelling)
     }
   }
@@ -166,7 +167,7 @@ fn Source.mishap(self, word: Str, heard: [Heard]) -> Mishap? {
     :in_order(at) if heard[at].spelling == word => none
     :in_order(at) => :sounded_alike(heard[at].spelling)
     :out_of_order(at) => :out_of_order(heard[at].spelling)
-    :stand_in(at) if heard[at].spelling.is_empty() => :missed
+    :stand_in(at) if heard[at].spelling == gap_mark => :missed
     :stand_in(at) if heard[at].guess is none => :unknown(heard[at].spelling)
     :stand_in(at) => :wrong(heard[at].spelling)
     :nothing => :missed

@@ -4,11 +4,11 @@ part proofs/hearing
 
 import ./checks { Code, Digit, Digits, Place }
 import ./vocabulary { Vocabulary }
-import ./writing
+import ./writing { gap_mark }
 
 pub data Guess { place: Place, digit: Digit, is_by_sound: Bool }
 
-// A word that isn't recognized has no guess, and a "?" has no spelling either.
+// A word that isn't recognized has no guess, and nor does a gap mark.
 pub data Heard { spelling: Text, guess: Guess? }
 
 // Whether there's a word for each digit of each place, and no more.
@@ -55,12 +55,12 @@ pub spec fn were_swapped(heard: [Heard], digits: Digits, a: Int, b: Int) -> Bool
   }
 }
 
-// The spellings, less each "?".
+// The spellings, less each gap mark.
 pub spec fn without_marks(heard: [Heard]) -> [Text] {
-  heard.filter(each => each.spelling != "").map(each => each.spelling)
+  heard.filter(each => each.spelling != gap_mark).map(each => each.spelling)
 }
 
-// The spellings, less each "?" and each word that isn't recognized.
+// The spellings, less each gap mark and each word that isn't recognized.
 pub spec fn recognized(heard: [Heard]) -> [Text] {
   heard.filter(each => each.guess is not none).map(each => each.spelling)
 }
@@ -82,15 +82,15 @@ pub spec fn are_in_range(heard: [Heard], code: Code) -> Bool {
 pub fn procedure_words(listed: Str, vocabulary: Vocabulary) -> Set<Text> {
   claim every word: Text {
     result.has(word)
-      == (writing.split(listed).has(word) and word != "" and not vocabulary.words.has(word))
+      == (writing.split(listed).has(word) and word != gap_mark and not vocabulary.words.has(word))
   }
 
-  Set.of(writing.split(listed).filter(word => word != "" and not vocabulary.is_chosen(word)))
+  Set.of(writing.split(listed).filter(word => word != gap_mark and not vocabulary.is_chosen(word)))
 }
 
 pub fn hear(text: Str, vocabulary: Vocabulary, code: Code, passed_over: Set<Text>) -> List<Heard> {
   claim if fits(vocabulary, code) { are_in_range(result, code) }
-  claim every each in result { each.spelling != "" or each.guess is none }
+  claim every each in result { each.spelling != gap_mark or each.guess is none }
   claim if text == "" { result.is_empty() }
   claim result.map(each => each.spelling)
     == writing.split(text).filter(word => not passed_over.has(word))
@@ -135,7 +135,7 @@ pub fn spell(digits: Digits, vocabulary: Vocabulary, code: Code) -> List<Text> {
   proved require fits(vocabulary, code), code.is_message(digits)
 
   claim never panics
-  claim result.size == code.size and not result.has("")
+  claim result.size == code.size and not result.has(gap_mark)
   claim every place, word in result { word == vocabulary.words[id_for(place, digits[place], code)] }
 
   List.filled_by(code.size, place => vocabulary.words[id_for(place, digits[place], code)])

@@ -18,7 +18,7 @@ import ./solver
 import ./tally { Tally }
 import ./vocabulary { Vocabulary }
 import ./word_list
-import ./writing
+import ./writing { gap_mark }
 
 const starter_bytes: [u8] = embed "starter_words.txt"
 
@@ -134,7 +134,7 @@ pub fn Codebook.new(words: Str, grid: Grid, options: Options = Options {}) -> Co
     every word: Text {
       result.procedure_words.has(word)
         == (writing.split(options.procedure_words).has(word)
-          and word != ""
+          and word != gap_mark
           and not result.words().has(word))
     }
   }

@@ -3,7 +3,7 @@
 import ./sound_index { SoundIndex, max_distance, max_sounds }
 import ./sounds { Sound }
 import ./word_list { WordList }
-import ./writing
+import ./writing { gap_mark }
 
 // The least distance between two chosen words. At 0, two of them could sound the same.
 pub type Separation = Int where 1 <= it <= max_distance
@@ -17,9 +17,9 @@ pub type Vocabulary {
   pub readonly separation: Separation,
 }
   // Each chosen word is found by its spelling, so none is chosen twice.
-  claim every id, word in @words { word != "" and @ids.get(word) == id }
+  claim every id, word in @words { word != gap_mark and @ids.get(word) == id }
   claim every word, id in @ids { 0 <= id < @words.size and @words[id] == word }
-  claim @index.has_ids_below(@words.size) and not @list.has("")
+  claim @index.has_ids_below(@words.size) and not @list.has(gap_mark)
   claim is_indexed(@index, @list, @words)
 
   // No two chosen words sound alike, however each is said.
@@ -67,7 +67,7 @@ pub data Match { id: Int, is_by_sound: Bool }
 // Goes down the list, and keeps each word that's far enough from all that were kept before it,
 // until it has `count` of them or the list ends.
 pub fn Vocabulary.choose(take list: WordList, count: Int, separation: Separation) -> Vocabulary {
-  proved require not list.has("")
+  proved require not list.has(gap_mark)
 
   claim result.words.size <= max(count, 0) and result.separation == separation
   claim identical(result.list, list)
@@ -78,7 +78,10 @@ pub fn Vocabulary.choose(take list: WordList, count: Int, separation: Separation
   spec all = all_kept(list, list.keys(), [], separation)
   var words = List<Text>(), ids = Map<Text, Int>(), index = SoundIndex.new()
   for word, pronunciations in list {
-    invariant every id, kept in words { kept != "" and ids.get(kept) == id and not _rest.has(kept) }
+    invariant every id, kept in words {
+      kept != gap_mark and ids.get(kept) == id and not _rest.has(kept)
+    }
+
     invariant is_indexed(index, list, words) and are_apart(list, words, separation)
     invariant all_kept(list, _rest.keys(), words, separation) == all
 
@@ -120,7 +123,7 @@ pub fn Vocabulary.is_chosen(self, spelling: Str) -> Bool {
 
 // Returns the chosen word that has this spelling, or else the only one that sounds like it.
 pub fn Vocabulary.recognize(self, spelling: Str) -> Match? {
-  claim if spelling == "" { result is none }
+  claim if spelling == gap_mark { result is none }
   claim every id, word in @words {
     if word == spelling { result == Match { id, is_by_sound: false } }
   }

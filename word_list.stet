@@ -5,7 +5,7 @@
 //   tomato(2)  T AH0 M AA1 T OW2  # Another way to say it.
 
 import ./sounds { Sound }
-import ./writing
+import ./writing { gap_mark }
 
 // Lines are counted from 1.
 pub type BadLine = no_sounds(Int) | unknown_sound(Int, Text)
@@ -23,7 +23,7 @@ BadLine is Shown {
 pub type WordList = Map<Text, List<List<Sound>>>
 
 pub fn parse(text: Str) -> WordList fails BadLine {
-  claim if succeeds { not result.has("") }
+  claim if succeeds { not result.has(gap_mark) }
 
   var list = Map<Text, List<List<Sound>>>()
   for index, line in text.trim_prefix("\u{feff}").lines() {
@@ -41,8 +41,8 @@ pub fn parse(text: Str) -> WordList fails BadLine {
     list.get_or_insert(writing.spelling(without_variant(head)), []).push_unique(pronunciation)
   }
 
-  // An entry that's all punctuation isn't a word, and must not be found by a "?" that marks a gap.
-  if list.has("") { list.retain((word, _) => word != "") }
+  // An entry that's all punctuation isn't a word, and a gap mark must not be taken for it.
+  if list.has(gap_mark) { list.retain((word, _) => word != gap_mark) }
   list
 }
 

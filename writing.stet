@@ -3,15 +3,23 @@
 
 import unicode
 
-// Returns the spellings of a text's words. A "?" is kept as an empty one, since it shows where a
-// word was lost. Other punctuation by itself is skipped.
+// The spelling of a "?" that shows where a word was lost. It's what `spelling` leaves of anything
+// that's all punctuation, so no word has it.
+pub const gap_mark: Text = ""
+
+// Returns the spellings of a text's words. Punctuation by itself is a gap mark if it has a "?" in
+// it, and is otherwise skipped.
 pub fn split(text: Str) -> List<Text> {
   claim if text == "" { result.is_empty() }
 
   var spellings = List<Text>()
   for word in unicode.split_where(text, c => is_separator(c)) {
     spelled = spelling(word)
-    if not spelled.is_empty() or word.has('?') { spellings.push(spelled) }
+    if not spelled.is_empty() {
+      spellings.push(spelled)
+    } else if word.has('?') {
+      spellings.push(gap_mark)
+    }
   }
 
   spellings

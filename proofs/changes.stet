@@ -30,17 +30,17 @@ proof fn intact_words_are_in_order(
 }
 
 proof fn nothing_else_was_heard(heard: [Heard], words: [Text], lined_up: LineUp) {
-  require words.size <= max_size, line_up.is_rising(lined_up), not words.has("")
+  require words.size <= max_size, line_up.is_rising(lined_up), not words.has(gap_mark)
   require every place in 0..words.size { line_up.is_spelled_right(lined_up, heard, words, place) }
   require every at in 0..heard.size {
-    heard[at].spelling == "" or any place in 0..words.size { lined_up[place] == at }
+    heard[at].spelling == gap_mark or any place in 0..words.size { lined_up[place] == at }
   }
 
   claim hearing.without_marks(heard) == words
 
   if heard.size > 0 {
     spec rest = heard[..heard.size - 1]
-    if heard[heard.size - 1].spelling == "" {
+    if heard[heard.size - 1].spelling == gap_mark {
       nothing_else_was_heard(rest, words, lined_up)
     } else {
       nothing_else_was_heard(rest, words[..words.size - 1], lined_up)
@@ -51,7 +51,9 @@ proof fn nothing_else_was_heard(heard: [Heard], words: [Text], lined_up: LineUp)
 // If all that was heard can be lined up in order, just the words that are lost or misheard are
 // named.
 pub proof fn only_damage_is_named(heard: [Heard], words: [Text], digits: Digits, ideal: LineUp) {
-  require words.size <= max_size, not words.has(""), hearing.have_places_below(heard, words.size)
+  require words.size <= max_size,
+    not words.has(gap_mark),
+    hearing.have_places_below(heard, words.size)
   require line_up.is_ideal(ideal, heard, words, digits)
 
   spec differences = compare(heard, words, digits)
@@ -72,7 +74,7 @@ pub proof fn words_in_place_are_not_named(
   digits: Digits,
   damaged: Int,
 ) {
-  require heard.size == words.size, words.size <= max_size, not words.has("")
+  require heard.size == words.size, words.size <= max_size, not words.has(gap_mark)
   require hearing.have_places_below(heard, words.size)
   require every place, each in heard {
     if place == damaged {
@@ -112,7 +114,7 @@ pub proof fn words_in_order_are_not_named(
   high: Int,
 ) {
   require words.size <= max_size,
-    not words.has(""),
+    not words.has(gap_mark),
     hearing.lack_only(heard, words, digits, low, high)
 
   spec differences = compare(heard, words, digits)

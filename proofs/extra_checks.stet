@@ -272,7 +272,8 @@ proof fn the_first_words_settle_a_call(book: Codebook, square: Square, text: Str
 
   require book.code.short_size() <= count <= min(words.size, heard.size), heard.size != words.size
   require every at, each in heard {
-    each.spelling != "" and if at < count { each.spelling == words[at] } else { each.guess is none }
+    each.spelling != gap_mark
+      and if at < count { each.spelling == words[at] } else { each.guess is none }
   }
 
   claim book.decode(text).settles(square, count)

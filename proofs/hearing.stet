@@ -90,7 +90,7 @@ pub proof fn kept_words_are_in_order(
 }
 
 pub proof fn no_marks_are_dropped(heard: [Heard]) {
-  require every each in heard { each.spelling != "" }
+  require every each in heard { each.spelling != gap_mark }
 
   claim without_marks(heard) == heard.map(each => each.spelling)
 }

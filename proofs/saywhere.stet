@@ -87,7 +87,9 @@ proof fn their_digits_are_heard(theirs: Codebook, ours: Codebook, square: Square
 
   claim ours.code.size == theirs.code.size and ours.code.prime == theirs.code.prime
   claim ours.hear(text).size == ours.code.size
-  claim every place, each in ours.hear(text) { each.spelling != "" and each.is_for(place, digits) }
+  claim every place, each in ours.hear(text) {
+    each.spelling != gap_mark and each.is_for(place, digits)
+  }
 
   checks.word_count_fixes_shape(ours.code, theirs.code)
   prove every place in 0..ours.code.size {
