@@ -1,4 +1,5 @@
 import ./checks { Code }
+import ./layout
 import ./vocabulary { Vocabulary }
 import ./word_list
 
@@ -16,7 +17,7 @@ fn differences(text: Str) -> Differences {
   chosen = Vocabulary.choose(list, 6, 5)
   code = Code.smallest(1, 3) else panic("no such code")
   digits: Digits = [0; max_size]
-  compare(hearing.hear(text, chosen, code, Set()), hearing.spell(digits, chosen, code), digits)
+  compare(hearing.hear(text, chosen, code, Set()), layout.words_for(digits, chosen, code), digits)
 }
 
 test "case and punctuation make no difference" {

@@ -3,6 +3,7 @@
 part proofs/hearing
 
 import ./checks { Code, Digit, Digits, Place }
+import ./layout { digit_for, place_for }
 import ./vocabulary { Vocabulary }
 import ./writing { gap_mark }
 
@@ -10,11 +11,6 @@ pub data Guess { place: Place, digit: Digit, is_by_sound: Bool }
 
 // A word that isn't recognized has no guess, and nor does a gap mark.
 pub data Heard { spelling: Text, guess: Guess? }
-
-// Whether there's a word for each digit of each place, and no more.
-pub spec fn fits(vocabulary: Vocabulary, code: Code) -> Bool {
-  vocabulary.words.size == code.prime * code.size
-}
 
 pub spec fn Heard.stands_for(self, place: Int, digit: Int) -> Bool {
   @guess is some(guess) and guess.place == place and guess.digit == digit
@@ -89,7 +85,7 @@ pub fn procedure_words(listed: Str, vocabulary: Vocabulary) -> Set<Text> {
 }
 
 pub fn hear(text: Str, vocabulary: Vocabulary, code: Code, passed_over: Set<Text>) -> List<Heard> {
-  claim if fits(vocabulary, code) { are_in_range(result, code) }
+  claim if layout.fits(vocabulary, code) { are_in_range(result, code) }
   claim every each in result { each.spelling != gap_mark or each.guess is none }
   claim if text == "" { result.is_empty() }
   claim result.map(each => each.spelling)
@@ -108,7 +104,7 @@ pub fn hear(text: Str, vocabulary: Vocabulary, code: Code, passed_over: Set<Text
   }
 
   // A chosen word is always taken for itself.
-  claim if fits(vocabulary, code) {
+  claim if layout.fits(vocabulary, code) {
     every each in result {
       every id, word in vocabulary.words {
         if each.spelling == word { each.stands_for(place_for(id, code), digit_for(id, code)) }
@@ -129,31 +125,4 @@ pub fn hear(text: Str, vocabulary: Vocabulary, code: Code, passed_over: Set<Text
   }
 
   heard
-}
-
-pub fn spell(digits: Digits, vocabulary: Vocabulary, code: Code) -> List<Text> {
-  proved require fits(vocabulary, code), code.is_message(digits)
-
-  claim never panics
-  claim result.size == code.size and not result.has(gap_mark)
-  claim every place, word in result { word == vocabulary.words[id_for(place, digits[place], code)] }
-
-  List.filled_by(code.size, place => vocabulary.words[id_for(place, digits[place], code)])
-}
-
-// The words are dealt out to a short message's places in turn, so that each gets its share of the
-// preferred ones. Each extra place then takes the next run of words, which changes no earlier one.
-pub fn id_for(place: Place, digit: Digit, code: Code) -> Int {
-  dealt_to = code.short_size()
-  if place < dealt_to { digit * dealt_to + place } else { place * code.prime + digit }
-}
-
-fn place_for(id: Int, code: Code) -> Int {
-  dealt_to = code.short_size()
-  if id < code.prime * dealt_to { id % dealt_to } else { id / code.prime }
-}
-
-fn digit_for(id: Int, code: Code) -> Int {
-  dealt_to = code.short_size()
-  if id < code.prime * dealt_to { id / dealt_to } else { id % code.prime }
 }

@@ -2,7 +2,7 @@
 //
 // A square's number is written as digits, and two to four check digits are added, which also cover
 // the size of the grid (checks.stet). Each place in the message has its own words for those digits,
-// so a word shows where it belongs even if the words before it were lost.
+// so a word shows where it belongs even if the words before it were lost (layout.stet).
 
 pub module
 
@@ -13,6 +13,7 @@ import xxh
 import ./changes
 import ./checks { Code, Digits, Place, max_size, min_checks }
 import ./hearing { Heard }
+import ./layout
 import ./line_up { LineUp }
 import ./solver
 import ./tally { Tally }
@@ -103,7 +104,7 @@ pub type Codebook {
   vocabulary: Vocabulary,
   procedure_words: Set<Text>,
 }
-  claim hearing.fits(@vocabulary, @code)
+  claim layout.fits(@vocabulary, @code)
   claim @grid.columns >= 1 and @grid.columns * @grid.rows <= min(@code.capacity(), Int.max_value())
   claim @code.covers(@grid.columns, @grid.rows)
 
@@ -151,7 +152,7 @@ pub fn Codebook.new(words: Str, grid: Grid, options: Options = Options {}) -> Co
   code = Code.smallest(squares, size, (grid.columns, grid.rows), options.check_words)
     else fail BadSetup.grid_too_large
 
-  needed = code.prime * size
+  needed = layout.words_needed(code)
   chosen = Vocabulary.choose(word_list.parse(words), needed, options.separation)
   found = chosen.words.size
   if found < needed { fail BadSetup.too_few_words(Shortage { needed, found }) }
@@ -172,7 +173,7 @@ pub fn Codebook.words(self) -> [Text] { @vocabulary.words }
 // Radios with other versions of the package compare these, so the recipe in NOTES.md can't change.
 pub fn Codebook.fingerprint(self) -> Text {
   // The words for extra check words are left out, so that radios can be upgraded one at a time.
-  words = @words()[..@code.prime * @code.short_size()]
+  words = @words()[..layout.words_dealt(@code)]
   fingerprint_of(@grid, @code.location_digits(), words)
 }
 
@@ -187,7 +188,7 @@ pub fn Codebook.encode(self, square: Square) -> List<Text> fails OffTheMap {
   claim fails == not @grid.has(square)
 
   if not @grid.has(square) { fail OffTheMap { square } }
-  hearing.spell(@digits_of(square), @vocabulary, @code)
+  layout.words_for(@digits_of(square), @vocabulary, @code)
 }
 
 // A square comes bare only when every word was heard just as it's read out.
@@ -356,7 +357,7 @@ fn Codebook.report(
 ) -> Outcome {
   proved require @code.is_message(digits), hearing.are_in_range(first, @code)
 
-  words = hearing.spell(digits, @vocabulary, @code)
+  words = layout.words_for(digits, @vocabulary, @code)
   differences = changes.compare(first, words, digits)
   ignored = differences.ignored + changes.overruled(repeats, digits)
   if differences.changes.is_empty() and ignored.is_empty() { return :exact(square) }

@@ -209,7 +209,7 @@ pub proof fn extra_words_go_on_the_end(shorter: Codebook, longer: Codebook, squa
     longer.digits_of(square),
   )
   prove every place, word in shorter.encode(square) { word == longer.encode(square)[place] } by {
-    hearing.id_has_its_meaning(place, shorter.digits_of(square)[place], shorter.code)
+    layout.id_has_its_meaning(place, shorter.digits_of(square)[place], shorter.code)
   }
 }
 
@@ -256,7 +256,7 @@ pub proof fn a_call_with_more_check_words_is_understood(
   prove every place in ours.code.size..theirs.code.size {
     ours.hear(text)[place].guess is none
   } by {
-    spec id = hearing.id_for(place, digits[place], theirs.code)
+    spec id = layout.id_for(place, digits[place], theirs.code)
     vocabulary.a_later_word_is_not_recognized(ours.vocabulary, theirs.vocabulary, id)
   }
 
@@ -283,7 +283,7 @@ proof fn the_first_words_settle_a_call(book: Codebook, square: Square, text: Str
   prove every at in 0..count {
     heard[at].is_for(at, digits) and heard[at].guess?.is_by_sound == false
   } by {
-    prove heard[at].spelling == book.vocabulary.words[hearing.id_for(at, digits[at], book.code)]
+    prove heard[at].spelling == book.vocabulary.words[layout.id_for(at, digits[at], book.code)]
   }
 
   tally.first_words_are_clear(book.code, heard, digits, count)

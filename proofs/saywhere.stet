@@ -26,14 +26,14 @@ proof fn words_stand_for_digits(book: Codebook, square: Square, text: Str) {
   }
 
   prove every place in 0..book.code.size {
-    hearing.has_meaning(
-      hearing.id_for(place, book.digits_of(square)[place], book.code),
+    layout.has_meaning(
+      layout.id_for(place, book.digits_of(square)[place], book.code),
       place,
       book.digits_of(square)[place],
       book.code,
     )
   } by {
-    hearing.id_has_its_meaning(place, book.digits_of(square)[place], book.code)
+    layout.id_has_its_meaning(place, book.digits_of(square)[place], book.code)
   }
 }
 
@@ -93,11 +93,11 @@ proof fn their_digits_are_heard(theirs: Codebook, ours: Codebook, square: Square
 
   checks.word_count_fixes_shape(ours.code, theirs.code)
   prove every place in 0..ours.code.size {
-    id = hearing.id_for(place, digits[place], ours.code)
-    hearing.has_meaning(id, place, digits[place], ours.code)
+    id = layout.id_for(place, digits[place], ours.code)
+    layout.has_meaning(id, place, digits[place], ours.code)
       and ours.hear(text)[place].spelling == ours.vocabulary.words[id]
   } by {
-    hearing.id_has_its_meaning(place, digits[place], ours.code)
+    layout.id_has_its_meaning(place, digits[place], ours.code)
   }
 }
 
