@@ -147,7 +147,7 @@ Expecting a fingerprint prevents this, so what follows is for radios that expect
 With two check words, over all pairs of different grids from 950 to 1,010 on a side, 4.7% of clean calls were repaired, and under 1 in a million were exact. The check words don't cover the word list or the options.
 
 ## What's proved
-These hold for every codebook, with any number of check words. The proofs start once a text has been split into words, and their case and punctuation removed. They're the claims in saywhere.stet and vocabulary.stet, and the lemmas in proofs/promises.stet, proofs/extra_checks.stet, proofs/procedure.stet and proofs/fingerprint.stet.
+These hold for every codebook, with any number of check words. The proofs start once a text has been split into words, and their case and punctuation removed. They're the claims in saywhere.stet and vocabulary.stet, and the lemmas in proofs/promises/.
 
 Of fingerprints:
 - A book that's told which to expect is never made with another. Expecting its own gets no book refused, and changes nothing in it.

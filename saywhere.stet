@@ -6,7 +6,9 @@
 
 pub module
 
-part proofs/promises, proofs/extra_checks, proofs/procedure, proofs/fingerprint, proofs/saywhere
+part proofs/promises/damage, proofs/promises/naming, proofs/promises/repeats
+part proofs/promises/procedure, proofs/promises/fingerprint, proofs/promises/grids
+part proofs/promises/mixed_radios, proofs/saywhere
 
 import xxh
 

@@ -1,4 +1,4 @@
-// The steps between squares, words and digits.
+// The steps between squares, words and digits, which the proofs in promises/ share.
 
 part of saywhere
 
@@ -74,35 +74,4 @@ proof fn picked_was_solved(book: Codebook, text: Str, repeated: Str, picked: Squ
   if solver.solve(book.code, counted.slots) is some(digits) {
     message_of_square(book, digits, picked)
   }
-}
-
-// A clean call from a book with the same words and as many check words is heard as that book's
-// digits.
-proof fn their_digits_are_heard(theirs: Codebook, ours: Codebook, square: Square, text: Str) {
-  require theirs.grid.has(square), theirs.words() == ours.words()
-  require theirs.code.check_digits == ours.code.check_digits
-  require ours.hear(text).map(each => each.spelling) == theirs.encode(square)
-
-  spec digits = theirs.digits_of(square)
-
-  claim ours.code.size == theirs.code.size and ours.code.prime == theirs.code.prime
-  claim ours.hear(text).size == ours.code.size
-  claim every place, each in ours.hear(text) {
-    each.spelling != gap_mark and each.is_for(place, digits)
-  }
-
-  checks.word_count_fixes_shape(ours.code, theirs.code)
-  prove every place in 0..ours.code.size {
-    id = layout.id_for(place, digits[place], ours.code)
-    layout.has_meaning(id, place, digits[place], ours.code)
-      and ours.hear(text)[place].spelling == ours.vocabulary.words[id]
-  } by {
-    layout.id_has_its_meaning(place, digits[place], ours.code)
-  }
-}
-
-proof fn near_sides_have_other_digits(a: Int, b: Int, prime: checks.Prime) {
-  require -10 <= a - b <= 10
-
-  claim (a.floor_mod(prime) == b.floor_mod(prime)) == (a == b)
 }

@@ -3,8 +3,6 @@
 
 part of saywhere
 
-import ../writing
-
 // Talk that's been listed may come anywhere in a clean call, and in any repeats.
 pub proof fn listed_talk_leaves_a_call_exact(
   book: Codebook,
