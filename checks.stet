@@ -22,7 +22,7 @@
 // From shared to plain to weighted to squared, each sum has one more power of the place. So with
 // either extra digit or both, the sums fix as many unknown digits as there are check digits.
 
-part restore, proofs/checks, proofs/restore
+part restore, proofs/checks, proofs/restore, proofs/silent_digits
 
 pub const min_checks = 2
 pub const max_checks = 4
@@ -306,196 +306,4 @@ fn Code.shared_sum(self, d: Digits) -> Int {
     + 315 * Int(d[7])
     + 280 * Int(@silent[0])
     + 252 * Int(@silent[1])
-}
-
-// Two short messages that agree everywhere else can't differ at just two places.
-pub proof fn two_places_are_fixed(code: Code, a: Digits, b: Digits, low: Place, high: Place) {
-  require code.is_short_message(a),
-    code.is_short_message(b),
-    low < high,
-    same_except(a, b, low, high)
-
-  claim a == b
-
-  spec at_low = Int(a[low]) - b[low]
-  spec at_high = Int(a[high]) - b[high]
-  spec plain = code.plain_sum(a) / code.prime - code.plain_sum(b) / code.prime
-  spec weighted = code.weighted_sum(a) / code.prime - code.weighted_sum(b) / code.prime
-  prove at_low + at_high == plain * code.prime
-  product_is_not_a_multiple(code, high - low, at_high, weighted - low * plain)
-}
-
-// Adding check digits changes none of the earlier digits.
-pub proof fn longer_message_begins_with_shorter(shorter: Code, longer: Code, a: Digits, b: Digits) {
-  require shorter.is_extended_by(longer), shorter.is_message(a), longer.is_message(b)
-  require shorter.value(a) == longer.value(b)
-
-  claim every place in 0..shorter.size { a[place] == b[place] }
-
-  spec count = shorter.location_digits()
-  same_prime_gives_same_value(shorter, longer, 0, b[..count])
-  numerals_are_unique(shorter, 0, a[..count], 0, b[..count])
-  two_places_are_fixed(shorter, shorter.shortened(a), longer.shortened(b), count, count + 1)
-}
-
-pub spec fn Code.is_extended_by(self, longer: Code) -> Bool {
-  @prime == longer.prime
-    and @silent[0] == longer.silent[0]
-    and @silent[1] == longer.silent[1]
-    and @location_digits() == longer.location_digits()
-    and @check_digits < longer.check_digits
-}
-
-pub spec fn differences(a: Digits, b: Digits) -> Places {
-  [
-    a[0] != b[0],
-    a[1] != b[1],
-    a[2] != b[2],
-    a[3] != b[3],
-    a[4] != b[4],
-    a[5] != b[5],
-    a[6] != b[6],
-    a[7] != b[7],
-  ]
-}
-
-// Two messages differ in more places than there are check digits.
-pub proof fn messages_are_apart(code: Code, a: Digits, b: Digits) {
-  require code.is_message(a), code.is_message(b), a != b
-
-  claim differences(a, b).count(differs => differs) > code.check_digits
-
-  spec lost = differences(a, b)
-  if lost.count(is_lost => is_lost) <= code.check_digits {
-    // Restoring those places would have to give both messages.
-    prove is_only_lost(a, a, lost, code.size) and code.restore(a, lost) == a
-    prove is_only_lost(a, b, lost, code.size) and code.restore(a, lost) == b  // So a is b.
-  }
-}
-
-// No two messages stand for the same number.
-pub proof fn value_fixes_message(code: Code, a: Digits, b: Digits) {
-  require code.is_message(a), code.is_message(b), code.value(a) == code.value(b)
-
-  claim a == b
-
-  spec count = code.location_digits()
-  numerals_are_unique(code, 0, a[..count], 0, b[..count])
-  two_places_are_fixed(code, code.shortened(a), code.shortened(b), count, count + 1)
-}
-
-// The sums point to a digit that's wrong, and to no other.
-pub proof fn one_place_explains(
-  code: Code,
-  sent: Digits,
-  heard: Digits,
-  wrong: Place,
-  place: Place,
-) {
-  require code.is_short_message(sent),
-    same_except(heard, sent, wrong, wrong),
-    heard[wrong] < code.prime
-
-  claim code.explains(heard, place) == (place == wrong or heard[wrong] == sent[wrong])
-
-  spec error = Int(heard[wrong]) - sent[wrong]
-  spec base = place * (code.plain_sum(sent) / code.prime) - code.weighted_sum(sent) / code.prime
-  spec gap = place * code.plain_sum(heard) - code.weighted_sum(heard)
-  prove code.plain_sum(heard) == code.plain_sum(sent) + error
-  prove gap == base * code.prime + (place - wrong) * error
-  if code.explains(heard, place) and place != wrong {
-    spec times = gap / code.prime - base
-    if place > wrong {
-      product_is_not_a_multiple(code, place - wrong, error, times)
-    } else {
-      product_is_not_a_multiple(code, wrong - place, error, -times)
-    }
-  }
-}
-
-// No short message is valid with other silent digits. If just one differs, no wrong digit explains
-// that.
-pub proof fn silent_digits_are_checked(theirs: Code, ours: Code, sent: Digits, place: Place) {
-  require theirs.is_short_message(sent), ours.prime == theirs.prime
-
-  spec first = Int(ours.silent[0]) - theirs.silent[0]
-  spec second = Int(ours.silent[1]) - theirs.silent[1]
-
-  require -ours.prime < first < ours.prime, -ours.prime < second < ours.prime
-  require first != 0 or second != 0
-
-  claim not ours.is_short_message(sent)
-  claim if first == 0 or second == 0 { not ours.explains(sent, place) }
-
-  spec plain = theirs.plain_sum(sent) / ours.prime
-  spec weighted = theirs.weighted_sum(sent) / ours.prime
-  prove ours.weighted_sum(sent) == weighted * ours.prime + 8 * first + 9 * second
-  if ours.is_short_message(sent) {
-    spec more_plain = ours.plain_sum(sent) / ours.prime - plain
-    spec more_weighted = ours.weighted_sum(sent) / ours.prime - weighted
-    product_is_not_a_multiple(ours, 1, second, more_weighted - 8 * more_plain)
-
-    // The second digits are the same, so the plain sum shows that the first are too.
-    product_is_not_a_multiple(ours, 1, first, more_plain)
-  }
-
-  if ours.explains(sent, place) {
-    spec gap = place * ours.plain_sum(sent) - ours.weighted_sum(sent)
-    spec times = place * plain - weighted - gap / ours.prime
-
-    // Neither silent place is this one, so one difference alone can't make this a multiple.
-    prove (8 - place) * first + (9 - place) * second == times * ours.prime by { cases place }
-    if second == 0 { product_is_not_a_multiple(ours, 8 - place, first, times) }
-    if first == 0 { product_is_not_a_multiple(ours, 9 - place, second, times) }
-  }
-}
-
-// With extra check digits, other silent digits can't be taken for wrong words that are few enough
-// to mend.
-pub proof fn extra_digits_check_the_silent_ones(
-  theirs: Code,
-  ours: Code,
-  sent: Digits,
-  found: Digits,
-) {
-  require ours.prime == theirs.prime, ours.size == theirs.size
-  require ours.check_digits == theirs.check_digits, ours.check_digits > 2
-  require theirs.is_message(sent), ours.is_message(found)
-  require every n in 0..2 {
-    ours.silent[n] < ours.prime and theirs.silent[n] < ours.prime
-  }
-
-  require ours.silent[0] != theirs.silent[0] or ours.silent[1] != theirs.silent[1]
-
-  claim 2 * differences(sent, found).count(differs => differs) > ours.check_digits
-
-  spec differ = differences(sent, found)
-  if 2 * differ.count(differs => differs) <= ours.check_digits {
-    spec end = ours.short_size()
-    spec e = errors_between(ours, ours.shortened(found), theirs, theirs.shortened(sent))
-    spec has_shared = ours.check_digits > 3 and not differ[end + 1]
-    spec powers = if differ[end] { 2 } else { 3 }
-    messages_lack_nothing(theirs, ours, sent, found, has_shared, powers)
-
-    // The errors that aren't silent are at these places, and each takes one sum to drop.
-    spec low = next_lost(differ, 0, end)
-    spec high = next_lost(differ, min(low + 1, end), end)
-    prove every at in 0..max_size { e[at] == 0 or (at < end and (at == low or at == high)) }
-    prove Int(has_shared) + powers >= 2 + Int(low < end) + Int(high < end)
-    spec wrong: [Int] =
-      (if low < end { [low] } else { [] }) + (if high < end { [high] } else { [] })
-    error_is_a_multiple(ours, e, wrong + [8], 9, has_shared, powers)
-    error_is_a_multiple(ours, e, wrong + [9], 8, has_shared, powers)
-    small_multiple_is_zero(ours, e[8])
-    small_multiple_is_zero(ours, e[9])
-  }
-}
-
-// A code's prime has no factor in common with any size.
-pub proof fn word_count_fixes_shape(a: Code, b: Code) {
-  require a.prime * a.size == b.prime * b.size
-
-  claim a.size == b.size and a.prime == b.prime
-
-  prove a.size == b.size by { cases a.size }
 }

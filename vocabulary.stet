@@ -1,5 +1,7 @@
 // Chooses words that sound unlike each other, and tells which of them a heard word stands for.
 
+part proofs/vocabulary
+
 import ./sound_index { SoundIndex, max_distance, max_sounds }
 import ./sounds { Sound }
 import ./word_list { WordList }
@@ -154,12 +156,4 @@ pub fn Vocabulary.recognize(self, spelling: Str) -> Match? {
   }
 
   Match { id: try found, is_by_sound: true }
-}
-
-// A word that's chosen later is too far from each earlier one to be taken for it.
-pub proof fn a_later_word_is_not_recognized(shorter: Vocabulary, longer: Vocabulary, id: Int) {
-  require shorter.words.is_prefix_of(longer.words), shorter.words.size <= id < longer.words.size
-  require identical(shorter.list, longer.list), shorter.separation == longer.separation
-
-  claim shorter.recognize(longer.words[id]) is none
 }

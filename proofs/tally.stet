@@ -1,4 +1,5 @@
-// How one more word changes what a slot has to hold.
+// Restates what the solver promises about slots in terms of the words that were heard, and counts
+// the damage that missed, wrong and repeated words do.
 
 part of tally
 
