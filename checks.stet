@@ -16,11 +16,13 @@
 // A third and a fourth check digit go on the end of a short message. They're these sums of it,
 // modulo the prime, in which a digit is multiplied by place² and by 2520 / (place + 1):
 //
-//   squared                         d[1] +   4 * d[2] + … +  64 * silent[0] +  81 * silent[1]
-//   shared     2520 * d[0] + 1260 * d[1] + 840 * d[2] + … + 280 * silent[0] + 252 * silent[1]
+//   squared                          d[1] +   4 * d[2] + … +  64 * silent[0] +  81 * silent[1]
+//   reciprocal  2520 * d[0] + 1260 * d[1] + 840 * d[2] + … + 280 * silent[0] + 252 * silent[1]
 //
-// From shared to plain to weighted to squared, each sum has one more power of the place. So with
-// either extra digit or both, the sums fix as many unknown digits as there are check digits.
+// Sums of consecutive powers of the place fix as many unknown digits as there are sums. From
+// reciprocal to plain to weighted to squared, each has one more power, so that holds with either
+// extra digit or both. Cubes would leave a hole in the powers whenever the third digit was lost.
+// The reciprocal is of place + 1 since a place may be 0, and 2520 makes it a whole number.
 
 part restore, proofs/checks, proofs/restore, proofs/silent_digits
 
@@ -66,7 +68,7 @@ pub spec fn Code.is_message(self, d: Digits) -> Bool {
   @has_digits(d, @size)
     and @is_short_message(short)
     and (@check_digits < 3 or d[@short_size()] == @squared_sum(short) % @prime)
-    and (@check_digits < 4 or d[@short_size() + 1] == @shared_sum(short) % @prime)
+    and (@check_digits < 4 or d[@short_size() + 1] == @reciprocal_sum(short) % @prime)
 }
 
 // Whether there are this many digits below the prime, and then only padding.
@@ -180,7 +182,10 @@ fn Code.lengthened(self, short: Digits) -> Digits {
 
   var digits = short
   if @check_digits > 2 { digits[@short_size()] = u16(@squared_sum(short) % @prime) }
-  if @check_digits > 3 { digits[@short_size() + 1] = u16(@shared_sum(short) % @prime) }
+  if @check_digits > 3 {
+    digits[@short_size() + 1] = u16(@reciprocal_sum(short) % @prime)
+  }
+
   digits
 }
 
@@ -295,7 +300,7 @@ fn Code.squared_sum(self, d: Digits) -> Int {
 }
 
 // 2520 is the least number that 1 to 10 all divide, so it has no factor in common with the prime.
-fn Code.shared_sum(self, d: Digits) -> Int {
+fn Code.reciprocal_sum(self, d: Digits) -> Int {
   2520 * Int(d[0])
     + 1260 * Int(d[1])
     + 840 * Int(d[2])

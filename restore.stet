@@ -6,7 +6,7 @@ part of checks
 pub type Places = [Bool; max_size]
 
 // What the lost digits have to add to each sum, modulo the prime.
-data Lack { shared: Int, plain: Int, weighted: Int, squared: Int }
+data Lack { reciprocal: Int, plain: Int, weighted: Int, squared: Int }
 
 pub spec fn is_only_lost(digits: Digits, sent: Digits, lost: Places, size: Int) -> Bool {
   every place in 0..max_size {
@@ -41,7 +41,10 @@ pub fn Code.restore(self, digits: Digits, lost: Places) -> Digits {
   var known = digits
   if d < end { known[d] = @fourth_digit(known, a, b, c, d) }
   spec with_fourth = known
-  if c < end { known[c] = @third_digit(known, a, b, c, by_shares: d == end) }
+  if c < end {
+    known[c] = @third_digit(known, a, b, c, by_reciprocal: d == end)
+  }
+
   short = @fill(@shortened(known), a, b)
 
   prove every sent: Digits {
@@ -81,18 +84,26 @@ fn Code.fourth_digit(self, digits: Digits, a: Place, b: Place, c: Place, d: Plac
   claim result < @prime
 
   lack = @lack(digits, d).without(a).without(b).without(c)
-  @divide(@divide(@divide(@unshared(lack.shared, d), d - c), d - b), d - a)
+  @divide(@divide(@divide(@undo_reciprocal(lack.reciprocal, d), d - c), d - b), d - a)
 }
 
-// Returns the digit at `c`, whatever those at `a` and `b` are. It takes either extra digit.
-fn Code.third_digit(self, digits: Digits, a: Place, b: Place, c: Place, by_shares: Bool) -> Digit {
+// Returns the digit at `c`, whatever those at `a` and `b` are. It takes the squared sum, or
+// with `by_reciprocal`, the reciprocal one.
+fn Code.third_digit(
+  self,
+  digits: Digits,
+  a: Place,
+  b: Place,
+  c: Place,
+  by_reciprocal: Bool,
+) -> Digit {
   proved require @check_digits > 2, a < b < c
 
   claim never panics
   claim result < @prime
 
   lack = @lack(digits, c).without(a).without(b)
-  multiple = if by_shares { @unshared(lack.shared, c) } else { lack.plain }
+  multiple = if by_reciprocal { @undo_reciprocal(lack.reciprocal, c) } else { lack.plain }
   @divide(@divide(multiple, c - b), c - a)
 }
 
@@ -101,7 +112,11 @@ fn Code.lack(self, digits: Digits, place: Place) -> Lack {
   var short = @shortened(digits)
   short[place] = 0
   Lack {
-    shared: if @check_digits > 3 { digits[@short_size() + 1] - @shared_sum(short) } else { 0 },
+    reciprocal: if @check_digits > 3 {
+      digits[@short_size() + 1] - @reciprocal_sum(short)
+    } else {
+      0
+    },
     plain: -@plain_sum(short),
     weighted: -@weighted_sum(short),
     squared: digits[@short_size()] - @squared_sum(short),
@@ -112,15 +127,15 @@ fn Code.lack(self, digits: Digits, place: Place) -> Lack {
 // Each new sum takes two of the old, so the highest of those that were known is used up.
 fn Lack.without(self, place: Place) -> Lack {
   Lack {
-    shared: 2520 * @plain - (place + 1) * @shared,
+    reciprocal: 2520 * @plain - (place + 1) * @reciprocal,
     plain: @weighted - place * @plain,
     weighted: @squared - place * @weighted,
     squared: 0,
   }
 }
 
-// Returns the digit that adds this much to the shared sum at this place.
-fn Code.unshared(self, share: Int, place: Place) -> Int {
+// Returns the digit that adds this much to the reciprocal sum at this place.
+fn Code.undo_reciprocal(self, term: Int, place: Place) -> Int {
   // 2520 is 3 * 4 * 5 * 6 * 7.
-  @divide(@divide(@divide(@divide(@divide(share * (place + 1), 3), 4), 5), 6), 7)
+  @divide(@divide(@divide(@divide(@divide(term * (place + 1), 3), 4), 5), 6), 7)
 }

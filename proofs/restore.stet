@@ -23,13 +23,13 @@ spec fn errors_between(ours: Code, a: Digits, theirs: Code, b: Digits) -> [Int] 
   ]
 }
 
-spec data Sums { shared: Int, plain: Int, weighted: Int, squared: Int }
+spec data Sums { reciprocal: Int, plain: Int, weighted: Int, squared: Int }
 
 spec fn sums_of(e: [Int]) -> Sums {
   require e.size == 10
 
   Sums {
-    shared: 2520 * e[0]
+    reciprocal: 2520 * e[0]
       + 1260 * e[1]
       + 840 * e[2]
       + 630 * e[3]
@@ -74,10 +74,10 @@ spec fn Code.is_multiple(self, n: Int) -> Bool {
 }
 
 // Whether these are the errors' sums, modulo the prime. That's only known of the first `powers` of
-// the plain, weighted and squared sums, and of the shared one if `has_shared`.
-spec fn Code.are_sums(self, lack: Lack, e: [Int], has_shared: Bool, powers: Int) -> Bool {
+// the plain, weighted and squared sums, and of the reciprocal one if `has_reciprocal`.
+spec fn Code.are_sums(self, lack: Lack, e: [Int], has_reciprocal: Bool, powers: Int) -> Bool {
   e.size == 10
-    and (not has_shared or @is_multiple(lack.shared - sums_of(e).shared))
+    and (not has_reciprocal or @is_multiple(lack.reciprocal - sums_of(e).reciprocal))
     and (powers < 1 or @is_multiple(lack.plain - sums_of(e).plain))
     and (powers < 2 or @is_multiple(lack.weighted - sums_of(e).weighted))
     and (powers < 3 or @is_multiple(lack.squared - sums_of(e).squared))
@@ -121,7 +121,7 @@ proof fn sums_are_scaled(e: [Int], place: Int) {
   spec before = sums_of(e)
   spec after = sums_of(scaled(e, place))
 
-  claim after.shared == 2520 * before.plain - (place + 1) * before.shared
+  claim after.reciprocal == 2520 * before.plain - (place + 1) * before.reciprocal
   claim after.plain == before.weighted - place * before.plain
   claim after.weighted == before.squared - place * before.weighted
 }
@@ -133,30 +133,30 @@ proof fn a_place_drops_out(
   rest: Lack,
   e: [Int],
   place: Int,
-  has_shared: Bool,
+  has_reciprocal: Bool,
   powers: Int,
 ) {
-  require code.are_sums(lack, e, has_shared, powers), 0 <= place < 10, 1 <= powers <= 3
-  require rest.shared == 2520 * lack.plain - (place + 1) * lack.shared
+  require code.are_sums(lack, e, has_reciprocal, powers), 0 <= place < 10, 1 <= powers <= 3
+  require rest.reciprocal == 2520 * lack.plain - (place + 1) * lack.reciprocal
   require rest.plain == lack.weighted - place * lack.plain
   require rest.weighted == lack.squared - place * lack.weighted
 
-  claim code.are_sums(rest, scaled(e, place), has_shared, powers - 1)
+  claim code.are_sums(rest, scaled(e, place), has_reciprocal, powers - 1)
 
   spec before = sums_of(e)
   spec after = sums_of(scaled(e, place))
   spec plain = lack.plain - before.plain
   spec weighted = lack.weighted - before.weighted
   sums_are_scaled(e, place)
-  if has_shared {
+  if has_reciprocal {
     // Each new sum is a combination of two old ones.
     multiples_add_up(
       code,
       2520,
       plain,
       -place - 1,
-      lack.shared - before.shared,
-      rest.shared - after.shared,
+      lack.reciprocal - before.reciprocal,
+      rest.reciprocal - after.reciprocal,
     )
   }
 
@@ -169,17 +169,17 @@ proof fn sums_of_one_error(e: [Int], place: Int) {
   require e.size == 10, 0 <= place < 10, every at in 0..10 { at == place or e[at] == 0 }
 
   claim sums_of(e).plain == e[place]
-  claim (place + 1) * sums_of(e).shared == 2520 * e[place]
+  claim (place + 1) * sums_of(e).reciprocal == 2520 * e[place]
 }
 
-proof fn share_is_undone(code: Code, share: Int, e: [Int], place: Place) {
+proof fn reciprocal_is_undone(code: Code, term: Int, e: [Int], place: Place) {
   require e.size == 10, every at in 0..10 { at == place or e[at] == 0 }
-  require code.is_multiple(share - sums_of(e).shared), -(1 << 56) < share < 1 << 56
+  require code.is_multiple(term - sums_of(e).reciprocal), -(1 << 56) < term < 1 << 56
 
-  claim code.is_multiple(code.unshared(share, place) - e[place])
+  claim code.is_multiple(code.undo_reciprocal(term, place) - e[place])
 
-  spec whole = share * (place + 1)
-  spec off = share - sums_of(e).shared
+  spec whole = term * (place + 1)
+  spec off = term - sums_of(e).reciprocal
   multiples_add_up(code, place + 1, off, 0, off, whole - 3 * (840 * e[place]))
   quotient_is_found(code, whole, 3, 840 * e[place])
   spec by_3 = code.divide(whole, 3)
@@ -197,26 +197,26 @@ proof fn lack_has_the_sums(
   sent: Digits,
   digits: Digits,
   place: Place,
-  has_shared: Bool,
+  has_reciprocal: Bool,
   powers: Int,
 ) {
   spec end = code.short_size()
 
   require code.is_message(sent), code.check_digits > 2
   require powers < 3 or digits[end] == sent[end]
-  require not has_shared or (code.check_digits > 3 and digits[end + 1] == sent[end + 1])
+  require not has_reciprocal or (code.check_digits > 3 and digits[end + 1] == sent[end + 1])
 
   spec e = errors_at(code, sent, digits, place)
 
-  claim code.are_sums(code.lack(digits, place), e, has_shared, powers)
+  claim code.are_sums(code.lack(digits, place), e, has_reciprocal, powers)
 
   spec short = code.shortened(sent)
   spec lack = code.lack(digits, place)
   prove lack.plain - sums_of(e).plain == -code.plain_sum(short)
   prove lack.weighted - sums_of(e).weighted == -code.weighted_sum(short)
   prove lack.squared - sums_of(e).squared == digits[end] - code.squared_sum(short)
-  prove not has_shared
-    or lack.shared - sums_of(e).shared == digits[end + 1] - code.shared_sum(short)
+  prove not has_reciprocal
+    or lack.reciprocal - sums_of(e).reciprocal == digits[end + 1] - code.reciprocal_sum(short)
 }
 
 // The errors that `Code.lack` sees, which include the whole digit at this place.
@@ -255,9 +255,9 @@ proof fn fourth_digit_is_found(
   a_place_drops_out(code, lack, lack.without(a), e, a, true, 3)
   a_place_drops_out(code, lack.without(a), lack.without(a).without(b), three, b, true, 2)
   a_place_drops_out(code, lack.without(a).without(b), rest, two, c, true, 1)
-  share_is_undone(code, rest.shared, one, d)
+  reciprocal_is_undone(code, rest.reciprocal, one, d)
 
-  spec multiple = code.unshared(rest.shared, d)
+  spec multiple = code.undo_reciprocal(rest.reciprocal, d)
   quotient_is_found(code, multiple, d - c, two[d])
   quotient_is_found(code, code.divide(multiple, d - c), d - b, three[d])
   quotient_is_found(code, code.divide(code.divide(multiple, d - c), d - b), d - a, e[d])
@@ -271,46 +271,50 @@ proof fn third_digit_is_found(
   a: Place,
   b: Place,
   c: Place,
-  by_shares: Bool,
+  by_reciprocal: Bool,
 ) {
-  spec unused = if by_shares { code.short_size() } else { code.short_size() + 1 }
+  spec unused = if by_reciprocal { code.short_size() } else { code.short_size() + 1 }
 
   require code.is_message(sent),
-    code.check_digits > 2 + Int(by_shares),
+    code.check_digits > 2 + Int(by_reciprocal),
     a < b < c < code.short_size()
   require every at in 0..max_size {
     at == a or at == b or at == c or (at == unused and at < code.size) or digits[at] == sent[at]
   }
 
-  claim code.third_digit(digits, a, b, c, by_shares) == sent[c]
+  claim code.third_digit(digits, a, b, c, by_reciprocal) == sent[c]
 
-  spec powers = if by_shares { 2 } else { 3 }
+  spec powers = if by_reciprocal { 2 } else { 3 }
   spec lack = code.lack(digits, c)
   spec e = errors_at(code, sent, digits, c)
-  lack_has_the_sums(code, sent, digits, c, by_shares, powers)
+  lack_has_the_sums(code, sent, digits, c, by_reciprocal, powers)
   prove e[c] == sent[c] and every at in 0..10 { at == a or at == b or at == c or e[at] == 0 }
 
   spec two = scaled(e, a)
   spec one = scaled(two, b)
   spec rest = lack.without(a).without(b)
-  a_place_drops_out(code, lack, lack.without(a), e, a, by_shares, powers)
-  a_place_drops_out(code, lack.without(a), rest, two, b, by_shares, powers - 1)
-  if by_shares { share_is_undone(code, rest.shared, one, c) } else { sums_of_one_error(one, c) }
+  a_place_drops_out(code, lack, lack.without(a), e, a, by_reciprocal, powers)
+  a_place_drops_out(code, lack.without(a), rest, two, b, by_reciprocal, powers - 1)
+  if by_reciprocal {
+    reciprocal_is_undone(code, rest.reciprocal, one, c)
+  } else {
+    sums_of_one_error(one, c)
+  }
 
-  spec multiple = if by_shares { code.unshared(rest.shared, c) } else { rest.plain }
+  spec multiple = if by_reciprocal { code.undo_reciprocal(rest.reciprocal, c) } else { rest.plain }
   quotient_is_found(code, multiple, c - b, two[c])
   quotient_is_found(code, code.divide(multiple, c - b), c - a, e[c])
-  small_multiple_is_zero(code, code.third_digit(digits, a, b, c, by_shares) - e[c])
+  small_multiple_is_zero(code, code.third_digit(digits, a, b, c, by_reciprocal) - e[c])
 }
 
-const no_lack = Lack { shared: 0, plain: 0, weighted: 0, squared: 0 }
+const no_lack = Lack { reciprocal: 0, plain: 0, weighted: 0, squared: 0 }
 
 proof fn messages_lack_nothing(
   theirs: Code,
   ours: Code,
   sent: Digits,
   found: Digits,
-  has_shared: Bool,
+  has_reciprocal: Bool,
   powers: Int,
 ) {
   spec end = ours.short_size()
@@ -319,13 +323,13 @@ proof fn messages_lack_nothing(
   require ours.check_digits == theirs.check_digits, ours.check_digits > 2
   require theirs.is_message(sent), ours.is_message(found)
   require powers < 3 or found[end] == sent[end]
-  require not has_shared or (ours.check_digits > 3 and found[end + 1] == sent[end + 1])
+  require not has_reciprocal or (ours.check_digits > 3 and found[end + 1] == sent[end + 1])
 
   spec a = ours.shortened(found)
   spec b = theirs.shortened(sent)
   spec e = errors_between(ours, a, theirs, b)
 
-  claim ours.are_sums(no_lack, e, has_shared, powers)
+  claim ours.are_sums(no_lack, e, has_reciprocal, powers)
 
   same_remainders(ours, theirs.plain_sum(b), ours.plain_sum(a), -sums_of(e).plain)
   same_remainders(ours, theirs.weighted_sum(b), ours.weighted_sum(a), -sums_of(e).weighted)
@@ -333,8 +337,8 @@ proof fn messages_lack_nothing(
     same_remainders(ours, theirs.squared_sum(b), ours.squared_sum(a), -sums_of(e).squared)
   }
 
-  if has_shared {
-    same_remainders(ours, theirs.shared_sum(b), ours.shared_sum(a), -sums_of(e).shared)
+  if has_reciprocal {
+    same_remainders(ours, theirs.reciprocal_sum(b), ours.reciprocal_sum(a), -sums_of(e).reciprocal)
   }
 }
 
@@ -350,11 +354,11 @@ proof fn error_is_a_multiple(
   e: [Int],
   others: [Int],
   place: Int,
-  has_shared: Bool,
+  has_reciprocal: Bool,
   powers: Int,
 ) {
-  require code.are_sums(no_lack, e, has_shared, powers), 0 <= place < 10, 0 <= powers <= 3
-  require others.size < Int(has_shared) + powers
+  require code.are_sums(no_lack, e, has_reciprocal, powers), 0 <= place < 10, 0 <= powers <= 3
+  require others.size < Int(has_reciprocal) + powers
   require every other in others { 0 <= other < 10 and other != place }
   require every at in 0..10 { e[at] == 0 or at == place or others.has(at) }
   decreases others.size
@@ -364,8 +368,8 @@ proof fn error_is_a_multiple(
   if others.size > 0 {
     spec distance = place - others[0]
     spec rest = scaled(e, others[0])
-    a_place_drops_out(code, no_lack, no_lack, e, others[0], has_shared, powers)
-    error_is_a_multiple(code, rest, others[1..], place, has_shared, powers - 1)
+    a_place_drops_out(code, no_lack, no_lack, e, others[0], has_reciprocal, powers)
+    error_is_a_multiple(code, rest, others[1..], place, has_reciprocal, powers - 1)
 
     // The sign of their distance makes no difference.
     multiples_add_up(code, distance.sign(), rest[place], 0, rest[place], distance.abs() * e[place])
@@ -374,7 +378,7 @@ proof fn error_is_a_multiple(
     // divide.
     small_factor_cancels(code, distance.abs(), e[place])
   } else if powers == 0 {
-    // Just the shared sum is left, and 2520 is 5 * 7 * 8 * 9.
+    // Just the reciprocal sum is left, and 2520 is 5 * 7 * 8 * 9.
     sums_of_one_error(e, place)
     small_factor_cancels(code, 5, 504 * e[place])
     small_factor_cancels(code, 7, 72 * e[place])

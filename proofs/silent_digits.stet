@@ -62,19 +62,19 @@ pub proof fn extra_digits_check_the_silent_ones(
   if 2 * differ.count(differs => differs) <= ours.check_digits {
     spec end = ours.short_size()
     spec e = errors_between(ours, ours.shortened(found), theirs, theirs.shortened(sent))
-    spec has_shared = ours.check_digits > 3 and not differ[end + 1]
+    spec has_reciprocal = ours.check_digits > 3 and not differ[end + 1]
     spec powers = if differ[end] { 2 } else { 3 }
-    messages_lack_nothing(theirs, ours, sent, found, has_shared, powers)
+    messages_lack_nothing(theirs, ours, sent, found, has_reciprocal, powers)
 
     // The errors that aren't silent are at these places, and each takes one sum to drop.
     spec low = next_lost(differ, 0, end)
     spec high = next_lost(differ, min(low + 1, end), end)
     prove every at in 0..max_size { e[at] == 0 or (at < end and (at == low or at == high)) }
-    prove Int(has_shared) + powers >= 2 + Int(low < end) + Int(high < end)
+    prove Int(has_reciprocal) + powers >= 2 + Int(low < end) + Int(high < end)
     spec wrong: [Int] =
       (if low < end { [low] } else { [] }) + (if high < end { [high] } else { [] })
-    error_is_a_multiple(ours, e, wrong + [8], 9, has_shared, powers)
-    error_is_a_multiple(ours, e, wrong + [9], 8, has_shared, powers)
+    error_is_a_multiple(ours, e, wrong + [8], 9, has_reciprocal, powers)
+    error_is_a_multiple(ours, e, wrong + [9], 8, has_reciprocal, powers)
     small_multiple_is_zero(ours, e[8])
     small_multiple_is_zero(ours, e[9])
   }
