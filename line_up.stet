@@ -77,6 +77,9 @@ data Score {
 
 Score is Ordered
 
+// What the first place adds to `low_places`. Each later one adds half as much, and the last adds 1.
+const first_place_weight = 1 << (max_size - 1)
+
 data Candidate { line_up: LineUp = [none; max_size], score: Score = Score {} }
 
 // Returns the line-up with the most words in order, and among those, the most spelled right.
@@ -101,7 +104,7 @@ pub fn best(heard: [Heard], words: [Text], digits: Digits) -> LineUp {
     place = guess.place
     if guess.digit != digits[place] { continue }
 
-    longer = leaders[place].followed_by(place, at, is_exact: each.spelling == words[place])
+    longer = leaders[place].followed_by(place, at, spelled_right: each.spelling == words[place])
     spec before = leaders
     for n in place + 1..words.size + 1 {
       if longer.score > leaders[n].score { leaders[n] = longer }
@@ -117,13 +120,13 @@ pub fn best(heard: [Heard], words: [Text], digits: Digits) -> LineUp {
   leaders[words.size].line_up
 }
 
-fn Candidate.followed_by(self, place: Place, at: Size, is_exact: Bool) -> Candidate {
+fn Candidate.followed_by(self, place: Place, at: Size, spelled_right: Bool) -> Candidate {
   var line_up = @line_up
   line_up[place] = at
   score = Score {
     in_order: @score.in_order + 1,
-    spelled_right: @score.spelled_right + Int(is_exact),
-    low_places: @score.low_places + (128 >> place),
+    spelled_right: @score.spelled_right + Int(spelled_right),
+    low_places: @score.low_places + (first_place_weight >> place),
     nearness: @score.nearness - (at - place).abs(),
   }
 

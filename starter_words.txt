@@ -1,8 +1,8 @@
 ;;; A starter list of everyday English words, in the format of the CMU Pronouncing Dictionary.
 ;;; The pronunciations are General American, written by hand and without stress.
-;;;
 ;;; Words are chosen from the top, so changing or inserting one changes what later words mean.
-;;; Numbers, directions, landforms and the words of fire radio are left out on purpose.
+;;; Numbers and directions are left out on purpose, but some words of fire radio are here: "snorkel",
+;;; "window" and "balcony" are chosen, and "service" and "rapid" are taken for "circus" and "rabbit".
 
 tiger T AY G ER
 lemon L EH M AH N

@@ -20,7 +20,7 @@ spec fn Candidate.is_sound(
   is_in_order(@line_up, heard, digits)
     and is_within(@line_up, places, count)
     and (@score.in_order, @score.spelled_right) == worth(@line_up, heard, words)
-    and 0 <= @score.low_places <= places * 128
+    and 0 <= @score.low_places <= places * first_place_weight
     and -places * (1 << 56) <= @score.nearness <= 0
 }
 
