@@ -16,13 +16,9 @@
 13. Punctuation around a word makes no difference, in emoji form or not. A "?" that a separator parts from a word, as in "lemon…?", is a mark for a lost word, and not punctuation around that word.
 
 ## Other rules
-- A call has two, three or four check words, and two unless the caller says otherwise. A book whose calls would have over eight words is refused.
-- For a square, count one for each of its words that wasn't heard, and one for each other word of the book that was. Copies count once. The square is given if that count is at most the number of check words, and otherwise there's a request. A place with more different words than there are check words always gets a request.
-- A repair is checked if the square has more heard words than location words. One that isn't has used up every check word, and names a word to confirm.
-- A clean call from a book that differs only in its number of check words is a checked repair to the right square, with none to confirm. Words that weren't sent are named as missed, and surplus ones are ignored. If the surplus ones are all procedure words, it's exact.
-- The caller gives the grid, and converts coordinates. A square is just a column and a row.
-- A hearing is text, typed or from a speech recognizer. A word's sounds come from the word list, so a spelling that isn't listed is a gap.
-- The position of a "?" doesn't count, since crews miscount. A word's place comes from the word alone, so in "tiger ? dolphin ? badger", a word of place 2 is accepted though it came third.
+SPEC.md and README.md give the rest.
+
+### The arithmetic and the fingerprint
 - The check words cover the grid, by this arithmetic. A call with two check words has n words, two more than `location_words`, and p is the smallest prime from 11 up for which p^(n-2) is at least `columns * rows`. The digits d[0] to d[n-3] are `row * columns + column` in base p, highest first. The check digits d[n-2] and d[n-1] are the two below p that make both of these sums multiples of p. Place i, counted from 0, is then read out as `words()[d[i] * n + i]`.
   ```text
   d[0] + d[1] +     d[2] + … +         d[n-1] +     columns +     rows
@@ -33,25 +29,31 @@
                        d[1] +   4 * d[2] + … +   (n-1)² * d[n-1] +  64 * columns +  81 * rows
   2520 * d[0] + 1260 * d[1] + 840 * d[2] + … + 2520 / n * d[n-1] + 280 * columns + 252 * rows
   ```
-- A book's fingerprint is the first ten of the sixteen hexadecimal digits, in lower case, of a text's XXH64 hash with the seed 0. The text is in UTF-8, and has the columns, the rows and `location_words` in decimal, and then the first p * n of `words()`, with one space between each two. For the starter list on 1000 by 1000, that's "1000 1000 3 tiger lemon pencil …", which gives db5e94161e. It's the same in every version.
+- A book's fingerprint is the first ten of the sixteen hexadecimal digits, in lower case, of a text's XXH64 hash with the seed 0. The text is in UTF-8, and has the columns, the rows and `location_words` in decimal, and then the first p * n of `words()`, with one space between each two. For the starter list on 1000 by 1000, that's "1000 1000 3 tiger lemon pencil …", which gives db5e94161e.
 - An expected fingerprint has to be the whole of the book's, in upper or lower case, so an empty one gets the book refused. It's only compared if nothing else is wrong with the setup.
-- Words are separated by whitespace, such as a tab or a no-break space, or by commas, full stops, ellipses (…), semicolons, slashes or em dashes. Hyphens and apostrophes don't separate them. Case, whether an accent is typed as one character or two, and punctuation around a word, such as curly quotes, make no difference. Words are read out with their case folded, so "Straße" becomes "strasse".
-- A mark's emoji form, or its text form, counts as its plain form does. The selectors for those, U+FE0F and U+FE0E, are dropped wherever they come, in the word list too.
-- Punctuation by itself marks a lost word if it has a "?" in it. It's by itself if any separator parts it from the words, as in "tiger/?/pencil". A mark that takes no word's place is dropped, so it doesn't make a call a repair.
-- A book has no procedure words unless the caller lists some. The list is split into words as a hearing is, so "say again" lists two, and a "?" lists none. They needn't be in the word list, and the two ends of a call needn't list the same ones.
-- A procedure word is passed over wherever it comes, in a hearing or a repeat, as if it hadn't been said. Only that spelling is, and not a word that sounds like it. One of the book's own words is never passed over, even if it's listed. The book isn't refused for that, since adding check words could then break a station's list.
-- A word that's matched by sound, even a homophone, makes the result a repair. So does an extra word that isn't a procedure word, a word that was only got by a repeat, or a repeat that's overruled, which is listed as ignored. Changes are named against what was first heard.
-- A heard word is matched to a chosen one if it's less than half the separation away. If its pronunciations match different words, it's a gap.
+
+### Choosing words
 - A word with anything but letters and their accents in it, such as a digit, a hyphen or an apostrophe, or with more than 16 sounds, is never chosen. But punctuation around a listed word is dropped first, so "'cause" is another way to say "cause". Stress is ignored.
-- The first hearing is lined up with the square's words so that the fewest are out of order, and then so that the fewest are named. If that leaves a choice, lower numbers stay in order, so of two swapped neighbors the higher is named. But if just one of the two was matched by sound, only that one is named.
-- Of copies that would do equally well, the one nearest to its own place is lined up. Spare copies are listed as ignored, except that one which came just where a lost word belongs is given as what that word was wrongly heard as.
-- A lost word belongs after the last earlier word of that line-up, and before the next heard word that's given to a later place. If a word that's taken for its own place came there, it was heard as the first such word, which stands in for no other. Each other lost word, in order, was heard as the first spare word or "?" where it belongs, if there is one.
-- Words that are out of order in that line-up are put back, unless no check word is spare, and then a repeat is asked for.
-- The word that's asked for is the first that's missing, or else contested, or else matched by sound, or else not yet repeated, however many are clear. A word that was heard both as spelled and by sound counts as spelled.
-- A repeated word replaces what was heard for its place, including an earlier repeat. But a square that lacks any of its words is only picked if the check words could also repair it with the replaced words counted. Otherwise the word that would have been confirmed is asked for, however many are clear.
-- A word of the square is clear if it's the newest repeat of its place. In a place with no repeat, it's clear if it was heard as spelled and is uncontested. Once the clear words outnumber the location words by two, none is to be confirmed.
-- Until then, the word to confirm is the first of the square's that wasn't heard, or else the first that's contested, or else matched by sound. If a repeat was outvoted, the square still stands, and each word that hasn't been repeated is to be confirmed in turn.
-- If the last two words of the repeats are each unknown or a "?", a request for one word becomes a request for all, with the same reason. Procedure words don't count, and one answer such as "lunch box" can be both. It makes no difference to confirming.
-- If the places heard are one fewer than the location words, one word is asked for. All are asked for if they're fewer still, if each word has been repeated in vain, or if clearly heard words give a square that's off the map.
 - Adding to the end of a word list changes no square's words, unless it gives a chosen word another pronunciation. Any other change to the list, the grid, `location_words` or `separation` may.
 - A grid is refused if it has more squares than an Int holds, or needs more than 65,521 words for each place.
+
+### Reading text
+- Any whitespace separates words, such as a tab or a no-break space. Hyphens and apostrophes don't.
+- Case makes no difference, and nor does whether an accent is typed as one character or two. Words are read out with their case folded, so "Straße" becomes "strasse".
+- A mark's emoji form, or its text form, counts as its plain form does. The selectors for those, U+FE0F and U+FE0E, are dropped wherever they come, in the word list too.
+- Punctuation by itself marks a lost word if it has a "?" in it. A mark that takes no word's place is dropped, so it doesn't make a call a repair.
+- The position of a "?" doesn't count, since crews miscount. A word's place comes from the word alone, so in "tiger ? dolphin ? badger", a word of place 2 is accepted though it came third.
+- A heard word whose pronunciations match different chosen words is a gap.
+
+### What a repair says
+- Changes are named against what was first heard. So a word that's matched by sound, even a homophone, or that was only got by a repeat, makes the result a repair.
+- If several line-ups of the first hearing with the square's words blame as little, lower numbers stay in order, so of two swapped neighbors the higher is named. But if just one of the two was matched by sound, only that one is named.
+- Of copies that would do equally well, the one nearest to its own place is lined up. Spare copies are listed as ignored, except that one which came just where a lost word belongs is given as what that word was wrongly heard as.
+- A lost word belongs after the last earlier word of the line-up, and before the next heard word that's given to a later place. If a word that's taken for its own place came there, it was heard as the first such word, which stands in for no other. Each other lost word, in order, was heard as the first spare word or "?" where it belongs, if there is one.
+
+### Asking and confirming
+- If the places heard are one fewer than the location words, one word is asked for. All are asked for if they're fewer still, if each word has been repeated in vain, or if clearly heard words give a square that's off the map.
+- The word that's asked for is the first that's missing, or else contested, or else matched by sound, or else not yet repeated, however many are clear. A word that was heard both as spelled and by sound counts as spelled.
+- If a square lacks any of its words, and the check words couldn't repair it with the words that repeats replaced counted too, it isn't picked. The word that would have been confirmed is asked for, however many are clear.
+- When two gaps at the end of the repeats turn a request for one word into a request for all, its reason stays the same. One answer, such as "lunch box", can be both gaps. They make no difference to confirming.
+- The word to confirm is the first of the square's that wasn't heard, or else the first that's contested, or else matched by sound. If a repeat was outvoted, the square still stands, and each word that hasn't been repeated is to be confirmed in turn, until enough are clear.

@@ -1,5 +1,6 @@
-// Compares `decode` with a plain reading of NOTES.md, which searches every square and doesn't
-// solve for any. The calls have two location words, and their places are always heard in order.
+// Compares `decode` with a plain reading of README.md and NOTES.md, which searches every square and
+// doesn't solve for any. The calls have two location words, and their places are always heard in
+// order.
 
 import random
 import saywhere { Ask, CheckWords, Codebook, Grid, Outcome, Reason, Request, Square }
